@@ -1,0 +1,13 @@
+# Notes
+
+## Open questions
+- **Is a cycle of tasks that take no time impossible?** They could all share one instant. SPEC.md names a precedence cycle as a proven impossibility, so every cycle is reported as one.
+- **Does working time bind a task that takes no time?** SPEC.md doesn't say. It does here, so that a deadline on a milestone isn't silently ignored: the milestone has to fall in a working period, or on either end of one.
+
+## Rules that must always hold
+1. A schedule that I'm given can be carried out: every task runs unbroken, in working time, within the horizon and after its predecessors, and no resource is ever overbooked.
+2. Improving a schedule never makes it finish later.
+3. No schedule at all, however clever, finishes before the lower bound.
+4. If I delay one task by no more than its slack, and move nothing else, nothing breaks and the finishing time stays the same.
+5. I'm only told that my project is impossible if it is. A search that merely gave up says so.
+6. Serial generation starts each task as early as the tasks placed before it allow.
