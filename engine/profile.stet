@@ -1,0 +1,181 @@
+// How much there is of one resource, over time.
+
+import ./calendar { Period, Time }
+
+pub type Amount = Int where it >= 0
+
+// A level holds until the next step, and the last one holds forever. Storing only the changes makes
+// a long horizon cost no more than a short one.
+pub data Step { from: Time, level: Amount }
+
+pub type Profile { pub readonly steps: List<Step> }
+  claim are_in_order(@steps)
+
+spec fn are_in_order(steps: [Step]) -> Bool {
+  steps.size > 0 and steps[0].from == 0 and every j in 0..steps.size {
+    every i in 0..j { steps[i].from < steps[j].from }
+  }
+}
+
+// The level at a time is that of the last step that has begun.
+spec fn level_in(steps: [Step], time: Int) -> Int {
+  claim result >= 0
+
+  last = steps.last() else return 0
+  if last.from <= time { last.level } else { level_in(steps[..steps.size - 1], time) }
+}
+
+spec fn covers(steps: [Step], at: Int, time: Int) -> Bool {
+  0 <= at < steps.size
+    and steps[at].from <= time
+    and (at + 1 == steps.size or time < steps[at + 1].from)
+}
+
+proof fn level_is_of_step(steps: [Step], at: Int, time: Int) {
+  require are_in_order(steps)
+
+  about level_in(steps, time), steps[at]
+  claim if covers(steps, at, time) { level_in(steps, time) == steps[at].level }
+}
+
+spec fn step_at(steps: [Step], time: Int) -> Int {
+  claim if are_in_order(steps) and time >= 0 {
+    covers(steps, result, time) and level_in(steps, time) == steps[result].level
+  }
+
+  last = steps.last() else return 0
+  if last.from <= time { steps.size - 1 } else { step_at(steps[..steps.size - 1], time) }
+}
+
+pub spec fn Profile.level(self, time: Int) -> Int { level_in(@steps, time) }
+
+pub spec fn Profile.has_room(self, start: Int, duration: Int, amount: Int) -> Bool {
+  every time in start..start + duration { @level(time) >= amount }
+}
+
+pub fn Profile.new(level: Amount) -> Profile {
+  claim every time: Time { result.level(time) == level }
+
+  Profile { steps: [Step { from: 0, level }] }
+}
+
+// Replaces the level for a period.
+pub fn Profile.set(edit self, period: Period, level: Amount) {
+  first = @split(period.from)
+  end = @split(period.to)
+  for at in first..end { @steps[at].level = level }
+  @join(end)
+  @join(first)
+}
+
+// Takes an amount away for a period.
+pub fn Profile.reserve(edit self, period: Period, amount: Amount) {
+  proved require @has_room(period.from, period.to - period.from, amount)
+  claim every time: Time {
+    @level(time)
+      == (old self).level(time) - if period.from <= time < period.to { amount } else { 0 }
+  }
+
+  first = @split(period.from)
+  end = @split(period.to)
+  spec before = @steps
+  for at in first..end {
+    invariant @steps.size == before.size
+    invariant every i, step in @steps {
+      step.from == before[i].from
+        and step.level == before[i].level - if first <= i < at { amount } else { 0 }
+    }
+
+    @steps[at].level -= amount
+  }
+
+  prove every time: Time {
+    level_in(@steps, time)
+      == level_in(before, time) - if period.from <= time < period.to { amount } else { 0 }
+  } by {
+    prove covers(@steps, step_at(before, time), time)
+  }
+
+  @join(end)
+  @join(first)
+}
+
+// Returns the first start, at or after `ready`, from which the amount is there for long enough.
+pub fn Profile.earliest_start(self, ready: Time, duration: Time, amount: Amount) -> Time? {
+  claim if result is some(start) { start >= ready and @has_room(start, duration, amount) }
+  claim every other: Time {
+    if other >= ready and @has_room(other, duration, amount) {
+      result is some(start) and start <= other
+    }
+  }
+
+  var start = ready
+  for at in @find(ready)..@steps.size {
+    invariant start >= ready
+    invariant at == @steps.size or at + 1 == @steps.size or start < @steps[at + 1].from
+    invariant at < @steps.size or @has_room(start, duration, amount)
+    invariant if at < @steps.size {
+      every time in start..@steps[at].from { @level(time) >= amount }
+    }
+
+    invariant every other: Time {
+      if other >= ready and @has_room(other, duration, amount) { start <= other }
+    }
+
+    step = @steps[at]
+    if max(step.from, start) - start >= duration { break }
+    if step.level < amount {
+      prove every other: Time {
+        if other >= start and (at + 1 == @steps.size or other < @steps[at + 1].from) {
+          not @has_room(other, duration, amount)
+        }
+      } by {
+        prove @level(max(other, step.from)) < amount
+      }
+
+      start = (try @steps.get(at + 1)).from
+    }
+  }
+
+  start
+}
+
+// Returns the index of the step that a time is in.
+fn Profile.find(self, time: Time) -> Size {
+  claim covers(@steps, result, time)
+
+  @steps.partition_point(step => step.from <= time) - 1
+}
+
+// Makes a step begin at a time, and returns its index.
+fn Profile.split(edit self, time: Time) -> Size {
+  claim result < @steps.size and @steps[result].from == time
+  claim every i, step in old @steps {
+    if step.from <= time { i <= result and @steps[i] == step }
+  }
+
+  claim every other: Time { @level(other) == (old self).level(other) }
+
+  at = @find(time)
+  if @steps[at].from == time { return at }
+  @steps.insert(at + 1, Step { from: time, level: @steps[at].level })
+  prove every other: Time { level_in(@steps, other) == level_in(old @steps, other) } by {
+    spec was = step_at(old @steps, other)
+    prove covers(@steps, if other < time { was } else { was + 1 }, other)
+  }
+
+  at + 1
+}
+
+// Removes a step that changes nothing, so that a search crosses a fully booked stretch at once.
+fn Profile.join(edit self, at: Size) {
+  claim every time: Time { @level(time) == (old self).level(time) }
+
+  if 0 < at < @steps.size and @steps[at - 1].level == @steps[at].level {
+    _ = @steps.remove(at)
+    prove every time: Time { level_in(@steps, time) == level_in(old @steps, time) } by {
+      spec was = step_at(old @steps, time)
+      prove covers(@steps, if was < at { was } else { was - 1 }, time)
+    }
+  }
+}

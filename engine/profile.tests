@@ -1,0 +1,47 @@
+type Small = Int where 0 <= it <= 8
+
+fn period(from: Time, to: Time) -> Period { Period { from, to } }
+
+test "work waits until there's enough for all of its duration" {
+  var crew = Profile(3)
+  crew.reserve(period(2, 4), 2)
+  expect crew.earliest_start(0, 2, 2) == 0
+  expect crew.earliest_start(0, 3, 2) == 4
+  expect crew.earliest_start(0, 3, 1) == 0
+  expect crew.earliest_start(0, 1, 4) is none
+}
+
+test "work that takes no time needs nothing" { expect Profile(0).earliest_start(5, 0, 1) == 5 }
+
+test "bookings that follow each other share a step" {
+  var crane = Profile(1)
+  for time in 0..100 { crane.reserve(period(time, time + 1), 1) }
+  expect crane.steps == [Step { from: 0, level: 0 }, Step { from: 100, level: 1 }]
+}
+
+type Change = set(Small, Small, Small) | book(Small, Small, Small)
+
+test "a profile agrees with a list of the level at each time" (changes: List<Change>) {
+  var profile = Profile(4), levels = List.filled(30 + 8 * changes.size, 4)
+  for change in changes {
+    match change {
+      :set(from, length, level) => {
+        profile.set(period(from, from + length), level)
+        for time in from..from + length { levels[time] = level }
+      }
+      :book(ready, duration, amount) => {
+        var expected: Time? = none
+        for start in reverse ready..levels.size - duration {
+          if levels[start..start + duration].all(level => level >= amount) { expected = start }
+        }
+
+        expect profile.earliest_start(ready, duration, amount) == expected
+        start = expected else continue
+        profile.reserve(period(start, start + duration), amount)
+        for time in start..start + duration { levels[time] -= amount }
+      }
+    }
+  }
+
+  for time, level in levels { expect profile.steps[profile.find(time)].level == level }
+}
