@@ -1,0 +1,76 @@
+// A project with numbers in place of its ids and names, and what it takes for a schedule of one to
+// be valid. A schedule is a list with the start of each job.
+
+import ./calendar { Calendar, Time }
+import ./profile { Amount, Profile }
+
+pub data Need { resource: Size, amount: Amount }
+
+// A task, once it has been numbered.
+pub data Job { duration: Time, predecessors: List<Size>, needs: List<Need>, calendar: Calendar }
+
+pub data Model { horizon: Time, calendar: Calendar, capacities: List<Profile>, jobs: List<Job> }
+  where jobs.all(job => job.is_well_formed(jobs.size, capacities.size))
+
+// A job only refers to jobs and resources that exist, and has one need at most for each resource.
+fn Job.is_well_formed(self, job_count: Size, resource_count: Size) -> Bool {
+  if @predecessors.any(before => before >= job_count) { return false }
+  for at, need in @needs {
+    if need.resource >= resource_count { return false }
+    if @needs[..at].any(earlier => earlier.resource == need.resource) { return false }
+  }
+
+  true
+}
+
+// Returns the time at which the last job ends.
+pub fn Model.finish(self, starts: [Time]) -> Time {
+  require starts.size == @jobs.size
+  claim @ends_by(starts, result)
+  claim result == 0 or any index, job in @jobs { starts[index] + job.duration == result }
+
+  var finish = 0
+  for index, job in @jobs { finish = max(finish, starts[index] + job.duration) }
+  finish
+}
+
+// The definitions below say what SPEC.md's constraints mean. Only claims use them.
+
+pub spec fn Model.is_valid(self, starts: [Time]) -> Bool {
+  starts.size == @jobs.size
+    and (every index, job in @jobs { @is_in_working_time(job, starts[index]) })
+    and (every index, job in @jobs {
+      every before in job.predecessors { starts[before] + @jobs[before].duration <= starts[index] }
+    })
+    and every resource, capacity in @capacities {
+      every time: Time { @load(starts, resource, time) <= capacity.level(time) }
+    }
+}
+
+pub spec fn Model.ends_by(self, starts: [Time], time: Int) -> Bool {
+  starts.size == @jobs.size and every index, job in @jobs { starts[index] + job.duration <= time }
+}
+
+pub spec fn Model.is_in_working_time(self, job: Job, start: Int) -> Bool {
+  start + job.duration <= @horizon
+    and @calendar.allows(start, job.duration)
+    and job.calendar.allows(start, job.duration)
+}
+
+// How much of a resource all the jobs are using at a time.
+pub spec fn Model.load(self, starts: [Time], resource: Int, time: Int) -> Int {
+  range_list(0, @jobs.size).sum(index => @jobs[index].use(starts.get(index), resource, time))
+}
+
+// How much of a resource a job is using at a time. A job with no start uses nothing.
+pub spec fn Job.use(self, start: Time?, resource: Int, time: Int) -> Int {
+  claim result >= 0
+
+  if start is some(from) and from <= time < from + @duration { demand(@needs, resource) } else { 0 }
+}
+
+pub spec fn demand(needs: [Need], resource: Int) -> Int {
+  claim result >= 0
+
+  needs.sum(need => if need.resource == resource { need.amount } else { 0 })
+}
