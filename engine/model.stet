@@ -23,6 +23,16 @@ fn Job.is_well_formed(self, job_count: Size, resource_count: Size) -> Bool {
   true
 }
 
+// Returns, for each job, the jobs that wait for it.
+pub fn Model.successors(self) -> List<List<Size>> {
+  var successors = List.filled(@jobs.size, List<Size>())
+  for index, job in @jobs {
+    for before in job.predecessors { successors[before].push(index) }
+  }
+
+  successors
+}
+
 // Returns the time at which the last job ends.
 pub fn Model.finish(self, starts: [Time]) -> Time {
   require starts.size == @jobs.size

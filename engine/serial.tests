@@ -1,15 +1,5 @@
 import ./calendar { Calendar }
-import ./profile { Amount }
-
-fn all_day() -> Calendar { Calendar([Period { from: 0, to: 100 }]) }
-
-fn job(duration: Time, crew: Amount, take predecessors: List<Size> = []) -> Job {
-  Job { duration, predecessors, needs: [Need { resource: 0, amount: crew }], calendar: all_day() }
-}
-
-fn with_crew_of_two(take jobs: List<Job>, horizon: Time = 100) -> Model {
-  Model { horizon, calendar: all_day(), capacities: [Profile(2)], jobs }
-}
+import ./samples { job, with_crew_of_two }
 
 test "jobs run side by side while there's enough for them" {
   model = with_crew_of_two([job(3, 1), job(2, 1), job(4, 1)])

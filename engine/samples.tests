@@ -1,0 +1,15 @@
+// Small models for the engine's tests.
+
+import ./calendar { Calendar, Period, Time }
+import ./model { Job, Model, Need }
+import ./profile { Amount, Profile }
+
+fn all_day() -> Calendar { Calendar([Period { from: 0, to: 100 }]) }
+
+pub fn job(duration: Time, crew: Amount, take predecessors: List<Size> = []) -> Job {
+  Job { duration, predecessors, needs: [Need { resource: 0, amount: crew }], calendar: all_day() }
+}
+
+pub fn with_crew_of_two(take jobs: List<Job>, horizon: Time = 100) -> Model {
+  Model { horizon, calendar: all_day(), capacities: [Profile(2)], jobs }
+}
