@@ -1,0 +1,88 @@
+fn period(from: Time, to: Time) -> Period { Period { from, to } }
+
+fn lift(id: Str, duration: Time, take after: List<Text> = []) -> Task<Text> {
+  Task { id, duration, after, demands: [Demand { resource: "crane" }] }
+}
+
+fn yard(take tasks: List<Task<Text>>, horizon: Time = 100) -> Project<Text> {
+  Project { horizon, tasks, resources: [Resource { name: "crane", capacity: 1 }] }
+}
+
+fn starts_of(plan: Schedule<Text>) -> List<Time> { plan.slots.map((_, slot) => slot.start) }
+
+test "tasks wait for their predecessors and for the crane" {
+  plan = schedule(yard([lift("roof", 2, ["walls"]), lift("walls", 3)]))
+  expect plan.slots.keys() == ["roof", "walls"]
+  expect starts_of(plan) == [3, 0] and plan.finish == 5
+}
+
+test "an empty project finishes at once" { expect schedule(yard([], horizon: 0)).finish == 0 }
+
+test "a task isn't split by a break, but runs across periods that touch" {
+  working_time: List<Period> = [period(6, 8), period(0, 2), period(4, 6)]
+  expect starts_of(schedule(Project { ..yard([lift("beam", 3)]), working_time })) == [4]
+}
+
+test "a task keeps to its own working time and to the project's" {
+  beam = Task { ..lift("beam", 2), working_time: [period(3, 20)] }
+  project = Project { ..yard([beam]), working_time: [period(0, 4), period(7, 10)] }
+  expect starts_of(schedule(project)) == [7]
+}
+
+test "the last exception to a capacity holds" {
+  closed = Exception { period: period(0, 10), capacity: 0 }
+  hired = Exception { period: period(4, 6), capacity: 2 }
+  crane = Resource { name: "crane", capacity: 1, exceptions: [closed, hired] }
+  project = Project { ..yard([lift("a", 2), lift("b", 2)]), resources: [crane] }
+  expect starts_of(schedule(project)) == [4, 4]
+}
+
+test "a milestone uses no resources, and may fall on the end of a working period" {
+  done = Task { ..lift("done", 0, ["beam"]), demands: [Demand { resource: "crane", amount: 9 }] }
+  project = Project { ..yard([lift("beam", 4), done]), working_time: [period(0, 4), period(8, 12)] }
+  expect starts_of(schedule(project)) == [0, 4]
+}
+
+data Sample { batch: Int, well: Char }
+
+test "an id can be a caller's own type" {
+  first = Sample { batch: 1, well: 'a' }
+  second = Sample { batch: 1, well: 'b' }
+  tasks: List<Task<Sample>> = [
+    Task { id: first, duration: 2 },
+    Task { id: second, duration: 1, after: [first] },
+  ]
+
+  expect schedule(Project { horizon: 9, tasks }).slots.get(second)?.start == 2
+}
+
+test "each mistake in a project is named" {
+  beam = lift("beam", 1)
+  expect schedule(yard([beam, beam])) fails :invalid(:repeated_task("beam"))
+  expect schedule(yard([lift("a", 1, ["b"])])) fails :invalid(:unknown_predecessor("a", "b"))
+
+  project = yard([beam])
+  expect schedule(Project { ..project, resources: [] }) fails :invalid(
+    :unknown_resource("beam", "crane")
+  )
+  expect schedule(Project {
+    ..project,
+    resources: project.resources + project.resources,
+  }) fails :invalid(:repeated_resource("crane"))
+
+  expect schedule(yard([Task { ..beam, demands: beam.demands + beam.demands }])) fails :invalid(
+    :repeated_demand("beam", "crane")
+  )
+}
+
+test "a cycle is impossible, even if its tasks take no time" {
+  duration = each(0, 1)
+  project = yard([lift("a", duration, ["b"]), lift("b", duration, ["a"]), lift("c", 1)])
+  expect schedule(project) fails :impossible(:cycle(["b", "a"]))
+}
+
+test "a search that gives up, with no proof that it had to, says only that" {
+  // Both lifts have to be done by 3, and there's only time for one.
+  urgent = ["a", "b"].map(id => Task { ..lift(id, 2), working_time: [period(0, 3)] })
+  expect schedule(yard(urgent)) fails :unplaced(_)
+}
