@@ -1,0 +1,80 @@
+// SPEC.md's constraints, checked one unit of time at a time, and a search that tries every
+// schedule. None of this calls the package. A task's id is its position.
+
+import scheduler { Period, Project, Resource, Task, Time }
+
+// Whether these starts, for the first tasks of the project, break no constraint.
+pub fn is_valid(project: Project<Int>, starts: [Time]) -> Bool {
+  for id, start in starts {
+    task = project.tasks[id]
+    if start + task.duration > project.horizon { return false }
+    if not is_working(project.working_time, start, task.duration) { return false }
+    if not is_working(task.working_time, start, task.duration) { return false }
+    for before in task.after {
+      if before < starts.size and starts[before] + project.tasks[before].duration > start {
+        return false
+      }
+    }
+  }
+
+  for resource in project.resources {
+    for time in 0..project.horizon {
+      if load(project, starts, resource.name, time) > capacity(resource, time) { return false }
+    }
+  }
+
+  true
+}
+
+fn is_working(periods: [Period], start: Time, duration: Time) -> Bool {
+  for time in start..start + duration {
+    if not periods.any(period => period.from <= time < period.to) { return false }
+  }
+
+  periods.any(period => period.from <= start <= period.to)
+}
+
+fn load(project: Project<Int>, starts: [Time], name: Str, time: Time) -> Int {
+  var total = 0
+  for id, start in starts {
+    if not (start <= time < start + project.tasks[id].duration) { continue }
+    for demand in project.tasks[id].demands {
+      if demand.resource == name { total += demand.amount }
+    }
+  }
+
+  total
+}
+
+fn capacity(resource: Resource, time: Time) -> Int {
+  resource.exceptions.last_where(each => each.period.from <= time < each.period.to)?.capacity
+    else resource.capacity
+}
+
+pub fn finish(project: Project<Int>, starts: [Time]) -> Time {
+  var last = 0
+  for id, start in starts { last = max(last, start + project.tasks[id].duration) }
+  last
+}
+
+// Returns the earliest finish of any valid schedule, or none if there's no such schedule.
+pub fn best_finish(project: Project<Int>) -> Time? {
+  var best: Time? = none, starts = List<Time>()
+  search(project, edit starts, edit best)
+  best
+}
+
+fn search(project: Project<Int>, edit starts: List<Time>, edit best: Time?) {
+  if best is some(time) and finish(project, starts) >= time { return }
+  if not is_valid(project, starts) { return }
+  if starts.size == project.tasks.size {
+    best = finish(project, starts)
+    return
+  }
+
+  for start in 0..=project.horizon {
+    starts.push(start)
+    search(project, edit starts, edit best)
+    _ = starts.pop()
+  }
+}

@@ -1,0 +1,43 @@
+// Tries the rules of NOTES.md on drawn projects, through the public interface.
+
+import scheduler { Schedule, Time, schedule }
+import ./drawn
+import ./plain
+
+fn starts_of(plan: Schedule<Int>) -> List<Time> { plan.slots.map((_, slot) => slot.start) }
+
+test "a schedule respects every constraint" (seed: u64) {
+  project = drawn.project(seed, 20)
+  plan = schedule(project) catch :unplaced(_) { return }
+  starts = starts_of(plan)
+  expect plan.slots.keys() == project.tasks.map(task => task.id)
+  expect plain.is_valid(project, starts)
+  expect plan.finish == plain.finish(project, starts)
+  for id, slot in plan.slots { expect slot.end == slot.start + project.tasks[id].duration }
+}
+
+test "no task could start earlier, with the others left where they are" (seed: u64) {
+  project = drawn.project(seed, 8)
+  plan = schedule(project) catch :unplaced(_) { return }
+  for id, slot in plan.slots {
+    var starts = starts_of(plan)
+    for earlier in 0..slot.start {
+      starts[id] = earlier
+      expect not plain.is_valid(project, starts)
+    }
+  }
+}
+
+// The other tests would pass if the search always gave up.
+test "most small projects that have a schedule are given one" {
+  var possible = 0, scheduled = 0
+  for seed in 0..1000 {
+    project = drawn.project(u64(seed), 6)
+    if plain.best_finish(project) is none { continue }
+    possible += 1
+    _ = schedule(project) catch :unplaced(_) { continue }
+    scheduled += 1
+  }
+
+  expect possible >= 500 and scheduled * 10 >= possible * 9
+}
