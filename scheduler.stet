@@ -5,6 +5,7 @@
 
 pub module
 
+import ./engine/bound
 import ./engine/calendar
 import ./engine/order
 import ./engine/profile
@@ -61,6 +62,8 @@ pub data Schedule<Id: Key> {
   slots: Map<Id, Slot>,
   // When the last task ends.
   finish: Time,
+  // No schedule can finish before this. If it equals `finish`, this one is as short as can be.
+  lower_bound: Time,
 }
 
 pub data Slot { start: Time, end: Time }
@@ -87,6 +90,9 @@ pub type Mistake<Id> =
 pub type Obstacle<Id> =
   // Each of these tasks has to come before the next, and the last before the first.
   | cycle(List<Id>)
+  // Even if it shared no resources, this task would have no start that follows its predecessors
+  // and suits the working time, the capacities and the horizon.
+  | no_room(Id)
 
 // Returns a schedule that respects all of the project's constraints.
 pub fn schedule<Id: Key + Copy + Owned>(project: Project<Id>) -> Schedule<Id> fails Failure<Id> {
@@ -94,6 +100,10 @@ pub fn schedule<Id: Key + Copy + Owned>(project: Project<Id>) -> Schedule<Id> fa
   tasks = project.tasks
   sequence = order.by_precedence(model) catch cycle {
     fail Failure<Id>.impossible(:cycle(cycle.jobs.map(job => tasks[job].id)))
+  }
+
+  earliest = bound.earliest_starts(model, sequence) catch no_room {
+    fail Failure<Id>.impossible(:no_room(tasks[no_room.job].id))
   }
 
   starts = serial.generate(model, sequence) catch stuck {
@@ -105,5 +115,5 @@ pub fn schedule<Id: Key + Copy + Owned>(project: Project<Id>) -> Schedule<Id> fa
     slots[task.id] = Slot { start: starts[index], end: starts[index] + task.duration }
   }
 
-  Schedule { slots, finish: model.finish(starts) }
+  Schedule { slots, finish: model.finish(starts), lower_bound: model.finish(earliest) }
 }

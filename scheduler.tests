@@ -86,3 +86,21 @@ test "a search that gives up, with no proof that it had to, says only that" {
   urgent = ["a", "b"].map(id => Task { ..lift(id, 2), working_time: [period(0, 3)] })
   expect schedule(yard(urgent)) fails :unplaced(_)
 }
+
+test "the lower bound follows the longest chain, across breaks" {
+  tasks: List<Task<Text>> = [lift("walls", 3), lift("roof", 2, ["walls"])]
+  expect schedule(yard(tasks)).lower_bound == 5
+  project = Project { ..yard(tasks), working_time: [period(0, 4), period(10, 20)] }
+  expect schedule(project).lower_bound == 12
+}
+
+test "a task that has no room, even by itself, is impossible" {
+  chain = yard([lift("walls", 3), lift("roof", 2, ["walls"])], horizon: 4)
+  expect schedule(chain) fails :impossible(:no_room("roof"))
+
+  heavy = Task { ..lift("beam", 1), demands: [Demand { resource: "crane", amount: 2 }] }
+  expect schedule(yard([heavy])) fails :impossible(:no_room("beam"))
+
+  never_working = Project { ..yard([lift("beam", 1)]), working_time: [] }
+  expect schedule(never_working) fails :impossible(:no_room("beam"))
+}

@@ -8,7 +8,7 @@ fn starts_of(plan: Schedule<Int>) -> List<Time> { plan.slots.map((_, slot) => sl
 
 test "a schedule respects every constraint" (seed: u64) {
   project = drawn.project(seed, 20)
-  plan = schedule(project) catch :unplaced(_) { return }
+  plan = schedule(project) catch :unplaced(_) | :impossible(_) { return }
   starts = starts_of(plan)
   expect plan.slots.keys() == project.tasks.map(task => task.id)
   expect plain.is_valid(project, starts)
@@ -18,7 +18,7 @@ test "a schedule respects every constraint" (seed: u64) {
 
 test "no task could start earlier, with the others left where they are" (seed: u64) {
   project = drawn.project(seed, 8)
-  plan = schedule(project) catch :unplaced(_) { return }
+  plan = schedule(project) catch :unplaced(_) | :impossible(_) { return }
   for id, slot in plan.slots {
     var starts = starts_of(plan)
     for earlier in 0..slot.start {
@@ -26,6 +26,17 @@ test "no task could start earlier, with the others left where they are" (seed: u
       expect not plain.is_valid(project, starts)
     }
   }
+}
+
+test "no schedule beats the lower bound, and none exists for an impossible project" (seed: u64) {
+  project = drawn.project(seed, 6)
+  best = plain.best_finish(project)
+  plan = schedule(project) catch failure {
+    expect failure is :unplaced(_) or (failure is :impossible(_) and best is none)
+    return
+  }
+
+  expect best is some(finish) and plan.lower_bound <= finish <= plan.finish
 }
 
 // The other tests would pass if the search always gave up.
