@@ -1,6 +1,6 @@
 // Checks a project's ids and names, and replaces them with positions in its lists.
 
-import ./engine/calendar { Calendar }
+import ./engine/calendar { Calendar, Period }
 import ./engine/model { Job, Model, Need }
 import ./engine/profile { Profile }
 import ./scheduler { Mistake, Project, Resource, Task }
@@ -17,10 +17,11 @@ pub fn model_of<Id: Key + Copy + Owned>(project: Project<Id>) -> Model fails Mis
     resource_of[resource.name] = index
   }
 
+  calendar = Calendar(project.working_time)
   Model {
     horizon: project.horizon,
-    calendar: Calendar(project.working_time),
-    capacities: project.resources.map(capacity_of),
+    calendar,
+    capacities: project.resources.map(resource => capacity_of(resource, calendar)),
     jobs: project.tasks.map(task => numbered(task, job_of, resource_of)),
   }
 }
@@ -48,8 +49,18 @@ fn numbered<Id: Key + Copy + Owned>(
   Job { duration: task.duration, predecessors, needs, calendar: Calendar(task.working_time) }
 }
 
-fn capacity_of(resource: Resource) -> Profile {
+fn capacity_of(resource: Resource, calendar: Calendar) -> Profile {
   var capacity = Profile(resource.capacity)
   for exception in resource.exceptions { capacity.set(exception.period, exception.capacity) }
+
+  // Nothing runs during the project's breaks anyway, but the lower bound is closer if it doesn't
+  // count on their capacity.
+  var break_start = 0
+  for period in calendar.periods {
+    capacity.set(Period { from: break_start, to: period.from }, 0)
+    break_start = period.to
+  }
+
+  capacity.set(Period { from: break_start, to: Int.max_value() }, 0)
   capacity
 }

@@ -93,6 +93,8 @@ pub type Obstacle<Id> =
   // Even if it shared no resources, this task would have no start that follows its predecessors
   // and suits the working time, the capacities and the horizon.
   | no_room(Id)
+  // The tasks need more of this resource, in all, than it has in working time before the horizon.
+  | overloaded(Text)
 
 // Returns a schedule that respects all of the project's constraints.
 pub fn schedule<Id: Key + Copy + Owned>(project: Project<Id>) -> Schedule<Id> fails Failure<Id> {
@@ -102,8 +104,11 @@ pub fn schedule<Id: Key + Copy + Owned>(project: Project<Id>) -> Schedule<Id> fa
     fail Failure<Id>.impossible(:cycle(cycle.jobs.map(job => tasks[job].id)))
   }
 
-  earliest = bound.earliest_starts(model, sequence) catch no_room {
-    fail Failure<Id>.impossible(:no_room(tasks[no_room.job].id))
+  lower_bound = bound.lower_bound(model, sequence) catch reason {
+    fail Failure<Id>.impossible(match reason {
+      bound.NoRoom(stuck) => :no_room(tasks[stuck.job].id)
+      bound.Overloaded(short) => :overloaded(project.resources[short.resource].name)
+    })
   }
 
   starts = serial.generate(model, sequence) catch stuck {
@@ -115,5 +120,5 @@ pub fn schedule<Id: Key + Copy + Owned>(project: Project<Id>) -> Schedule<Id> fa
     slots[task.id] = Slot { start: starts[index], end: starts[index] + task.duration }
   }
 
-  Schedule { slots, finish: model.finish(starts), lower_bound: model.finish(earliest) }
+  Schedule { slots, finish: model.finish(starts), lower_bound }
 }

@@ -104,3 +104,42 @@ test "a task that has no room, even by itself, is impossible" {
   never_working = Project { ..yard([lift("beam", 1)]), working_time: [] }
   expect schedule(never_working) fails :impossible(:no_room("beam"))
 }
+
+test "the lower bound waits for the busiest resource, and rounds up" {
+  project = yard([lift("a", 3), lift("b", 3), lift("c", 3)])
+  expect schedule(project).lower_bound == 9
+
+  two_cranes = Project { ..project, resources: [Resource { name: "crane", capacity: 2 }] }
+  plan = schedule(two_cranes)
+  expect plan.lower_bound == 5 and plan.finish == 6
+
+  with_a_break = Project { ..project, working_time: [period(0, 6), period(10, 20)] }
+  expect schedule(with_a_break).lower_bound == 13
+}
+
+test "more work than a resource can do is impossible" {
+  tasks: List<Task<Text>> = [lift("a", 3), lift("b", 3)]
+  expect schedule(yard(tasks, horizon: 6)).finish == 6
+  expect schedule(yard(tasks, horizon: 5)) fails :impossible(:overloaded("crane"))
+}
+
+test "the largest times and amounts don't overflow" {
+  most = Int.max_value()
+  huge = ["a", "b", "c", "d"].map(id => {
+    Task<Text> { id, duration: most, demands: [Demand { resource: "dam", amount: most }] }
+  })
+
+  project = Project {
+    horizon: most,
+    tasks: huge,
+    resources: [Resource { name: "dam", capacity: most }],
+  }
+
+  expect schedule(project) fails :impossible(:overloaded("dam"))
+
+  plan = schedule(Project { ..project, tasks: [huge[0]] })
+  expect plan.finish == most and plan.lower_bound == most
+
+  chain = Project { ..project, tasks: [huge[0], Task { ..huge[1], after: ["a"] }] }
+  expect schedule(chain) fails :impossible(:no_room("b"))
+}

@@ -7,9 +7,32 @@ import ./serial { earliest_fit, fits, has_room, ready_time }
 // Even with every resource to itself, this job has no start after its predecessors.
 pub data NoRoom { job: Size }
 
+// The jobs need more of this resource, in all, than it supplies within the horizon.
+pub data Overloaded { resource: Size }
+
+// No resource can supply this much, since a level and the horizon are each less than 2^63. Counting
+// no further keeps a workload within an i128, and changes no answer.
+const beyond_any_supply: i128 = 1 << 126
+
+// Returns a time that no valid schedule finishes before. It only fails if there's no such schedule.
+pub fn lower_bound(model: Model, order: [Size]) -> Time fails NoRoom | Overloaded {
+  claim every starts: List<Time>, finish: Time {
+    if model.is_valid(starts) and model.ends_by(starts, finish) { succeeds and result <= finish }
+  }
+
+  claim if fails {
+    every starts: List<Time> { not model.is_valid(starts) }
+  } by {
+    prove if model.is_valid(starts) { model.ends_by(starts, model.horizon) }
+  }
+
+  by_chains = model.finish(earliest_starts(model, order))
+  max(by_chains, time_for_workloads(model))
+}
+
 // Returns the earliest start that each job could have, if it had every resource to itself. The
 // order has to name every job, after its predecessors.
-pub fn earliest_starts(model: Model, order: [Size]) -> List<Time> fails NoRoom {
+fn earliest_starts(model: Model, order: [Size]) -> List<Time> fails NoRoom {
   claim if succeeds { result.size == model.jobs.size }
   claim every starts: List<Time> {
     if model.is_valid(starts) {
@@ -40,6 +63,64 @@ pub fn earliest_starts(model: Model, order: [Size]) -> List<Time> fails NoRoom {
 
   earliest.map(start => start else panic("the order leaves out a job"))
 }
+
+// Returns the time by which every resource could have supplied all that's asked of it.
+fn time_for_workloads(model: Model) -> Time fails Overloaded {
+  claim every starts: List<Time>, finish: Time {
+    if model.is_valid(starts) and model.ends_by(starts, finish) { succeeds and result <= finish }
+  }
+
+  work = workloads(model)
+  var latest: Time = 0
+  for resource, capacity in model.capacities {
+    invariant every starts: List<Time>, finish: Time {
+      if model.is_valid(starts) and model.ends_by(starts, finish) { latest <= finish }
+    }
+
+    found = capacity.time_to_supply(work[resource], model.horizon)
+    prove every starts: List<Time>, finish: Time {
+      if model.is_valid(starts) and model.ends_by(starts, finish) {
+        found is some(time) and time <= finish
+      }
+    } by {
+      work_is_supplied(model, starts, resource, min(finish, model.horizon))
+    }
+
+    latest = max(latest, found else fail Overloaded { resource })
+  }
+
+  latest
+}
+
+// Returns the total of duration times demand, for each resource.
+fn workloads(model: Model) -> List<i128> {
+  claim result.size == model.capacities.size
+  claim every resource, work in result { work <= workload(model.jobs, resource) }
+
+  var totals = List.filled(model.capacities.size, i128(0))
+  for index, job in model.jobs {
+    invariant totals.size == model.capacities.size
+    invariant every resource, work in totals { work <= workload(model.jobs[..index], resource) }
+
+    for at, need in job.needs {
+      invariant totals.size == model.capacities.size
+      invariant every resource, work in totals {
+        work
+          <= workload(model.jobs[..index], resource)
+            + job.duration * demand(job.needs[..at], resource)
+      }
+
+      total = totals[need.resource] + i128(job.duration) * need.amount
+      totals[need.resource] = min(total, beyond_any_supply)
+    }
+  }
+
+  totals
+}
+
+spec fn workload(jobs: [Job], resource: Int) -> Int { jobs.sum(job => work_of(job, resource)) }
+
+spec fn work_of(job: Job, resource: Int) -> Int { job.duration * demand(job.needs, resource) }
 
 spec fn is_no_later(earliest: [Time?], starts: [Time]) -> Bool {
   earliest.size == starts.size and every index, start in starts {
@@ -73,4 +154,47 @@ proof fn load_has_use(model: Model, starts: [Time], index: Size, resource: Size,
     index,
     each => model.jobs[each].use(starts.get(each), resource, time),
   )
+}
+
+// Adding up a resource's use job by job gives its workload. Adding it up time by time gives the
+// same total, and at each time it's within the capacity.
+proof fn work_is_supplied(model: Model, starts: [Time], resource: Size, end: Time) {
+  require model.is_valid(starts), model.ends_by(starts, end), resource < model.capacities.size
+  claim workload(model.jobs, resource) <= model.capacities[resource].supply(end)
+
+  first_jobs_add_up(model, starts, resource, end, model.jobs.size)
+  sum_le(
+    range_list(0, end),
+    time => load_of_first(model, starts, resource, time, model.jobs.size),
+    time => model.capacities[resource].level(time),
+  )
+}
+
+spec fn load_of_first(model: Model, starts: [Time], resource: Int, time: Int, count: Int) -> Int {
+  range_list(0, min(count, model.jobs.size))
+    .sum(index => model.jobs[index].use(starts.get(index), resource, time))
+}
+
+proof fn first_jobs_add_up(model: Model, starts: [Time], resource: Size, end: Time, count: Size) {
+  require model.ends_by(starts, end), count <= model.jobs.size
+  claim workload(model.jobs[..count], resource)
+    == range_list(0, end).sum(time => load_of_first(model, starts, resource, time, count))
+
+  if count > 0 {
+    spec last = count - 1
+    first_jobs_add_up(model, starts, resource, end, last)
+    use_adds_up(model.jobs[last], starts[last], resource, end)
+    prove every time in range_list(0, end) {
+      load_of_first(model, starts, resource, time, count)
+        == load_of_first(model, starts, resource, time, last)
+          + model.jobs[last].use(starts[last], resource, time)
+    }
+  }
+}
+
+proof fn use_adds_up(job: Job, start: Time, resource: Size, end: Time) {
+  claim range_list(0, end).sum(time => job.use(start, resource, time))
+    == min(max(end - start, 0), job.duration) * demand(job.needs, resource)
+
+  if end > 0 { use_adds_up(job, start, resource, end - 1) }
 }

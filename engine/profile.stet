@@ -53,6 +53,9 @@ pub spec fn Profile.has_room(self, start: Int, duration: Int, amount: Int) -> Bo
   every time in start..start + duration { @level(time) >= amount }
 }
 
+// The area under the profile, from 0 to `end`.
+pub spec fn Profile.supply(self, end: Int) -> Int { range_list(0, end).sum(time => @level(time)) }
+
 pub fn Profile.new(level: Amount) -> Profile {
   claim every time: Time { result.level(time) == level }
 
@@ -138,6 +141,50 @@ pub fn Profile.earliest_start(self, ready: Time, duration: Time, amount: Amount)
   }
 
   start
+}
+
+// Returns the first time by which the supply covers some work, unless that's after the horizon.
+pub fn Profile.time_to_supply(self, work: i128, horizon: Time) -> Time? {
+  claim every end: Time {
+    if end <= horizon and @supply(end) >= work { result is some(time) and time <= end }
+  }
+
+  if work <= 0 { return 0 }
+  var left = work, reached: Time = 0
+  for at, step in @steps {
+    invariant left > 0 and left == work - @supply(reached)
+    invariant reached == if at < @steps.size { min(@steps[at].from, horizon) } else { horizon }
+    invariant every end in 0..=reached { @supply(end) < work }
+
+    if reached == horizon { return none }
+    step_end = min(@steps.get(at + 1)?.from else horizon, horizon)
+    prove every end in reached..=step_end {
+      @supply(end) == @supply(reached) + step.level * (end - reached)
+    } by {
+      supply_grows_by_level(self, at, end)
+    }
+
+    supplied = i128(step.level) * (step_end - reached)
+    if supplied >= left { return reached + Int((left - 1) / step.level) + 1 }
+    left -= supplied
+    reached = step_end
+  }
+
+  none
+}
+
+proof fn supply_grows_by_level(profile: Profile, at: Size, end: Int) {
+  require at < profile.steps.size, profile.steps[at].from <= end
+  require at + 1 == profile.steps.size or end <= profile.steps[at + 1].from
+  decreases end
+
+  spec step = profile.steps[at]
+  claim profile.supply(end) == profile.supply(step.from) + step.level * (end - step.from)
+
+  if end > step.from {
+    supply_grows_by_level(profile, at, end - 1)
+    prove profile.level(end - 1) == step.level
+  }
 }
 
 // Returns the index of the step that a time is in.
