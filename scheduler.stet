@@ -10,6 +10,7 @@ import ./engine/calendar
 import ./engine/order
 import ./engine/profile
 import ./engine/serial
+import ./engine/slack
 import ./numbering
 
 // A moment or a duration: an Int that isn't negative.
@@ -66,7 +67,13 @@ pub data Schedule<Id: Key> {
   lower_bound: Time,
 }
 
-pub data Slot { start: Time, end: Time }
+pub data Slot {
+  start: Time,
+  end: Time,
+  // The task can be delayed by any time up to this, if no other task moves, without breaking a
+  // constraint or changing the finish.
+  slack: Time,
+}
 
 // Why there's no schedule.
 pub type Failure<Id> =
@@ -111,14 +118,16 @@ pub fn schedule<Id: Key + Copy + Owned>(project: Project<Id>) -> Schedule<Id> fa
     })
   }
 
-  starts = serial.generate(model, sequence) catch stuck {
+  plan = serial.generate(model, sequence) catch stuck {
     fail Failure<Id>.unplaced(tasks[stuck.job].id)
   }
 
+  slacks = slack.of_each(model, plan)
   var slots = Map<Id, Slot>()
   for index, task in tasks {
-    slots[task.id] = Slot { start: starts[index], end: starts[index] + task.duration }
+    start = plan.starts[index]
+    slots[task.id] = Slot { start, end: start + task.duration, slack: slacks[index] }
   }
 
-  Schedule { slots, finish: model.finish(starts), lower_bound }
+  Schedule { slots, finish: plan.finish, lower_bound }
 }

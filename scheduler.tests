@@ -143,3 +143,23 @@ test "the largest times and amounts don't overflow" {
   chain = Project { ..project, tasks: [huge[0], Task { ..huge[1], after: ["a"] }] }
   expect schedule(chain) fails :impossible(:no_room("b"))
 }
+
+fn slack_of(take project: Project<Text>, id: Str) -> Time? {
+  // This keeps the finish at 20, out of the way.
+  project.tasks.push(Task { id: "cure", duration: 20 })
+  (schedule(project) catch _ { return none }).slots.get(id)?.slack
+}
+
+test "slack ends at the finish, a successor, a break or a shortage" {
+  beam = lift("beam", 2)
+  expect slack_of(yard([beam]), "cure") == 0
+  expect slack_of(yard([beam]), "beam") == 18
+
+  paint = Task<Text> { id: "paint", duration: 1, after: ["beam"], working_time: [period(9, 12)] }
+  expect slack_of(yard([beam, paint]), "beam") == 7
+  expect slack_of(yard([beam, paint]), "paint") == 2
+
+  // The beam would fit after this lift too, but not at every time on the way there.
+  booked = Task { ..lift("booked", 1), working_time: [period(5, 6)] }
+  expect slack_of(yard([beam, booked]), "beam") == 3
+}

@@ -54,6 +54,15 @@ pub fn Calendar.earliest_start(self, ready: Time, duration: Time) -> Time? {
   none
 }
 
+// Returns the end of the working period that a start is in.
+pub fn Calendar.next_break(self, start: Time) -> Time {
+  proved require @allows(start, 0)
+  claim every duration: Time { @allows(start, duration) == (start + duration <= result) }
+  claim any period in @periods { period.from <= start and period.to == result }
+
+  @periods[@count_ended_before(start)].to
+}
+
 fn Calendar.count_ended_before(self, time: Time) -> Size {
   claim result <= @periods.size
   claim every i, period in @periods { (i < result) == (period.to < time) }

@@ -36,8 +36,7 @@ pub fn Model.successors(self) -> List<List<Size>> {
 // Returns the time at which the last job ends.
 pub fn Model.finish(self, starts: [Time]) -> Time {
   require starts.size == @jobs.size
-  claim @ends_by(starts, result)
-  claim result == 0 or any index, job in @jobs { starts[index] + job.duration == result }
+  claim @finishes_at(starts, result)
 
   var finish = 0
   for index, job in @jobs { finish = max(finish, starts[index] + job.duration) }
@@ -59,6 +58,11 @@ pub spec fn Model.is_valid(self, starts: [Time]) -> Bool {
 
 pub spec fn Model.ends_by(self, starts: [Time], time: Int) -> Bool {
   starts.size == @jobs.size and every index, job in @jobs { starts[index] + job.duration <= time }
+}
+
+pub spec fn Model.finishes_at(self, starts: [Time], time: Int) -> Bool {
+  @ends_by(starts, time)
+    and (time == 0 or any index, job in @jobs { starts[index] + job.duration == time })
 }
 
 pub spec fn Model.is_in_working_time(self, job: Job, start: Int) -> Bool {

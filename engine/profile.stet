@@ -143,6 +143,24 @@ pub fn Profile.earliest_start(self, ready: Time, duration: Time, amount: Amount)
   start
 }
 
+// Returns the first time in a period when the level is below an amount, or else the period's end.
+pub fn Profile.next_shortage(self, period: Period, amount: Amount) -> Time {
+  claim period.from <= result <= period.to
+  claim @has_room(period.from, result - period.from, amount)
+
+  var reached = period.from
+  for at in @find(period.from)..@steps.size {
+    invariant period.from <= reached <= period.to
+    invariant reached == period.to or covers(@steps, at, reached)
+    invariant @has_room(period.from, reached - period.from, amount)
+
+    if reached == period.to or @steps[at].level < amount { break }
+    reached = min(@steps.get(at + 1)?.from else period.to, period.to)
+  }
+
+  reached
+}
+
 // Returns the first time by which the supply covers some work, unless that's after the horizon.
 pub fn Profile.time_to_supply(self, work: i128, horizon: Time) -> Time? {
   claim every end: Time {

@@ -7,10 +7,24 @@ import ./profile { Profile }
 // There was nowhere left to put this job.
 pub data Stuck { job: Size }
 
+// A schedule, and what it leaves free of each resource.
+pub data Plan { starts: List<Time>, finish: Time, free: List<Profile> }
+
+pub spec fn Plan.is_sound(self, model: Model) -> Bool {
+  model.is_valid(@starts)
+    and model.finishes_at(@starts, @finish)
+    and @free.size == model.capacities.size
+    and every resource, capacity in model.capacities {
+      every time: Time {
+        @free[resource].level(time) == capacity.level(time) - model.load(@starts, resource, time)
+      }
+    }
+}
+
 // Starts each job as early as the jobs before it allow. The order has to name every job once, after
 // its predecessors.
-pub fn generate(model: Model, order: [Size]) -> List<Time> fails Stuck {
-  claim if succeeds { model.is_valid(result) }
+pub fn generate(model: Model, order: [Size]) -> Plan fails Stuck {
+  claim if succeeds { result.is_sound(model) }
 
   var placed = List<Time?>.filled(model.jobs.size, none), free = copy model.capacities
   for index in order {
@@ -29,7 +43,7 @@ pub fn generate(model: Model, order: [Size]) -> List<Time> fails Stuck {
 
   starts = placed.map(start => start else panic("the order leaves out a job"))
   proof loads_agree(model, placed, starts)
-  starts
+  Plan { starts, finish: model.finish(starts), free }
 }
 
 // Returns the time at which the last of a job's predecessors ends.
@@ -93,7 +107,7 @@ pub fn earliest_fit(model: Model, free: [Profile], job: Job, ready: Time) -> Tim
 }
 
 // Takes what a job needs out of what's free.
-pub fn reserve(edit free: List<Profile>, job: Job, start: Time) {
+fn reserve(edit free: List<Profile>, job: Job, start: Time) {
   proved require has_room(free, job.needs, start, job.duration)
   proved require every j, need in job.needs {
     every i in 0..j { job.needs[i].resource != need.resource }

@@ -39,6 +39,28 @@ test "no schedule beats the lower bound, and none exists for an impossible proje
   expect best is some(finish) and plan.lower_bound <= finish <= plan.finish
 }
 
+test "a task can be delayed by up to its slack, and no further" (seed: u64) {
+  project = drawn.project(seed, 10)
+  plan = schedule(project) catch :unplaced(_) | :impossible(_) { return }
+  for id, slot in plan.slots {
+    var starts = starts_of(plan)
+    for delay in 0..=slot.slack {
+      starts[id] = slot.start + delay
+      expect plain.is_valid(project, starts) and plain.finish(project, starts) == plan.finish
+    }
+
+    // Further means across the next unit of time. A milestone could jump a break of one unit, but
+    // its slack ends where the break begins.
+    time = slot.end + slot.slack
+    is_break = [project.working_time, project.tasks[id].working_time].any(periods => {
+      not periods.any(period => period.from <= time < period.to)
+    })
+
+    starts[id] += 1
+    expect is_break or time == plan.finish or not plain.is_valid(project, starts)
+  }
+}
+
 // The other tests would pass if the search always gave up.
 test "most small projects that have a schedule are given one" {
   var possible = 0, scheduled = 0
