@@ -7,6 +7,7 @@ pub module
 
 import ./engine/bound
 import ./engine/calendar
+import ./engine/improve
 import ./engine/order
 import ./engine/profile
 import ./engine/serial
@@ -58,6 +59,12 @@ pub data Resource {
 
 pub data Exception { period: Period, capacity: Amount }
 
+// How hard to search. The same project and effort always give the same answer.
+pub data Effort {
+  // The most pairs of backward and forward passes to make. With 0, nothing is improved.
+  rounds: Size = 10,
+}
+
 pub data Schedule<Id: Key> {
   // Each task's slot, in the order of the project's tasks.
   slots: Map<Id, Slot>,
@@ -104,7 +111,10 @@ pub type Obstacle<Id> =
   | overloaded(Text)
 
 // Returns a schedule that respects all of the project's constraints.
-pub fn schedule<Id: Key + Copy + Owned>(project: Project<Id>) -> Schedule<Id> fails Failure<Id> {
+pub fn schedule<Id: Key + Copy + Owned>(
+  project: Project<Id>,
+  effort: Effort = Effort {},
+) -> Schedule<Id> fails Failure<Id> {
   model = numbering.model_of(project) catch mistake { fail Failure<Id>.invalid(mistake) }
   tasks = project.tasks
   sequence = order.by_precedence(model) catch cycle {
@@ -118,10 +128,11 @@ pub fn schedule<Id: Key + Copy + Owned>(project: Project<Id>) -> Schedule<Id> fa
     })
   }
 
-  plan = serial.generate(model, sequence) catch stuck {
+  first = serial.generate(model, sequence) catch stuck {
     fail Failure<Id>.unplaced(tasks[stuck.job].id)
   }
 
+  plan = improve.shorten(model, first, lower_bound, effort.rounds)
   slacks = slack.of_each(model, plan)
   var slots = Map<Id, Slot>()
   for index, task in tasks {

@@ -63,6 +63,12 @@ pub fn Calendar.next_break(self, start: Time) -> Time {
   @periods[@count_ended_before(start)].to
 }
 
+// Returns the calendar as it looks when time runs backward from `end`.
+pub fn Calendar.mirrored(self, end: Time) -> Calendar {
+  begun = @periods.filter(period => period.from <= end)
+  Calendar(begun.map(period => Period { from: end - min(period.to, end), to: end - period.from }))
+}
+
 fn Calendar.count_ended_before(self, time: Time) -> Size {
   claim result <= @periods.size
   claim every i, period in @periods { (i < result) == (period.to < time) }

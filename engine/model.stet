@@ -33,6 +33,20 @@ pub fn Model.successors(self) -> List<List<Size>> {
   successors
 }
 
+// Returns the model as it looks when time runs backward from `end`. Starting a job as early as
+// possible there means ending it as late as possible here.
+pub fn Model.mirrored(self, end: Time) -> Model {
+  var jobs = List<Job>()
+  for index, successors in take @successors() {
+    job = @jobs[index]
+    calendar = job.calendar.mirrored(end)
+    jobs.push(Job { duration: job.duration, predecessors: successors, needs: job.needs, calendar })
+  }
+
+  capacities = @capacities.map(capacity => capacity.mirrored(end))
+  Model { horizon: end, calendar: @calendar.mirrored(end), capacities, jobs }
+}
+
 // Returns the time at which the last job ends.
 pub fn Model.finish(self, starts: [Time]) -> Time {
   require starts.size == @jobs.size

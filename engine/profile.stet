@@ -205,6 +205,18 @@ proof fn supply_grows_by_level(profile: Profile, at: Size, end: Int) {
   }
 }
 
+// Returns the profile as it looks when time runs backward from `end`, with nothing after that.
+pub fn Profile.mirrored(self, end: Time) -> Profile {
+  var mirror = Profile(0), reached = 0
+  for step in reverse @steps {
+    if step.from >= end { continue }
+    mirror.set(Period { from: reached, to: end - step.from }, step.level)
+    reached = end - step.from
+  }
+
+  mirror
+}
+
 // Returns the index of the step that a time is in.
 fn Profile.find(self, time: Time) -> Size {
   claim covers(@steps, result, time)

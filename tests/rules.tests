@@ -1,6 +1,6 @@
 // Tries the rules of NOTES.md on drawn projects, through the public interface.
 
-import scheduler { Schedule, Time, schedule }
+import scheduler { Effort, Schedule, Time, schedule }
 import ./drawn
 import ./plain
 
@@ -58,6 +58,16 @@ test "a task can be delayed by up to its slack, and no further" (seed: u64) {
 
     starts[id] += 1
     expect is_break or time == plan.finish or not plain.is_valid(project, starts)
+  }
+}
+
+test "more improvement never finishes later" (seed: u64) {
+  project = drawn.project(seed, 30)
+  var last = schedule(project, Effort { rounds: 0 }) catch :unplaced(_) | :impossible(_) { return }
+  for rounds in 1..4 {
+    plan = schedule(project, Effort { rounds })
+    expect plan.finish <= last.finish and plain.is_valid(project, starts_of(plan))
+    last = plan
   }
 }
 
