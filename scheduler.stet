@@ -5,13 +5,12 @@
 
 pub module
 
-import ./engine/bound
+import ./engine/bound { NoRoom, Overloaded }
 import ./engine/calendar
-import ./engine/improve
-import ./engine/order
+import ./engine/order { Cycle }
 import ./engine/profile
-import ./engine/serial
-import ./engine/slack
+import ./engine/search
+import ./engine/serial { Stuck }
 import ./numbering
 
 // A moment or a duration: an Int that isn't negative.
@@ -110,35 +109,42 @@ pub type Obstacle<Id> =
   // The tasks need more of this resource, in all, than it has in working time before the horizon.
   | overloaded(Text)
 
-// Returns a schedule that respects all of the project's constraints.
+// Returns a schedule that respects all of the project's constraints. Of the tasks whose
+// predecessors have been placed, the one that can least afford to wait is placed next.
 pub fn schedule<Id: Key + Copy + Owned>(
   project: Project<Id>,
   effort: Effort = Effort {},
 ) -> Schedule<Id> fails Failure<Id> {
-  model = numbering.model_of(project) catch mistake { fail Failure<Id>.invalid(mistake) }
+  schedule_by(project, _ => 0, effort)
+}
+
+// Like `schedule`, but the task with the highest priority is placed next, and only ties go to the
+// one that can least afford to wait. `priority` is called once for each task. Improvement may then
+// reorder tasks, but only if that makes the project finish sooner.
+pub fn schedule_by<Id: Key + Copy + Owned>(
+  project: Project<Id>,
+  priority: fn(Task<Id>) -> Int,
+  effort: Effort = Effort {},
+) -> Schedule<Id> fails Failure<Id> {
   tasks = project.tasks
-  sequence = order.by_precedence(model) catch cycle {
-    fail Failure<Id>.impossible(:cycle(cycle.jobs.map(job => tasks[job].id)))
+  model = numbering.model_of(project) catch mistake { fail Failure<Id>.invalid(mistake) }
+  solution = search.solve(model, tasks.map(priority), effort.rounds) catch reason {
+    failure: Failure<Id> = match reason {
+      Cycle(cycle) => :impossible(:cycle(cycle.jobs.map(job => tasks[job].id)))
+      NoRoom(no_room) => :impossible(:no_room(tasks[no_room.job].id))
+      Overloaded(overloaded) =>
+        :impossible(:overloaded(project.resources[overloaded.resource].name))
+      Stuck(stuck) => :unplaced(tasks[stuck.job].id)
+    }
+
+    fail failure
   }
 
-  lower_bound = bound.lower_bound(model, sequence) catch reason {
-    fail Failure<Id>.impossible(match reason {
-      bound.NoRoom(stuck) => :no_room(tasks[stuck.job].id)
-      bound.Overloaded(short) => :overloaded(project.resources[short.resource].name)
-    })
-  }
-
-  first = serial.generate(model, sequence) catch stuck {
-    fail Failure<Id>.unplaced(tasks[stuck.job].id)
-  }
-
-  plan = improve.shorten(model, first, lower_bound, effort.rounds)
-  slacks = slack.of_each(model, plan)
   var slots = Map<Id, Slot>()
   for index, task in tasks {
-    start = plan.starts[index]
-    slots[task.id] = Slot { start, end: start + task.duration, slack: slacks[index] }
+    start = solution.starts[index]
+    slots[task.id] = Slot { start, end: start + task.duration, slack: solution.slacks[index] }
   }
 
-  Schedule { slots, finish: plan.finish, lower_bound }
+  Schedule { slots, finish: solution.finish, lower_bound: solution.lower_bound }
 }

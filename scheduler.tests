@@ -163,3 +163,30 @@ test "slack ends at the finish, a successor, a break or a shortage" {
   booked = Task { ..lift("booked", 1), working_time: [period(5, 6)] }
   expect slack_of(yard([beam, booked]), "beam") == 3
 }
+
+test "by default, a task with a long chain or a deadline ahead of it goes first" {
+  dry = Task<Text> { id: "dry", duration: 5, after: ["pour"] }
+  chained = yard([lift("sign", 1), lift("pour", 1), dry])
+  expect starts_of(schedule(chained, Effort { rounds: 0 })) == [1, 0, 1]
+
+  due = yard([lift("long", 5), Task { ..lift("due", 1), working_time: [period(0, 20)] }])
+  expect starts_of(schedule(due, Effort { rounds: 0 })) == [1, 0]
+}
+
+test "the highest priority goes first, and a full tie goes to the task that's listed first" {
+  project = yard([lift("a", 1), lift("b", 1), lift("c", 1), lift("d", 1)])
+  ranks = Map<Text, Int>.of_pairs([("a", Int.min_value()), ("d", Int.max_value())])
+  expect starts_of(schedule_by(project, task => ranks.get(task.id) else 0)) == [3, 1, 2, 0]
+}
+
+test "a priority doesn't put a task ahead of its predecessor" {
+  project = yard([lift("a", 1), lift("b", 1, ["a"])])
+  expect starts_of(schedule_by(project, task => task.after.size)) == [0, 1]
+}
+
+test "improvement overrides a priority that would delay the finish" {
+  dry = Task<Text> { id: "dry", duration: 5, after: ["pour"] }
+  project = yard([lift("sign", 3), lift("pour", 1), dry])
+  expect schedule_by(project, task => task.duration, Effort { rounds: 0 }).finish == 9
+  expect schedule_by(project, task => task.duration).finish == 6
+}

@@ -32,7 +32,7 @@ pub fn lower_bound(model: Model, order: [Size]) -> Time fails NoRoom | Overloade
 
 // Returns the earliest start that each job could have, if it had every resource to itself. The
 // order has to name every job, after its predecessors.
-fn earliest_starts(model: Model, order: [Size]) -> List<Time> fails NoRoom {
+pub fn earliest_starts(model: Model, order: [Size]) -> List<Time> fails NoRoom {
   claim if succeeds { result.size == model.jobs.size }
   claim every starts: List<Time> {
     if model.is_valid(starts) {

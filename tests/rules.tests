@@ -1,6 +1,6 @@
 // Tries the rules of NOTES.md on drawn projects, through the public interface.
 
-import scheduler { Effort, Schedule, Time, schedule }
+import scheduler { Effort, Schedule, Time, schedule, schedule_by }
 import ./drawn
 import ./plain
 
@@ -69,6 +69,15 @@ test "more improvement never finishes later" (seed: u64) {
     expect plan.finish <= last.finish and plain.is_valid(project, starts_of(plan))
     last = plan
   }
+}
+
+test "any priorities give a valid schedule" (seed: u64, priorities: [Int; 12]) {
+  project = drawn.project(seed, 12)
+  plan = schedule_by(project, task => priorities[task.id]) catch :unplaced(_) | :impossible(_) {
+    return
+  }
+
+  expect plain.is_valid(project, starts_of(plan))
 }
 
 // The other tests would pass if the search always gave up.

@@ -1,0 +1,64 @@
+// Puts the engine's steps together, and claims what SPEC.md promises of the whole.
+
+import ./bound { NoRoom, Overloaded }
+import ./calendar { Time }
+import ./improve
+import ./model { Model }
+import ./order { Cycle }
+import ./serial { Stuck }
+import ./slack
+
+pub data Solution { starts: List<Time>, slacks: List<Time>, finish: Time, lower_bound: Time }
+
+// Each job has a priority, and a higher one is placed sooner.
+pub fn solve(model: Model, priorities: [Int], rounds: Size) -> Solution
+    fails Cycle | NoRoom | Overloaded | Stuck {
+  require priorities.size == model.jobs.size
+  claim if succeeds { model.is_valid(result.starts) }
+  claim if succeeds { model.finishes_at(result.starts, result.finish) }
+  claim if succeeds {
+    result.slacks.size == model.jobs.size and every index, each in result.slacks {
+      slack.can_slip(model, result.starts, result.finish, index, each)
+    }
+  }
+
+  claim every other: List<Time>, finish: Time {
+    if succeeds and model.is_valid(other) and model.ends_by(other, finish) {
+      result.lower_bound <= finish
+    }
+  }
+
+  claim if (fails NoRoom(_)) or (fails Overloaded(_)) {
+    every other: List<Time> { not model.is_valid(other) }
+  }
+
+  by_precedence = order.by_precedence(model)
+  lower_bound = bound.lower_bound(model, by_precedence)
+  latest = latest_starts(model, by_precedence)
+
+  // The ~ reverses the order of Ints, and unlike a minus it can't overflow.
+  first = serial.generate(model, order.by_key(model, index => (~priorities[index], latest[index])))
+  plan = improve.shorten(model, first, lower_bound, rounds)
+  Solution {
+    starts: plan.starts,
+    slacks: slack.of_each(model, plan),
+    finish: plan.finish,
+    lower_bound,
+  }
+}
+
+// Returns the latest start that each job could have, if it had every resource to itself. That's
+// early for a job with a long chain or a near deadline ahead of it, which makes it a good default
+// priority.
+fn latest_starts(model: Model, by_precedence: [Size]) -> List<Time> {
+  from_horizon = bound.earliest_starts(
+    model.mirrored(model.horizon),
+    by_precedence.reversed(),
+  ) catch _ {
+    panic("jobs that have room going forward have room going backward")
+  }
+
+  List.filled_by(model.jobs.size, index => {
+    model.horizon - from_horizon[index] - model.jobs[index].duration
+  })
+}
