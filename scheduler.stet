@@ -60,6 +60,8 @@ pub data Exception { period: Period, capacity: Amount }
 
 // How hard to search. The same project and effort always give the same answer.
 pub data Effort {
+  // The most times to start over when a task can't be placed, with that task moved to the front.
+  retries: Size = 50,
   // The most pairs of backward and forward passes to make. With 0, nothing is improved.
   rounds: Size = 10,
 }
@@ -119,8 +121,8 @@ pub fn schedule<Id: Key + Copy + Owned>(
 }
 
 // Like `schedule`, but the task with the highest priority is placed next, and only ties go to the
-// one that can least afford to wait. `priority` is called once for each task. Improvement may then
-// reorder tasks, but only if that makes the project finish sooner.
+// one that can least afford to wait. `priority` is called once for each task. A retry may override
+// it to place every task, and so may improvement, to finish sooner.
 pub fn schedule_by<Id: Key + Copy + Owned>(
   project: Project<Id>,
   priority: fn(Task<Id>) -> Int,
@@ -128,7 +130,7 @@ pub fn schedule_by<Id: Key + Copy + Owned>(
 ) -> Schedule<Id> fails Failure<Id> {
   tasks = project.tasks
   model = numbering.model_of(project) catch mistake { fail Failure<Id>.invalid(mistake) }
-  solution = search.solve(model, tasks.map(priority), effort.rounds) catch reason {
+  solution = search.solve(model, tasks.map(priority), effort.retries, effort.rounds) catch reason {
     failure: Failure<Id> = match reason {
       Cycle(cycle) => :impossible(:cycle(cycle.jobs.map(job => tasks[job].id)))
       NoRoom(no_room) => :impossible(:no_room(tasks[no_room.job].id))

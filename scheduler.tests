@@ -190,3 +190,9 @@ test "improvement overrides a priority that would delay the finish" {
   expect schedule_by(project, task => task.duration, Effort { rounds: 0 }).finish == 9
   expect schedule_by(project, task => task.duration).finish == 6
 }
+
+test "a task that was crowded out goes first on a retry" {
+  project = yard([lift("long", 5), Task { ..lift("due", 1), working_time: [period(0, 3)] }])
+  expect schedule_by(project, task => task.duration, Effort { retries: 0 }) fails :unplaced("due")
+  expect starts_of(schedule_by(project, task => task.duration, Effort { retries: 1 })) == [1, 0]
+}

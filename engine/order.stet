@@ -44,4 +44,16 @@ pub fn by_key<K: Ordered>(model: Model, key: fn(Size) -> K) -> List<Size> {
   order
 }
 
+// Moves a job to the front of an order, behind only the jobs that it has to wait for.
+pub fn promoted(model: Model, order: [Size], job: Size) -> List<Size> {
+  var is_promoted = List.filled(model.jobs.size, false)
+  is_promoted[job] = true
+  for index in reverse order {
+    if not is_promoted[index] { continue }
+    for before in model.jobs[index].predecessors { is_promoted[before] = true }
+  }
+
+  order.filter(index => is_promoted[index]) + order.filter(index => not is_promoted[index])
+}
+
 fn is_less(a: Size, b: Size) -> Bool { a < b }

@@ -17,3 +17,8 @@ test "a cycle is reported in the order of its precedences, without the jobs that
   expect by_precedence(model) fails Cycle { jobs: [2, 3, 1] }
   expect by_precedence(with_crew_of_two([job(1, 1, [0])])) fails Cycle { jobs: [0] }
 }
+
+test "a promoted job takes all that it waits for with it" {
+  model = with_crew_of_two([job(1, 1), job(1, 1), job(1, 1, [1]), job(1, 1), job(1, 1, [2])])
+  expect promoted(model, [0, 1, 2, 3, 4], 4) == [1, 2, 4, 0, 3]
+}

@@ -5,13 +5,13 @@ import ./calendar { Time }
 import ./improve
 import ./model { Model }
 import ./order { Cycle }
-import ./serial { Stuck }
+import ./serial { Plan, Stuck }
 import ./slack
 
 pub data Solution { starts: List<Time>, slacks: List<Time>, finish: Time, lower_bound: Time }
 
 // Each job has a priority, and a higher one is placed sooner.
-pub fn solve(model: Model, priorities: [Int], rounds: Size) -> Solution
+pub fn solve(model: Model, priorities: [Int], retries: Size, rounds: Size) -> Solution
     fails Cycle | NoRoom | Overloaded | Stuck {
   require priorities.size == model.jobs.size
   claim if succeeds { model.is_valid(result.starts) }
@@ -37,7 +37,8 @@ pub fn solve(model: Model, priorities: [Int], rounds: Size) -> Solution
   latest = latest_starts(model, by_precedence)
 
   // The ~ reverses the order of Ints, and unlike a minus it can't overflow.
-  first = serial.generate(model, order.by_key(model, index => (~priorities[index], latest[index])))
+  by_priority = order.by_key(model, index => (~priorities[index], latest[index]))
+  first = first_plan(model, by_priority, retries)
   plan = improve.shorten(model, first, lower_bound, rounds)
   Solution {
     starts: plan.starts,
@@ -45,6 +46,22 @@ pub fn solve(model: Model, priorities: [Int], rounds: Size) -> Solution
     finish: plan.finish,
     lower_bound,
   }
+}
+
+// Each time that a job is crowded out, this starts over with that job at the front.
+fn first_plan(model: Model, take sequence: List<Size>, retries: Size) -> Plan fails Stuck {
+  claim if succeeds { result.is_sound(model) }
+
+  for _ in 0..retries {
+    plan = serial.generate(model, sequence) catch stuck {
+      sequence = order.promoted(model, sequence, stuck.job)
+      continue
+    }
+
+    return plan
+  }
+
+  serial.generate(model, sequence)
 }
 
 // Returns the latest start that each job could have, if it had every resource to itself. That's

@@ -91,5 +91,5 @@ test "most small projects that have a schedule are given one" {
     scheduled += 1
   }
 
-  expect possible >= 500 and scheduled * 10 >= possible * 9
+  expect possible >= 500 and scheduled * 100 >= possible * 99
 }
