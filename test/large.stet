@@ -1,0 +1,108 @@
+// Schedules large projects of several shapes, checks each answer and prints how long it took. An
+// argument sets the number of tasks.
+
+import random
+import scheduler { Demand, Exception, Period, Project, Resource, Schedule, Task, schedule }
+
+const hour = 3600
+const day = 24 * hour
+
+// The tasks share eight resources. Each waits for `links` of the 200 tasks before it.
+fn network(count: Size, links: Size) -> Project<Int> {
+  var rng = random.new(1)
+  resources = List.filled_by(8, index => Resource { name: "r{index}", capacity: 10 })
+  var tasks = List<Task<Int>>()
+  for id in 0..count {
+    after = List.filled_by(min(id, links), _ => id - 1 - rng.below(min(id, 200)))
+    first = rng.below(8)
+    demands = List.filled_by(3, at => {
+      Demand { resource: "r{(first + at) % 8}", amount: 1 + rng.below(6) }
+    })
+
+    tasks.push(Task { id, duration: 1 + rng.below(3 * hour), after, demands })
+  }
+
+  Project { horizon: count * day, tasks, resources }
+}
+
+// Work is from 8 to 17, and each resource is down to 6 for an hour on every eighth day.
+fn with_shifts(take project: Project<Int>) -> Project<Int> {
+  days = project.horizon / day
+  project.working_time = List.filled_by(days, at => hours(at, 8, 17))
+  for at in 0..days {
+    project.resources[at % 8].exceptions.push(Exception { period: hours(at, 12, 13), capacity: 6 })
+  }
+
+  project
+}
+
+fn hours(date: Size, from: Size, to: Size) -> Period {
+  Period { from: date * day + from * hour, to: date * day + to * hour }
+}
+
+fn chain(count: Size) -> Project<Int> {
+  var project = network(count, 0)
+  for id in 1..count { project.tasks[id].after.push(id - 1) }
+  project
+}
+
+fn is_valid(project: Project<Int>, plan: Schedule<Int>) -> Bool {
+  slots = plan.slots.values()
+  periods = project.working_time
+  for task in project.tasks {
+    slot = slots[task.id]
+    shift = periods[periods.partition_point(period => period.to < slot.end)]
+    if slot.start < shift.from or slot.end + slot.slack > min(shift.to, plan.finish) {
+      return false
+    }
+
+    if task.after.any(before => slots[before].end + slots[before].slack > slot.start) {
+      return false
+    }
+  }
+
+  plan.lower_bound <= plan.finish <= project.horizon
+    and project.resources.all(resource => is_within_capacity(project, slots, resource))
+}
+
+fn is_within_capacity(project: Project<Int>, slots: [scheduler.Slot], resource: Resource) -> Bool {
+  var changes = List<(Int, Int)>()
+  for exception in resource.exceptions {
+    lost = resource.capacity - exception.capacity
+    changes.extend([(exception.period.from, lost), (exception.period.to, -lost)])
+  }
+
+  for task in project.tasks {
+    demand = task.demands.first_where(each => each.resource == resource.name) else continue
+    changes.extend([(slots[task.id].start, demand.amount), (slots[task.id].end, -demand.amount)])
+  }
+
+  var used = 0
+  for (_, change) in changes.sorted() {
+    used += change
+    if used > resource.capacity { return false }
+  }
+
+  true
+}
+
+fn run(name: Str, project: Project<Int>) {
+  began = Clock.monotonic()
+  plan = schedule(project)
+  took = Clock.monotonic() - began
+  Console.print("{name}: finish {plan.finish}, lower bound {plan.lower_bound}, in {took}")
+  if not is_valid(project, plan) { panic("the schedule breaks a constraint") }
+}
+
+fn main() {
+  count = match Env.args() {
+    [number] => number.to_int() else panic("the argument should be a number of tasks")
+    else => 5000
+  }
+
+  run("chain", chain(count))
+  run("network", network(count, 2))
+  run("network with shifts", with_shifts(network(count, 2)))
+  run("independent tasks", network(count, 0))
+  run("independent tasks with shifts", with_shifts(network(count, 0)))
+}
