@@ -57,6 +57,28 @@ pub fn finish(project: Project<Int>, starts: [Time]) -> Time {
   last
 }
 
+// Returns the total duration of the longest chain that ends with a task.
+pub fn chain_length(project: Project<Int>, id: Int) -> Int {
+  task = project.tasks[id]
+  task.duration + (task.after.map(before => chain_length(project, before)).max() else 0)
+}
+
+// Whether a resource has had enough capacity, by some time, for all that the tasks ask of it.
+pub fn covers_workload(project: Project<Int>, resource: Resource, end: Time) -> Bool {
+  var left = 0
+  for task in project.tasks {
+    for demand in task.demands {
+      if demand.resource == resource.name { left += task.duration * demand.amount }
+    }
+  }
+
+  for time in 0..end {
+    if is_working(project.working_time, time, 1) { left -= capacity(resource, time) }
+  }
+
+  left <= 0
+}
+
 // Returns the earliest finish of any valid schedule, or none if there's no such schedule.
 pub fn best_finish(project: Project<Int>) -> Time? {
   var best: Time? = none, starts = List<Time>()

@@ -1,6 +1,6 @@
 // Tries the rules of NOTES.md on drawn projects, through the public interface.
 
-import scheduler { Effort, Schedule, Time, schedule, schedule_by }
+import scheduler { Effort, Period, Project, Schedule, Time, schedule, schedule_by }
 import ./drawn
 import ./plain
 
@@ -78,6 +78,64 @@ test "any priorities give a valid schedule" (seed: u64, priorities: [Int; 12]) {
   }
 
   expect plain.is_valid(project, starts_of(plan))
+}
+
+// A bound of 0 would be true, but of no use.
+test "the lower bound allows for every chain and every workload" (seed: u64) {
+  project = drawn.project(seed, 12)
+  plan = schedule(project) catch :unplaced(_) | :impossible(_) { return }
+  for task in project.tasks {
+    expect plan.lower_bound >= plain.chain_length(project, task.id)
+  }
+
+  for resource in project.resources {
+    expect plain.covers_workload(project, resource, plan.lower_bound)
+  }
+}
+
+type Position = Int where 0 <= it < 6
+
+test "a cycle is reported exactly when there is one" (links: List<(Position, Position)>) {
+  var project = Project<Int> { horizon: 6, tasks: [] }
+  for id in 0..6 { project.tasks.push(scheduler.Task { id, duration: 1 }) }
+  for (before, id) in links { project.tasks[id].after.push(before) }
+
+  plan = schedule(project) catch :impossible(:cycle(ids)) {
+    expect not ids.is_empty()
+    for at, id in ids { expect links.has((id, ids[(at + 1) % ids.size])) }
+    return
+  }
+
+  expect plain.is_valid(project, starts_of(plan))
+}
+
+// This takes the drawn times close to the largest Int.
+const scale = 100_000_000_000_000_000
+
+fn scaled(period: Period) -> Period {
+  if period == scheduler.always[0] { return period }
+  Period { from: period.from * scale, to: period.to * scale }
+}
+
+test "a finer unit of time gives the same schedule" (seed: u64) {
+  project = drawn.project(seed, 10)
+  plan = schedule(project) catch :unplaced(_) | :impossible(_) { return }
+
+  var fine = copy project
+  fine.horizon *= scale
+  fine.working_time = fine.working_time.map(scaled)
+  for edit task in fine.tasks {
+    task.duration *= scale
+    task.working_time = task.working_time.map(scaled)
+  }
+
+  for edit resource in fine.resources {
+    for edit exception in resource.exceptions { exception.period = scaled(exception.period) }
+  }
+
+  for id, slot in schedule(fine).slots {
+    expect slot.start == plan.slots[id].start * scale and slot.slack == plan.slots[id].slack * scale
+  }
 }
 
 // The other tests would pass if the search always gave up.
