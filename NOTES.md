@@ -11,3 +11,12 @@
 4. If I delay one task by no more than its slack, and move nothing else, nothing breaks and the finishing time stays the same.
 5. I'm only told that my project is impossible if it is. A search that merely gave up says so.
 6. Serial generation starts each task as early as the tasks placed before it allow.
+
+## Other rules
+- The same project, priorities and effort always give the same answer. Tasks that tie on priority and on latest start are placed in the order that they're listed.
+- Working periods that touch or overlap are one period, so a task may run across them.
+- A task that takes no time uses no resources, whatever it demands. Its slack ends where its working period does.
+- A predecessor that's listed twice counts once.
+- Improvement stops at the first round that gains nothing, and keeps the schedule from before that round.
+- A project with no tasks finishes at 0.
+- Only one failure is reported. Mistakes come first, then a cycle, a task with no room and an overloaded resource.
