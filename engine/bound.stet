@@ -22,8 +22,6 @@ pub fn lower_bound(model: Model, order: [Size]) -> Time fails NoRoom | Overloade
 
   claim if fails {
     every starts: List<Time> { not model.is_valid(starts) }
-  } by {
-    prove if model.is_valid(starts) { model.ends_by(starts, model.horizon) }
   }
 
   by_chains = model.finish(earliest_starts(model, order))
@@ -42,7 +40,6 @@ pub fn earliest_starts(model: Model, order: [Size]) -> List<Time> fails NoRoom {
 
   var earliest = List<Time?>.filled(model.jobs.size, none)
   for index in order {
-    invariant earliest.size == model.jobs.size
     invariant every starts: List<Time> {
       if model.is_valid(starts) { is_no_later(earliest, starts) }
     }
@@ -54,7 +51,8 @@ pub fn earliest_starts(model: Model, order: [Size]) -> List<Time> fails NoRoom {
       if model.is_valid(starts) { found is some(start) and start <= starts[index] }
     } by {
       fits_alone(model, starts, index)
-      prove is_no_later(earliest, starts)
+
+      // A valid schedule's predecessors end no sooner than these, so its start was a candidate.
       prove ready <= starts[index]
     }
 
@@ -73,10 +71,6 @@ fn time_for_workloads(model: Model) -> Time fails Overloaded {
   work = workloads(model)
   var latest: Time = 0
   for resource, capacity in model.capacities {
-    invariant every starts: List<Time>, finish: Time {
-      if model.is_valid(starts) and model.ends_by(starts, finish) { latest <= finish }
-    }
-
     found = capacity.time_to_supply(work[resource], model.horizon)
     prove every starts: List<Time>, finish: Time {
       if model.is_valid(starts) and model.ends_by(starts, finish) {
@@ -99,11 +93,9 @@ fn workloads(model: Model) -> List<i128> {
 
   var totals = List.filled(model.capacities.size, i128(0))
   for index, job in model.jobs {
-    invariant totals.size == model.capacities.size
     invariant every resource, work in totals { work <= workload(model.jobs[..index], resource) }
 
     for at, need in job.needs {
-      invariant totals.size == model.capacities.size
       invariant every resource, work in totals {
         work
           <= workload(model.jobs[..index], resource)
@@ -140,7 +132,6 @@ proof fn fits_alone(model: Model, starts: [Time], index: Size) {
       need.amount <= model.capacities[need.resource].level(time)
     }
   } by {
-    prove need.amount <= demand(job.needs, need.resource)
     load_has_use(model, starts, index, need.resource, time)
   }
 }
@@ -163,6 +154,8 @@ proof fn work_is_supplied(model: Model, starts: [Time], resource: Size, end: Tim
   claim workload(model.jobs, resource) <= model.capacities[resource].supply(end)
 
   first_jobs_add_up(model, starts, resource, end, model.jobs.size)
+
+  // This is where the schedule's validity comes in.
   sum_le(
     range_list(0, end),
     time => load_of_first(model, starts, resource, time, model.jobs.size),

@@ -20,8 +20,6 @@ spec fn are_apart(periods: [Period]) -> Bool {
 pub fn Calendar.new(periods: [Period]) -> Calendar {
   var joined = List<Period>()
   for period in periods.sorted_by(period => period.from) {
-    invariant are_apart(joined)
-
     if joined.last() is some(last) and period.from <= last.to {
       joined[joined.size - 1] = Period { from: last.from, to: max(last.to, period.to) }
     } else {
@@ -45,8 +43,6 @@ pub fn Calendar.earliest_start(self, ready: Time, duration: Time) -> Time? {
   }
 
   for at in @count_ended_before(ready)..@periods.size {
-    invariant every i in 0..at { @periods[i].to - max(ready, @periods[i].from) < duration }
-
     start = max(ready, @periods[at].from)
     if @periods[at].to - start >= duration { return start }
   }

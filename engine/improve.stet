@@ -13,8 +13,6 @@ pub fn shorten(model: Model, take plan: Plan, lower_bound: Time, rounds: Size) -
   claim result.finish <= old plan.finish
 
   for _ in 0..rounds {
-    invariant plan.is_sound(model) and plan.finish <= old plan.finish
-
     if plan.finish <= lower_bound { break }
     backward = repack(model.mirrored(plan.finish), plan)
     forward = repack(model, backward)

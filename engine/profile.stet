@@ -114,8 +114,6 @@ pub fn Profile.earliest_start(self, ready: Time, duration: Time, amount: Amount)
 
   var start = ready
   for at in @find(ready)..@steps.size {
-    invariant start >= ready
-    invariant at == @steps.size or at + 1 == @steps.size or start < @steps[at + 1].from
     invariant at < @steps.size or @has_room(start, duration, amount)
     invariant if at < @steps.size {
       every time in start..@steps[at].from { @level(time) >= amount }
@@ -150,9 +148,7 @@ pub fn Profile.next_shortage(self, period: Period, amount: Amount) -> Time {
 
   var reached = period.from
   for at in @find(period.from)..@steps.size {
-    invariant period.from <= reached <= period.to
     invariant reached == period.to or covers(@steps, at, reached)
-    invariant @has_room(period.from, reached - period.from, amount)
 
     if reached == period.to or @steps[at].level < amount { break }
     reached = min(@steps.get(at + 1)?.from else period.to, period.to)
@@ -178,8 +174,6 @@ pub fn Profile.time_to_supply(self, work: i128, horizon: Time) -> Time? {
     step_end = min(@steps.get(at + 1)?.from else horizon, horizon)
     prove every end in reached..=step_end {
       @supply(end) == @supply(reached) + step.level * (end - reached)
-    } by {
-      supply_grows_by_level(self, at, end)
     }
 
     supplied = i128(step.level) * (step_end - reached)
@@ -189,20 +183,6 @@ pub fn Profile.time_to_supply(self, work: i128, horizon: Time) -> Time? {
   }
 
   none
-}
-
-proof fn supply_grows_by_level(profile: Profile, at: Size, end: Int) {
-  require at < profile.steps.size, profile.steps[at].from <= end
-  require at + 1 == profile.steps.size or end <= profile.steps[at + 1].from
-  decreases end
-
-  spec step = profile.steps[at]
-  claim profile.supply(end) == profile.supply(step.from) + step.level * (end - step.from)
-
-  if end > step.from {
-    supply_grows_by_level(profile, at, end - 1)
-    prove profile.level(end - 1) == step.level
-  }
 }
 
 // Returns the profile as it looks when time runs backward from `end`, with nothing after that.

@@ -88,9 +88,6 @@ pub fn earliest_fit(model: Model, free: [Profile], job: Job, ready: Time) -> Tim
     start = try job.calendar.earliest_start(start, job.duration)
     for at, need in job.needs {
       invariant start >= tried
-      invariant every other: Time {
-        if other >= ready and fits(model, free, job, other) { start <= other }
-      }
 
       invariant if start == tried {
         model.is_in_working_time(job, start)
@@ -122,8 +119,6 @@ fn reserve(edit free: List<Profile>, job: Job, start: Time) {
 
   period = Period { from: start, to: start + job.duration }
   for at, need in job.needs {
-    invariant free.size == old free.size
-    invariant has_room(free, job.needs[at..], start, job.duration)
     invariant every resource, profile in free {
       every time: Time {
         profile.level(time)

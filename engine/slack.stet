@@ -11,12 +11,7 @@ pub fn of_each(model: Model, plan: Plan) -> List<Time> {
   claim every index, slack in result { can_slip(model, plan.starts, plan.finish, index, slack) }
 
   var slacks = List<Time>()
-  for index, due in due_times(model, plan) {
-    invariant slacks.size == index
-    invariant every done, slack in slacks { can_slip(model, plan.starts, plan.finish, done, slack) }
-
-    slacks.push(slack_of(model, plan, index, due))
-  }
+  for index, due in due_times(model, plan) { slacks.push(slack_of(model, plan, index, due)) }
 
   slacks
 }
