@@ -73,6 +73,7 @@ Most of these are compared with a checker that looks at each unit of time, and w
 - Finding cycles and mistakes, and following priorities.
 - That no task could start earlier, that slack is as long as it can be, and that the bound allows for every chain and workload.
 - That the search ends and usually succeeds. It has to schedule 99% of the small test projects that have a schedule.
+- That the passes really shorten a schedule, which a few examples show.
 - That nothing overflows, up to the largest Int.
 
 It's checked on every call that each task is placed once and after its predecessors, and that the passes find room for every task. Only a bug in the package could fail those checks, which panic.
