@@ -102,6 +102,18 @@ pub type Mistake<Id> =
   // A task that names a resource twice, which could mean either amount or their sum.
   | repeated_demand(Id, Text)
 
+pub Mistake<Id: Shown> is Shown {
+  fn text(self) -> Text {
+    match self {
+      :repeated_task(id) => "two tasks have the id {id}"
+      :repeated_resource(name) => "two resources have the name {name}"
+      :unknown_predecessor(id, before) => "task {id} waits for {before}, which isn't a task"
+      :unknown_resource(id, name) => "task {id} needs {name}, which isn't a resource"
+      :repeated_demand(id, name) => "task {id} lists {name} twice in its demands"
+    }
+  }
+}
+
 pub type Obstacle<Id> =
   // Each of these tasks has to come before the next, and the last before the first.
   | cycle(List<Id>)
@@ -110,6 +122,16 @@ pub type Obstacle<Id> =
   | no_room(Id)
   // The tasks need more of this resource, in all, than it has in working time before the horizon.
   | overloaded(Text)
+
+pub Obstacle<Id: Shown> is Shown {
+  fn text(self) -> Text {
+    match self {
+      :cycle(ids) => "the tasks {ids} wait for each other"
+      :no_room(id) => "task {id} wouldn't fit even with every resource to itself"
+      :overloaded(name) => "{name} has more work than it can do within the horizon"
+    }
+  }
+}
 
 // Returns a schedule that respects all of the project's constraints. Of the tasks whose
 // predecessors have been placed, the one that can least afford to wait is placed next.

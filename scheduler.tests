@@ -75,6 +75,31 @@ test "each mistake in a project is named" {
   )
 }
 
+test "each mistake and obstacle can be put in a message" {
+  mistakes: List<Mistake<Int>> = [
+    :repeated_task(1),
+    :repeated_resource("crane"),
+    :unknown_predecessor(1, 2),
+    :unknown_resource(1, "crane"),
+    :repeated_demand(1, "crane"),
+  ]
+
+  expect mistakes.map(mistake => "{mistake}") == [
+    "two tasks have the id 1",
+    "two resources have the name crane",
+    "task 1 waits for 2, which isn't a task",
+    "task 1 needs crane, which isn't a resource",
+    "task 1 lists crane twice in its demands",
+  ]
+
+  obstacles: List<Obstacle<Int>> = [:cycle([1, 2]), :no_room(1), :overloaded("crane")]
+  expect obstacles.map(obstacle => "{obstacle}") == [
+    "the tasks [1, 2] wait for each other",
+    "task 1 wouldn't fit even with every resource to itself",
+    "crane has more work than it can do within the horizon",
+  ]
+}
+
 test "a cycle is impossible, even if its tasks take no time" {
   duration = each(0, 1)
   project = yard([lift("a", duration, ["b"]), lift("b", duration, ["a"]), lift("c", 1)])

@@ -1,0 +1,38 @@
+#!/bin/sh
+# Adds the package to a new project, as its users do, and runs README.md's example and the demo
+# there. Some things compile inside the package that don't outside it.
+set -eu
+
+package=$PWD
+user=$(mktemp -d)
+trap 'rm -rf "$user"' EXIT
+cd "$user"
+stet new . tool empty
+stet add "$package" local/scheduler
+
+# Builds standard input as the project's program, and compares its output and exit code.
+expect() {
+  cat > src/main.stet
+  stet build src/main.stet --dev -o tmp/main
+  code=0
+  printed=$(tmp/main 2>&1) || code=$?
+  if [ "$code" != "$1" ] || [ "$printed" != "$2" ]; then
+    printf 'expected exit code %s and:\n%s\nbut got %s and:\n%s\n' "$1" "$2" "$code" "$printed" >&2
+    exit 1
+  fi
+}
+
+readme_block() { sed -n "/^\`\`\`$1\$/,/^\`\`\`\$/p" "$package/README.md" | sed '/^```/d'; }
+
+# The demo as a user would copy it, with one edit to its project.
+demo() { sed -e 's|^import scheduler|import local/scheduler|' -e "$1" "$package/demo/main.stet"; }
+
+readme_block stet | expect 0 "$(readme_block text)"
+
+demo '/^  for id, slot/,/^  }/d' | expect 0 'Done at hour 28. No plan is done before hour 28.'
+
+demo 's/id: "fence"/id: "dig"/' |
+  expect 1 'the project has a mistake: "two tasks have the id dig"'
+
+demo 's/horizon: 48/horizon: 27/' |
+  expect 1 "no schedule exists: \"task inspect wouldn't fit even with every resource to itself\""
