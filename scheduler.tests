@@ -148,6 +148,14 @@ test "more work than a resource can do is impossible" {
   expect schedule(yard(tasks, horizon: 5)) fails :impossible(:overloaded("crane"))
 }
 
+test "the resource that's overloaded is the one that's named" {
+  busy = each("crew", "crane", "mixer")
+  resources = ["crew", "crane", "mixer"].map(name => Resource { name, capacity: 1 })
+  tasks = ["a", "b"].map(id => Task<Text> { id, duration: 3, demands: [Demand { resource: busy }] })
+  expect schedule(Project { horizon: 5, tasks, resources }) fails :impossible(:overloaded(name))
+    and name == busy
+}
+
 test "the largest times and amounts don't overflow" {
   most = Int.max_value()
   huge = ["a", "b", "c", "d"].map(id => {
@@ -220,4 +228,43 @@ test "a task that was crowded out goes first on a retry" {
   project = yard([lift("long", 5), Task { ..lift("due", 1), working_time: [period(0, 3)] }])
   expect schedule_by(project, task => task.duration, Effort { retries: 0 }) fails :unplaced("due")
   expect starts_of(schedule_by(project, task => task.duration, Effort { retries: 1 })) == [1, 0]
+}
+
+// A long lift, and short ones that each have to be at one time. If the long one goes first, it
+// crowds them out one after another, so each costs a retry.
+fn appointments(count: Size) -> Project<Text> {
+  booked = List.filled_by(count, at => {
+    Task { ..lift("at {at}", 1), working_time: [period(at, at + 1)] }
+  })
+
+  yard(booked + [lift("long", 5)])
+}
+
+test "the search makes just the retries that it's allowed, and names the task that it gave up on" {
+  effort = Effort { retries: each(0..=5) }
+  expect schedule_by(appointments(effort.retries), task => task.duration, effort) succeeds
+  expect schedule_by(appointments(6), task => task.duration, effort) fails :unplaced(id)
+    and id == "at {effort.retries}"
+}
+
+test "the search makes 50 retries by default" {
+  expect schedule_by(appointments(50), task => task.duration).finish == 55
+  expect schedule_by(appointments(51), task => task.duration) fails :unplaced("at 50")
+}
+
+test "improvement goes on while it gains, for just the rounds that it's allowed" {
+  shapes = [(6, 1), (4, 1), (8, 2), (4, 4), (7, 2), (6, 1)]
+  tasks = List.filled_by(shapes.size, id => {
+    (duration, amount) = shapes[id]
+    Task<Int> { id, duration, demands: [Demand { resource: "crew", amount }] }
+  })
+
+  project = Project { horizon: 100, tasks, resources: [Resource { name: "crew", capacity: 5 }] }
+  finishes = List.filled_by(5, rounds => {
+    schedule_by(project, task => -task.id, Effort { rounds }).finish
+  })
+
+  expect finishes == [19, 16, 15, 14, 14]
+  expect schedule_by(project, task => -task.id).finish == 14
+  expect Effort {}.rounds == 10
 }
