@@ -26,6 +26,39 @@ pub fn is_valid(project: Project<Int>, starts: [Time]) -> Bool {
   true
 }
 
+// Whether a task can start at a time, beside those that have a start already.
+pub fn can_add(project: Project<Int>, starts: [Time?], id: Int, start: Time) -> Bool {
+  task = project.tasks[id]
+  end = start + task.duration
+  if end > project.horizon { return false }
+  if not is_working(project.working_time, start, task.duration) { return false }
+  if not is_working(task.working_time, start, task.duration) { return false }
+  for other in project.tasks {
+    other_start = starts[other.id] else continue
+    if task.after.has(other.id) and other_start + other.duration > start { return false }
+    if other.after.has(id) and end > other_start { return false }
+  }
+
+  for resource in project.resources {
+    for time in start..end {
+      var left = capacity(resource, time) - demand_for(task, resource)
+      for other in project.tasks {
+        if starts[other.id] is some(from) and from <= time < from + other.duration {
+          left -= demand_for(other, resource)
+        }
+      }
+
+      if left < 0 { return false }
+    }
+  }
+
+  true
+}
+
+fn demand_for(task: Task<Int>, resource: Resource) -> Int {
+  task.demands.sum(demand => if demand.resource == resource.name { demand.amount } else { 0 })
+}
+
 fn is_working(periods: [Period], start: Time, duration: Time) -> Bool {
   for time in start..start + duration {
     if not periods.any(period => period.from <= time < period.to) { return false }

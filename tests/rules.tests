@@ -3,6 +3,7 @@
 import scheduler { Effort, Period, Project, Schedule, Time, schedule, schedule_by }
 import ./drawn
 import ./plain
+import ./plain_search
 
 fn starts_of(plan: Schedule<Int>) -> List<Time> { plan.slots.map((_, slot) => slot.start) }
 
@@ -78,6 +79,39 @@ test "any priorities give a valid schedule" (seed: u64, priorities: [Int; 12]) {
   }
 
   expect plain.is_valid(project, starts_of(plan))
+}
+
+// With so few priorities, many of them tie.
+type Priority = Int where -2 <= it <= 2
+type Few = Int where 0 <= it <= 4
+
+fn expect_plain_answer(project: Project<Int>, priorities: [Int], effort: Effort) {
+  plan = schedule_by(project, task => priorities[task.id], effort) catch failure {
+    if failure is :impossible(_) { return }
+    expect plain_search.schedule(project, priorities, effort) fails plain_search.Unplaced { id }
+      and failure == :unplaced(id)
+    return
+  }
+
+  expect starts_of(plan) == plain_search.schedule(project, priorities, effort)
+}
+
+test "with no effort, the answer is plain serial generation's" (
+  seed: u64,
+  priorities: [Priority; 12],
+) {
+  effort = Effort { retries: 0, rounds: 0 }
+  expect_plain_answer(drawn.project(seed, 12), priorities.map(each => Int(each)), effort)
+}
+
+test "retries and passes give the plain search's answer" (
+  seed: u64,
+  priorities: [Priority; 16],
+  retries: Few,
+  rounds: Few,
+) {
+  effort = Effort { retries, rounds }
+  expect_plain_answer(drawn.project(seed, 16), priorities.map(each => Int(each)), effort)
 }
 
 // A bound of 0 would be true, but of no use.

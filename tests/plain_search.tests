@@ -1,0 +1,90 @@
+// The search as README.md and NOTES.md describe it, trying one start after another. None of this
+// calls the package. A task's id is its position, and the project has no cycle.
+
+import scheduler { Effort, Project, Time }
+import ./plain
+
+pub data Unplaced { id: Int }
+
+// A backward pass goes from the finish toward 0, so there a task waits for its successors.
+type Direction = forward | backward
+
+// Returns each task's start. Every task has to have room when it's by itself.
+pub fn schedule(project: Project<Int>, priorities: [Int], effort: Effort) -> List<Time> {
+  latest = latest_starts(project)
+  order = in_order(project, :forward, id => (-i128(priorities[id]), latest[id]))
+  var best = with_retries(project, order, effort.retries)
+  for _ in 0..effort.rounds {
+    finish = plain.finish(project, best)
+    last_first = in_order(project, :backward, id => -(best[id] + project.tasks[id].duration))
+    late = serial(Project { ..project, horizon: finish }, :backward, last_first)
+    early = serial(project, :forward, in_order(project, :forward, id => late[id]))
+    if plain.finish(project, early) >= finish { break }
+    best = early
+  }
+
+  best
+}
+
+fn with_retries(project: Project<Int>, order: [Int], retries: Size) -> List<Time> {
+  serial(project, :forward, order) catch stuck {
+    if retries == 0 { fail stuck }
+    front = order.filter(id => leads_to(project, id, stuck.id))
+    with_retries(project, front + order.filter(id => not front.has(id)), retries - 1)
+  }
+}
+
+fn leads_to(project: Project<Int>, from: Int, to: Int) -> Bool {
+  from == to or project.tasks[to].after.any(before => leads_to(project, from, before))
+}
+
+// Of the tasks that have nothing left to wait for, the first with the least key goes next.
+fn in_order<K: Ordered>(project: Project<Int>, way: Direction, key: fn(Int) -> K) -> List<Int> {
+  var left = project.tasks.map(task => task.id), order = List<Int>()
+  while not left.is_empty() {
+    ready = left.filter(id => not left.any(other => waits_for(project, way, id, other)))
+    next = ready.sorted_by(key)[0]
+    order.push(next)
+    left.retain(id => id != next)
+  }
+
+  order
+}
+
+fn waits_for(project: Project<Int>, way: Direction, id: Int, other: Int) -> Bool {
+  match way {
+    :forward => project.tasks[id].after.has(other)
+    :backward => project.tasks[other].after.has(id)
+  }
+}
+
+// Gives each task in turn the first start that breaks no constraint.
+fn serial(project: Project<Int>, way: Direction, order: [Int]) -> List<Time> fails Unplaced {
+  var starts = List<Time?>.filled(project.tasks.size, none)
+  times = List.filled_by(project.horizon + 1, at => {
+    Time(if way is :forward { at } else { project.horizon - at })
+  })
+
+  for id in order {
+    start = times.first_where(time => plain.can_add(project, starts, id, time))
+      else fail Unplaced { id }
+    starts[id] = start
+  }
+
+  starts.filter_map(start => start)
+}
+
+// Returns the latest start that each task could have, if it shared no resources.
+fn latest_starts(project: Project<Int>) -> List<Time> {
+  var latest = List.filled(project.tasks.size, Time(0))
+  for id in in_order(project, :backward, id => id) {
+    successors = project.tasks.filter(task => task.after.has(id))
+    due = successors.map(task => latest[task.id]).min() else project.horizon
+    alone = List<Time?>.filled(project.tasks.size, none)
+    for start in 0..=due - project.tasks[id].duration {
+      if plain.can_add(project, alone, id, start) { latest[id] = start }
+    }
+  }
+
+  latest
+}
