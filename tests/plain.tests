@@ -96,6 +96,20 @@ pub fn chain_length(project: Project<Int>, id: Int) -> Int {
   task.duration + (task.after.map(before => chain_length(project, before)).max() else 0)
 }
 
+// Returns the earliest that a task could end, if no task shared a resource with another.
+pub fn earliest_end(project: Project<Int>, id: Int) -> Time? {
+  task = project.tasks[id]
+  var ready = 0
+  for before in task.after { ready = max(ready, try earliest_end(project, before)) }
+
+  alone = List<Time?>.filled(project.tasks.size, none)
+  for start in ready..=project.horizon {
+    if can_add(project, alone, id, start) { return start + task.duration }
+  }
+
+  none
+}
+
 // Whether a resource has had enough capacity, by some time, for all that the tasks ask of it.
 pub fn covers_workload(project: Project<Int>, resource: Resource, end: Time) -> Bool {
   var left = 0

@@ -101,7 +101,12 @@ test "with no effort, the answer is plain serial generation's" (
   priorities: [Priority; 12],
 ) {
   effort = Effort { retries: 0, rounds: 0 }
-  expect_plain_answer(drawn.project(seed, 12), priorities.map(each => Int(each)), effort)
+  var project = drawn.project(seed, 12)
+  expect_plain_answer(project, priorities.map(each => Int(each)), effort)
+
+  // With no time to spare, a task is often crowded out.
+  project.horizon = (schedule(project) catch _ { return }).finish
+  expect_plain_answer(project, priorities.map(each => Int(each)), effort)
 }
 
 test "retries and passes give the plain search's answer" (
@@ -125,6 +130,50 @@ test "the lower bound allows for every chain and every workload" (seed: u64) {
   for resource in project.resources {
     expect plain.covers_workload(project, resource, plan.lower_bound)
   }
+}
+
+test "an obstacle names a task or a resource that's at fault" (seed: u64, cut: Few) {
+  var project = drawn.project(seed, 12)
+  project.horizon = max(0, project.horizon - 2 * cut)
+  _ = schedule(project) catch failure {
+    match failure {
+      :impossible(:no_room(id)) => {
+        expect plain.earliest_end(project, id) is none
+        expect project.tasks[id].after.all(
+          before => plain.earliest_end(project, before) is not none
+        )
+      }
+      :impossible(:overloaded(name)) => {
+        expect project.tasks.all(task => plain.earliest_end(project, task.id) is not none)
+        expect project.resources.any(resource => {
+          resource.name == name and not plain.covers_workload(project, resource, project.horizon)
+        })
+      }
+      else => expect failure is :unplaced(_)
+    }
+
+    return
+  }
+
+  expect project.tasks.all(task => plain.earliest_end(project, task.id) is not none)
+}
+
+// The other tests' ids are positions, which would hide a mix-up of the two.
+test "other ids, and another order of resources, give the same schedule" (seed: u64) {
+  project = drawn.project(seed, 12)
+  plan = schedule(project) catch :unplaced(_) | :impossible(_) { return }
+
+  var renamed = copy project
+  last = project.tasks.size - 1
+  renamed.resources.reverse()
+  for edit task in renamed.tasks {
+    task.id = last - task.id
+    task.after = task.after.map(id => last - id)
+  }
+
+  other = schedule(renamed)
+  expect other.finish == plan.finish and other.lower_bound == plan.lower_bound
+  for id, slot in plan.slots { expect other.slots.get(last - id) == slot }
 }
 
 type Position = Int where 0 <= it < 6
