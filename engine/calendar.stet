@@ -18,8 +18,19 @@ spec fn are_apart(periods: [Period]) -> Bool {
 
 // Makes a calendar from periods in any order. Those that touch or overlap become one.
 pub fn Calendar.new(periods: [Period]) -> Calendar {
+  claim result.is_same_as(periods)
+
+  sorted = periods.sorted_by(period => period.from)
   var joined = List<Period>()
-  for period in periods.sorted_by(period => period.from) {
+  for at, period in sorted {
+    invariant are_apart(joined)
+    invariant every each in joined {
+      every later in sorted[at..] { each.from <= later.from }
+    }
+
+    invariant every time: Time { has_unit(joined, time) == has_unit(sorted[..at], time) }
+    invariant every time: Time { has_instant(joined, time) == has_instant(sorted[..at], time) }
+
     if joined.last() is some(last) and period.from <= last.to {
       joined[joined.size - 1] = Period { from: last.from, to: max(last.to, period.to) }
     } else {
@@ -27,7 +38,50 @@ pub fn Calendar.new(periods: [Period]) -> Calendar {
     }
   }
 
+  prove every time: Time { has_unit(joined, time) == has_unit(periods, time) }
+  prove every time: Time { has_instant(joined, time) == has_instant(periods, time) }
+  prove every start: Time, duration: Time {
+    is_in_one(joined, start, duration) == is_working(periods, start, duration)
+  } by {
+    unbroken_work_is_in_one(joined, start, duration)
+  }
+
   Calendar { periods: joined }
+}
+
+// Whether the unit of time that begins at `time` is in one of the periods.
+pub spec fn has_unit(periods: [Period], time: Int) -> Bool {
+  any period in periods { period.from <= time < period.to }
+}
+
+pub spec fn has_instant(periods: [Period], time: Int) -> Bool {
+  any period in periods { period.from <= time <= period.to }
+}
+
+// Whether work is all in working time, given periods in any order that may touch or overlap. Work
+// that takes no time may be on either end of a period.
+pub spec fn is_working(periods: [Period], start: Int, duration: Int) -> Bool {
+  has_instant(periods, start) and every time in start..start + duration { has_unit(periods, time) }
+}
+
+// The calendar allows just the work that these periods do.
+pub spec fn Calendar.is_same_as(self, periods: [Period]) -> Bool {
+  every start: Time, duration: Time {
+    @allows(start, duration) == is_working(periods, start, duration)
+  }
+}
+
+spec fn is_in_one(periods: [Period], start: Int, duration: Int) -> Bool {
+  any period in periods { period.from <= start and start + duration <= period.to }
+}
+
+proof fn unbroken_work_is_in_one(periods: [Period], start: Time, duration: Time) {
+  require are_apart(periods)
+  claim is_in_one(periods, start, duration) == is_working(periods, start, duration)
+
+  if periods.find_where(period => period.from <= start <= period.to) is some(at) {
+    prove not has_unit(periods, periods[at].to)
+  }
 }
 
 // Whether work can run without a break. Work that takes no time may be on either end of a period.

@@ -64,9 +64,30 @@ pub fn Profile.new(level: Amount) -> Profile {
 
 // Replaces the level for a period.
 pub fn Profile.set(edit self, period: Period, level: Amount) {
+  claim every time: Time {
+    @level(time) == if period.from <= time < period.to { level } else { (old self).level(time) }
+  }
+
   first = @split(period.from)
   end = @split(period.to)
-  for at in first..end { @steps[at].level = level }
+  spec before = @steps
+  for at in first..end {
+    invariant @steps.size == before.size
+    invariant every i, step in @steps {
+      step.from == before[i].from
+        and step.level == if first <= i < at { level } else { before[i].level }
+    }
+
+    @steps[at].level = level
+  }
+
+  prove every time: Time {
+    level_in(@steps, time)
+      == if period.from <= time < period.to { level } else { level_in(before, time) }
+  } by {
+    prove covers(@steps, step_at(before, time), time)
+  }
+
   @join(end)
   @join(first)
 }
