@@ -1,18 +1,27 @@
 // Checks a project's ids and names, and replaces them with positions in its lists.
 
-import ./engine/calendar { Calendar, Period }
-import ./engine/model { Job, Model, Need }
+import ./engine/calendar { Calendar, Period, Time, has_unit }
+import ./engine/model { Job, Model, Need, demand }
 import ./engine/profile { Profile }
-import ./scheduler { Mistake, Project, Resource, Task }
+import ./meaning
+import ./scheduler { Demand, Mistake, Project, Resource, Task }
 
 pub fn model_of<Id: Key + Copy + Owned>(project: Project<Id>) -> Model fails Mistake<Id> {
+  claim if succeeds { is_model_of(result, project) }
+
   var job_of = Map<Id, Size>(), resource_of = Map<Text, Size>()
   for index, task in project.tasks {
+    invariant every id, at in job_of { at < index and project.tasks[at].id == id }
+    invariant every at in 0..index { job_of.get(project.tasks[at].id) == at }
+
     if job_of.has(task.id) { fail Mistake<Id>.repeated_task(task.id) }
     job_of[task.id] = index
   }
 
   for index, resource in project.resources {
+    invariant every name, at in resource_of { at < index and project.resources[at].name == name }
+    invariant every at in 0..index { resource_of.get(project.resources[at].name) == at }
+
     if resource_of.has(resource.name) { fail Mistake<Id>.repeated_resource(resource.name) }
     resource_of[resource.name] = index
   }
@@ -31,36 +40,183 @@ fn numbered<Id: Key + Copy + Owned>(
   job_of: Map<Id, Size>,
   resource_of: Map<Text, Size>,
 ) -> Job fails Mistake<Id> {
+  claim if succeeds {
+    result.duration == task.duration
+      and result.calendar.is_same_as(task.working_time)
+      and result.predecessors.size == task.after.size
+      and (every at, id in task.after { job_of.get(id) == result.predecessors[at] })
+      and result.needs.size == task.demands.size
+      and every at, asked in task.demands {
+        resource_of.get(asked.resource) == result.needs[at].resource
+          and result.needs[at].amount == asked.amount
+      }
+  }
+
   predecessors = task.after.map(id => {
     job_of.get(id) else fail Mistake<Id>.unknown_predecessor(task.id, id)
   })
 
   var needs = List<Need>()
-  for demand in task.demands {
-    name = demand.resource
+  for asked in task.demands {
+    name = asked.resource
     resource = resource_of.get(name) else fail Mistake<Id>.unknown_resource(task.id, name)
     if needs.any(need => need.resource == resource) {
       fail Mistake<Id>.repeated_demand(task.id, name)
     }
 
-    needs.push(Need { resource, amount: demand.amount })
+    needs.push(Need { resource, amount: asked.amount })
   }
 
   Job { duration: task.duration, predecessors, needs, calendar: Calendar(task.working_time) }
 }
 
 fn capacity_of(resource: Resource, calendar: Calendar) -> Profile {
+  claim every time in 0..Int.max_value() {
+    result.level(time)
+      == if has_unit(calendar.periods, time) { meaning.capacity(resource, time) } else { 0 }
+  }
+
   var capacity = Profile(resource.capacity)
-  for exception in resource.exceptions { capacity.set(exception.period, exception.capacity) }
+  for at, exception in resource.exceptions {
+    invariant every time: Time {
+      capacity.level(time)
+        == meaning.with_exceptions(resource.capacity, resource.exceptions[..at], time)
+    }
+
+    capacity.set(exception.period, exception.capacity)
+  }
 
   // Nothing runs during the project's breaks anyway, but the lower bound is closer if it doesn't
   // count on their capacity.
   var break_start = 0
-  for period in calendar.periods {
+  for at, period in calendar.periods {
+    invariant break_start == if at == 0 { 0 } else { calendar.periods[at - 1].to }
+    invariant every time: Time {
+      capacity.level(time)
+        == if time >= break_start or has_unit(calendar.periods, time) {
+          meaning.capacity(resource, time)
+        } else {
+          0
+        }
+    }
+
     capacity.set(Period { from: break_start, to: period.from }, 0)
     break_start = period.to
   }
 
   capacity.set(Period { from: break_start, to: Int.max_value() }, 0)
   capacity
+}
+
+// The model has the project's tasks and resources, in the same order, and nothing else.
+pub spec fn is_model_of<Id: Key>(model: Model, project: Project<Id>) -> Bool {
+  model.horizon == project.horizon
+    and model.calendar.is_same_as(project.working_time)
+    and model.jobs.size == project.tasks.size
+    and model.capacities.size == project.resources.size
+    and has_distinct_names(project)
+    and (every index, job in model.jobs { is_job_of(job, project.tasks[index], project) })
+    and every index, capacity in model.capacities {
+      is_capacity_of(capacity, project.resources[index], model.calendar)
+    }
+}
+
+spec fn has_distinct_names<Id: Key>(project: Project<Id>) -> Bool {
+  (every j, task in project.tasks {
+    every i in 0..j { project.tasks[i].id != task.id }
+  })
+    and every j, resource in project.resources {
+      every i in 0..j { project.resources[i].name != resource.name }
+    }
+}
+
+spec fn is_job_of<Id: Key>(job: Job, task: Task<Id>, project: Project<Id>) -> Bool {
+  job.duration == task.duration
+    and job.calendar.is_same_as(task.working_time)
+    and job.predecessors.size == task.after.size
+    and (every at, before in job.predecessors {
+      before < project.tasks.size and project.tasks[before].id == task.after[at]
+    })
+    and job.needs.size == task.demands.size
+    and every at, need in job.needs {
+      need.resource < project.resources.size
+        and project.resources[need.resource].name == task.demands[at].resource
+        and need.amount == task.demands[at].amount
+    }
+}
+
+spec fn is_capacity_of(capacity: Profile, resource: Resource, calendar: Calendar) -> Bool {
+  every time in 0..Int.max_value() {
+    capacity.level(time)
+      == if has_unit(calendar.periods, time) { meaning.capacity(resource, time) } else { 0 }
+  }
+}
+
+// A schedule is valid for the model just if it's valid for the project that its user wrote.
+pub proof fn same_schedules<Id: Key>(model: Model, project: Project<Id>, starts: [Time]) {
+  require is_model_of(model, project)
+  claim model.is_valid(starts) == meaning.is_valid(project, starts)
+
+  if starts.size == model.jobs.size {
+    same_working_time(model, project, starts)
+    same_precedences(model, project, starts)
+    if meaning.keeps_to_working_time(project, starts) { same_capacities(model, project, starts) }
+  }
+}
+
+proof fn same_working_time<Id: Key>(model: Model, project: Project<Id>, starts: [Time]) {
+  require is_model_of(model, project), starts.size == model.jobs.size
+  claim model.keeps_to_working_time(starts) == meaning.keeps_to_working_time(project, starts)
+}
+
+proof fn same_precedences<Id: Key>(model: Model, project: Project<Id>, starts: [Time]) {
+  require is_model_of(model, project), starts.size == model.jobs.size
+  claim model.keeps_precedences(starts) == meaning.keeps_precedences(project, starts)
+}
+
+proof fn same_capacities<Id: Key>(model: Model, project: Project<Id>, starts: [Time]) {
+  require is_model_of(model, project), meaning.keeps_to_working_time(project, starts)
+  claim model.keeps_to_capacities(starts) == meaning.keeps_to_capacities(project, starts)
+
+  prove every index, resource in project.resources {
+    every time: Time {
+      (model.load(starts, index, time) <= model.capacities[index].level(time))
+        == (meaning.load(project, starts, resource.name, time) <= meaning.capacity(resource, time))
+    }
+  } by {
+    same_load(model, project, starts, index, time)
+    if time >= project.horizon or not has_unit(model.calendar.periods, time) {
+      prove every at, job in model.jobs { job.use(starts.get(at), index, time) == 0 }
+      prove model.load(starts, index, time) == 0
+    }
+  }
+}
+
+proof fn same_load<Id: Key>(
+  model: Model,
+  project: Project<Id>,
+  starts: [Time],
+  resource: Size,
+  time: Time,
+) {
+  require is_model_of(model, project), resource < project.resources.size
+
+  spec name = project.resources[resource].name
+  claim model.load(starts, resource, time) == meaning.load(project, starts, name, time)
+
+  prove every index, job in model.jobs {
+    demand(job.needs, resource) == meaning.demand_for(project.tasks[index].demands, name)
+  } by {
+    same_demand(job.needs, project.tasks[index].demands, resource, name)
+  }
+}
+
+proof fn same_demand(needs: [Need], demands: [Demand], resource: Size, name: Text) {
+  require needs.size == demands.size
+  require every at, need in needs {
+    need.amount == demands[at].amount
+      and (need.resource == resource) == (demands[at].resource == name)
+  }
+
+  claim demand(needs, resource) == meaning.demand_for(demands, name)
 }

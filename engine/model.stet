@@ -60,14 +60,24 @@ pub fn Model.finish(self, starts: [Time]) -> Time {
 // The definitions below say what SPEC.md's constraints mean. Only claims use them.
 
 pub spec fn Model.is_valid(self, starts: [Time]) -> Bool {
+  @keeps_to_working_time(starts) and @keeps_precedences(starts) and @keeps_to_capacities(starts)
+}
+
+pub spec fn Model.keeps_to_working_time(self, starts: [Time]) -> Bool {
   starts.size == @jobs.size
-    and (every index, job in @jobs { @is_in_working_time(job, starts[index]) })
-    and (every index, job in @jobs {
-      every before in job.predecessors { starts[before] + @jobs[before].duration <= starts[index] }
-    })
-    and every resource, capacity in @capacities {
-      every time: Time { @load(starts, resource, time) <= capacity.level(time) }
-    }
+    and every index, job in @jobs { @is_in_working_time(job, starts[index]) }
+}
+
+pub spec fn Model.keeps_precedences(self, starts: [Time]) -> Bool {
+  starts.size == @jobs.size and every index, job in @jobs {
+    every before in job.predecessors { starts[before] + @jobs[before].duration <= starts[index] }
+  }
+}
+
+pub spec fn Model.keeps_to_capacities(self, starts: [Time]) -> Bool {
+  every resource, capacity in @capacities {
+    every time: Time { @load(starts, resource, time) <= capacity.level(time) }
+  }
 }
 
 pub spec fn Model.ends_by(self, starts: [Time], time: Int) -> Bool {
