@@ -4,7 +4,7 @@
 
 import ./engine/calendar { Time, is_working }
 import ./engine/profile { Amount }
-import ./scheduler { Demand, Exception, Project, Resource, Task }
+import ./scheduler { Demand, Exception, Mistake, Project, Resource, Task }
 
 pub spec fn is_valid<Id: Key>(project: Project<Id>, starts: [Time]) -> Bool {
   starts.size == project.tasks.size
@@ -63,4 +63,32 @@ pub spec fn with_exceptions(usual: Amount, exceptions: [Exception], time: Int) -
   last = exceptions.last() else return usual
   if last.period.from <= time < last.period.to { return last.capacity }
   with_exceptions(usual, exceptions[..exceptions.size - 1], time)
+}
+
+pub spec fn has_mistake<Id: Key>(project: Project<Id>, mistake: Mistake<Id>) -> Bool {
+  tasks = project.tasks
+  resources = project.resources
+  match mistake {
+    :repeated_task(id) => any j, task in tasks {
+      task.id == id and any i in 0..j { tasks[i].id == id }
+    }
+    :repeated_resource(name) => any j, resource in resources {
+      resource.name == name and any i in 0..j { resources[i].name == name }
+    }
+    :unknown_predecessor(id, before) => (any task in tasks {
+      task.id == id and task.after.has(before)
+    }) and every task in tasks { task.id != before }
+    :unknown_resource(id, name) => (any task in tasks {
+      task.id == id and any demand in task.demands { demand.resource == name }
+    }) and every resource in resources { resource.name != name }
+    :repeated_demand(id, name) => any task in tasks {
+      task.id == id and is_repeated(task.demands, name)
+    }
+  }
+}
+
+pub spec fn is_repeated(demands: [Demand], name: Text) -> Bool {
+  any j, demand in demands {
+    demand.resource == name and any i in 0..j { demands[i].resource == name }
+  }
 }

@@ -8,6 +8,11 @@ import ./scheduler { Demand, Mistake, Project, Resource, Task }
 
 pub fn model_of<Id: Key + Copy + Owned>(project: Project<Id>) -> Model fails Mistake<Id> {
   claim if succeeds { is_model_of(result, project) }
+  claim if succeeds {
+    every mistake: Mistake<Id> { not meaning.has_mistake(project, mistake) }
+  }
+
+  claim if fails mistake { meaning.has_mistake(project, mistake) }
 
   var job_of = Map<Id, Size>(), resource_of = Map<Text, Size>()
   for index, task in project.tasks {
@@ -40,6 +45,10 @@ fn numbered<Id: Key + Copy + Owned>(
   job_of: Map<Id, Size>,
   resource_of: Map<Text, Size>,
 ) -> Job fails Mistake<Id> {
+  proved require every name, index in resource_of {
+    every other, other_index in resource_of { index != other_index or name == other }
+  }
+
   claim if succeeds {
     result.duration == task.duration
       and result.calendar.is_same_as(task.working_time)
@@ -50,6 +59,22 @@ fn numbered<Id: Key + Copy + Owned>(
         resource_of.get(asked.resource) == result.needs[at].resource
           and result.needs[at].amount == asked.amount
       }
+  }
+
+  claim if succeeds {
+    every name: Text { not meaning.is_repeated(task.demands, name) }
+  }
+
+  claim if fails mistake {
+    match mistake {
+      :unknown_predecessor(id, before) =>
+        id == task.id and task.after.has(before) and not job_of.has(before)
+      :unknown_resource(id, name) => id == task.id
+        and not resource_of.has(name)
+        and any asked in task.demands { asked.resource == name }
+      :repeated_demand(id, name) => id == task.id and meaning.is_repeated(task.demands, name)
+      :repeated_task(_) | :repeated_resource(_) => false
+    }
   }
 
   predecessors = task.after.map(id => {
