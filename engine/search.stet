@@ -32,6 +32,8 @@ pub fn solve(model: Model, priorities: [Int], retries: Size, rounds: Size) -> So
     every other: List<Time> { not model.is_valid(other) }
   }
 
+  claim if fails Cycle(cycle) { order.is_cycle(model, cycle.jobs) }
+
   by_precedence = order.by_precedence(model)
   lower_bound = bound.lower_bound(model, by_precedence)
   latest = latest_starts(model, by_precedence)
