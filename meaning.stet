@@ -4,7 +4,84 @@
 
 import ./engine/calendar { Time, is_working }
 import ./engine/profile { Amount }
-import ./scheduler { Demand, Exception, Mistake, Project, Resource, Task }
+import ./scheduler { Demand, Exception, Failure, Mistake, Project, Resource, Schedule, Task }
+
+// Rule 1. Each task has a slot of its own length, the slots break no constraint, and `finish` is
+// when the last one ends.
+pub spec fn can_be_carried_out<Id: Key>(project: Project<Id>, plan: Schedule<Id>) -> Bool {
+  plan.slots.size == project.tasks.size
+    and (every task in project.tasks {
+      plan.slots.get(task.id) is some(slot) and slot.end == slot.start + task.duration
+    })
+    and is_valid(project, starts_of(project, plan))
+    and finishes_at(project, starts_of(project, plan), plan.finish)
+}
+
+// Rule 3.
+pub spec fn none_finishes_before<Id: Key>(project: Project<Id>, bound: Time) -> Bool {
+  every starts: List<Time>, finish: Time {
+    if is_valid(project, starts) and ends_by(project, starts, finish) { bound <= finish }
+  }
+}
+
+// Rule 4.
+pub spec fn slack_is_harmless<Id: Key>(project: Project<Id>, plan: Schedule<Id>) -> Bool {
+  starts = starts_of(project, plan)
+  every index, task in project.tasks {
+    plan.slots.get(task.id) is some(slot)
+      and slot.end + slot.slack <= plan.finish
+      and every later: Time {
+        if slot.start <= later <= slot.start + slot.slack {
+          is_valid(project, starts.with_item_at(index, later))
+            and finishes_at(project, starts.with_item_at(index, later), plan.finish)
+        }
+      }
+  }
+}
+
+// Rule 5. A cycle of tasks that take no time is the one exception, which NOTES.md explains.
+pub spec fn is_true_of<Id: Key>(project: Project<Id>, failure: Failure<Id>) -> Bool {
+  match failure {
+    :invalid(mistake) => has_mistake(project, mistake)
+    :impossible(:cycle(ids)) =>
+      is_cycle(project, ids) and (has_no_schedule(project) or takes_no_time(project, ids))
+    :impossible(:no_room(_)) | :impossible(:overloaded(_)) => has_no_schedule(project)
+    :unplaced(id) => any task in project.tasks { task.id == id }
+  }
+}
+
+pub spec fn has_no_schedule<Id: Key>(project: Project<Id>) -> Bool {
+  every starts: List<Time> { not is_valid(project, starts) }
+}
+
+// Each of the tasks waits for the one before it, and the first waits for the last.
+pub spec fn is_cycle<Id: Key>(project: Project<Id>, ids: [Id]) -> Bool {
+  ids.size > 0 and every at, id in ids {
+    any task in project.tasks {
+      task.id == id and task.after.has(ids[if at == 0 { ids.size - 1 } else { at - 1 }])
+    }
+  }
+}
+
+pub spec fn takes_no_time<Id: Key>(project: Project<Id>, ids: [Id]) -> Bool {
+  every task in project.tasks {
+    if ids.has(task.id) { task.duration == 0 }
+  }
+}
+
+pub spec fn starts_of<Id: Key>(project: Project<Id>, plan: Schedule<Id>) -> [Time] {
+  project.tasks.map(task => plan.slots.get(task.id)?.start else 0)
+}
+
+pub spec fn ends_by<Id: Key>(project: Project<Id>, starts: [Time], time: Int) -> Bool {
+  starts.size == project.tasks.size
+    and every index, task in project.tasks { starts[index] + task.duration <= time }
+}
+
+pub spec fn finishes_at<Id: Key>(project: Project<Id>, starts: [Time], time: Int) -> Bool {
+  ends_by(project, starts, time)
+    and (time == 0 or any index, task in project.tasks { starts[index] + task.duration == time })
+}
 
 pub spec fn is_valid<Id: Key>(project: Project<Id>, starts: [Time]) -> Bool {
   starts.size == project.tasks.size

@@ -1,10 +1,15 @@
 // Checks a project's ids and names, and replaces them with positions in its lists.
 
+part proofs/numbering
+
 import ./engine/calendar { Calendar, Period, Time, has_unit }
 import ./engine/model { Job, Model, Need, demand }
+import ./engine/order
 import ./engine/profile { Profile }
+import ./engine/search { Solution }
+import ./engine/slack
 import ./meaning
-import ./scheduler { Demand, Mistake, Project, Resource, Task }
+import ./scheduler { Demand, Mistake, Project, Resource, Schedule, Slot, Task }
 
 pub fn model_of<Id: Key + Copy + Owned>(project: Project<Id>) -> Model fails Mistake<Id> {
   claim if succeeds { is_model_of(result, project) }
@@ -133,6 +138,49 @@ fn capacity_of(resource: Resource, calendar: Calendar) -> Profile {
   capacity
 }
 
+// Gives each task's slot its id back.
+pub fn schedule_of<Id: Key + Copy + Owned>(
+  project: Project<Id>,
+  solution: Solution,
+) -> Schedule<Id> {
+  proved require has_distinct_names(project)
+  proved require solution.starts.size == project.tasks.size
+    and solution.slacks.size == project.tasks.size
+  claim is_schedule_of(result, project, solution)
+
+  var slots = Map<Id, Slot>()
+  for index, task in project.tasks {
+    invariant slots.size == index
+    invariant every id, _ in slots {
+      any earlier in project.tasks[..index] { earlier.id == id }
+    }
+
+    invariant every at in 0..index {
+      has_slot(project.tasks[at], slots, solution.starts[at], solution.slacks[at])
+    }
+
+    start = solution.starts[index]
+    slots[task.id] = Slot { start, end: start + task.duration, slack: solution.slacks[index] }
+  }
+
+  Schedule { slots, finish: solution.finish, lower_bound: solution.lower_bound }
+}
+
+pub spec fn is_schedule_of<Id: Key>(
+  plan: Schedule<Id>,
+  project: Project<Id>,
+  solution: Solution,
+) -> Bool {
+  plan.finish == solution.finish
+    and plan.lower_bound == solution.lower_bound
+    and plan.slots.size == project.tasks.size
+    and solution.slacks.size == project.tasks.size
+    and meaning.starts_of(project, plan) == solution.starts
+    and every index, task in project.tasks {
+      has_slot(task, plan.slots, solution.starts[index], solution.slacks[index])
+    }
+}
+
 // The model has the project's tasks and resources, in the same order, and nothing else.
 pub spec fn is_model_of<Id: Key>(model: Model, project: Project<Id>) -> Bool {
   model.horizon == project.horizon
@@ -177,71 +225,9 @@ spec fn is_capacity_of(capacity: Profile, resource: Resource, calendar: Calendar
   }
 }
 
-// A schedule is valid for the model just if it's valid for the project that its user wrote.
-pub proof fn same_schedules<Id: Key>(model: Model, project: Project<Id>, starts: [Time]) {
-  require is_model_of(model, project)
-  claim model.is_valid(starts) == meaning.is_valid(project, starts)
-
-  if starts.size == model.jobs.size {
-    same_working_time(model, project, starts)
-    same_precedences(model, project, starts)
-    if meaning.keeps_to_working_time(project, starts) { same_capacities(model, project, starts) }
-  }
-}
-
-proof fn same_working_time<Id: Key>(model: Model, project: Project<Id>, starts: [Time]) {
-  require is_model_of(model, project), starts.size == model.jobs.size
-  claim model.keeps_to_working_time(starts) == meaning.keeps_to_working_time(project, starts)
-}
-
-proof fn same_precedences<Id: Key>(model: Model, project: Project<Id>, starts: [Time]) {
-  require is_model_of(model, project), starts.size == model.jobs.size
-  claim model.keeps_precedences(starts) == meaning.keeps_precedences(project, starts)
-}
-
-proof fn same_capacities<Id: Key>(model: Model, project: Project<Id>, starts: [Time]) {
-  require is_model_of(model, project), meaning.keeps_to_working_time(project, starts)
-  claim model.keeps_to_capacities(starts) == meaning.keeps_to_capacities(project, starts)
-
-  prove every index, resource in project.resources {
-    every time: Time {
-      (model.load(starts, index, time) <= model.capacities[index].level(time))
-        == (meaning.load(project, starts, resource.name, time) <= meaning.capacity(resource, time))
-    }
-  } by {
-    same_load(model, project, starts, index, time)
-    if time >= project.horizon or not has_unit(model.calendar.periods, time) {
-      prove every at, job in model.jobs { job.use(starts.get(at), index, time) == 0 }
-      prove model.load(starts, index, time) == 0
-    }
-  }
-}
-
-proof fn same_load<Id: Key>(
-  model: Model,
-  project: Project<Id>,
-  starts: [Time],
-  resource: Size,
-  time: Time,
-) {
-  require is_model_of(model, project), resource < project.resources.size
-
-  spec name = project.resources[resource].name
-  claim model.load(starts, resource, time) == meaning.load(project, starts, name, time)
-
-  prove every index, job in model.jobs {
-    demand(job.needs, resource) == meaning.demand_for(project.tasks[index].demands, name)
-  } by {
-    same_demand(job.needs, project.tasks[index].demands, resource, name)
-  }
-}
-
-proof fn same_demand(needs: [Need], demands: [Demand], resource: Size, name: Text) {
-  require needs.size == demands.size
-  require every at, need in needs {
-    need.amount == demands[at].amount
-      and (need.resource == resource) == (demands[at].resource == name)
-  }
-
-  claim demand(needs, resource) == meaning.demand_for(demands, name)
+spec fn has_slot<Id: Key>(task: Task<Id>, slots: Map<Id, Slot>, start: Time, slack: Time) -> Bool {
+  slots.get(task.id) is some(slot)
+    and slot.start == start
+    and slot.end == start + task.duration
+    and slot.slack == slack
 }

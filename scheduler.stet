@@ -11,6 +11,7 @@ import ./engine/order { Cycle }
 import ./engine/profile
 import ./engine/search
 import ./engine/serial { Stuck }
+import ./meaning
 import ./numbering
 
 // A moment or a duration: an Int that isn't negative.
@@ -139,6 +140,13 @@ pub fn schedule<Id: Key + Copy + Owned>(
   project: Project<Id>,
   effort: Effort = Effort {},
 ) -> Schedule<Id> fails Failure<Id> {
+  claim if succeeds { meaning.can_be_carried_out(project, result) }
+  claim if succeeds { meaning.none_finishes_before(project, result.lower_bound) }
+  claim if succeeds { meaning.slack_is_harmless(project, result) }
+  claim if fails failure { meaning.is_true_of(project, failure) }
+  claim (fails :invalid(_))
+    or every mistake: Mistake<Id> { not meaning.has_mistake(project, mistake) }
+
   schedule_by(project, _ => 0, effort)
 }
 
@@ -150,25 +158,38 @@ pub fn schedule_by<Id: Key + Copy + Owned>(
   priority: fn(Task<Id>) -> Int,
   effort: Effort = Effort {},
 ) -> Schedule<Id> fails Failure<Id> {
-  tasks = project.tasks
+  claim if succeeds { meaning.can_be_carried_out(project, result) }
+  claim if succeeds { meaning.none_finishes_before(project, result.lower_bound) }
+  claim if succeeds { meaning.slack_is_harmless(project, result) }
+  claim if fails failure { meaning.is_true_of(project, failure) }
+  claim (fails :invalid(_))
+    or every mistake: Mistake<Id> { not meaning.has_mistake(project, mistake) }
+
   model = numbering.model_of(project) catch mistake { fail Failure<Id>.invalid(mistake) }
-  solution = search.solve(model, tasks.map(priority), effort.retries, effort.rounds) catch reason {
+  prove every starts: List<Time> {
+    model.is_valid(starts) == meaning.is_valid(project, starts)
+  } by {
+    numbering.same_schedules(model, project, starts)
+  }
+
+  priorities = project.tasks.map(priority)
+  solution = search.solve(model, priorities, effort.retries, effort.rounds) catch reason {
     failure: Failure<Id> = match reason {
-      Cycle(cycle) => :impossible(:cycle(cycle.jobs.map(job => tasks[job].id)))
-      NoRoom(no_room) => :impossible(:no_room(tasks[no_room.job].id))
+      Cycle(cycle) => :impossible(:cycle(cycle.jobs.map(job => project.tasks[job].id)))
+      NoRoom(no_room) => :impossible(:no_room(project.tasks[no_room.job].id))
       Overloaded(overloaded) =>
         :impossible(:overloaded(project.resources[overloaded.resource].name))
-      Stuck(stuck) => :unplaced(tasks[stuck.job].id)
+      Stuck(stuck) => :unplaced(project.tasks[stuck.job].id)
+    }
+
+    if reason is Cycle(cycle) {
+      proof numbering.same_cycle(model, project, cycle.jobs)
     }
 
     fail failure
   }
 
-  var slots = Map<Id, Slot>()
-  for index, task in tasks {
-    start = solution.starts[index]
-    slots[task.id] = Slot { start, end: start + task.duration, slack: solution.slacks[index] }
-  }
-
-  Schedule { slots, finish: solution.finish, lower_bound: solution.lower_bound }
+  plan = numbering.schedule_of(project, solution)
+  proof numbering.same_slack(model, project, solution, plan)
+  plan
 }

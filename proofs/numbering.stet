@@ -1,0 +1,115 @@
+// What's true of a project's numbered form is true of the project.
+
+part of numbering
+
+// A schedule is valid for the model just if it's valid for the project that its user wrote.
+pub proof fn same_schedules<Id: Key>(model: Model, project: Project<Id>, starts: [Time]) {
+  require is_model_of(model, project)
+  claim model.is_valid(starts) == meaning.is_valid(project, starts)
+
+  if starts.size == model.jobs.size {
+    same_working_time(model, project, starts)
+    same_precedences(model, project, starts)
+    if meaning.keeps_to_working_time(project, starts) { same_capacities(model, project, starts) }
+  }
+}
+
+proof fn same_working_time<Id: Key>(model: Model, project: Project<Id>, starts: [Time]) {
+  require is_model_of(model, project), starts.size == model.jobs.size
+  claim model.keeps_to_working_time(starts) == meaning.keeps_to_working_time(project, starts)
+}
+
+proof fn same_precedences<Id: Key>(model: Model, project: Project<Id>, starts: [Time]) {
+  require is_model_of(model, project), starts.size == model.jobs.size
+  claim model.keeps_precedences(starts) == meaning.keeps_precedences(project, starts)
+}
+
+proof fn same_capacities<Id: Key>(model: Model, project: Project<Id>, starts: [Time]) {
+  require is_model_of(model, project), meaning.keeps_to_working_time(project, starts)
+  claim model.keeps_to_capacities(starts) == meaning.keeps_to_capacities(project, starts)
+
+  prove every index, resource in project.resources {
+    every time: Time {
+      (model.load(starts, index, time) <= model.capacities[index].level(time))
+        == (meaning.load(project, starts, resource.name, time) <= meaning.capacity(resource, time))
+    }
+  } by {
+    same_load(model, project, starts, index, time)
+    if time >= project.horizon or not has_unit(model.calendar.periods, time) {
+      prove every at, job in model.jobs { job.use(starts.get(at), index, time) == 0 }
+      prove model.load(starts, index, time) == 0
+    }
+  }
+}
+
+proof fn same_load<Id: Key>(
+  model: Model,
+  project: Project<Id>,
+  starts: [Time],
+  resource: Size,
+  time: Time,
+) {
+  require is_model_of(model, project), resource < project.resources.size
+
+  spec name = project.resources[resource].name
+  claim model.load(starts, resource, time) == meaning.load(project, starts, name, time)
+
+  prove every index, job in model.jobs {
+    demand(job.needs, resource) == meaning.demand_for(project.tasks[index].demands, name)
+  } by {
+    same_demand(job.needs, project.tasks[index].demands, resource, name)
+  }
+}
+
+proof fn same_demand(needs: [Need], demands: [Demand], resource: Size, name: Text) {
+  require needs.size == demands.size
+  require every at, need in needs {
+    need.amount == demands[at].amount
+      and (need.resource == resource) == (demands[at].resource == name)
+  }
+
+  claim demand(needs, resource) == meaning.demand_for(demands, name)
+}
+
+pub proof fn same_cycle<Id: Key>(model: Model, project: Project<Id>, jobs: [Size]) {
+  require is_model_of(model, project), order.is_cycle(model, jobs)
+
+  spec ids = jobs.map(job => project.tasks[job].id)
+  claim meaning.is_cycle(project, ids)
+  claim meaning.has_no_schedule(project) or meaning.takes_no_time(project, ids)
+
+  prove every starts: List<Time> {
+    if meaning.is_valid(project, starts) { meaning.takes_no_time(project, ids) }
+  } by {
+    same_schedules(model, project, starts)
+    order.cycle_has_no_schedule(model, jobs, starts)
+  }
+}
+
+pub proof fn same_slack<Id: Key>(
+  model: Model,
+  project: Project<Id>,
+  solution: Solution,
+  plan: Schedule<Id>,
+) {
+  require is_model_of(model, project), is_schedule_of(plan, project, solution)
+
+  spec starts = solution.starts
+
+  require every index, each in solution.slacks {
+    slack.can_slip(model, starts, plan.finish, index, each)
+  }
+
+  claim meaning.slack_is_harmless(project, plan)
+
+  prove every index, start in starts {
+    every later: Time {
+      if start <= later <= start + solution.slacks[index] {
+        meaning.is_valid(project, starts.with_item_at(index, later))
+          and meaning.finishes_at(project, starts.with_item_at(index, later), plan.finish)
+      }
+    }
+  } by {
+    same_schedules(model, project, starts.with_item_at(index, later))
+  }
+}
