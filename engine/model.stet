@@ -112,3 +112,13 @@ pub spec fn demand(needs: [Need], resource: Int) -> Int {
 
   needs.sum(need => if need.resource == resource { need.amount } else { 0 })
 }
+
+pub proof fn demand_is_of_one_need(needs: [Need], resource: Int) {
+  require every j, need in needs {
+    every i in 0..j { needs[i].resource != need.resource }
+  }
+
+  claim demand(needs, resource) == 0 or any need in needs {
+    need.resource == resource and need.amount == demand(needs, resource)
+  }
+}

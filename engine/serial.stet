@@ -1,7 +1,7 @@
 // Serial schedule generation, which places one job at a time and never moves it again.
 
 import ./calendar { Period, Time }
-import ./model { Job, Model, Need, demand }
+import ./model { Job, Model, Need, demand, demand_is_of_one_need }
 import ./profile { Profile }
 
 // There was nowhere left to put this job.
@@ -21,13 +21,74 @@ pub spec fn Plan.is_sound(self, model: Model) -> Bool {
     }
 }
 
+// Rule 6. Each job of the order has the first start that it could have beside those before it.
+pub spec fn is_serial(model: Model, order: [Size], placed: [Time?]) -> Bool {
+  every at, index in order {
+    index < placed.size
+      and placed[index] is some(start)
+      and is_earliest(model, among(placed, order[..at]), index, start)
+  }
+}
+
+pub spec fn is_earliest(model: Model, placed: [Time?], index: Size, start: Time) -> Bool {
+  can_start(model, placed, index, start)
+    and every earlier in 0..start { not can_start(model, placed, index, earlier) }
+}
+
+// Whether a job could start at a time, beside those that are placed, and break no constraint.
+pub spec fn can_start(model: Model, placed: [Time?], index: Size, start: Time) -> Bool {
+  if index >= model.jobs.size or placed.size != model.jobs.size { return false }
+  job = model.jobs[index]
+  model.is_in_working_time(job, start)
+    and (every before in job.predecessors {
+      placed[before] is some(earlier) and earlier + model.jobs[before].duration <= start
+    })
+    and every resource, capacity in model.capacities {
+      every time: Time {
+        placed_load(model, placed, resource, time) + job.use(start, resource, time)
+          <= capacity.level(time)
+      }
+    }
+}
+
+// Once the jobs before this one are placed serially, it has no start at all.
+pub spec fn is_crowded_out(model: Model, order: [Size], job: Size) -> Bool {
+  any at, index in order {
+    index == job and any placed: List<Time?> { is_stuck_at(model, order, at, placed) }
+  }
+}
+
+spec fn is_stuck_at(model: Model, order: [Size], at: Size, placed: [Time?]) -> Bool {
+  at < order.size
+    and placed.size == model.jobs.size
+    and is_serial(model, order[..at], placed)
+    and placed == among(placed, order[..at])
+    and every start: Time { not can_start(model, placed, order[at], start) }
+}
+
+// The starts of just these jobs.
+pub spec fn among(placed: [Time?], jobs: [Size]) -> [Time?] {
+  claim result.size == placed.size
+  claim every job, start in result {
+    start == if jobs.has(job) { placed[job] } else { none }
+  }
+
+  range_list(0, placed.size).map(job => if jobs.has(job) { placed[job] } else { none })
+}
+
+pub spec fn as_placed(starts: [Time]) -> [Time?] { starts.map(start => some(start)) }
+
 // Starts each job as early as the jobs before it allow. The order has to name every job once, after
 // its predecessors.
 pub fn generate(model: Model, order: [Size]) -> Plan fails Stuck {
   claim if succeeds { result.is_sound(model) }
+  claim if succeeds { is_serial(model, order, as_placed(result.starts)) }
+  claim if fails stuck { is_crowded_out(model, order, stuck.job) }
 
   var placed = List<Time?>.filled(model.jobs.size, none), free = copy model.capacities
-  for index in order {
+  for at, index in order {
+    invariant every job, start in placed { (start is not none) == order[..at].has(job) }
+    invariant is_serial(model, order[..at], placed)
     invariant placed.size == model.jobs.size
     invariant is_valid_so_far(model, placed)
     invariant is_left_over(model, placed, free)
@@ -35,7 +96,18 @@ pub fn generate(model: Model, order: [Size]) -> Plan fails Stuck {
     if placed[index] is not none { panic("the order has a job twice") }
     job = model.jobs[index]
     ready = ready_time(model, placed, job)
-    start = earliest_fit(model, free, job, ready) else fail Stuck { job: index }
+    prove every time: Time {
+      can_start(model, placed, index, time) == (time >= ready and fits(model, free, job, time))
+    } by {
+      if model.is_in_working_time(job, time) { fits_what_is_left(model, placed, free, index, time) }
+    }
+
+    start = earliest_fit(model, free, job, ready) else {
+      prove is_stuck_at(model, order, at, placed)
+      fail Stuck { job: index }
+    }
+
+    proof stays_serial(model, order, at, placed, start)
     reserve(edit free, job, start)
     proof placing_adds_use(model, placed, index, start)
     placed[index] = start
@@ -43,6 +115,7 @@ pub fn generate(model: Model, order: [Size]) -> Plan fails Stuck {
 
   starts = placed.map(start => start else panic("the order leaves out a job"))
   proof loads_agree(model, placed, starts)
+  prove as_placed(starts) == placed
   Plan { starts, finish: model.finish(starts), free }
 }
 
@@ -191,5 +264,59 @@ proof fn loads_agree(model: Model, placed: [Time?], starts: [Time]) {
     every time: Time {
       placed_load(model, placed, resource, time) == model.load(starts, resource, time)
     }
+  }
+}
+
+proof fn fits_what_is_left(
+  model: Model,
+  placed: [Time?],
+  free: [Profile],
+  index: Size,
+  start: Time,
+) {
+  require index < model.jobs.size, is_left_over(model, placed, free)
+  require start + model.jobs[index].duration <= model.horizon
+
+  spec job = model.jobs[index]
+  claim has_room(free, job.needs, start, job.duration)
+    == every resource, capacity in model.capacities {
+      every time: Time {
+        placed_load(model, placed, resource, time) + job.use(start, resource, time)
+          <= capacity.level(time)
+      }
+    }
+
+  prove if has_room(free, job.needs, start, job.duration) {
+    every resource, profile in free {
+      every time: Time { job.use(start, resource, time) <= profile.level(time) }
+    }
+  } by {
+    prove every resource, profile in free {
+      every time: Time { job.use(start, resource, time) <= profile.level(time) }
+    } by {
+      demand_is_of_one_need(job.needs, resource)
+    }
+  }
+
+  prove every need in job.needs {
+    every time in start..start + job.duration { need.amount <= job.use(start, need.resource, time) }
+  }
+}
+
+proof fn stays_serial(model: Model, order: [Size], at: Size, placed: [Time?], start: Time) {
+  require at < order.size, order[at] < placed.size, placed[order[at]] is none
+  require every job, each in placed { (each is not none) == order[..at].has(job) }
+  require is_serial(model, order[..at], placed), is_earliest(model, placed, order[at], start)
+
+  spec after = placed.with_item_at(order[at], start)
+  claim is_serial(model, order[..at + 1], after)
+
+  prove every count in 0..=at {
+    among(after, order[..count]) == among(placed, order[..count])
+  }
+
+  prove among(placed, order[..at]) == placed
+  prove every count in 0..=at {
+    order[..at + 1][..count] == order[..count] and order[..at][..count] == order[..count]
   }
 }

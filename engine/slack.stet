@@ -1,7 +1,7 @@
 // How far each job can slip while the others stay where they are.
 
 import ./calendar { Period, Time }
-import ./model { Model, Need, demand }
+import ./model { Model, demand_is_of_one_need }
 import ./serial { Plan, has_room }
 
 // Returns the slack of each job.
@@ -107,15 +107,5 @@ proof fn delay_is_harmless(model: Model, plan: Plan, index: Size, due: Time, lat
       each => model.jobs[each].use(plan.starts.get(each), resource, time),
     )
     demand_is_of_one_need(job.needs, resource)
-  }
-}
-
-proof fn demand_is_of_one_need(needs: [Need], resource: Int) {
-  require every j, need in needs {
-    every i in 0..j { needs[i].resource != need.resource }
-  }
-
-  claim demand(needs, resource) == 0 or any need in needs {
-    need.resource == resource and need.amount == demand(needs, resource)
   }
 }
