@@ -28,7 +28,9 @@ pub fn shorten(model: Model, take plan: Plan, lower_bound: Time, rounds: Size) -
 fn repack(model: Model, opposite: Plan) -> Plan {
   claim result.is_sound(model)
 
-  sequence = order.by_key(model, index => -(opposite.starts[index] + model.jobs[index].duration))
+  keys =
+    List.filled_by(model.jobs.size, index => -(opposite.starts[index] + model.jobs[index].duration))
+  sequence = order.by_key(model, keys)
 
   // The jobs ahead of one in this order have only moved away from its old place, so that's free.
   serial.generate(model, sequence) catch _ { panic("a job always fits where it was before") }

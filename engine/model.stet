@@ -25,12 +25,46 @@ fn Job.is_well_formed(self, job_count: Size, resource_count: Size) -> Bool {
 
 // Returns, for each job, the jobs that wait for it.
 pub fn Model.successors(self) -> List<List<Size>> {
+  claim @has_successors(result)
+
   var successors = List.filled(@jobs.size, List<Size>())
   for index, job in @jobs {
-    for before in job.predecessors { successors[before].push(index) }
+    invariant successors.size == @jobs.size
+    invariant every first, list in successors {
+      every next: Size {
+        list.count_of(next)
+          == if next < index { @jobs[next].predecessors.count_of(first) } else { 0 }
+      }
+    }
+
+    for at, before in job.predecessors {
+      invariant successors.size == @jobs.size
+      invariant every first, list in successors {
+        every next: Size {
+          list.count_of(next)
+            == if next < index {
+              @jobs[next].predecessors.count_of(first)
+            } else if next == index {
+              job.predecessors[..at].count_of(first)
+            } else {
+              0
+            }
+        }
+      }
+
+      successors[before].push(index)
+    }
   }
 
   successors
+}
+
+// A job is listed as another's successor as many times as it lists that one as a predecessor.
+pub spec fn Model.has_successors(self, successors: [List<Size>]) -> Bool {
+  successors.size == @jobs.size and every first, list in successors {
+    (every next in list { next < @jobs.size })
+      and every next, job in @jobs { list.count_of(next) == job.predecessors.count_of(first) }
+  }
 }
 
 // Returns the model as it looks when time runs backward from `end`. Starting a job as early as

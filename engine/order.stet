@@ -1,5 +1,7 @@
 // The order in which jobs are placed.
 
+part proofs/order
+
 import graph
 import ./calendar { Time }
 import ./model { Model }
@@ -86,59 +88,174 @@ fn checked_cycle(model: Model, take jobs: List<Size>) -> Cycle {
   Cycle { jobs }
 }
 
-proof fn none_is_repeated(order: [Size]) {
-  require every job in 0..order.size { order.has(job) }
-  claim order.all_distinct(job => job)
+// Returns the jobs so that, of those whose predecessors have all gone, the one with the least key
+// goes next. A tie goes to the lower index. The model mustn't have a cycle.
+pub fn by_key<K: Ordered + Copy>(model: Model, keys: [K]) -> List<Size> {
+  proved require keys.size == model.jobs.size
+  claim if is_acyclic(model) { is_order(model, result) }
+  claim follows_keys(model, result, keys)
 
-  pigeonhole(range_list(0, order.size), job => job, order.map(job => Int(job)))
+  ranked = List.filled_by(model.jobs.size, index => Size(index)).sorted_by(index => keys[index])
+  prove is_ranking(model, ranked)
+  prove is_ranked_by(ranked, keys)
+  order = by_rank(model, ranked)
+  proof ranks_follow_keys(model, order, ranked, keys)
+  order
 }
 
-// Each job of a cycle ends before the next starts, so none of them can take any time.
-pub proof fn cycle_has_no_schedule(model: Model, jobs: [Size], starts: [Time]) {
-  require is_cycle(model, jobs), model.keeps_precedences(starts)
-  claim every job in jobs { model.jobs[job].duration == 0 }
-
-  prove every at in 0..jobs.size {
-    starts[jobs[0]] <= starts[jobs[at]] and every i in 0..at {
-      starts[jobs[0]] + model.jobs[jobs[i]].duration <= starts[jobs[at]]
+// No job goes while another that's eligible should go before it.
+pub spec fn follows_keys<K: Ordered + Copy>(model: Model, order: [Size], keys: [K]) -> Bool {
+  every at, job in order {
+    every other in 0..model.jobs.size {
+      if is_eligible(model, order[..at], other) { not goes_before(keys, other, job) }
     }
   }
 }
 
-// Returns the jobs so that, of those whose predecessors have all gone, the one with the least key
-// goes next. A tie goes to the lower index. The model mustn't have a cycle.
-pub fn by_key<K: Ordered>(model: Model, key: fn(Size) -> K) -> List<Size> {
-  ranked = List.filled_by(model.jobs.size, index => Size(index)).sorted_by(key)
+pub spec fn goes_before<K: Ordered + Copy>(keys: [K], a: Int, b: Int) -> Bool {
+  0 <= a < keys.size
+    and 0 <= b < keys.size
+    and (keys[a] < keys[b] or (keys[a] == keys[b] and a < b))
+}
+
+// Like `by_key`, given all the jobs from the least key to the greatest.
+fn by_rank(model: Model, ranked: [Size]) -> List<Size> {
+  proved require is_ranking(model, ranked)
+  claim if is_acyclic(model) { is_order(model, result) }
+  claim is_begun(model, result)
+  claim follows_ranking(model, result, ranked)
+
   var rank_of = List.filled(ranked.size, Size(0))
-  for rank, index in ranked { rank_of[index] = rank }
+  for rank, index in ranked {
+    invariant rank_of.size == ranked.size
+    invariant every earlier in 0..rank { rank_of[ranked[earlier]] == earlier }
+
+    rank_of[index] = rank
+  }
+
+  prove every job, rank in rank_of { rank < ranked.size and ranked[rank] == job }
 
   successors = model.successors()
   var waiting_for = model.jobs.map(job => job.predecessors.size), eligible = Heap<Size>()
   for index, count in waiting_for {
+    invariant is_heap(eligible.items(), is_less)
+    invariant every rank in eligible.items() { rank < ranked.size }
+    invariant every rank, job in ranked {
+      eligible.items().count_of(rank) == if job < index and waiting_for[job] == 0 { 1 } else { 0 }
+    }
+
     if count == 0 { eligible.push(rank_of[index], is_less) }
   }
 
   var order = List<Size>()
   while eligible.pop(is_less) is some(rank) {
-    order.push(ranked[rank])
-    for next in successors[ranked[rank]] {
+    invariant waiting_for.size == model.jobs.size
+    invariant is_begun(model, order) and follows_ranking(model, order, ranked)
+    invariant every job, count in waiting_for {
+      count == count_left(model.jobs[job].predecessors, order)
+    }
+
+    invariant is_heap(eligible.items(), is_less)
+    invariant every each in eligible.items() { each < ranked.size }
+    invariant every each, job in ranked {
+      eligible.items().count_of(each)
+        == if waiting_for[job] == 0 and not order.has(job) { 1 } else { 0 }
+    }
+
+    spec gone = order
+    spec waited_for = waiting_for
+    index = ranked[rank]
+    prove is_eligible(model, gone, index)
+    prove every better in 0..rank { not is_eligible(model, gone, ranked[better]) }
+    proof one_more(model, gone, ranked, rank)
+    prove every job, count in waiting_for {
+      count - successors[index].count_of(job)
+        == count_left(model.jobs[job].predecessors, gone + [index])
+    } by {
+      one_fewer(model.jobs[job].predecessors, gone, index)
+    }
+
+    order.push(index)
+    for at, next in successors[index] {
+      invariant waiting_for.size == model.jobs.size
+      invariant every job, count in waiting_for {
+        count == waited_for[job] - successors[index][..at].count_of(job)
+      }
+
+      invariant is_heap(eligible.items(), is_less)
+      invariant every each in eligible.items() { each < ranked.size }
+      invariant every each, job in ranked {
+        eligible.items().count_of(each)
+          == if waiting_for[job] == 0 and not order.has(job) { 1 } else { 0 }
+      }
+
+      prove successors[index][..at].count_of(next) < successors[index].count_of(next)
+      prove waiting_for[next] > 0
+      prove not order.has(next)
       waiting_for[next] -= 1
       if waiting_for[next] == 0 { eligible.push(rank_of[next], is_less) }
     }
   }
 
+  prove every job in 0..model.jobs.size { not is_eligible(model, order, job) }
+  prove if is_acyclic(model) { is_order(model, order) } by { none_is_left(model, order) }
   order
+}
+
+pub spec fn is_acyclic(model: Model) -> Bool {
+  any order: List<Size> { is_order(model, order) }
+}
+
+// The job hasn't gone yet, and all of its predecessors have.
+pub spec fn is_eligible(model: Model, gone: [Size], job: Int) -> Bool {
+  0 <= job < model.jobs.size
+    and not gone.has(job)
+    and every before in model.jobs[job].predecessors { gone.has(before) }
+}
+
+spec fn is_ranking(model: Model, ranked: [Size]) -> Bool {
+  ranked.size == model.jobs.size
+    and ranked.all_distinct(job => job)
+    and (every job in ranked { job < model.jobs.size })
+    and every job in 0..model.jobs.size { ranked.has(job) }
+}
+
+spec fn follows_ranking(model: Model, order: [Size], ranked: [Size]) -> Bool {
+  every at, job in order {
+    every rank, other in ranked {
+      if other == job {
+        every better in 0..rank { not is_eligible(model, order[..at], ranked[better]) }
+      }
+    }
+  }
 }
 
 // Moves a job to the front of an order, behind only the jobs that it has to wait for.
 pub fn promoted(model: Model, order: [Size], job: Size) -> List<Size> {
+  proved require is_order(model, order) and job < model.jobs.size
+  claim is_order(model, result)
+
   var is_promoted = List.filled(model.jobs.size, false)
   is_promoted[job] = true
-  for index in reverse order {
+  for at, index in reverse order {
+    invariant is_promoted.size == model.jobs.size
+    invariant every later in at..order.size { takes_predecessors(model, is_promoted, order[later]) }
+
     if not is_promoted[index] { continue }
-    for before in model.jobs[index].predecessors { is_promoted[before] = true }
+    spec was_promoted = is_promoted
+    for count, before in model.jobs[index].predecessors {
+      invariant is_promoted.size == model.jobs.size
+      invariant every other, flag in is_promoted {
+        flag == (was_promoted[other] or model.jobs[index].predecessors[..count].has(other))
+      }
+
+      is_promoted[before] = true
+    }
+
+    prove every later in at..order.size { not model.jobs[index].predecessors.has(order[later]) }
   }
 
+  proof partition_keeps_order(model, order, is_promoted)
   order.filter(index => is_promoted[index]) + order.filter(index => not is_promoted[index])
 }
 

@@ -3,13 +3,12 @@ import ./samples { job, with_crew_of_two }
 test "a job comes after its predecessors, wherever they're listed" {
   model = with_crew_of_two([job(1, 1, [2]), job(1, 1), job(1, 1, [1, 1])])
   expect by_precedence(model) == [1, 2, 0]
-  expect by_key(model, index => index) == [1, 2, 0]
+  expect by_key(model, [0, 1, 2]) == [1, 2, 0]
 }
 
 test "the least key goes first, once its predecessors have gone" {
   model = with_crew_of_two([job(1, 1), job(1, 1), job(1, 1, [0]), job(1, 1)])
-  keys = [5, 7, 0, 5]
-  expect by_key(model, index => keys[index]) == [0, 2, 3, 1]
+  expect by_key(model, [5, 7, 0, 5]) == [0, 2, 3, 1]
 }
 
 test "a cycle is reported in the order of its precedences, without the jobs that only wait for it" {

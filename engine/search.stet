@@ -39,7 +39,8 @@ pub fn solve(model: Model, priorities: [Int], retries: Size, rounds: Size) -> So
   latest = latest_starts(model, by_precedence)
 
   // The ~ reverses the order of Ints, and unlike a minus it can't overflow.
-  by_priority = order.by_key(model, index => (~priorities[index], latest[index]))
+  keys = List.filled_by(model.jobs.size, index => (~priorities[index], latest[index]))
+  by_priority = order.by_key(model, keys)
   first = first_plan(model, by_priority, retries)
   plan = improve.shorten(model, first, lower_bound, rounds)
   Solution {
@@ -52,9 +53,12 @@ pub fn solve(model: Model, priorities: [Int], retries: Size, rounds: Size) -> So
 
 // Each time that a job is crowded out, this starts over with that job at the front.
 fn first_plan(model: Model, take sequence: List<Size>, retries: Size) -> Plan fails Stuck {
+  proved require order.is_order(model, sequence)
   claim if succeeds { result.is_sound(model) }
 
   for _ in 0..retries {
+    invariant order.is_order(model, sequence)
+
     plan = serial.generate(model, sequence) catch stuck {
       sequence = order.promoted(model, sequence, stuck.job)
       continue

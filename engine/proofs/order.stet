@@ -1,0 +1,160 @@
+// Lemmas about orders.
+
+part of order
+
+proof fn none_is_repeated(order: [Size]) {
+  require every job in 0..order.size { order.has(job) }
+  claim order.all_distinct(job => job)
+
+  pigeonhole(range_list(0, order.size), job => job, order.map(job => Int(job)))
+}
+
+// Each job of a cycle ends before the next starts, so none of them can take any time.
+pub proof fn cycle_has_no_schedule(model: Model, jobs: [Size], starts: [Time]) {
+  require is_cycle(model, jobs), model.keeps_precedences(starts)
+  claim every job in jobs { model.jobs[job].duration == 0 }
+
+  prove every at in 0..jobs.size {
+    starts[jobs[0]] <= starts[jobs[at]] and every i in 0..at {
+      starts[jobs[0]] + model.jobs[jobs[i]].duration <= starts[jobs[at]]
+    }
+  }
+}
+
+spec fn is_ranked_by<K: Ordered + Copy>(ranked: [Size], keys: [K]) -> Bool {
+  every j in 0..ranked.size {
+    every i in 0..=j { not goes_before(keys, ranked[j], ranked[i]) }
+  }
+}
+
+proof fn ranks_follow_keys<K: Ordered + Copy>(
+  model: Model,
+  order: [Size],
+  ranked: [Size],
+  keys: [K],
+) {
+  require is_ranking(model, ranked),
+    is_ranked_by(ranked, keys),
+    follows_ranking(model, order, ranked)
+  require is_begun(model, order)
+  claim follows_keys(model, order, keys)
+
+  prove every at, job in order {
+    every theirs, other in ranked {
+      if is_eligible(model, order[..at], other) { not goes_before(keys, other, job) }
+    }
+  } by {
+    prove every mine, each in ranked {
+      if each == job { mine <= theirs }
+    }
+
+    prove ranked.has(job)
+  }
+
+  prove every other in 0..model.jobs.size {
+    any each in ranked { each == other }
+  }
+}
+
+spec fn count_left(jobs: [Size], gone: [Size]) -> Int {
+  claim result >= 0
+  claim (result == 0) == every job in jobs { gone.has(job) }
+
+  jobs.count(job => not gone.has(job))
+}
+
+proof fn one_fewer(jobs: [Size], gone: [Size], job: Size) {
+  require not gone.has(job)
+  claim count_left(jobs, gone + [job]) == count_left(jobs, gone) - jobs.count_of(job)
+}
+
+proof fn one_more(model: Model, gone: [Size], ranked: [Size], rank: Size) {
+  require is_ranking(model, ranked),
+    rank < ranked.size,
+    is_begun(model, gone),
+    follows_ranking(model, gone, ranked)
+  require is_eligible(model, gone, ranked[rank]),
+    every better in 0..rank { not is_eligible(model, gone, ranked[better]) }
+
+  spec longer = gone + [ranked[rank]]
+  claim is_begun(model, longer) and follows_ranking(model, longer, ranked)
+
+  prove every at in 0..=gone.size { longer[..at] == gone[..at] }
+}
+
+// With no cycle, the first job that's left in any order would be eligible.
+proof fn none_is_left(model: Model, gone: [Size]) {
+  require is_acyclic(model), every job in 0..model.jobs.size { not is_eligible(model, gone, job) }
+  claim every job in 0..model.jobs.size { gone.has(job) }
+
+  prove every order: List<Size> {
+    if is_order(model, order) {
+      every job in order { gone.has(job) }
+    }
+  } by {
+    if order.find_where(job => not gone.has(job)) is some(at) {
+      prove is_eligible(model, gone, order[at])
+    }
+  }
+}
+
+spec fn takes_predecessors(model: Model, is_promoted: [Bool], job: Size) -> Bool {
+  is_promoted.size == model.jobs.size
+    and job < model.jobs.size
+    and if is_promoted[job] {
+      every before in model.jobs[job].predecessors { is_promoted[before] }
+    }
+}
+
+proof fn partition_keeps_order(model: Model, order: [Size], is_promoted: [Bool]) {
+  require is_order(model, order), is_promoted.size == model.jobs.size
+  require every job in order { takes_predecessors(model, is_promoted, job) }
+
+  spec front = order.filter(index => is_promoted[index])
+  claim is_order(model, front + order.filter(index => not is_promoted[index]))
+
+  front_is_begun(model, order, is_promoted, order.size)
+  rest_follows(model, order, is_promoted, front, order.size)
+  prove order[..order.size] == order
+}
+
+proof fn front_is_begun(model: Model, order: [Size], is_promoted: [Bool], count: Size) {
+  require is_begun(model, order), is_promoted.size == model.jobs.size, count <= order.size
+  require every job in order { takes_predecessors(model, is_promoted, job) }
+  claim is_begun(model, order[..count].filter(index => is_promoted[index]))
+
+  if count > 0 {
+    front_is_begun(model, order, is_promoted, count - 1)
+    spec gone = order[..count - 1].filter(index => is_promoted[index])
+    if is_promoted[order[count - 1]] { stays_begun(model, gone, order[count - 1]) }
+  }
+}
+
+proof fn rest_follows(
+  model: Model,
+  order: [Size],
+  is_promoted: [Bool],
+  front: [Size],
+  count: Size,
+) {
+  require is_begun(model, order), is_promoted.size == model.jobs.size, count <= order.size
+  require is_begun(model, front), every job in order { front.has(job) == is_promoted[job] }
+  claim is_begun(model, front + order[..count].filter(index => not is_promoted[index]))
+
+  if count > 0 {
+    rest_follows(model, order, is_promoted, front, count - 1)
+    spec gone = front + order[..count - 1].filter(index => not is_promoted[index])
+    if not is_promoted[order[count - 1]] {
+      stays_begun(model, gone, order[count - 1])
+      prove front + order[..count].filter(index => not is_promoted[index])
+        == gone + [order[count - 1]]
+    }
+  }
+}
+
+proof fn stays_begun(model: Model, gone: [Size], job: Size) {
+  require is_begun(model, gone), is_eligible(model, gone, job)
+  claim is_begun(model, gone + [job])
+
+  prove every at in 0..=gone.size { (gone + [job])[..at] == gone[..at] }
+}
