@@ -1,5 +1,7 @@
 // Working time: when tasks may run.
 
+part proofs/calendar
+
 // A moment or a duration, in whatever unit the caller chooses. A schedule begins at 0.
 pub type Time = Int where it >= 0
 
@@ -71,19 +73,6 @@ pub spec fn Calendar.is_same_as(self, periods: [Period]) -> Bool {
   }
 }
 
-spec fn is_in_one(periods: [Period], start: Int, duration: Int) -> Bool {
-  any period in periods { period.from <= start and start + duration <= period.to }
-}
-
-proof fn unbroken_work_is_in_one(periods: [Period], start: Time, duration: Time) {
-  require are_apart(periods)
-  claim is_in_one(periods, start, duration) == is_working(periods, start, duration)
-
-  if periods.find_where(period => period.from <= start <= period.to) is some(at) {
-    prove not has_unit(periods, periods[at].to)
-  }
-}
-
 // Whether work can run without a break. Work that takes no time may be on either end of a period.
 pub spec fn Calendar.allows(self, start: Int, duration: Int) -> Bool {
   any period in @periods { period.from <= start and start + duration <= period.to }
@@ -115,8 +104,39 @@ pub fn Calendar.next_break(self, start: Time) -> Time {
 
 // Returns the calendar as it looks when time runs backward from `end`.
 pub fn Calendar.mirrored(self, end: Time) -> Calendar {
+  claim result.is_mirror_of(self, end)
+
   begun = @periods.filter(period => period.from <= end)
-  Calendar(begun.map(period => Period { from: end - min(period.to, end), to: end - period.from }))
+  flipped = begun.map(period => Period { from: end - min(period.to, end), to: end - period.from })
+  prove every time in 0..=end {
+    has_instant(flipped, end - time) == has_instant(@periods, time)
+  }
+
+  prove every time in 0..end {
+    has_unit(flipped, end - 1 - time) == has_unit(@periods, time)
+  }
+
+  mirror = Calendar(flipped)
+  prove every start: Time, duration: Time {
+    if start + duration <= end {
+      mirror.allows(end - start - duration, duration) == @allows(start, duration)
+    }
+  } by {
+    unbroken_work_is_in_one(@periods, start, duration)
+    flipped_work(@periods, flipped, end, start, duration)
+    flipped_work(flipped, @periods, end, end - start - duration, duration)
+  }
+
+  mirror
+}
+
+// Up to `end`, each calendar allows just the work that the other does, with time reversed.
+pub spec fn Calendar.is_mirror_of(self, other: Calendar, end: Time) -> Bool {
+  every start: Time, duration: Time {
+    if start + duration <= end {
+      @allows(end - start - duration, duration) == other.allows(start, duration)
+    }
+  }
 }
 
 fn Calendar.count_ended_before(self, time: Time) -> Size {

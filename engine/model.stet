@@ -1,6 +1,8 @@
 // A project with numbers in place of its ids and names, and what it takes for a schedule of one to
 // be valid. A schedule is a list with the start of each job.
 
+part proofs/model
+
 import ./calendar { Calendar, Time }
 import ./profile { Amount, Profile }
 
@@ -70,8 +72,17 @@ pub spec fn Model.has_successors(self, successors: [List<Size>]) -> Bool {
 // Returns the model as it looks when time runs backward from `end`. Starting a job as early as
 // possible there means ending it as late as possible here.
 pub fn Model.mirrored(self, end: Time) -> Model {
+  claim result.horizon == end and result.is_mirror_of(self, end)
+
   var jobs = List<Job>()
-  for index, successors in take @successors() {
+  lists = @successors()
+  spec all = lists
+  for index, successors in take lists {
+    invariant jobs.size == index
+    invariant every at, each in jobs {
+      each.predecessors == all[at] and each.is_mirror_of(@jobs[at], end)
+    }
+
     job = @jobs[index]
     calendar = job.calendar.mirrored(end)
     jobs.push(Job { duration: job.duration, predecessors: successors, needs: job.needs, calendar })
@@ -79,6 +90,43 @@ pub fn Model.mirrored(self, end: Time) -> Model {
 
   capacities = @capacities.map(capacity => capacity.mirrored(end))
   Model { horizon: end, calendar: @calendar.mirrored(end), capacities, jobs }
+}
+
+// Up to `end`, the two models have the same constraints, with time reversed.
+pub spec fn Model.is_mirror_of(self, other: Model, end: Time) -> Bool {
+  @calendar.is_mirror_of(other.calendar, end)
+    and @capacities.size == other.capacities.size
+    and (every resource, capacity in @capacities {
+      capacity.is_mirror_of(other.capacities[resource], end)
+    })
+    and @jobs.size == other.jobs.size
+    and (every index, job in @jobs { job.is_mirror_of(other.jobs[index], end) })
+    and @reverses(other)
+    and other.reverses(self)
+}
+
+pub spec fn Job.is_mirror_of(self, other: Job, end: Time) -> Bool {
+  @duration == other.duration
+    and @needs == other.needs
+    and @calendar.is_mirror_of(other.calendar, end)
+}
+
+// Each precedence here is one of the other model's, turned round.
+pub spec fn Model.reverses(self, other: Model) -> Bool {
+  @jobs.size == other.jobs.size and every index, job in @jobs {
+    every before in job.predecessors { other.jobs[before].predecessors.has(index) }
+  }
+}
+
+// The same schedule, as it looks when time runs backward from `end`.
+pub spec fn Model.flipped(self, starts: [Time], end: Time) -> [Time] {
+  claim result.size == @jobs.size
+  claim if @ends_by(starts, end) {
+    every index, start in result { start == end - starts[index] - @jobs[index].duration }
+  }
+
+  range_list(0, @jobs.size)
+    .map(index => Time(max(end - (starts.get(index) else 0) - @jobs[index].duration, 0)))
 }
 
 // Returns the time at which the last job ends.
@@ -145,14 +193,4 @@ pub spec fn demand(needs: [Need], resource: Int) -> Int {
   claim result >= 0
 
   needs.sum(need => if need.resource == resource { need.amount } else { 0 })
-}
-
-pub proof fn demand_is_of_one_need(needs: [Need], resource: Int) {
-  require every j, need in needs {
-    every i in 0..j { needs[i].resource != need.resource }
-  }
-
-  claim demand(needs, resource) == 0 or any need in needs {
-    need.resource == resource and need.amount == demand(needs, resource)
-  }
 }

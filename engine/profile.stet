@@ -208,14 +208,23 @@ pub fn Profile.time_to_supply(self, work: i128, horizon: Time) -> Time? {
 
 // Returns the profile as it looks when time runs backward from `end`, with nothing after that.
 pub fn Profile.mirrored(self, end: Time) -> Profile {
+  claim result.is_mirror_of(self, end)
+
   var mirror = Profile(0), reached = 0
-  for step in reverse @steps {
+  for at, step in reverse @steps {
+    invariant reached == if at < @steps.size { max(end - @steps[at].from, 0) } else { 0 }
+    invariant every time in 0..reached { mirror.level(time) == @level(end - 1 - time) }
+
     if step.from >= end { continue }
     mirror.set(Period { from: reached, to: end - step.from }, step.level)
     reached = end - step.from
   }
 
   mirror
+}
+
+pub spec fn Profile.is_mirror_of(self, other: Profile, end: Time) -> Bool {
+  every time in 0..end { @level(time) == other.level(end - 1 - time) }
 }
 
 // Returns the index of the step that a time is in.

@@ -1,0 +1,64 @@
+// Lemmas about models.
+
+part of model
+
+pub proof fn demand_is_of_one_need(needs: [Need], resource: Int) {
+  require every j, need in needs {
+    every i in 0..j { needs[i].resource != need.resource }
+  }
+
+  claim demand(needs, resource) == 0 or any need in needs {
+    need.resource == resource and need.amount == demand(needs, resource)
+  }
+}
+
+pub proof fn mirrors_both_ways(mirror: Model, model: Model, end: Time) {
+  require mirror.is_mirror_of(model, end)
+  claim model.is_mirror_of(mirror, end)
+
+  calendars_mirror_both_ways(mirror.calendar, model.calendar, end)
+  prove every index, job in model.jobs { job.is_mirror_of(mirror.jobs[index], end) } by {
+    calendars_mirror_both_ways(mirror.jobs[index].calendar, job.calendar, end)
+  }
+
+  prove every resource, capacity in model.capacities {
+    every time in 0..end {
+      capacity.level(time) == mirror.capacities[resource].level(end - 1 - time)
+    }
+  }
+}
+
+proof fn calendars_mirror_both_ways(mirror: Calendar, calendar: Calendar, end: Time) {
+  require mirror.is_mirror_of(calendar, end)
+  claim calendar.is_mirror_of(mirror, end)
+}
+
+pub proof fn flipping_keeps_times(mirror: Model, model: Model, end: Time, starts: [Time]) {
+  require mirror.is_mirror_of(model, end), end <= mirror.horizon, model.ends_by(starts, end)
+  require model.keeps_to_working_time(starts), model.keeps_precedences(starts)
+
+  spec flipped = model.flipped(starts, end)
+  claim mirror.keeps_to_working_time(flipped) and mirror.keeps_precedences(flipped)
+}
+
+// A valid schedule is still valid in the mirror.
+pub proof fn flipping_keeps_valid(mirror: Model, model: Model, end: Time, starts: [Time]) {
+  require mirror.is_mirror_of(model, end), end <= mirror.horizon
+  require model.is_valid(starts), model.ends_by(starts, end)
+
+  spec flipped = model.flipped(starts, end)
+  claim mirror.is_valid(flipped)
+
+  flipping_keeps_times(mirror, model, end, starts)
+  prove every resource, capacity in mirror.capacities {
+    every time: Time { mirror.load(flipped, resource, time) <= capacity.level(time) }
+  } by {
+    prove every index, job in mirror.jobs {
+      job.use(flipped.get(index), resource, time)
+        == model.jobs[index].use(starts.get(index), resource, end - 1 - time)
+    }
+
+    prove mirror.load(flipped, resource, time) == model.load(starts, resource, end - 1 - time)
+    prove time < end or mirror.load(flipped, resource, time) == 0
+  }
+}
