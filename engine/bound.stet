@@ -2,7 +2,7 @@
 
 import ./calendar { Time }
 import ./model { Job, Model, demand }
-import ./serial { earliest_fit, fits, has_room, ready_time }
+import ./serial { earliest_fit, fits, has_room, is_no_later, ready_time }
 
 // Even with every resource to itself, this job has no start after its predecessors.
 pub data NoRoom { job: Size }
@@ -113,12 +113,6 @@ fn workloads(model: Model) -> List<i128> {
 spec fn workload(jobs: [Job], resource: Int) -> Int { jobs.sum(job => work_of(job, resource)) }
 
 spec fn work_of(job: Job, resource: Int) -> Int { job.duration * demand(job.needs, resource) }
-
-spec fn is_no_later(earliest: [Time?], starts: [Time]) -> Bool {
-  earliest.size == starts.size and every index, start in starts {
-    if earliest[index] is some(time) { time <= start }
-  }
-}
 
 // A job that fits among the others would also fit without them.
 proof fn fits_alone(model: Model, starts: [Time], index: Size) {

@@ -2,20 +2,22 @@
 // again, closes gaps that the first order left.
 
 import ./calendar { Time }
-import ./model { Model }
+import ./model { Model, flipping_keeps_valid, mirrors_both_ways }
 import ./order
 import ./serial { Plan }
 
 // Makes rounds of passes until one gains nothing, or the lower bound says that none can.
 pub fn shorten(model: Model, take plan: Plan, lower_bound: Time, rounds: Size) -> Plan {
-  proved require plan.is_sound(model)
+  proved require plan.is_sound(model) and order.is_acyclic(model)
+  claim never panics
   claim result.is_sound(model)
   claim result.finish <= old plan.finish
 
   for _ in 0..rounds {
+    invariant plan.is_sound(model)
+
     if plan.finish <= lower_bound { break }
-    backward = repack(model.mirrored(plan.finish), plan)
-    forward = repack(model, backward)
+    forward = both_passes(model, plan)
     if forward.finish >= plan.finish { break }
     plan = forward
   }
@@ -23,15 +25,55 @@ pub fn shorten(model: Model, take plan: Plan, lower_bound: Time, rounds: Size) -
   plan
 }
 
+// Makes a backward pass, and then a forward one.
+fn both_passes(model: Model, plan: Plan) -> Plan {
+  proved require plan.is_sound(model) and order.is_acyclic(model)
+  claim never panics
+  claim result.is_sound(model)
+  claim result.finish <= plan.finish
+
+  end = plan.finish
+  mirror = model.mirrored(end)
+  proof order.mirror_is_acyclic(mirror, model)
+  proof flipping_keeps_valid(mirror, model, end, plan.starts)
+  prove mirror.flipped(plan.starts, end) == model.flipped(plan.starts, end)
+  prove can_repack(mirror, plan.starts, end)
+  backward = repack(mirror, plan)
+
+  proof mirrors_both_ways(mirror, model, end)
+  proof flipping_keeps_valid(model, mirror, end, backward.starts)
+  prove mirror.flipped(backward.starts, end) == model.flipped(backward.starts, end)
+  prove can_repack(model, backward.starts, end)
+  repack(model, backward)
+}
+
 // Places the jobs again, given a plan in which time ran the other way, so that the job that ended
 // last there goes first here.
 fn repack(model: Model, opposite: Plan) -> Plan {
+  proved require order.is_acyclic(model)
+  proved require any end: Time { can_repack(model, opposite.starts, end) }
+  claim never panics
   claim result.is_sound(model)
+  claim every end: Time {
+    if can_repack(model, opposite.starts, end) { result.finish <= end }
+  }
 
   keys =
     List.filled_by(model.jobs.size, index => -(opposite.starts[index] + model.jobs[index].duration))
   sequence = order.by_key(model, keys)
+  prove every end: Time {
+    if can_repack(model, opposite.starts, end) {
+      order.is_by_start(sequence, model.flipped(opposite.starts, end))
+    }
+  } by {
+    order.keys_sort_by_start(model, sequence, keys, model.flipped(opposite.starts, end), end)
+  }
 
   // The jobs ahead of one in this order have only moved away from its old place, so that's free.
   serial.generate(model, sequence) catch _ { panic("a job always fits where it was before") }
+}
+
+// With time running backward from `end`, these starts are a valid schedule.
+spec fn can_repack(model: Model, opposite: [Time], end: Time) -> Bool {
+  model.ends_by(opposite, end) and model.is_valid(model.flipped(opposite, end))
 }

@@ -202,6 +202,13 @@ fn by_rank(model: Model, ranked: [Size]) -> List<Size> {
   order
 }
 
+// No job comes before one that starts sooner.
+pub spec fn is_by_start(order: [Size], starts: [Time]) -> Bool {
+  (every job in order { job < starts.size }) and every j in 0..order.size {
+    every i in 0..j { starts[order[i]] <= starts[order[j]] }
+  }
+}
+
 pub spec fn is_acyclic(model: Model) -> Bool {
   any order: List<Size> { is_order(model, order) }
 }

@@ -1,7 +1,10 @@
 // Serial schedule generation, which places one job at a time and never moves it again.
 
+part proofs/serial
+
 import ./calendar { Period, Time }
 import ./model { Job, Model, Need, demand, demand_is_of_one_need }
+import ./order { is_by_start, is_order }
 import ./profile { Profile }
 
 // There was nowhere left to put this job.
@@ -81,9 +84,18 @@ pub spec fn as_placed(starts: [Time]) -> [Time?] { starts.map(start => some(star
 // Starts each job as early as the jobs before it allow. The order has to name every job once, after
 // its predecessors.
 pub fn generate(model: Model, order: [Size]) -> Plan fails Stuck {
+  proved require is_order(model, order)
+  claim never panics
   claim if succeeds { result.is_sound(model) }
   claim if succeeds { is_serial(model, order, as_placed(result.starts)) }
   claim if fails stuck { is_crowded_out(model, order, stuck.job) }
+
+  // Given the jobs in the order that a valid schedule starts them, it delays none of them.
+  claim every was: List<Time> {
+    if model.is_valid(was) and is_by_start(order, was) {
+      succeeds and every index, start in was { result.starts[index] <= start }
+    }
+  }
 
   var placed = List<Time?>.filled(model.jobs.size, none), free = copy model.capacities
   for at, index in order {
@@ -92,6 +104,9 @@ pub fn generate(model: Model, order: [Size]) -> Plan fails Stuck {
     invariant placed.size == model.jobs.size
     invariant is_valid_so_far(model, placed)
     invariant is_left_over(model, placed, free)
+    invariant every was: List<Time> {
+      if model.is_valid(was) and is_by_start(order, was) { is_no_later(placed, was) }
+    }
 
     if placed[index] is not none { panic("the order has a job twice") }
     job = model.jobs[index]
@@ -100,6 +115,14 @@ pub fn generate(model: Model, order: [Size]) -> Plan fails Stuck {
       can_start(model, placed, index, time) == (time >= ready and fits(model, free, job, time))
     } by {
       if model.is_in_working_time(job, time) { fits_what_is_left(model, placed, free, index, time) }
+    }
+
+    prove every was: List<Time> {
+      if model.is_valid(was) and is_by_start(order, was) {
+        can_start(model, placed, index, was[index])
+      }
+    } by {
+      old_place_is_free(model, placed, was, index)
     }
 
     start = earliest_fit(model, free, job, ready) else {
@@ -240,83 +263,8 @@ spec fn placed_load(model: Model, placed: [Time?], resource: Int, time: Int) -> 
     .sum(index => model.jobs[index].use(placed[index], resource, time))
 }
 
-proof fn placing_adds_use(model: Model, placed: [Time?], index: Size, start: Time) {
-  require index < placed.size, placed.size == model.jobs.size, placed[index] is none
-
-  spec after = placed.with_item_at(index, start)
-  claim every resource: Size, time: Time {
-    placed_load(model, after, resource, time)
-      == placed_load(model, placed, resource, time) + model.jobs[index].use(start, resource, time)
-  } by {
-    sum_differs_at(
-      range_list(0, placed.size),
-      index,
-      each => model.jobs[each].use(after[each], resource, time),
-      each => model.jobs[each].use(placed[each], resource, time),
-    )
-  }
-}
-
-proof fn loads_agree(model: Model, placed: [Time?], starts: [Time]) {
-  require placed.size == starts.size, placed.size == model.jobs.size
-  require every index, start in starts { placed[index] == start }
-  claim every resource in 0..model.capacities.size {
-    every time: Time {
-      placed_load(model, placed, resource, time) == model.load(starts, resource, time)
-    }
-  }
-}
-
-proof fn fits_what_is_left(
-  model: Model,
-  placed: [Time?],
-  free: [Profile],
-  index: Size,
-  start: Time,
-) {
-  require index < model.jobs.size, is_left_over(model, placed, free)
-  require start + model.jobs[index].duration <= model.horizon
-
-  spec job = model.jobs[index]
-  claim has_room(free, job.needs, start, job.duration)
-    == every resource, capacity in model.capacities {
-      every time: Time {
-        placed_load(model, placed, resource, time) + job.use(start, resource, time)
-          <= capacity.level(time)
-      }
-    }
-
-  prove if has_room(free, job.needs, start, job.duration) {
-    every resource, profile in free {
-      every time: Time { job.use(start, resource, time) <= profile.level(time) }
-    }
-  } by {
-    prove every resource, profile in free {
-      every time: Time { job.use(start, resource, time) <= profile.level(time) }
-    } by {
-      demand_is_of_one_need(job.needs, resource)
-    }
-  }
-
-  prove every need in job.needs {
-    every time in start..start + job.duration { need.amount <= job.use(start, need.resource, time) }
-  }
-}
-
-proof fn stays_serial(model: Model, order: [Size], at: Size, placed: [Time?], start: Time) {
-  require at < order.size, order[at] < placed.size, placed[order[at]] is none
-  require every job, each in placed { (each is not none) == order[..at].has(job) }
-  require is_serial(model, order[..at], placed), is_earliest(model, placed, order[at], start)
-
-  spec after = placed.with_item_at(order[at], start)
-  claim is_serial(model, order[..at + 1], after)
-
-  prove every count in 0..=at {
-    among(after, order[..count]) == among(placed, order[..count])
-  }
-
-  prove among(placed, order[..at]) == placed
-  prove every count in 0..=at {
-    order[..at + 1][..count] == order[..count] and order[..at][..count] == order[..count]
+pub spec fn is_no_later(earliest: [Time?], starts: [Time]) -> Bool {
+  earliest.size == starts.size and every index, start in starts {
+    if earliest[index] is some(time) { time <= start }
   }
 }

@@ -158,3 +158,57 @@ proof fn stays_begun(model: Model, gone: [Size], job: Size) {
 
   prove every at in 0..=gone.size { (gone + [job])[..at] == gone[..at] }
 }
+
+// A predecessor never starts later, so it never holds back a job that has a lesser key.
+pub proof fn keys_sort_by_start(
+  model: Model,
+  order: [Size],
+  keys: [Int],
+  starts: [Time],
+  offset: Int,
+) {
+  require is_order(model, order), follows_keys(model, order, keys), model.keeps_precedences(starts)
+  require keys.size == starts.size, every job, key in keys { starts[job] == key + offset }
+  claim is_by_start(order, starts)
+
+  prove every at in 1..order.size { starts[order[at - 1]] <= starts[order[at]] } by {
+    prove is_eligible(model, order[..at - 1], order[at])
+      or model.jobs[order[at]].predecessors.has(order[at - 1])
+  }
+}
+
+pub proof fn mirror_reverses_order(mirror: Model, model: Model, order: [Size]) {
+  require mirror.reverses(model), is_order(model, order)
+
+  spec reversed = order.reversed()
+  claim is_order(mirror, reversed)
+
+  prove every j in 0..order.size {
+    every i in 0..j { order[i] != order[j] }
+  }
+
+  prove every at, job in reversed {
+    every before in mirror.jobs[job].predecessors { reversed[..at].has(before) }
+  } by {
+    prove model.jobs[before].predecessors.has(job)
+    prove order.has(before)
+    prove every place, each in order {
+      if each == before { reversed[..at].has(before) }
+    } by {
+      prove order[..place].has(job)
+      prove place > order.size - 1 - at
+      prove reversed[..at][order.size - 1 - place] == before
+    }
+  }
+}
+
+pub proof fn mirror_is_acyclic(mirror: Model, model: Model) {
+  require mirror.reverses(model), is_acyclic(model)
+  claim is_acyclic(mirror)
+
+  prove every order: List<Size> {
+    if is_order(model, order) { is_acyclic(mirror) }
+  } by {
+    mirror_reverses_order(mirror, model, order)
+  }
+}

@@ -1,0 +1,115 @@
+// Lemmas about serial generation.
+
+part of serial
+
+proof fn placing_adds_use(model: Model, placed: [Time?], index: Size, start: Time) {
+  require index < placed.size, placed.size == model.jobs.size, placed[index] is none
+
+  spec after = placed.with_item_at(index, start)
+  claim every resource: Size, time: Time {
+    placed_load(model, after, resource, time)
+      == placed_load(model, placed, resource, time) + model.jobs[index].use(start, resource, time)
+  } by {
+    sum_differs_at(
+      range_list(0, placed.size),
+      index,
+      each => model.jobs[each].use(after[each], resource, time),
+      each => model.jobs[each].use(placed[each], resource, time),
+    )
+  }
+}
+
+proof fn loads_agree(model: Model, placed: [Time?], starts: [Time]) {
+  require placed.size == starts.size, placed.size == model.jobs.size
+  require every index, start in starts { placed[index] == start }
+  claim every resource in 0..model.capacities.size {
+    every time: Time {
+      placed_load(model, placed, resource, time) == model.load(starts, resource, time)
+    }
+  }
+}
+
+proof fn fits_what_is_left(
+  model: Model,
+  placed: [Time?],
+  free: [Profile],
+  index: Size,
+  start: Time,
+) {
+  require index < model.jobs.size, is_left_over(model, placed, free)
+  require start + model.jobs[index].duration <= model.horizon
+
+  spec job = model.jobs[index]
+  claim has_room(free, job.needs, start, job.duration)
+    == every resource, capacity in model.capacities {
+      every time: Time {
+        placed_load(model, placed, resource, time) + job.use(start, resource, time)
+          <= capacity.level(time)
+      }
+    }
+
+  prove if has_room(free, job.needs, start, job.duration) {
+    every resource, profile in free {
+      every time: Time { job.use(start, resource, time) <= profile.level(time) }
+    }
+  } by {
+    prove every resource, profile in free {
+      every time: Time { job.use(start, resource, time) <= profile.level(time) }
+    } by {
+      demand_is_of_one_need(job.needs, resource)
+    }
+  }
+
+  prove every need in job.needs {
+    every time in start..start + job.duration { need.amount <= job.use(start, need.resource, time) }
+  }
+}
+
+proof fn stays_serial(model: Model, order: [Size], at: Size, placed: [Time?], start: Time) {
+  require at < order.size, order[at] < placed.size, placed[order[at]] is none
+  require every job, each in placed { (each is not none) == order[..at].has(job) }
+  require is_serial(model, order[..at], placed), is_earliest(model, placed, order[at], start)
+
+  spec after = placed.with_item_at(order[at], start)
+  claim is_serial(model, order[..at + 1], after)
+
+  prove every count in 0..=at {
+    among(after, order[..count]) == among(placed, order[..count])
+  }
+
+  prove among(placed, order[..at]) == placed
+  prove every count in 0..=at {
+    order[..at + 1][..count] == order[..count] and order[..at][..count] == order[..count]
+  }
+}
+
+// The placed jobs started no later than this one did, and have only moved earlier, so from its old
+// start on they use no more than they did.
+proof fn old_place_is_free(model: Model, placed: [Time?], was: [Time], index: Size) {
+  require model.is_valid(was), is_no_later(placed, was), index < placed.size, placed[index] is none
+  require every job, start in placed { start is none or was[job] <= was[index] }
+  require every before in model.jobs[index].predecessors { placed[before] is not none }
+  require every resource, capacity in model.capacities {
+    every time: Time {
+      placed_load(model, placed, resource, time) <= capacity.level(time)
+    }
+  }
+
+  claim can_start(model, placed, index, was[index])
+
+  spec after = placed.with_item_at(index, was[index])
+  placing_adds_use(model, placed, index, was[index])
+  prove every resource in 0..model.capacities.size {
+    every time: Time {
+      if time >= was[index] {
+        placed_load(model, after, resource, time) <= model.load(was, resource, time)
+      }
+    }
+  } by {
+    sum_le(
+      range_list(0, placed.size),
+      each => model.jobs[each].use(after[each], resource, time),
+      each => model.jobs[each].use(was.get(each), resource, time),
+    )
+  }
+}
