@@ -12,6 +12,7 @@ import ./meaning
 import ./scheduler { Demand, Mistake, Project, Resource, Schedule, Slot, Task }
 
 pub fn model_of<Id: Key + Copy + Owned>(project: Project<Id>) -> Model fails Mistake<Id> {
+  claim never panics
   claim if succeeds { is_model_of(result, project) }
   claim if succeeds {
     every mistake: Mistake<Id> { not meaning.has_mistake(project, mistake) }
@@ -37,12 +38,18 @@ pub fn model_of<Id: Key + Copy + Owned>(project: Project<Id>) -> Model fails Mis
   }
 
   calendar = Calendar(project.working_time)
-  Model {
-    horizon: project.horizon,
-    calendar,
-    capacities: project.resources.map(resource => capacity_of(resource, calendar)),
-    jobs: project.tasks.map(task => numbered(task, job_of, resource_of)),
+  capacities = project.resources.map(resource => capacity_of(resource, calendar))
+  jobs = project.tasks.map(task => numbered(task, job_of, resource_of))
+  prove every job in jobs {
+    every before in job.predecessors { before < jobs.size }
   }
+
+  prove every job in jobs {
+    every need in job.needs { need.resource < capacities.size }
+  }
+
+  prove every job in jobs { job.needs.all_distinct(need => need.resource) }
+  Model { horizon: project.horizon, calendar, capacities, jobs }
 }
 
 fn numbered<Id: Key + Copy + Owned>(
@@ -66,6 +73,7 @@ fn numbered<Id: Key + Copy + Owned>(
       }
   }
 
+  claim if succeeds { result.needs.all_distinct(need => need.resource) }
   claim if succeeds {
     every name: Text { not meaning.is_repeated(task.demands, name) }
   }

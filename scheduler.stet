@@ -5,6 +5,7 @@
 
 pub module
 
+import graph
 import ./engine/bound { NoRoom, Overloaded }
 import ./engine/calendar
 import ./engine/order { Cycle }
@@ -140,6 +141,7 @@ pub fn schedule<Id: Key + Copy + Owned>(
   project: Project<Id>,
   effort: Effort = Effort {},
 ) -> Schedule<Id> fails Failure<Id> {
+  claim never panics except [order.by_precedence, order.checked_cycle, graph.Graph.checked]
   claim if succeeds { meaning.can_be_carried_out(project, result) }
   claim if succeeds { meaning.none_finishes_before(project, result.lower_bound) }
   claim if succeeds { meaning.slack_is_harmless(project, result) }
@@ -158,6 +160,7 @@ pub fn schedule_by<Id: Key + Copy + Owned>(
   priority: fn(Task<Id>) -> Int,
   effort: Effort = Effort {},
 ) -> Schedule<Id> fails Failure<Id> {
+  claim never panics except [order.by_precedence, order.checked_cycle, graph.Graph.checked]
   claim if succeeds { meaning.can_be_carried_out(project, result) }
   claim if succeeds { meaning.none_finishes_before(project, result.lower_bound) }
   claim if succeeds { meaning.slack_is_harmless(project, result) }

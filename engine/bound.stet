@@ -1,8 +1,9 @@
 // What can be said of every schedule, without searching for one.
 
 import ./calendar { Time }
-import ./model { Job, Model, demand }
-import ./serial { earliest_fit, fits, has_room, is_no_later, ready_time }
+import ./model { Job, Model, demand, flipping_keeps_times }
+import ./order { is_order }
+import ./serial { earliest_fit, fits, has_room, is_no_later, is_valid_so_far, ready_time }
 
 // Even with every resource to itself, this job has no start after its predecessors.
 pub data NoRoom { job: Size }
@@ -16,12 +17,25 @@ const beyond_any_supply: i128 = 1 << 126
 
 // Returns a time that no valid schedule finishes before. It only fails if there's no such schedule.
 pub fn lower_bound(model: Model, order: [Size]) -> Time fails NoRoom | Overloaded {
+  proved require is_order(model, order)
+  claim never panics
+  claim if succeeds { has_room_alone(model) }
+  claim if fails NoRoom(no_room) { no_room.job < model.jobs.size }
+  claim if fails Overloaded(overloaded) { overloaded.resource < model.capacities.size }
   claim every starts: List<Time>, finish: Time {
     if model.is_valid(starts) and model.ends_by(starts, finish) { succeeds and result <= finish }
   }
 
   claim if fails {
     every starts: List<Time> { not model.is_valid(starts) }
+  }
+
+  prove every starts: List<Time> {
+    if model.is_valid(starts) { is_valid_alone(model, starts) }
+  } by {
+    prove every index, job in model.jobs { fits(model, model.capacities, job, starts[index]) } by {
+      fits_alone(model, starts, index)
+    }
   }
 
   by_chains = model.finish(earliest_starts(model, order))
@@ -31,27 +45,34 @@ pub fn lower_bound(model: Model, order: [Size]) -> Time fails NoRoom | Overloade
 // Returns the earliest start that each job could have, if it had every resource to itself. The
 // order has to name every job, after its predecessors.
 pub fn earliest_starts(model: Model, order: [Size]) -> List<Time> fails NoRoom {
-  claim if succeeds { result.size == model.jobs.size }
+  proved require is_order(model, order)
+  claim never panics
+  claim if succeeds { is_valid_alone(model, result) }
+  claim if fails no_room { no_room.job < model.jobs.size }
   claim every starts: List<Time> {
-    if model.is_valid(starts) {
+    if is_valid_alone(model, starts) {
       succeeds and every index, start in starts { result[index] <= start }
     }
   }
 
   var earliest = List<Time?>.filled(model.jobs.size, none)
-  for index in order {
+  for at, index in order {
+    invariant every job, start in earliest { (start is not none) == order[..at].has(job) }
+    invariant is_valid_so_far(model, earliest)
+    invariant every job, start in earliest {
+      if start is some(time) { fits(model, model.capacities, model.jobs[job], time) }
+    }
+
     invariant every starts: List<Time> {
-      if model.is_valid(starts) { is_no_later(earliest, starts) }
+      if is_valid_alone(model, starts) { is_no_later(earliest, starts) }
     }
 
     job = model.jobs[index]
     ready = ready_time(model, earliest, job)
     found = earliest_fit(model, model.capacities, job, ready)
     prove every starts: List<Time> {
-      if model.is_valid(starts) { found is some(start) and start <= starts[index] }
+      if is_valid_alone(model, starts) { found is some(start) and start <= starts[index] }
     } by {
-      fits_alone(model, starts, index)
-
       // A valid schedule's predecessors end no sooner than these, so its start was a candidate.
       prove ready <= starts[index]
     }
@@ -64,6 +85,7 @@ pub fn earliest_starts(model: Model, order: [Size]) -> List<Time> fails NoRoom {
 
 // Returns the time by which every resource could have supplied all that's asked of it.
 fn time_for_workloads(model: Model) -> Time fails Overloaded {
+  claim if fails overloaded { overloaded.resource < model.capacities.size }
   claim every starts: List<Time>, finish: Time {
     if model.is_valid(starts) and model.ends_by(starts, finish) { succeeds and result <= finish }
   }
@@ -93,9 +115,11 @@ fn workloads(model: Model) -> List<i128> {
 
   var totals = List.filled(model.capacities.size, i128(0))
   for index, job in model.jobs {
+    invariant every work in totals { 0 <= work <= beyond_any_supply }
     invariant every resource, work in totals { work <= workload(model.jobs[..index], resource) }
 
     for at, need in job.needs {
+      invariant every work in totals { 0 <= work <= beyond_any_supply }
       invariant every resource, work in totals {
         work
           <= workload(model.jobs[..index], resource)
@@ -113,6 +137,50 @@ fn workloads(model: Model) -> List<i128> {
 spec fn workload(jobs: [Job], resource: Int) -> Int { jobs.sum(job => work_of(job, resource)) }
 
 spec fn work_of(job: Job, resource: Int) -> Int { job.duration * demand(job.needs, resource) }
+
+// The starts would be valid if each job had every resource to itself.
+pub spec fn is_valid_alone(model: Model, starts: [Time]) -> Bool {
+  model.keeps_precedences(starts)
+    and every index, job in model.jobs { fits(model, model.capacities, job, starts[index]) }
+}
+
+pub spec fn has_room_alone(model: Model) -> Bool {
+  any starts: List<Time> { is_valid_alone(model, starts) }
+}
+
+// Jobs that have room going forward have room going backward.
+pub proof fn mirror_has_room(mirror: Model, model: Model) {
+  require mirror.horizon == model.horizon,
+    mirror.is_mirror_of(model, model.horizon),
+    has_room_alone(model)
+  claim has_room_alone(mirror)
+
+  prove every starts: List<Time> {
+    if is_valid_alone(model, starts) { has_room_alone(mirror) }
+  } by {
+    flipping_keeps_room(mirror, model, starts)
+  }
+}
+
+proof fn flipping_keeps_room(mirror: Model, model: Model, starts: [Time]) {
+  require mirror.horizon == model.horizon,
+    mirror.is_mirror_of(model, model.horizon),
+    is_valid_alone(model, starts)
+
+  spec flipped = model.flipped(starts, model.horizon)
+  claim is_valid_alone(mirror, flipped)
+
+  flipping_keeps_times(mirror, model, model.horizon, starts)
+  prove every index, job in mirror.jobs {
+    every need in job.needs {
+      every time in flipped[index]..flipped[index] + job.duration {
+        mirror.capacities[need.resource].level(time) >= need.amount
+      }
+    }
+  } by {
+    prove model.capacities[need.resource].level(model.horizon - 1 - time) >= need.amount
+  }
+}
 
 // A job that fits among the others would also fit without them.
 proof fn fits_alone(model: Model, starts: [Time], index: Size) {

@@ -16,6 +16,12 @@ pub data Model { horizon: Time, calendar: Calendar, capacities: List<Profile>, j
 
 // A job only refers to jobs and resources that exist, and has one need at most for each resource.
 fn Job.is_well_formed(self, job_count: Size, resource_count: Size) -> Bool {
+  claim never panics
+  claim result
+    == ((every before in @predecessors { before < job_count }) and every j, need in @needs {
+      need.resource < resource_count and every i in 0..j { @needs[i].resource != need.resource }
+    })
+
   if @predecessors.any(before => before >= job_count) { return false }
   for at, need in @needs {
     if need.resource >= resource_count { return false }

@@ -1,5 +1,6 @@
 // Puts the engine's steps together, and claims what SPEC.md promises of the whole.
 
+import graph
 import ./bound { NoRoom, Overloaded }
 import ./calendar { Time }
 import ./improve
@@ -14,6 +15,9 @@ pub data Solution { starts: List<Time>, slacks: List<Time>, finish: Time, lower_
 pub fn solve(model: Model, priorities: [Int], retries: Size, rounds: Size) -> Solution
     fails Cycle | NoRoom | Overloaded | Stuck {
   require priorities.size == model.jobs.size
+
+  // The graph library has a limit on its size, and its cycle is checked.
+  claim never panics except [order.by_precedence, order.checked_cycle, graph.Graph.checked]
   claim if succeeds { model.is_valid(result.starts) }
   claim if succeeds { model.finishes_at(result.starts, result.finish) }
   claim if succeeds {
@@ -33,14 +37,13 @@ pub fn solve(model: Model, priorities: [Int], retries: Size, rounds: Size) -> So
   }
 
   claim if fails Cycle(cycle) { order.is_cycle(model, cycle.jobs) }
+  claim if fails NoRoom(no_room) { no_room.job < model.jobs.size }
+  claim if fails Overloaded(overloaded) { overloaded.resource < model.capacities.size }
+  claim if fails Stuck(stuck) { stuck.job < model.jobs.size }
 
   by_precedence = order.by_precedence(model)
   lower_bound = bound.lower_bound(model, by_precedence)
-  latest = latest_starts(model, by_precedence)
-
-  // The ~ reverses the order of Ints, and unlike a minus it can't overflow.
-  keys = List.filled_by(model.jobs.size, index => (~priorities[index], latest[index]))
-  by_priority = order.by_key(model, keys)
+  by_priority = priority_order(model, priorities, by_precedence)
   first = first_plan(model, by_priority, retries)
   plan = improve.shorten(model, first, lower_bound, rounds)
   Solution {
@@ -51,10 +54,36 @@ pub fn solve(model: Model, priorities: [Int], retries: Size, rounds: Size) -> So
   }
 }
 
+// The highest priority goes first, and a tie goes to the job that can least afford to wait.
+fn priority_order(model: Model, priorities: [Int], by_precedence: [Size]) -> List<Size> {
+  proved require priorities.size == model.jobs.size
+  proved require order.is_order(model, by_precedence) and bound.has_room_alone(model)
+  claim never panics
+  claim order.is_order(model, result)
+  claim follows_priorities(model, result, priorities)
+
+  latest = latest_starts(model, by_precedence)
+
+  // The ~ reverses the order of Ints, and unlike a minus it can't overflow.
+  keys = List.filled_by(model.jobs.size, index => (~priorities[index], latest[index]))
+  order.by_key(model, keys)
+}
+
+// No job goes while one with a higher priority is eligible.
+pub spec fn follows_priorities(model: Model, sequence: [Size], priorities: [Int]) -> Bool {
+  (every job in sequence { job < priorities.size }) and every at, job in sequence {
+    every other, priority in priorities {
+      if order.is_eligible(model, sequence[..at], other) { priority <= priorities[job] }
+    }
+  }
+}
+
 // Each time that a job is crowded out, this starts over with that job at the front.
 fn first_plan(model: Model, take sequence: List<Size>, retries: Size) -> Plan fails Stuck {
   proved require order.is_order(model, sequence)
+  claim never panics
   claim if succeeds { result.is_sound(model) }
+  claim if fails stuck { stuck.job < model.jobs.size }
 
   for _ in 0..retries {
     invariant order.is_order(model, sequence)
@@ -74,10 +103,14 @@ fn first_plan(model: Model, take sequence: List<Size>, retries: Size) -> Plan fa
 // early for a job with a long chain or a near deadline ahead of it, which makes it a good default
 // priority.
 fn latest_starts(model: Model, by_precedence: [Size]) -> List<Time> {
-  from_horizon = bound.earliest_starts(
-    model.mirrored(model.horizon),
-    by_precedence.reversed(),
-  ) catch _ {
+  proved require order.is_order(model, by_precedence) and bound.has_room_alone(model)
+  claim never panics
+  claim result.size == model.jobs.size
+
+  mirror = model.mirrored(model.horizon)
+  proof order.mirror_reverses_order(mirror, model, by_precedence)
+  proof bound.mirror_has_room(mirror, model)
+  from_horizon = bound.earliest_starts(mirror, by_precedence.reversed()) catch _ {
     panic("jobs that have room going forward have room going backward")
   }
 

@@ -237,7 +237,7 @@ pub spec fn has_room(free: [Profile], needs: [Need], start: Int, duration: Int) 
   }
 }
 
-spec fn is_valid_so_far(model: Model, placed: [Time?]) -> Bool {
+pub spec fn is_valid_so_far(model: Model, placed: [Time?]) -> Bool {
   placed.size == model.jobs.size and every index, job in model.jobs {
     if placed[index] is some(start) {
       model.is_in_working_time(job, start) and every before in job.predecessors {
