@@ -50,6 +50,16 @@ pub spec fn is_true_of<Id: Key>(project: Project<Id>, failure: Failure<Id>) -> B
   }
 }
 
+// What rule 6 means for a whole schedule: no task waits for nothing.
+pub spec fn none_could_start_earlier<Id: Key>(project: Project<Id>, plan: Schedule<Id>) -> Bool {
+  starts = starts_of(project, plan)
+  every index, start in starts {
+    every earlier: Time {
+      if earlier < start { not is_valid(project, starts.with_item_at(index, earlier)) }
+    }
+  }
+}
+
 pub spec fn has_no_schedule<Id: Key>(project: Project<Id>) -> Bool {
   every starts: List<Time> { not is_valid(project, starts) }
 }

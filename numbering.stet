@@ -7,6 +7,7 @@ import ./engine/model { Job, Model, Need, demand }
 import ./engine/order
 import ./engine/profile { Profile }
 import ./engine/search { Solution }
+import ./engine/serial
 import ./engine/slack
 import ./meaning
 import ./scheduler { Demand, Mistake, Project, Resource, Schedule, Slot, Task }

@@ -145,6 +145,7 @@ pub fn schedule<Id: Key + Copy + Owned>(
   claim if succeeds { meaning.can_be_carried_out(project, result) }
   claim if succeeds { meaning.none_finishes_before(project, result.lower_bound) }
   claim if succeeds { meaning.slack_is_harmless(project, result) }
+  claim if succeeds { meaning.none_could_start_earlier(project, result) }
   claim if fails failure { meaning.is_true_of(project, failure) }
   claim (fails :invalid(_))
     or every mistake: Mistake<Id> { not meaning.has_mistake(project, mistake) }
@@ -164,6 +165,7 @@ pub fn schedule_by<Id: Key + Copy + Owned>(
   claim if succeeds { meaning.can_be_carried_out(project, result) }
   claim if succeeds { meaning.none_finishes_before(project, result.lower_bound) }
   claim if succeeds { meaning.slack_is_harmless(project, result) }
+  claim if succeeds { meaning.none_could_start_earlier(project, result) }
   claim if fails failure { meaning.is_true_of(project, failure) }
   claim (fails :invalid(_))
     or every mistake: Mistake<Id> { not meaning.has_mistake(project, mistake) }
@@ -194,5 +196,6 @@ pub fn schedule_by<Id: Key + Copy + Owned>(
 
   plan = numbering.schedule_of(project, solution)
   proof numbering.same_slack(model, project, solution, plan)
+  proof numbering.same_earliest_starts(model, project, plan)
   plan
 }

@@ -12,9 +12,13 @@ pub fn shorten(model: Model, take plan: Plan, lower_bound: Time, rounds: Size) -
   claim never panics
   claim result.is_sound(model)
   claim result.finish <= old plan.finish
+  claim result.starts == (old plan).starts
+    or (rounds > 0 and serial.is_generated(model, result.starts))
 
   for _ in 0..rounds {
     invariant plan.is_sound(model)
+    invariant plan.starts == (old plan).starts
+      or (rounds > 0 and serial.is_generated(model, plan.starts))
 
     if plan.finish <= lower_bound { break }
     forward = both_passes(model, plan)
@@ -30,6 +34,7 @@ fn both_passes(model: Model, plan: Plan) -> Plan {
   proved require plan.is_sound(model) and order.is_acyclic(model)
   claim never panics
   claim result.is_sound(model)
+  claim serial.is_generated(model, result.starts)
   claim result.finish <= plan.finish
 
   end = plan.finish
@@ -54,6 +59,7 @@ fn repack(model: Model, opposite: Plan) -> Plan {
   proved require any end: Time { can_repack(model, opposite.starts, end) }
   claim never panics
   claim result.is_sound(model)
+  claim serial.is_generated(model, result.starts)
   claim every end: Time {
     if can_repack(model, opposite.starts, end) { result.finish <= end }
   }

@@ -36,6 +36,16 @@ pub fn solve(model: Model, priorities: [Int], retries: Size, rounds: Size) -> So
     every other: List<Time> { not model.is_valid(other) }
   }
 
+  // The answer is always a serial one, and with no effort it keeps strictly to the priorities.
+  claim if succeeds { serial.is_generated(model, result.starts) }
+  claim if succeeds and retries == 0 and rounds == 0 {
+    any sequence: List<Size> {
+      order.is_order(model, sequence)
+        and follows_priorities(model, sequence, priorities)
+        and serial.is_serial(model, sequence, serial.as_placed(result.starts))
+    }
+  }
+
   claim if fails Cycle(cycle) { order.is_cycle(model, cycle.jobs) }
   claim if fails NoRoom(no_room) { no_room.job < model.jobs.size }
   claim if fails Overloaded(overloaded) { overloaded.resource < model.capacities.size }
@@ -83,10 +93,16 @@ fn first_plan(model: Model, take sequence: List<Size>, retries: Size) -> Plan fa
   proved require order.is_order(model, sequence)
   claim never panics
   claim if succeeds { result.is_sound(model) }
+  claim if succeeds { serial.is_generated(model, result.starts) }
+  claim if succeeds and retries == 0 {
+    serial.is_serial(model, old sequence, serial.as_placed(result.starts))
+  }
+
   claim if fails stuck { stuck.job < model.jobs.size }
 
   for _ in 0..retries {
     invariant order.is_order(model, sequence)
+    invariant retries > 0 or sequence == old sequence
 
     plan = serial.generate(model, sequence) catch stuck {
       sequence = order.promoted(model, sequence, stuck.job)

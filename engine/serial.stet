@@ -33,6 +33,13 @@ pub spec fn is_serial(model: Model, order: [Size], placed: [Time?]) -> Bool {
   }
 }
 
+// The starts are what serial generation gives for some order.
+pub spec fn is_generated(model: Model, starts: [Time]) -> Bool {
+  starts.size == model.jobs.size and any order: List<Size> {
+    is_order(model, order) and is_serial(model, order, as_placed(starts))
+  }
+}
+
 pub spec fn is_earliest(model: Model, placed: [Time?], index: Size, start: Time) -> Bool {
   can_start(model, placed, index, start)
     and every earlier in 0..start { not can_start(model, placed, index, earlier) }
@@ -79,7 +86,11 @@ pub spec fn among(placed: [Time?], jobs: [Size]) -> [Time?] {
   range_list(0, placed.size).map(job => if jobs.has(job) { placed[job] } else { none })
 }
 
-pub spec fn as_placed(starts: [Time]) -> [Time?] { starts.map(start => some(start)) }
+pub spec fn as_placed(starts: [Time]) -> [Time?] {
+  claim result.size == starts.size and every job, start in starts { result[job] == start }
+
+  range_list(0, starts.size).map(job => starts.get(job))
+}
 
 // Starts each job as early as the jobs before it allow. The order has to name every job once, after
 // its predecessors.

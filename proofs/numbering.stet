@@ -113,3 +113,22 @@ pub proof fn same_slack<Id: Key>(
     same_schedules(model, project, starts.with_item_at(index, later))
   }
 }
+
+pub proof fn same_earliest_starts<Id: Key>(model: Model, project: Project<Id>, plan: Schedule<Id>) {
+  spec starts = meaning.starts_of(project, plan)
+
+  require is_model_of(model, project), serial.is_generated(model, starts)
+
+  claim meaning.none_could_start_earlier(project, plan)
+
+  prove every index, start in starts {
+    every earlier: Time {
+      if earlier < start {
+        not meaning.is_valid(project, starts.with_item_at(index, earlier))
+      }
+    }
+  } by {
+    serial.none_could_start_earlier(model, starts, index, earlier)
+    same_schedules(model, project, starts.with_item_at(index, earlier))
+  }
+}

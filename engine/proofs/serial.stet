@@ -113,3 +113,53 @@ proof fn old_place_is_free(model: Model, placed: [Time?], was: [Time], index: Si
     )
   }
 }
+
+// A start that suits all the other jobs would have suited those that were placed first.
+pub proof fn none_could_start_earlier(model: Model, starts: [Time], index: Size, earlier: Time) {
+  require is_generated(model, starts),
+    starts.size == model.jobs.size,
+    index < starts.size,
+    earlier < starts[index]
+
+  spec moved = starts.with_item_at(index, earlier)
+  claim not model.is_valid(moved)
+
+  prove every order: List<Size> {
+    if is_order(model, order) and is_serial(model, order, as_placed(starts)) {
+      not model.is_valid(moved)
+    }
+  } by {
+    prove order.has(index)
+    prove every at, job in order {
+      if job == index { not model.is_valid(moved) }
+    } by {
+      if model.is_valid(moved) {
+        fits_among_fewer(model, among(as_placed(starts), order[..at]), moved, index)
+      }
+    }
+  }
+}
+
+proof fn fits_among_fewer(model: Model, placed: [Time?], starts: [Time], index: Size) {
+  require model.is_valid(starts),
+    placed.size == starts.size,
+    index < placed.size,
+    placed[index] is none
+  require every job, start in placed { start is none or start == starts[job] }
+  require every before in model.jobs[index].predecessors { placed[before] is not none }
+  claim can_start(model, placed, index, starts[index])
+
+  spec after = placed.with_item_at(index, starts[index])
+  placing_adds_use(model, placed, index, starts[index])
+  prove every resource in 0..model.capacities.size {
+    every time: Time {
+      placed_load(model, after, resource, time) <= model.load(starts, resource, time)
+    }
+  } by {
+    sum_le(
+      range_list(0, placed.size),
+      each => model.jobs[each].use(after[each], resource, time),
+      each => model.jobs[each].use(starts.get(each), resource, time),
+    )
+  }
+}
