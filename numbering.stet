@@ -14,6 +14,7 @@ import ./scheduler { Demand, Mistake, Project, Resource, Schedule, Slot, Task }
 
 pub fn model_of<Id: Key + Copy + Owned>(project: Project<Id>) -> Model fails Mistake<Id> {
   claim never panics
+  claim terminates
   claim if succeeds { is_model_of(result, project) }
   claim if succeeds {
     every mistake: Mistake<Id> { not meaning.has_mistake(project, mistake) }

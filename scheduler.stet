@@ -142,6 +142,7 @@ pub fn schedule<Id: Key + Copy + Owned>(
   effort: Effort = Effort {},
 ) -> Schedule<Id> fails Failure<Id> {
   claim never panics except [order.by_precedence, order.checked_cycle, graph.Graph.checked]
+  claim terminates
   claim if succeeds { meaning.can_be_carried_out(project, result) }
   claim if succeeds { meaning.none_finishes_before(project, result.lower_bound) }
   claim if succeeds { meaning.slack_is_harmless(project, result) }
@@ -162,6 +163,7 @@ pub fn schedule_by<Id: Key + Copy + Owned>(
   effort: Effort = Effort {},
 ) -> Schedule<Id> fails Failure<Id> {
   claim never panics except [order.by_precedence, order.checked_cycle, graph.Graph.checked]
+  claim terminates
   claim if succeeds { meaning.can_be_carried_out(project, result) }
   claim if succeeds { meaning.none_finishes_before(project, result.lower_bound) }
   claim if succeeds { meaning.slack_is_harmless(project, result) }

@@ -19,6 +19,7 @@ const beyond_any_supply: i128 = 1 << 126
 pub fn lower_bound(model: Model, order: [Size]) -> Time fails NoRoom | Overloaded {
   proved require is_order(model, order)
   claim never panics
+  claim terminates
   claim if succeeds { has_room_alone(model) }
   claim if fails NoRoom(no_room) { no_room.job < model.jobs.size }
   claim if fails Overloaded(overloaded) { overloaded.resource < model.capacities.size }
@@ -47,6 +48,7 @@ pub fn lower_bound(model: Model, order: [Size]) -> Time fails NoRoom | Overloade
 pub fn earliest_starts(model: Model, order: [Size]) -> List<Time> fails NoRoom {
   proved require is_order(model, order)
   claim never panics
+  claim terminates
   claim if succeeds { is_valid_alone(model, result) }
   claim if fails no_room { no_room.job < model.jobs.size }
   claim every starts: List<Time> {

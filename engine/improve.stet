@@ -10,6 +10,7 @@ import ./serial { Plan }
 pub fn shorten(model: Model, take plan: Plan, lower_bound: Time, rounds: Size) -> Plan {
   proved require plan.is_sound(model) and order.is_acyclic(model)
   claim never panics
+  claim terminates
   claim result.is_sound(model)
   claim result.finish <= old plan.finish
   claim result.starts == (old plan).starts
@@ -33,6 +34,7 @@ pub fn shorten(model: Model, take plan: Plan, lower_bound: Time, rounds: Size) -
 fn both_passes(model: Model, plan: Plan) -> Plan {
   proved require plan.is_sound(model) and order.is_acyclic(model)
   claim never panics
+  claim terminates
   claim result.is_sound(model)
   claim serial.is_generated(model, result.starts)
   claim result.finish <= plan.finish
@@ -58,6 +60,7 @@ fn repack(model: Model, opposite: Plan) -> Plan {
   proved require order.is_acyclic(model)
   proved require any end: Time { can_repack(model, opposite.starts, end) }
   claim never panics
+  claim terminates
   claim result.is_sound(model)
   claim serial.is_generated(model, result.starts)
   claim every end: Time {

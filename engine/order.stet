@@ -162,6 +162,8 @@ fn by_rank(model: Model, ranked: [Size]) -> List<Size> {
         == if waiting_for[job] == 0 and not order.has(job) { 1 } else { 0 }
     }
 
+    decreases model.jobs.size - order.size
+
     spec gone = order
     spec waited_for = waiting_for
     index = ranked[rank]
@@ -176,6 +178,7 @@ fn by_rank(model: Model, ranked: [Size]) -> List<Size> {
     }
 
     order.push(index)
+    proof is_no_longer_than_jobs(model, order)
     for at, next in successors[index] {
       invariant waiting_for.size == model.jobs.size
       invariant every job, count in waiting_for {

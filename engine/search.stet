@@ -18,6 +18,7 @@ pub fn solve(model: Model, priorities: [Int], retries: Size, rounds: Size) -> So
 
   // The graph library has a limit on its size, and its cycle is checked.
   claim never panics except [order.by_precedence, order.checked_cycle, graph.Graph.checked]
+  claim terminates
   claim if succeeds { model.is_valid(result.starts) }
   claim if succeeds { model.finishes_at(result.starts, result.finish) }
   claim if succeeds {
@@ -69,6 +70,7 @@ fn priority_order(model: Model, priorities: [Int], by_precedence: [Size]) -> Lis
   proved require priorities.size == model.jobs.size
   proved require order.is_order(model, by_precedence) and bound.has_room_alone(model)
   claim never panics
+  claim terminates
   claim order.is_order(model, result)
   claim follows_priorities(model, result, priorities)
 
@@ -92,6 +94,7 @@ pub spec fn follows_priorities(model: Model, sequence: [Size], priorities: [Int]
 fn first_plan(model: Model, take sequence: List<Size>, retries: Size) -> Plan fails Stuck {
   proved require order.is_order(model, sequence)
   claim never panics
+  claim terminates
   claim if succeeds { result.is_sound(model) }
   claim if succeeds { serial.is_generated(model, result.starts) }
   claim if succeeds and retries == 0 {
@@ -121,6 +124,7 @@ fn first_plan(model: Model, take sequence: List<Size>, retries: Size) -> Plan fa
 fn latest_starts(model: Model, by_precedence: [Size]) -> List<Time> {
   proved require order.is_order(model, by_precedence) and bound.has_room_alone(model)
   claim never panics
+  claim terminates
   claim result.size == model.jobs.size
 
   mirror = model.mirrored(model.horizon)

@@ -97,6 +97,7 @@ pub spec fn as_placed(starts: [Time]) -> [Time?] {
 pub fn generate(model: Model, order: [Size]) -> Plan fails Stuck {
   proved require is_order(model, order)
   claim never panics
+  claim terminates
   claim if succeeds { result.is_sound(model) }
   claim if succeeds { is_serial(model, order, as_placed(result.starts)) }
   claim if fails stuck { is_crowded_out(model, order, stuck.job) }

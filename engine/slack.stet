@@ -8,6 +8,7 @@ import ./serial { Plan, has_room }
 pub fn of_each(model: Model, plan: Plan) -> List<Time> {
   proved require plan.is_sound(model)
   claim never panics
+  claim terminates
   claim result.size == model.jobs.size
   claim every index, slack in result { can_slip(model, plan.starts, plan.finish, index, slack) }
 

@@ -212,3 +212,10 @@ pub proof fn mirror_is_acyclic(mirror: Model, model: Model) {
     mirror_reverses_order(mirror, model, order)
   }
 }
+
+proof fn is_no_longer_than_jobs(model: Model, order: [Size]) {
+  require is_begun(model, order)
+  claim order.size <= model.jobs.size
+
+  pigeonhole_in_range(order, job => job, 0, model.jobs.size)
+}
