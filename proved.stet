@@ -1,6 +1,8 @@
 // A generic function is only proved for the types and closures that it's given. These calls have
 // `schedule` and `schedule_by` proved for Int and Text ids, and for any priorities.
 
+import ./engine/search
+import ./numbering
 import ./scheduler { Effort, Project, Schedule }
 
 pub fn with_int_ids(project: Project<Int>, effort: Effort) -> Schedule<Int> {
@@ -25,4 +27,37 @@ pub fn by_text_ids(
   effort: Effort,
 ) -> Schedule<Text> {
   scheduler.schedule_by(project, task => priorities.get(task.id) else 0, effort)
+}
+
+// Rule 2. Allowing more rounds never loses a schedule, or gives one that finishes later.
+pub proof fn more_rounds_finish_no_later(
+  project: Project<Int>,
+  priorities: Map<Int, Int>,
+  effort: Effort,
+  rounds: Size,
+) {
+  require rounds >= effort.rounds
+
+  spec more = Effort { ..effort, rounds }
+  claim if by_int_ids(project, priorities, effort) returns quick
+      and by_int_ids(project, priorities, more) returns slow {
+    slow.finish <= quick.finish
+  }
+
+  claim if by_int_ids(project, priorities, effort) returns _ {
+    not (by_int_ids(project, priorities, more) fails)
+  }
+
+  if numbering.model_of(project) returns model {
+    spec list = project.tasks.map(task => priorities.get(task.id) else 0)
+    search.more_rounds_finish_no_later(model, list, effort.retries, effort.rounds, rounds)
+    prove if by_int_ids(project, priorities, effort) returns quick {
+      search.solve(model, list, effort.retries, effort.rounds) returns a
+        and a.finish == quick.finish
+    }
+
+    prove if by_int_ids(project, priorities, more) returns slow {
+      search.solve(model, list, effort.retries, rounds) returns b and b.finish == slow.finish
+    }
+  }
 }

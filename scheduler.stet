@@ -172,6 +172,19 @@ pub fn schedule_by<Id: Key + Copy + Owned>(
   claim (fails :invalid(_))
     or every mistake: Mistake<Id> { not meaning.has_mistake(project, mistake) }
 
+  // The effort goes to the search unchanged, so what's proved of two efforts there holds here.
+  claim if numbering.model_of(project) returns numbered
+      and search.solve(
+        numbered,
+        project.tasks.map(priority),
+        effort.retries,
+        effort.rounds,
+      ) returns solved {
+    succeeds and result.finish == solved.finish
+  } else {
+    fails
+  }
+
   model = numbering.model_of(project) catch mistake { fail Failure<Id>.invalid(mistake) }
   prove every starts: List<Time> {
     model.is_valid(starts) == meaning.is_valid(project, starts)

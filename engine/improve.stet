@@ -13,10 +13,13 @@ pub fn shorten(model: Model, take plan: Plan, lower_bound: Time, rounds: Size) -
   claim terminates
   claim result.is_sound(model)
   claim result.finish <= old plan.finish
+  claim result.finish == finish_after(model, old plan, lower_bound, rounds)
   claim result.starts == (old plan).starts
     or (rounds > 0 and serial.is_generated(model, result.starts))
 
-  for _ in 0..rounds {
+  for round in 0..rounds {
+    invariant finish_after(model, plan, lower_bound, rounds - round)
+      == finish_after(model, old plan, lower_bound, rounds)
     invariant plan.is_sound(model)
     invariant plan.starts == (old plan).starts
       or (rounds > 0 and serial.is_generated(model, plan.starts))
@@ -85,4 +88,34 @@ fn repack(model: Model, opposite: Plan) -> Plan {
 // With time running backward from `end`, these starts are a valid schedule.
 spec fn can_repack(model: Model, opposite: [Time], end: Time) -> Bool {
   model.ends_by(opposite, end) and model.is_valid(model.flipped(opposite, end))
+}
+
+// Each round that's allowed is made, for as long as they gain.
+pub spec fn finish_after(model: Model, plan: Plan, lower_bound: Time, rounds: Int) -> Int {
+  claim result <= plan.finish
+
+  if not plan.is_sound(model) or not order.is_acyclic(model) { return plan.finish }
+  if rounds <= 0 or plan.finish <= lower_bound { return plan.finish }
+  next = both_passes(model, plan)
+  if next.finish < plan.finish {
+    finish_after(model, next, lower_bound, rounds - 1)
+  } else {
+    plan.finish
+  }
+}
+
+pub proof fn more_rounds_finish_no_later(
+  model: Model,
+  plan: Plan,
+  lower_bound: Time,
+  fewer: Size,
+  more: Size,
+) {
+  require fewer <= more
+  claim finish_after(model, plan, lower_bound, more)
+    <= finish_after(model, plan, lower_bound, fewer)
+
+  if fewer > 0 and plan.is_sound(model) and order.is_acyclic(model) {
+    more_rounds_finish_no_later(model, both_passes(model, plan), lower_bound, fewer - 1, more - 1)
+  }
 }

@@ -47,6 +47,15 @@ pub fn solve(model: Model, priorities: [Int], retries: Size, rounds: Size) -> So
     }
   }
 
+  // The rounds only come in once there's a first plan.
+  claim if order.by_precedence(model) returns sorted
+      and bound.lower_bound(model, sorted) returns least
+      and first_plan(model, priority_order(model, priorities, sorted), retries) returns start {
+    succeeds and result.finish == improve.finish_after(model, start, least, rounds)
+  } else {
+    fails
+  }
+
   claim if fails Cycle(cycle) { order.is_cycle(model, cycle.jobs) }
   claim if fails NoRoom(no_room) { no_room.job < model.jobs.size }
   claim if fails Overloaded(overloaded) { overloaded.resource < model.capacities.size }
@@ -137,4 +146,42 @@ fn latest_starts(model: Model, by_precedence: [Size]) -> List<Time> {
   List.filled_by(model.jobs.size, index => {
     model.horizon - from_horizon[index] - model.jobs[index].duration
   })
+}
+
+// Rule 2, between one effort and another.
+pub proof fn more_rounds_finish_no_later(
+  model: Model,
+  priorities: [Int],
+  retries: Size,
+  fewer: Size,
+  more: Size,
+) {
+  require priorities.size == model.jobs.size, fewer <= more
+  claim if solve(model, priorities, retries, fewer) returns quick
+      and solve(model, priorities, retries, more) returns slow {
+    slow.finish <= quick.finish
+  }
+
+  claim if solve(model, priorities, retries, fewer) returns _ {
+    not (solve(model, priorities, retries, more) fails)
+  }
+
+  if order.by_precedence(model) returns sorted
+      and bound.lower_bound(model, sorted) returns least
+      and first_plan(model, priority_order(model, priorities, sorted), retries) returns start {
+    improve.more_rounds_finish_no_later(model, start, least, fewer, more)
+    prove improve.finish_after(model, start, least, more)
+      <= improve.finish_after(model, start, least, fewer)
+    prove if solve(model, priorities, retries, fewer) returns quick {
+      quick.finish == improve.finish_after(model, start, least, fewer)
+    }
+
+    prove if solve(model, priorities, retries, more) returns slow {
+      slow.finish == improve.finish_after(model, start, least, more)
+    }
+
+    prove not (solve(model, priorities, retries, more) fails)
+  } else {
+    prove not (solve(model, priorities, retries, fewer) returns _)
+  }
 }
