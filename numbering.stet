@@ -117,14 +117,7 @@ fn capacity_of(resource: Resource, calendar: Calendar) -> Profile {
   }
 
   var capacity = Profile(resource.capacity)
-  for at, exception in resource.exceptions {
-    invariant every time: Time {
-      capacity.level(time)
-        == meaning.with_exceptions(resource.capacity, resource.exceptions[..at], time)
-    }
-
-    capacity.set(exception.period, exception.capacity)
-  }
+  for exception in resource.exceptions { capacity.set(exception.period, exception.capacity) }
 
   // Nothing runs during the project's breaks anyway, but the lower bound is closer if it doesn't
   // count on their capacity.

@@ -58,8 +58,7 @@ pub fn earliest_starts(model: Model, order: [Size]) -> List<Time> fails NoRoom {
   }
 
   var earliest = List<Time?>.filled(model.jobs.size, none)
-  for at, index in order {
-    invariant every job, start in earliest { (start is not none) == order[..at].has(job) }
+  for index in order {
     invariant is_valid_so_far(model, earliest)
     invariant every job, start in earliest {
       if start is some(time) { fits(model, model.capacities, model.jobs[job], time) }
@@ -121,7 +120,6 @@ fn workloads(model: Model) -> List<i128> {
     invariant every resource, work in totals { work <= workload(model.jobs[..index], resource) }
 
     for at, need in job.needs {
-      invariant every work in totals { 0 <= work <= beyond_any_supply }
       invariant every resource, work in totals {
         work
           <= workload(model.jobs[..index], resource)
@@ -171,17 +169,6 @@ proof fn flipping_keeps_room(mirror: Model, model: Model, starts: [Time]) {
 
   spec flipped = model.flipped(starts, model.horizon)
   claim is_valid_alone(mirror, flipped)
-
-  flipping_keeps_times(mirror, model, model.horizon, starts)
-  prove every index, job in mirror.jobs {
-    every need in job.needs {
-      every time in flipped[index]..flipped[index] + job.duration {
-        mirror.capacities[need.resource].level(time) >= need.amount
-      }
-    }
-  } by {
-    prove model.capacities[need.resource].level(model.horizon - 1 - time) >= need.amount
-  }
 }
 
 // A job that fits among the others would also fit without them.

@@ -108,10 +108,8 @@ pub fn Calendar.mirrored(self, end: Time) -> Calendar {
 
   begun = @periods.filter(period => period.from <= end)
   flipped = begun.map(period => Period { from: end - min(period.to, end), to: end - period.from })
-  prove every time in 0..=end {
-    has_instant(flipped, end - time) == has_instant(@periods, time)
-  }
 
+  // An instant t becomes end - t, so the unit that began at t now ends there.
   prove every time in 0..end {
     has_unit(flipped, end - 1 - time) == has_unit(@periods, time)
   }
@@ -123,7 +121,6 @@ pub fn Calendar.mirrored(self, end: Time) -> Calendar {
     }
   } by {
     unbroken_work_is_in_one(@periods, start, duration)
-    flipped_work(@periods, flipped, end, start, duration)
     flipped_work(flipped, @periods, end, end - start - duration, duration)
   }
 

@@ -20,9 +20,6 @@ pub fn shorten(model: Model, take plan: Plan, lower_bound: Time, rounds: Size) -
   for round in 0..rounds {
     invariant finish_after(model, plan, lower_bound, rounds - round)
       == finish_after(model, old plan, lower_bound, rounds)
-    invariant plan.is_sound(model)
-    invariant plan.starts == (old plan).starts
-      or (rounds > 0 and serial.is_generated(model, plan.starts))
 
     if plan.finish <= lower_bound { break }
     forward = both_passes(model, plan)
@@ -47,9 +44,9 @@ fn both_passes(model: Model, plan: Plan) -> Plan {
   proof order.mirror_is_acyclic(mirror, model)
   proof flipping_keeps_valid(mirror, model, end, plan.starts)
   prove mirror.flipped(plan.starts, end) == model.flipped(plan.starts, end)
-  prove can_repack(mirror, plan.starts, end)
   backward = repack(mirror, plan)
 
+  // The same argument, from the mirror back to the model.
   proof mirrors_both_ways(mirror, model, end)
   proof flipping_keeps_valid(model, mirror, end, backward.starts)
   prove mirror.flipped(backward.starts, end) == model.flipped(backward.starts, end)

@@ -38,15 +38,8 @@ pub fn Model.successors(self) -> List<List<Size>> {
   var successors = List.filled(@jobs.size, List<Size>())
   for index, job in @jobs {
     invariant successors.size == @jobs.size
-    invariant every first, list in successors {
-      every next: Size {
-        list.count_of(next)
-          == if next < index { @jobs[next].predecessors.count_of(first) } else { 0 }
-      }
-    }
 
     for at, before in job.predecessors {
-      invariant successors.size == @jobs.size
       invariant every first, list in successors {
         every next: Size {
           list.count_of(next)

@@ -39,15 +39,7 @@ pub fn by_precedence(model: Model) -> List<Size> fails Cycle {
       every before in model.jobs[earlier].predecessors { links.has((earlier, before)) }
     }
 
-    for at, before in job.predecessors {
-      invariant every earlier in 0..index {
-        every each in model.jobs[earlier].predecessors { links.has((earlier, each)) }
-      }
-
-      invariant every each in job.predecessors[..at] { links.has((index, each)) }
-
-      links.push((index, before))
-    }
+    for before in job.predecessors { links.push((index, before)) }
   }
 
   waits_for = graph.Graph.from_edges(model.jobs.size, links)
@@ -58,12 +50,10 @@ pub fn by_precedence(model: Model) -> List<Size> fails Cycle {
   }
 
   order = found.map(node => Size(node))
-  prove every job in 0..model.jobs.size { order.has(job) }
   proof none_is_repeated(order)
   prove every at, job in order {
     every before in model.jobs[job].predecessors { order[..at].has(before) }
   } by {
-    prove links.has((job, before))
     prove found[..at].has(u32(before))
   }
 
@@ -96,8 +86,6 @@ pub fn by_key<K: Ordered + Copy>(model: Model, keys: [K]) -> List<Size> {
   claim follows_keys(model, result, keys)
 
   ranked = List.filled_by(model.jobs.size, index => Size(index)).sorted_by(index => keys[index])
-  prove is_ranking(model, ranked)
-  prove is_ranked_by(ranked, keys)
   order = by_rank(model, ranked)
   proof ranks_follow_keys(model, order, ranked, keys)
   order
@@ -168,7 +156,6 @@ fn by_rank(model: Model, ranked: [Size]) -> List<Size> {
     spec waited_for = waiting_for
     index = ranked[rank]
     prove is_eligible(model, gone, index)
-    prove every better in 0..rank { not is_eligible(model, gone, ranked[better]) }
     proof one_more(model, gone, ranked, rank)
     prove every job, count in waiting_for {
       count - successors[index].count_of(job)
@@ -200,7 +187,6 @@ fn by_rank(model: Model, ranked: [Size]) -> List<Size> {
     }
   }
 
-  prove every job in 0..model.jobs.size { not is_eligible(model, order, job) }
   prove if is_acyclic(model) { is_order(model, order) } by { none_is_left(model, order) }
   order
 }
@@ -248,21 +234,18 @@ pub fn promoted(model: Model, order: [Size], job: Size) -> List<Size> {
   var is_promoted = List.filled(model.jobs.size, false)
   is_promoted[job] = true
   for at, index in reverse order {
-    invariant is_promoted.size == model.jobs.size
+    // A job's predecessors come before it, so one pass from the back reaches them all.
     invariant every later in at..order.size { takes_predecessors(model, is_promoted, order[later]) }
 
     if not is_promoted[index] { continue }
     spec was_promoted = is_promoted
     for count, before in model.jobs[index].predecessors {
-      invariant is_promoted.size == model.jobs.size
       invariant every other, flag in is_promoted {
         flag == (was_promoted[other] or model.jobs[index].predecessors[..count].has(other))
       }
 
       is_promoted[before] = true
     }
-
-    prove every later in at..order.size { not model.jobs[index].predecessors.has(order[later]) }
   }
 
   proof partition_keeps_order(model, order, is_promoted)

@@ -71,15 +71,7 @@ pub fn Profile.set(edit self, period: Period, level: Amount) {
   first = @split(period.from)
   end = @split(period.to)
   spec before = @steps
-  for at in first..end {
-    invariant @steps.size == before.size
-    invariant every i, step in @steps {
-      step.from == before[i].from
-        and step.level == if first <= i < at { level } else { before[i].level }
-    }
-
-    @steps[at].level = level
-  }
+  for at in first..end { @steps[at].level = level }
 
   prove every time: Time {
     level_in(@steps, time)

@@ -113,9 +113,6 @@ fn first_plan(model: Model, take sequence: List<Size>, retries: Size) -> Plan fa
   claim if fails stuck { stuck.job < model.jobs.size }
 
   for _ in 0..retries {
-    invariant order.is_order(model, sequence)
-    invariant retries > 0 or sequence == old sequence
-
     plan = serial.generate(model, sequence) catch stuck {
       sequence = order.promoted(model, sequence, stuck.job)
       continue
@@ -170,18 +167,5 @@ pub proof fn more_rounds_finish_no_later(
       and bound.lower_bound(model, sorted) returns least
       and first_plan(model, priority_order(model, priorities, sorted), retries) returns start {
     improve.more_rounds_finish_no_later(model, start, least, fewer, more)
-    prove improve.finish_after(model, start, least, more)
-      <= improve.finish_after(model, start, least, fewer)
-    prove if solve(model, priorities, retries, fewer) returns quick {
-      quick.finish == improve.finish_after(model, start, least, fewer)
-    }
-
-    prove if solve(model, priorities, retries, more) returns slow {
-      slow.finish == improve.finish_after(model, start, least, more)
-    }
-
-    prove not (solve(model, priorities, retries, more) fails)
-  } else {
-    prove not (solve(model, priorities, retries, fewer) returns _)
   }
 }

@@ -7,21 +7,8 @@ pub proof fn same_schedules<Id: Key>(model: Model, project: Project<Id>, starts:
   require is_model_of(model, project)
   claim model.is_valid(starts) == meaning.is_valid(project, starts)
 
-  if starts.size == model.jobs.size {
-    same_working_time(model, project, starts)
-    same_precedences(model, project, starts)
-    if meaning.keeps_to_working_time(project, starts) { same_capacities(model, project, starts) }
-  }
-}
-
-proof fn same_working_time<Id: Key>(model: Model, project: Project<Id>, starts: [Time]) {
-  require is_model_of(model, project), starts.size == model.jobs.size
-  claim model.keeps_to_working_time(starts) == meaning.keeps_to_working_time(project, starts)
-}
-
-proof fn same_precedences<Id: Key>(model: Model, project: Project<Id>, starts: [Time]) {
-  require is_model_of(model, project), starts.size == model.jobs.size
-  claim model.keeps_precedences(starts) == meaning.keeps_precedences(project, starts)
+  // The model has no capacity in the project's breaks, which only matters to a task that's in one.
+  if meaning.keeps_to_working_time(project, starts) { same_capacities(model, project, starts) }
 }
 
 proof fn same_capacities<Id: Key>(model: Model, project: Project<Id>, starts: [Time]) {
@@ -37,7 +24,6 @@ proof fn same_capacities<Id: Key>(model: Model, project: Project<Id>, starts: [T
     same_load(model, project, starts, index, time)
     if time >= project.horizon or not has_unit(model.calendar.periods, time) {
       prove every at, job in model.jobs { job.use(starts.get(at), index, time) == 0 }
-      prove model.load(starts, index, time) == 0
     }
   }
 }
@@ -81,7 +67,6 @@ pub proof fn same_cycle<Id: Key>(model: Model, project: Project<Id>, jobs: [Size
   prove every starts: List<Time> {
     if meaning.is_valid(project, starts) { meaning.takes_no_time(project, ids) }
   } by {
-    same_schedules(model, project, starts)
     order.cycle_has_no_schedule(model, jobs, starts)
   }
 }

@@ -31,12 +31,4 @@ proof fn flipped_work(
   claim if is_working(periods, start, duration) {
     is_working(flipped, end - start - duration, duration)
   }
-
-  if is_working(periods, start, duration) {
-    prove duration == 0 or has_unit(periods, start + duration - 1)
-    prove has_instant(periods, start + duration)
-    prove every time in end - start - duration..end - start { has_unit(flipped, time) } by {
-      prove has_unit(periods, end - 1 - time)
-    }
-  }
 }

@@ -15,22 +15,6 @@ pub proof fn demand_is_of_one_need(needs: [Need], resource: Int) {
 pub proof fn mirrors_both_ways(mirror: Model, model: Model, end: Time) {
   require mirror.is_mirror_of(model, end)
   claim model.is_mirror_of(mirror, end)
-
-  calendars_mirror_both_ways(mirror.calendar, model.calendar, end)
-  prove every index, job in model.jobs { job.is_mirror_of(mirror.jobs[index], end) } by {
-    calendars_mirror_both_ways(mirror.jobs[index].calendar, job.calendar, end)
-  }
-
-  prove every resource, capacity in model.capacities {
-    every time in 0..end {
-      capacity.level(time) == mirror.capacities[resource].level(end - 1 - time)
-    }
-  }
-}
-
-proof fn calendars_mirror_both_ways(mirror: Calendar, calendar: Calendar, end: Time) {
-  require mirror.is_mirror_of(calendar, end)
-  claim calendar.is_mirror_of(mirror, end)
 }
 
 pub proof fn flipping_keeps_times(mirror: Model, model: Model, end: Time, starts: [Time]) {
@@ -49,7 +33,6 @@ pub proof fn flipping_keeps_valid(mirror: Model, model: Model, end: Time, starts
   spec flipped = model.flipped(starts, end)
   claim mirror.is_valid(flipped)
 
-  flipping_keeps_times(mirror, model, end, starts)
   prove every resource, capacity in mirror.capacities {
     every time: Time { mirror.load(flipped, resource, time) <= capacity.level(time) }
   } by {

@@ -50,10 +50,6 @@ proof fn ranks_follow_keys<K: Ordered + Copy>(
 
     prove ranked.has(job)
   }
-
-  prove every other in 0..model.jobs.size {
-    any each in ranked { each == other }
-  }
 }
 
 spec fn count_left(jobs: [Size], gone: [Size]) -> Int {
@@ -78,8 +74,6 @@ proof fn one_more(model: Model, gone: [Size], ranked: [Size], rank: Size) {
 
   spec longer = gone + [ranked[rank]]
   claim is_begun(model, longer) and follows_ranking(model, longer, ranked)
-
-  prove every at in 0..=gone.size { longer[..at] == gone[..at] }
 }
 
 // With no cycle, the first job that's left in any order would be eligible.
@@ -90,10 +84,6 @@ proof fn none_is_left(model: Model, gone: [Size]) {
   prove every order: List<Size> {
     if is_order(model, order) {
       every job in order { gone.has(job) }
-    }
-  } by {
-    if order.find_where(job => not gone.has(job)) is some(at) {
-      prove is_eligible(model, gone, order[at])
     }
   }
 }
@@ -113,21 +103,7 @@ proof fn partition_keeps_order(model: Model, order: [Size], is_promoted: [Bool])
   spec front = order.filter(index => is_promoted[index])
   claim is_order(model, front + order.filter(index => not is_promoted[index]))
 
-  front_is_begun(model, order, is_promoted, order.size)
   rest_follows(model, order, is_promoted, front, order.size)
-  prove order[..order.size] == order
-}
-
-proof fn front_is_begun(model: Model, order: [Size], is_promoted: [Bool], count: Size) {
-  require is_begun(model, order), is_promoted.size == model.jobs.size, count <= order.size
-  require every job in order { takes_predecessors(model, is_promoted, job) }
-  claim is_begun(model, order[..count].filter(index => is_promoted[index]))
-
-  if count > 0 {
-    front_is_begun(model, order, is_promoted, count - 1)
-    spec gone = order[..count - 1].filter(index => is_promoted[index])
-    if is_promoted[order[count - 1]] { stays_begun(model, gone, order[count - 1]) }
-  }
 }
 
 proof fn rest_follows(
@@ -141,22 +117,7 @@ proof fn rest_follows(
   require is_begun(model, front), every job in order { front.has(job) == is_promoted[job] }
   claim is_begun(model, front + order[..count].filter(index => not is_promoted[index]))
 
-  if count > 0 {
-    rest_follows(model, order, is_promoted, front, count - 1)
-    spec gone = front + order[..count - 1].filter(index => not is_promoted[index])
-    if not is_promoted[order[count - 1]] {
-      stays_begun(model, gone, order[count - 1])
-      prove front + order[..count].filter(index => not is_promoted[index])
-        == gone + [order[count - 1]]
-    }
-  }
-}
-
-proof fn stays_begun(model: Model, gone: [Size], job: Size) {
-  require is_begun(model, gone), is_eligible(model, gone, job)
-  claim is_begun(model, gone + [job])
-
-  prove every at in 0..=gone.size { (gone + [job])[..at] == gone[..at] }
+  if count > 0 { rest_follows(model, order, is_promoted, front, count - 1) }
 }
 
 // A predecessor never starts later, so it never holds back a job that has a lesser key.
@@ -172,6 +133,7 @@ pub proof fn keys_sort_by_start(
   claim is_by_start(order, starts)
 
   prove every at in 1..order.size { starts[order[at - 1]] <= starts[order[at]] } by {
+    // A job either lost to the one before it on their keys, or was still waiting for that one.
     prove is_eligible(model, order[..at - 1], order[at])
       or model.jobs[order[at]].predecessors.has(order[at - 1])
   }
@@ -183,22 +145,10 @@ pub proof fn mirror_reverses_order(mirror: Model, model: Model, order: [Size]) {
   spec reversed = order.reversed()
   claim is_order(mirror, reversed)
 
-  prove every j in 0..order.size {
-    every i in 0..j { order[i] != order[j] }
-  }
-
   prove every at, job in reversed {
     every before in mirror.jobs[job].predecessors { reversed[..at].has(before) }
   } by {
     prove model.jobs[before].predecessors.has(job)
-    prove order.has(before)
-    prove every place, each in order {
-      if each == before { reversed[..at].has(before) }
-    } by {
-      prove order[..place].has(job)
-      prove place > order.size - 1 - at
-      prove reversed[..at][order.size - 1 - place] == before
-    }
   }
 }
 

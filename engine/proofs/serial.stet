@@ -59,10 +59,6 @@ proof fn fits_what_is_left(
       demand_is_of_one_need(job.needs, resource)
     }
   }
-
-  prove every need in job.needs {
-    every time in start..start + job.duration { need.amount <= job.use(start, need.resource, time) }
-  }
 }
 
 proof fn stays_serial(model: Model, order: [Size], at: Size, placed: [Time?], start: Time) {
@@ -75,11 +71,6 @@ proof fn stays_serial(model: Model, order: [Size], at: Size, placed: [Time?], st
 
   prove every count in 0..=at {
     among(after, order[..count]) == among(placed, order[..count])
-  }
-
-  prove among(placed, order[..at]) == placed
-  prove every count in 0..=at {
-    order[..at + 1][..count] == order[..count] and order[..at][..count] == order[..count]
   }
 }
 
@@ -105,12 +96,6 @@ proof fn old_place_is_free(model: Model, placed: [Time?], was: [Time], index: Si
         placed_load(model, after, resource, time) <= model.load(was, resource, time)
       }
     }
-  } by {
-    sum_le(
-      range_list(0, placed.size),
-      each => model.jobs[each].use(after[each], resource, time),
-      each => model.jobs[each].use(was.get(each), resource, time),
-    )
   }
 }
 
@@ -155,11 +140,5 @@ proof fn fits_among_fewer(model: Model, placed: [Time?], starts: [Time], index: 
     every time: Time {
       placed_load(model, after, resource, time) <= model.load(starts, resource, time)
     }
-  } by {
-    sum_le(
-      range_list(0, placed.size),
-      each => model.jobs[each].use(after[each], resource, time),
-      each => model.jobs[each].use(starts.get(each), resource, time),
-    )
   }
 }
