@@ -156,6 +156,17 @@ test "the resource that's overloaded is the one that's named" {
     and name == busy
 }
 
+test "of several failures, a mistake is reported, then a cycle, no room and an overload" {
+  var project = yard([lift("a", 3), lift("b", 3)], horizon: 5)
+  expect schedule(project) fails :impossible(:overloaded("crane"))
+  project.tasks.push(lift("long", 6))
+  expect schedule(project) fails :impossible(:no_room("long"))
+  project.tasks.push(lift("loop", 1, ["loop"]))
+  expect schedule(project) fails :impossible(:cycle(["loop"]))
+  project.tasks.push(lift("last", 1, ["nobody"]))
+  expect schedule(project) fails :invalid(:unknown_predecessor("last", "nobody"))
+}
+
 test "the largest times and amounts don't overflow" {
   most = Int.max_value()
   huge = ["a", "b", "c", "d"].map(id => {

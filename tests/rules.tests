@@ -125,6 +125,7 @@ test "the lower bound allows for every chain and every workload" (seed: u64) {
   plan = schedule(project) catch :unplaced(_) | :impossible(_) { return }
   for task in project.tasks {
     expect plan.lower_bound >= plain.chain_length(project, task.id)
+    expect plain.earliest_end(project, task.id) is some(end) and plan.lower_bound >= end
   }
 
   for resource in project.resources {
