@@ -1,7 +1,7 @@
 # Notes
 
 ## Open questions
-- **Is a cycle of tasks that take no time impossible?** They could all share one instant. SPEC.md names a precedence cycle as a proven impossibility, so every cycle is reported as one.
+- **Is a cycle of tasks that take no time impossible?** They could all share one instant. SPEC.md names a precedence cycle as a proven impossibility, so every cycle is reported as one. That's the one exception to rule 5.
 - **Does working time bind a task that takes no time?** SPEC.md doesn't say. It does here, so that a deadline on a milestone isn't silently ignored: the milestone has to fall in a working period, or on either end of one.
 
 ## Rules that must always hold
@@ -16,6 +16,7 @@
 - The same project, priorities and effort always give the same answer. Tasks that tie on priority and on latest start are placed in the order that they're listed.
 - Working periods that touch or overlap are one period, so a task may run across them.
 - A task that takes no time uses no resources, whatever it demands. Its slack ends where its working period does.
+- A retry moves the task that was crowded out to the front of the order, behind only the tasks that it has to wait for.
 - A predecessor that's listed twice counts once.
 - Improvement stops at the first round that gains nothing, and keeps the schedule from before that round.
 - A project with no tasks finishes at 0.

@@ -40,7 +40,7 @@ finish 16, lower bound 16
 shortest first: finish 16
 ```
 
-demo/main.stet draws a larger plan as a chart, and handles each kind of failure. Build it with `stet build demo/main.stet -o tmp/demo`.
+demo/main.stet draws a larger plan as a chart, and handles each kind of failure. Build it with `stet build demo/main.stet -o tmp/demo`. To copy it into your own program, change its import to `local/scheduler`.
 
 ## Describing a project
 - **Times and amounts** are Ints that aren't negative, in any unit. A period includes its `from` but not its `to`. A negative number or a reversed period panics where you write it, so check outside input first, as with `scheduler.Time.of(n)`.
@@ -59,24 +59,42 @@ demo/main.stet draws a larger plan as a chart, and handles each kind of failure.
 | `:impossible(:overloaded(name))` | There's more work for this resource than it can do within the horizon. |
 | `:unplaced(id)` | The search gave up, and a schedule may still exist. Try more retries, other priorities or a later horizon. Improvement only begins once every task is placed, so a generous horizon helps. |
 
+A mistake or an obstacle prints as a short message, as in `"{obstacle}"`, if your ids can be printed.
+
 ## What's proved
-The package first numbers a project's tasks and resources, joins its working periods and applies its exceptions. These hold for every project in that form (engine/search.stet and engine/improve.stet):
-- A returned schedule respects the horizon, the working time, every precedence and every capacity, and its `finish` is when its last task ends.
-- Improvement never makes it finish later.
+These hold for what `schedule` and `schedule_by` return, for any project as you wrote it, with any priorities and effort. The claims are in scheduler.stet, and meaning.stet defines their terms.
+- Every task has a slot of its own length. The slots respect the horizon, the working time, every precedence and every capacity, and `finish` is when the last one ends.
 - No valid schedule finishes before the lower bound.
 - Delaying one task by any time up to its slack leaves a valid schedule with the same finish.
+- No task could start earlier with the others left where they are.
+- You get `:invalid` exactly when the project has a mistake, and the one that's named is real.
 - After `:no_room` or `:overloaded`, no valid schedule exists.
+- Allowing more `rounds`, with all else the same, never loses a schedule or gives one that finishes later. So improvement never finishes later than none would (proved.stet).
+- The call ends, and doesn't overflow or panic, apart from the two checks below.
+
+These are proved of the engine, which works on the project once its tasks are numbered (engine/search.stet and engine/serial.stet):
+- Serial generation starts each task as early as those placed before it allow, and only gives up on a task that has no start left. Every schedule that's returned was made that way.
+- With no retries and no rounds, no task is placed while one with a higher priority is ready.
+
+### Where the proofs stop
+- They're made for Int and Text ids, and the one about more rounds for Int ids. Other types run the same code. To prove a rule for yours, claim it on your own function that calls the package.
+- Your priority function is taken to return a number, and to do nothing else.
+- They assume that Stet's standard and graph libraries work as their authors say, and that memory doesn't run out.
+- They don't say that a schedule is found when one exists, that it's short, or that the lower bound or the slack is more than 0. Those are only tested.
+
+## What's checked on every call
+Both of these panic if they fail.
+- A cycle is found by the graph library, and is checked against the precedences before it's reported. It's proved that one which passes is a cycle of your tasks, and that no valid schedule exists unless all of them take no time (see NOTES.md).
+- A project has at most 2^30 tasks, and as many precedences, which is the graph library's limit.
 
 ## What's only tested
-Most of these are compared with a checker that looks at each unit of time, and with an exhaustive search, on generated projects (tests/):
-- Turning a project into that form, and the answer back into your ids.
-- Finding cycles and mistakes, and following priorities.
-- That no task could start earlier, that slack is as long as it can be, and that the bound allows for every chain and workload.
-- That the search ends and usually succeeds. It has to schedule 99% of the small test projects that have a schedule.
-- That the passes really shorten a schedule, which a few examples show.
-- That nothing overflows, up to the largest Int.
-
-It's checked on every call that each task is placed once and after its predecessors, and that the passes find room for every task. Only a bug in the package could fail those checks, which panic.
+Most of these are compared with a checker that looks at each unit of time, with an exhaustive search, or with a plain version of the whole search, on generated projects (tests/):
+- The default priority and its ties, which tasks a retry moves, how many retries are made, and the order of each pass.
+- Which task or resource `:no_room`, `:overloaded` and `:unplaced` name, and which of several failures is reported.
+- That slack is as long as it can be, and that the bound allows for every chain and workload.
+- That the search usually succeeds. It has to schedule 99% of the small test projects that have a schedule.
+- That the passes really shorten a schedule, and that the slots are in the order of the tasks.
+- That the example above and the demo work in a project that has added the package (test/added.sh).
 
 ## Speed
 Time depends on the number of tasks and calendar entries, and not on the unit of time. On a crowded project it grows with about the square of their number. With eight busy resources, test/large.stet took up to 0.05 s for 1,000 tasks, 11 s for 10,000 and two minutes (in 83 MB) for 30,000.
