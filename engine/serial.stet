@@ -80,10 +80,15 @@ spec fn is_stuck_at(model: Model, order: [Size], at: Size, placed: [Time?]) -> B
 pub spec fn among(placed: [Time?], jobs: [Size]) -> [Time?] {
   claim result.size == placed.size
   claim every job, start in result {
-    start == if jobs.has(job) { placed[job] } else { none }
+    start == if is_listed(jobs, job) { placed[job] } else { none }
   }
 
-  range_list(0, placed.size).map(job => if jobs.has(job) { placed[job] } else { none })
+  range_list(0, placed.size).map(job => if is_listed(jobs, job) { placed[job] } else { none })
+}
+
+// `has` needs the job to fit in 64 bits, which an importer's proof can't show of a position.
+spec fn is_listed(jobs: [Size], job: Int) -> Bool {
+  any each in jobs { each == job }
 }
 
 pub spec fn as_placed(starts: [Time]) -> [Time?] {

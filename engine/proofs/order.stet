@@ -106,14 +106,9 @@ proof fn partition_keeps_order(model: Model, order: [Size], is_promoted: [Bool])
   rest_follows(model, order, is_promoted, front, order.size)
 }
 
-proof fn rest_follows(
-  model: Model,
-  order: [Size],
-  is_promoted: [Bool],
-  front: [Size],
-  count: Size,
-) {
-  require is_begun(model, order), is_promoted.size == model.jobs.size, count <= order.size
+// The count is an Int, since an importer's proof can't show that an order's size fits in a Size.
+proof fn rest_follows(model: Model, order: [Size], is_promoted: [Bool], front: [Size], count: Int) {
+  require is_begun(model, order), is_promoted.size == model.jobs.size, 0 <= count <= order.size
   require is_begun(model, front), every job in order { front.has(job) == is_promoted[job] }
   claim is_begun(model, front + order[..count].filter(index => not is_promoted[index]))
 
