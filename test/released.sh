@@ -11,6 +11,15 @@ stet new . tool empty
 stet add "$package" local/scheduler
 
 sed -n '/^```stet$/,/^```$/p' "$package/README.md" | sed '/^```/d' > src/main.stet
+
+# A program that claims nothing shouldn't have to prove any of the package, as it would if a `pub`
+# function had a `proved require`. A proof's report always says what it assumed.
+stet prove -v > proved.txt 2>&1 || { cat proved.txt >&2; exit 1; }
+if grep -E '^(Proved|Assumed)' proved.txt; then
+  echo 'a program with no claims had to prove some of the package' >&2
+  exit 1
+fi
+
 stet release
 out/main | grep -x 'finish 16, lower bound 16'
 
