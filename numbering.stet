@@ -142,7 +142,7 @@ fn capacity_of(resource: Resource, calendar: Calendar) -> Profile {
 }
 
 // Gives each task's slot its id back.
-pub fn schedule_of<Id: Key + Copy + Owned>(
+internal fn schedule_of<Id: Key + Copy + Owned>(
   project: Project<Id>,
   solution: Solution,
 ) -> Schedule<Id> {

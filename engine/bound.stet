@@ -16,7 +16,7 @@ pub data Overloaded { resource: Size }
 const beyond_any_supply: i128 = 1 << 126
 
 // Returns a time that no valid schedule finishes before. It only fails if there's no such schedule.
-pub fn lower_bound(model: Model, order: [Size]) -> Time fails NoRoom | Overloaded {
+internal fn lower_bound(model: Model, order: [Size]) -> Time fails NoRoom | Overloaded {
   proved require is_order(model, order)
   claim never panics
   claim terminates
@@ -45,7 +45,7 @@ pub fn lower_bound(model: Model, order: [Size]) -> Time fails NoRoom | Overloade
 
 // Returns the earliest start that each job could have, if it had every resource to itself. The
 // order has to name every job, after its predecessors.
-pub fn earliest_starts(model: Model, order: [Size]) -> List<Time> fails NoRoom {
+internal fn earliest_starts(model: Model, order: [Size]) -> List<Time> fails NoRoom {
   proved require is_order(model, order)
   claim never panics
   claim terminates

@@ -94,7 +94,7 @@ pub fn Calendar.earliest_start(self, ready: Time, duration: Time) -> Time? {
 }
 
 // Returns the end of the working period that a start is in.
-pub fn Calendar.next_break(self, start: Time) -> Time {
+internal fn Calendar.next_break(self, start: Time) -> Time {
   proved require @allows(start, 0)
   claim every duration: Time { @allows(start, duration) == (start + duration <= result) }
   claim any period in @periods { period.from <= start and period.to == result }

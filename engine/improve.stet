@@ -7,7 +7,7 @@ import ./order
 import ./serial { Plan }
 
 // Makes rounds of passes until one gains nothing, or the lower bound says that none can.
-pub fn shorten(model: Model, take plan: Plan, lower_bound: Time, rounds: Size) -> Plan {
+internal fn shorten(model: Model, take plan: Plan, lower_bound: Time, rounds: Size) -> Plan {
   proved require plan.is_sound(model) and order.is_acyclic(model)
   claim never panics
   claim terminates

@@ -80,7 +80,7 @@ fn checked_cycle(model: Model, take jobs: List<Size>) -> Cycle {
 
 // Returns the jobs so that, of those whose predecessors have all gone, the one with the least key
 // goes next. A tie goes to the lower index. The model mustn't have a cycle.
-pub fn by_key<K: Ordered + Copy>(model: Model, keys: [K]) -> List<Size> {
+internal fn by_key<K: Ordered + Copy>(model: Model, keys: [K]) -> List<Size> {
   proved require keys.size == model.jobs.size
   claim if is_acyclic(model) { is_order(model, result) }
   claim follows_keys(model, result, keys)
@@ -227,7 +227,7 @@ spec fn follows_ranking(model: Model, order: [Size], ranked: [Size]) -> Bool {
 }
 
 // Moves a job to the front of an order, behind only the jobs that it has to wait for.
-pub fn promoted(model: Model, order: [Size], job: Size) -> List<Size> {
+internal fn promoted(model: Model, order: [Size], job: Size) -> List<Size> {
   proved require is_order(model, order) and job < model.jobs.size
   claim is_order(model, result)
 

@@ -85,7 +85,7 @@ pub fn Profile.set(edit self, period: Period, level: Amount) {
 }
 
 // Takes an amount away for a period.
-pub fn Profile.reserve(edit self, period: Period, amount: Amount) {
+internal fn Profile.reserve(edit self, period: Period, amount: Amount) {
   proved require @has_room(period.from, period.to - period.from, amount)
   claim every time: Time {
     @level(time)

@@ -99,7 +99,7 @@ pub spec fn as_placed(starts: [Time]) -> [Time?] {
 
 // Starts each job as early as the jobs before it allow. The order has to name every job once, after
 // its predecessors.
-pub fn generate(model: Model, order: [Size]) -> Plan fails Stuck {
+internal fn generate(model: Model, order: [Size]) -> Plan fails Stuck {
   proved require is_order(model, order)
   claim never panics
   claim terminates
@@ -179,7 +179,7 @@ pub fn ready_time(model: Model, placed: [Time?], job: Job) -> Time {
 }
 
 // Returns the first start, at or after `ready`, that suits the calendars and what's free.
-pub fn earliest_fit(model: Model, free: [Profile], job: Job, ready: Time) -> Time? {
+internal fn earliest_fit(model: Model, free: [Profile], job: Job, ready: Time) -> Time? {
   proved require every need in job.needs { need.resource < free.size }
   claim if result is some(start) { start >= ready and fits(model, free, job, start) }
   claim every other: Time {

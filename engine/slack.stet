@@ -5,7 +5,7 @@ import ./model { Model, demand_is_of_one_need }
 import ./serial { Plan, has_room }
 
 // Returns the slack of each job.
-pub fn of_each(model: Model, plan: Plan) -> List<Time> {
+internal fn of_each(model: Model, plan: Plan) -> List<Time> {
   proved require plan.is_sound(model)
   claim never panics
   claim terminates
