@@ -10,12 +10,14 @@ cd "$user"
 stet new . tool empty
 stet add "$package" local/scheduler
 
-# Builds standard input as the project's program, and compares its output and exit code.
+# Builds standard input as the project's program, and compares its output and exit code. The trace
+# that a development build prints after an error is left out.
 expect() {
   cat > src/main.stet
   stet build src/main.stet --dev -o tmp/main
   code=0
-  printed=$(tmp/main 2>&1) || code=$?
+  tmp/main > printed.txt 2>&1 || code=$?
+  printed=$(sed '/^  .* (.*\.stet:[0-9]*)$/d' printed.txt)
   if [ "$code" != "$1" ] || [ "$printed" != "$2" ]; then
     printf 'expected exit code %s and:\n%s\nbut got %s and:\n%s\n' "$1" "$2" "$code" "$printed" >&2
     exit 1
@@ -28,6 +30,9 @@ readme_block() { sed -n "/^\`\`\`$1\$/,/^\`\`\`\$/p" "$package/README.md" | sed 
 demo() { sed -e 's|^import scheduler|import local/scheduler|' -e "$1" "$package/demo/main.stet"; }
 
 readme_block stet | expect 0 "$(readme_block text)"
+
+readme_block stet | sed 's/horizon: 24/horizon: 14/' |
+  expect 1 "error: no schedule exists: task roof wouldn't fit even with every resource to itself"
 
 demo '/^  for id, slot/,/^  }/d' | expect 0 'Done at hour 28. No plan is done before hour 28.'
 
