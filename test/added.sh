@@ -11,9 +11,12 @@ stet new . tool empty
 stet add "$package" local/scheduler
 
 # Builds standard input as the project's program, and compares its output and exit code. The trace
-# that a development build prints after an error is left out.
+# that a development build prints after an error is left out. The program has to compile without a
+# warning, such as the one for a failure that a log can't show.
 expect() {
   cat > src/main.stet
+  stet check > checked.txt 2>&1 || { cat checked.txt >&2; exit 1; }
+  if grep ': warning: ' checked.txt >&2; then exit 1; fi
   stet build src/main.stet --dev -o tmp/main
   code=0
   tmp/main > printed.txt 2>&1 || code=$?
