@@ -59,7 +59,7 @@ demo/main.stet draws a larger plan as a chart, and handles each kind of failure.
 | `:impossible(:overloaded(name))` | There's more work for this resource than it can do within the horizon. |
 | `:unplaced(id)` | The search gave up, and a schedule may still exist. Try more retries, other priorities or a later horizon. Improvement only begins once every task is placed, so a generous horizon helps. |
 
-A mistake or an obstacle prints as a short message, as in `"{obstacle}"`, if your ids can be printed.
+A failure, a mistake or an obstacle prints as a short message, as in `"{failure}"`, if your ids can be printed.
 
 ## What's proved
 These hold for what `schedule` and `schedule_by` return, for any project as you wrote it, with any priorities and effort. The claims are in scheduler.stet, and meaning.stet defines their terms.

@@ -94,6 +94,16 @@ pub type Failure<Id> =
   // The search found nowhere to put this task. A schedule may still exist.
   | unplaced(Id)
 
+pub Failure<Id: Shown> is Shown {
+  fn text(self) -> Text {
+    match self {
+      :invalid(mistake) => "the project has a mistake: {mistake}"
+      :impossible(obstacle) => "no schedule exists: {obstacle}"
+      :unplaced(id) => "no place was found for {id}, though there may be one"
+    }
+  }
+}
+
 pub type Mistake<Id> =
   | repeated_task(Id)
   | repeated_resource(Text)

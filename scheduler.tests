@@ -100,6 +100,20 @@ test "each mistake and obstacle can be put in a message" {
   ]
 }
 
+test "a failure's message says which kind it is" {
+  failures: List<Failure<Int>> = [
+    :invalid(:repeated_task(1)),
+    :impossible(:cycle([1, 2])),
+    :unplaced(1),
+  ]
+
+  expect failures.map(failure => "{failure}") == [
+    "the project has a mistake: two tasks have the id 1",
+    "no schedule exists: the tasks [1, 2] wait for each other",
+    "no place was found for 1, though there may be one",
+  ]
+}
+
 test "a cycle is impossible, even if its tasks take no time" {
   duration = each(0, 1)
   project = yard([lift("a", duration, ["b"]), lift("b", duration, ["a"]), lift("c", 1)])
