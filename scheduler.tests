@@ -237,6 +237,16 @@ test "the highest priority goes first, and a full tie goes to the task that's li
   expect starts_of(schedule_by(project, task => ranks.get(task.id) else 0)) == [3, 1, 2, 0]
 }
 
+test "the priority function is called once for each task" {
+  var asked = List<Text>()
+  _ = schedule_by(yard([lift("a", 1), lift("b", 1, ["a"]), lift("c", 1)]), task => {
+    asked.push(copy task.id)
+    0
+  })
+
+  expect asked == ["a", "b", "c"]
+}
+
 test "a priority doesn't put a task ahead of its predecessor" {
   project = yard([lift("a", 1), lift("b", 1, ["a"])])
   expect starts_of(schedule_by(project, task => task.after.size)) == [0, 1]

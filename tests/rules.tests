@@ -119,6 +119,23 @@ test "retries and passes give the plain search's answer" (
   expect_plain_answer(drawn.project(seed, 16), priorities.map(each => Int(each)), effort)
 }
 
+// Few projects need a retry or a late round, so this goes through many.
+test "`schedule` spends its effort as the plain search does, with no priorities" {
+  for seed in 0..1000 {
+    project = drawn.project(u64(seed), 16)
+    priorities = project.tasks.map(_ => 0)
+    effort = Effort { retries: seed % 3, rounds: seed % 5 }
+    plan = schedule(project, effort) catch failure {
+      if failure is :impossible(_) { continue }
+      expect plain_search.schedule(project, priorities, effort) fails plain_search.Unplaced { id }
+        and failure == :unplaced(id)
+      continue
+    }
+
+    expect starts_of(plan) == plain_search.schedule(project, priorities, effort)
+  }
+}
+
 // A bound of 0 would be true, but of no use.
 test "the lower bound allows for every chain and every workload" (seed: u64) {
   project = drawn.project(seed, 12)
