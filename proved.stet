@@ -61,3 +61,33 @@ pub proof fn more_rounds_finish_no_later(
     }
   }
 }
+
+// The same, for `schedule`.
+pub proof fn more_rounds_finish_no_later_by_default(
+  project: Project<Int>,
+  effort: Effort,
+  rounds: Size,
+) {
+  require rounds >= effort.rounds
+
+  spec more = Effort { ..effort, rounds }
+  claim if with_int_ids(project, effort) returns quick
+      and with_int_ids(project, more) returns slow {
+    slow.finish <= quick.finish
+  }
+
+  claim if with_int_ids(project, effort) returns _ { not (with_int_ids(project, more) fails) }
+
+  if numbering.model_of(project) returns model {
+    spec list = project.tasks.map(_ => 0)
+    search.more_rounds_finish_no_later(model, list, effort.retries, effort.rounds, rounds)
+    prove if with_int_ids(project, effort) returns quick {
+      search.solve(model, list, effort.retries, effort.rounds) returns a
+        and a.finish == quick.finish
+    }
+
+    prove if with_int_ids(project, more) returns slow {
+      search.solve(model, list, effort.retries, rounds) returns b and b.finish == slow.finish
+    }
+  }
+}

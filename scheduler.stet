@@ -161,6 +161,19 @@ pub fn schedule<Id: Key + Copy + Owned>(
   claim (fails :invalid(_))
     or every mistake: Mistake<Id> { not meaning.has_mistake(project, mistake) }
 
+  // As in `schedule_by`, the effort goes to the search unchanged.
+  claim if numbering.model_of(project) returns numbered
+      and search.solve(
+        numbered,
+        project.tasks.map(_ => 0),
+        effort.retries,
+        effort.rounds,
+      ) returns solved {
+    succeeds and result.finish == solved.finish
+  } else {
+    fails
+  }
+
   schedule_by(project, _ => 0, effort)
 }
 
