@@ -151,7 +151,7 @@ pub fn schedule<Id: Key + Copy + Owned>(
   project: Project<Id>,
   effort: Effort = Effort {},
 ) -> Schedule<Id> fails Failure<Id> {
-  claim never panics except [order.by_precedence, order.checked_cycle, graph.Graph.checked]
+  claim never panics except [order.too_large, order.checked_cycle, graph.Graph.checked]
   claim terminates
   claim if succeeds { meaning.can_be_carried_out(project, result) }
   claim if succeeds { meaning.none_finishes_before(project, result.lower_bound) }
@@ -185,7 +185,7 @@ pub fn schedule_by<Id: Key + Copy + Owned>(
   priority: fn(Task<Id>) -> Int,
   effort: Effort = Effort {},
 ) -> Schedule<Id> fails Failure<Id> {
-  claim never panics except [order.by_precedence, order.checked_cycle, graph.Graph.checked]
+  claim never panics except [order.too_large, order.checked_cycle, graph.Graph.checked]
   claim terminates
   claim if succeeds { meaning.can_be_carried_out(project, result) }
   claim if succeeds { meaning.none_finishes_before(project, result.lower_bound) }

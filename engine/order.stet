@@ -42,9 +42,7 @@ pub fn by_precedence(model: Model) -> List<Size> fails Cycle {
     for before in job.predecessors { links.push((index, before)) }
   }
 
-  waits_for = graph.Graph.from_edges(model.jobs.size, links)
-    else panic("a graph has room for 2^30 tasks and as many precedences")
-
+  waits_for = graph.Graph.from_edges(model.jobs.size, links) else too_large()
   found = waits_for.reverse_toposort() catch cycle {
     fail checked_cycle(model, cycle.nodes.reversed().map(node => Size(node)))
   }
@@ -58,6 +56,11 @@ pub fn by_precedence(model: Model) -> List<Size> fails Cycle {
   }
 
   order
+}
+
+// This has a name so that a claim can allow this one panic, and no other in `by_precedence`.
+fn too_large() -> never {
+  panic("a graph has room for 2^30 tasks and as many precedences")
 }
 
 // The graph library claims nothing of the cycle that it finds, and rule 5 rests on it.

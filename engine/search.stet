@@ -17,7 +17,7 @@ pub fn solve(model: Model, priorities: [Int], retries: Size, rounds: Size) -> So
   require priorities.size == model.jobs.size
 
   // The graph library has a limit on its size, and its cycle is checked.
-  claim never panics except [order.by_precedence, order.checked_cycle, graph.Graph.checked]
+  claim never panics except [order.too_large, order.checked_cycle, graph.Graph.checked]
   claim terminates
   claim if succeeds { model.is_valid(result.starts) }
   claim if succeeds { model.finishes_at(result.starts, result.finish) }
@@ -59,7 +59,9 @@ pub fn solve(model: Model, priorities: [Int], retries: Size, rounds: Size) -> So
   claim if fails Cycle(cycle) { order.is_cycle(model, cycle.jobs) }
   claim if fails NoRoom(no_room) { no_room.job < model.jobs.size }
   claim if fails Overloaded(overloaded) { overloaded.resource < model.capacities.size }
-  claim if fails Stuck(stuck) { stuck.job < model.jobs.size }
+  claim if fails Stuck(stuck) {
+    stuck.job < model.jobs.size and can_be_crowded_out(model, stuck.job)
+  }
 
   by_precedence = order.by_precedence(model)
   lower_bound = bound.lower_bound(model, by_precedence)
@@ -99,6 +101,13 @@ pub spec fn follows_priorities(model: Model, sequence: [Size], priorities: [Int]
   }
 }
 
+// In some order, serial generation leaves this job no start.
+pub spec fn can_be_crowded_out(model: Model, job: Size) -> Bool {
+  any sequence: List<Size> {
+    order.is_order(model, sequence) and serial.is_crowded_out(model, sequence, job)
+  }
+}
+
 // Each time that a job is crowded out, this starts over with that job at the front.
 fn first_plan(model: Model, take sequence: List<Size>, retries: Size) -> Plan fails Stuck {
   proved require order.is_order(model, sequence)
@@ -110,7 +119,9 @@ fn first_plan(model: Model, take sequence: List<Size>, retries: Size) -> Plan fa
     serial.is_serial(model, old sequence, serial.as_placed(result.starts))
   }
 
-  claim if fails stuck { stuck.job < model.jobs.size }
+  claim if fails stuck {
+    stuck.job < model.jobs.size and can_be_crowded_out(model, stuck.job)
+  }
 
   for _ in 0..retries {
     plan = serial.generate(model, sequence) catch stuck {
