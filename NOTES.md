@@ -3,6 +3,7 @@
 ## Open questions
 - **Is a cycle of tasks that take no time impossible?** They could all share one instant. SPEC.md names a precedence cycle as a proven impossibility, so every cycle is reported as one. That's the one exception to rule 5.
 - **Does working time bind a task that takes no time?** SPEC.md doesn't say. It does here, so that a deadline on a milestone isn't silently ignored: the milestone has to fall in a working period, or on either end of one.
+- **Should the search look past the horizon for a first schedule?** It doesn't, so improvement can't rescue a first schedule that runs a little over, and the answer is `:unplaced`. With the horizon set to a finish that the package had itself found, that happened to none of 100 projects of 10 tasks, 7 of 100 with 30 tasks and 31 of 100 with 100. SPEC.md allows it. The alternative is to schedule past the horizon, improve, and then see whether the result fits, at the cost of a second search.
 
 ## Rules that must always hold
 1. A schedule that I'm given can be carried out: every task runs unbroken, in working time, within the horizon and after its predecessors, and no resource is ever overbooked.

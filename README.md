@@ -44,7 +44,7 @@ demo/main.stet draws a larger plan as a chart, and handles each kind of failure.
 
 ## Describing a project
 - **Times and amounts** are Ints that aren't negative, in any unit. A period includes its `from` but not its `to`. A negative number or a reversed period panics where you write it, so check outside input first, as with `scheduler.Time.of(n)`.
-- **An id** can be of any type that can be a Map's key.
+- **An id** can be of any type that's `Key + Copy + Owned`, such as Int, Text or a record of those. Use Text for a name, since a Str is only borrowed.
 - **Working time** is a list of periods, and is unbroken by default. A task runs without a break, within both the project's working time and its own. Give a task one period to set a release date and a deadline.
 - **A resource** has a `capacity`, and `exceptions` for the periods when it has more or less. Where exceptions overlap, the last one listed holds.
 - **Priority** decides which task is placed next, among those whose predecessors are placed. The highest goes first. By default, and in a tie, it's the task whose latest possible start is soonest.
@@ -57,7 +57,7 @@ demo/main.stet draws a larger plan as a chart, and handles each kind of failure.
 | `:impossible(:cycle(ids))` | These tasks wait for each other. |
 | `:impossible(:no_room(id))` | This task wouldn't fit even if it had every resource to itself. |
 | `:impossible(:overloaded(name))` | There's more work for this resource than it can do within the horizon. |
-| `:unplaced(id)` | The search gave up, and a schedule may still exist. Try more retries, other priorities or a later horizon. Improvement only begins once every task is placed, so a generous horizon helps. |
+| `:unplaced(id)` | The search gave up, and a schedule may still exist. Try more retries, other priorities or a later horizon. Improvement only begins once every task is placed, so to meet a tight date, give a generous horizon and compare `finish` with the date. |
 
 A failure, a mistake or an obstacle prints as a short message, as in `"{failure}"`, if your ids can be printed.
 
@@ -74,6 +74,7 @@ These hold for what `schedule` and `schedule_by` return, for any project as you 
 
 These are proved of the engine, which works on the project once its tasks are numbered (engine/search.stet and engine/serial.stet):
 - Serial generation starts each task as early as those placed before it allow, and only gives up on a task that has no start left. Every schedule that's returned was made that way.
+- The search only gives up on a task that serial generation, in some order, leaves no start for.
 - With no retries and no rounds, no task is placed while one with a higher priority is ready.
 
 ### Where the proofs stop
@@ -90,11 +91,13 @@ Both of these panic if they fail.
 ## What's only tested
 Most of these are compared with a checker that looks at each unit of time, with an exhaustive search, or with a plain version of the whole search, on generated projects (tests/):
 - The default priority and its ties, which tasks a retry moves, how many retries are made, and the order of each pass.
-- Which task or resource `:no_room`, `:overloaded` and `:unplaced` name, and which of several failures is reported.
-- That slack is as long as it can be, and that the bound allows for every chain and workload.
-- That the search usually succeeds. It has to schedule 99% of the small test projects that have a schedule.
-- That the passes really shorten a schedule, and that the slots are in the order of the tasks.
-- That the example above and the demo work in a project that has added the package (test/added.sh).
+- Which task or resource `:no_room`, `:overloaded` and `:unplaced` name, and which of several failures is reported. That a cycle, a task with no room or an overloaded resource always gives `:impossible`, and not `:unplaced`.
+- That slack is as long as it can be (but see NOTES.md for a task that takes no time), and that the bound allows for every chain and workload.
+- That the search usually succeeds. It has to schedule 99% of the test projects of up to six tasks that have a schedule. It does worse on large ones with no time to spare (see NOTES.md).
+- That the passes really shorten a schedule, that the slots are in the order of the tasks, and that your priority function is called once for each task.
+- That the example above and the demo work in a project that has added the package (test/added.sh), and that such a project can be released, with claims of its own or without (test/released.sh).
 
 ## Speed
 Time depends on the number of tasks and calendar entries, and not on the unit of time. On a crowded project it grows with about the square of their number. With eight busy resources, test/large.stet took up to 0.05 s for 1,000 tasks, 11 s for 10,000 and two minutes (in 83 MB) for 30,000.
+
+A resource's exceptions cost the square of their number too, if they're out of order or fall among many working periods, and so do one task's demands. 10,000 exceptions took 0.1 s and 100,000 took 9 s. Memory grows with the resources times the project's working periods, including those past the horizon: 1,000 resources and ten years of daily shifts took 250 MB.

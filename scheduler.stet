@@ -89,7 +89,7 @@ pub data Slot {
 pub type Failure<Id> =
   // The project doesn't make sense as it's written.
   | invalid(Mistake<Id>)
-  // No schedule exists.
+  // No schedule exists, or the tasks wait for each other in a cycle.
   | impossible(Obstacle<Id>)
   // The search found nowhere to put this task. A schedule may still exist.
   | unplaced(Id)
@@ -127,7 +127,8 @@ pub Mistake<Id: Shown> is Shown {
 }
 
 pub type Obstacle<Id> =
-  // Each of these tasks has to come before the next, and the last before the first.
+  // Each of these tasks has to come before the next, and the last before the first. This is
+  // reported even if none of them takes any time.
   | cycle(List<Id>)
   // Even if it shared no resources, this task would have no start that follows its predecessors
   // and suits the working time, the capacities and the horizon.
