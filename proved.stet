@@ -81,13 +81,5 @@ pub proof fn more_rounds_finish_no_later_by_default(
   if numbering.model_of(project) returns model {
     spec list = project.tasks.map(_ => 0)
     search.more_rounds_finish_no_later(model, list, effort.retries, effort.rounds, rounds)
-    prove if with_int_ids(project, effort) returns quick {
-      search.solve(model, list, effort.retries, effort.rounds) returns a
-        and a.finish == quick.finish
-    }
-
-    prove if with_int_ids(project, more) returns slow {
-      search.solve(model, list, effort.retries, rounds) returns b and b.finish == slow.finish
-    }
   }
 }

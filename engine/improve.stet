@@ -48,6 +48,8 @@ fn both_passes(model: Model, plan: Plan) -> Plan {
 
   // The same argument, from the mirror back to the model.
   proof mirrors_both_ways(mirror, model, end)
+
+  // The backward schedule is valid in the mirror, so its flip is valid in the model.
   proof flipping_keeps_valid(model, mirror, end, backward.starts)
   prove mirror.flipped(backward.starts, end) == model.flipped(backward.starts, end)
   prove can_repack(model, backward.starts, end)

@@ -37,8 +37,6 @@ pub fn Model.successors(self) -> List<List<Size>> {
 
   var successors = List.filled(@jobs.size, List<Size>())
   for index, job in @jobs {
-    invariant successors.size == @jobs.size
-
     for at, before in job.predecessors {
       invariant every first, list in successors {
         every next: Size {

@@ -176,7 +176,6 @@ fn by_rank(model: Model, ranked: [Size]) -> List<Size> {
       }
 
       invariant is_heap(eligible.items(), is_less)
-      invariant every each in eligible.items() { each < ranked.size }
       invariant every each, job in ranked {
         eligible.items().count_of(each)
           == if waiting_for[job] == 0 and not order.has(job) { 1 } else { 0 }
