@@ -1,8 +1,6 @@
 # Notes
 
 ## Open questions
-- **Is a cycle of tasks that take no time impossible?** They could all share one instant. SPEC.md names a precedence cycle as a proven impossibility, so every cycle is reported as one. That's the one exception to rule 5.
-- **Does working time bind a task that takes no time?** SPEC.md doesn't say. It does here, so that a deadline on a milestone isn't silently ignored: the milestone has to fall in a working period, or on either end of one.
 - **Should the search look past the horizon for a first schedule?** It doesn't, so improvement can't rescue a first schedule that runs a little over, and the answer is `:unplaced`. With the horizon set to a finish that the package had itself found, that happened to none of 100 projects of 10 tasks, 7 of 100 with 30 tasks and 31 of 100 with 100. SPEC.md allows it. The alternative is to schedule past the horizon, improve, and then see whether the result fits, at the cost of a second search.
 
 ## Rules that must always hold
@@ -10,12 +8,14 @@
 2. Improving a schedule never makes it finish later.
 3. No schedule at all, however clever, finishes before the lower bound.
 4. If I delay one task by no more than its slack, and move nothing else, nothing breaks and the finishing time stays the same.
-5. I'm only told that my project is impossible if it is. A search that merely gave up says so.
+5. I'm only told that my project is impossible if it is. A search that merely gave up says so. The one exception is a cycle of tasks that take no time (see below).
 6. Serial generation starts each task as early as the tasks placed before it allow.
 
 ## Other rules
 - The same project, priorities and effort always give the same answer. Tasks that tie on priority and on latest start are placed in the order that they're listed.
 - Working periods that touch or overlap are one period, so a task may run across them.
+- Every cycle is impossible, even one of tasks that take no time, which could all share one instant.
+- Working time binds a task that takes no time: it has to fall in a working period, or on either end of one. So a deadline on a milestone is never ignored.
 - A task that takes no time uses no resources, whatever it demands. Its slack ends where its working period does.
 - A retry moves the task that was crowded out to the front of the order, behind only the tasks that it has to wait for.
 - A predecessor that's listed twice counts once.
