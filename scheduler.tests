@@ -303,3 +303,80 @@ test "improvement goes on while it gains, for just the rounds that it's allowed"
   expect schedule_by(project, task => -task.id).finish == 14
   expect Effort {}.rounds == 10
 }
+
+fn work(id: Str, duration: Time, crew: Amount, take after: List<Text> = []) -> Task<Text> {
+  Task { id, duration, after, demands: [Demand { resource: "crew", amount: crew }] }
+}
+
+fn site(crew: Amount, horizon: Time, take tasks: List<Task<Text>>) -> Project<Text> {
+  Project { horizon, tasks, resources: [Resource { name: "crew", capacity: crew }] }
+}
+
+fn slacks_of(plan: Schedule<Text>) -> List<Time> { plan.slots.map((_, slot) => slot.slack) }
+
+// Serial generation finishes this at 5, and a round of improvement at 4.
+fn tight_site(horizon: Time) -> Project<Text> {
+  site(2, horizon, [work("a", 1, 1), work("b", 3, 1), work("c", 2, 1), work("d", 2, 1, ["a"])])
+}
+
+test "a horizon that only an improved schedule meets gets that schedule" {
+  plan = schedule(tight_site(4), each(Effort {}, Effort { retries: 0 }))
+  expect starts_of(plan) == [0, 1, 0, 2] and slacks_of(plan) == [0, 0, 0, 0]
+  expect plan.finish == 4 and plan.lower_bound == 4
+}
+
+test "looking past the horizon takes no more rounds than are allowed" {
+  expect schedule(tight_site(Int.max_value()), Effort { rounds: 0 }).finish == 5
+  expect schedule(tight_site(4), Effort { rounds: 0 }) fails :unplaced("b")
+}
+
+test "working time isn't lifted with the horizon" {
+  expect schedule(Project { ..tight_site(4), working_time: [period(0, 4)] }) fails :unplaced("b")
+}
+
+test "a horizon that no schedule can meet is still impossible" {
+  expect schedule(tight_site(3)) fails :impossible(:overloaded("crew"))
+}
+
+test "a shift past the horizon helps to find a schedule that doesn't use it" {
+  tasks: List<Task<Text>> = [
+    work("a", 2, 1),
+    work("b", 3, 2, ["a"]),
+    work("c", 3, 1),
+    work("d", 1, 1, ["c"]),
+    work("e", 4, 1),
+    work("f", 6, 2, ["d"]),
+  ]
+
+  working_time: List<Period> = [period(0, 8), period(24, 32), period(48, 56)]
+  plan = schedule(Project { ..site(2, 32, tasks), working_time })
+  expect starts_of(plan) == [3, 5, 0, 4, 0, 24] and slacks_of(plan) == [0, 0, 0, 0, 0, 0]
+  expect plan.finish == 30 and plan.lower_bound == 30
+}
+
+test "looking past the horizon uses the caller's priorities, and doesn't ask for them again" {
+  project = site(3, 7, [work("a", 4, 1), work("b", 2, 3, ["a"]), work("c", 2, 2), work("d", 3, 1)])
+  var asked = List<Text>()
+  plan = schedule_by(project, task => {
+    asked.push(copy task.id)
+    0 - task.duration
+  })
+
+  expect starts_of(plan) == [0, 5, 0, 2] and slacks_of(plan) == [1, 0, 0, 0]
+  expect plan.finish == 7 and plan.lower_bound == 6
+  expect asked == ["a", "b", "c", "d"]
+}
+
+test "a schedule that's found within the horizon is kept" {
+  project =
+    site(2, 12, [work("a", 5, 1), work("b", 1, 2), work("c", 4, 1, ["b"]), work("d", 3, 2, ["b"])])
+  plan = schedule(project)
+  expect starts_of(plan) == [4, 0, 4, 1] and plan.finish == 9
+  expect schedule(Project { ..project, horizon: Int.max_value() }).finish == 13
+}
+
+test "a schedule that runs past the horizon isn't returned" {
+  project = site(3, 8, [work("a", 2, 1), work("b", 4, 1), work("c", 3, 3), work("d", 3, 2)])
+  expect schedule(Project { ..project, horizon: Int.max_value() }).finish == 9
+  expect schedule(project) fails :unplaced("c")
+}
