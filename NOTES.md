@@ -1,15 +1,13 @@
 # Notes
 
-## Open questions
-- **Should the search look past the horizon for a first schedule?** It doesn't, so improvement can't rescue a first schedule that runs a little over, and the answer is `:unplaced`. With the horizon set to a finish that the package had itself found, that happened to none of 100 projects of 10 tasks, 7 of 100 with 30 tasks and 31 of 100 with 100. SPEC.md allows it. The alternative is to schedule past the horizon, improve, and then see whether the result fits, at the cost of a second search.
-
 ## Rules that must always hold
 1. A schedule that I'm given can be carried out: every task runs unbroken, in working time, within the horizon and after its predecessors, and no resource is ever overbooked.
-2. Improving a schedule never makes it finish later.
+2. Improving a schedule never makes it finish later. Allowing more rounds never loses a schedule, nor gives one that finishes later.
 3. No schedule at all, however clever, finishes before the lower bound.
-4. If I delay one task by no more than its slack, and move nothing else, nothing breaks and the finishing time stays the same.
+4. If I delay one task by no more than its slack, and move nothing else, nothing breaks, nothing runs past my horizon and the finishing time stays the same.
 5. I'm only told that my project is impossible if it is. A search that merely gave up says so. The one exception is a cycle of tasks that take no time (see below).
 6. Serial generation starts each task as early as the tasks placed before it allow.
+7. If my project, with the horizon lifted to the largest time that there is, gets a schedule that finishes by some time, then I get a schedule when I give that time as the horizon.
 
 ## Other rules
 - The same project, priorities and effort always give the same answer. Tasks that tie on priority and on latest start are placed in the order that they're listed.

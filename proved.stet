@@ -83,3 +83,19 @@ pub proof fn more_rounds_finish_no_later_by_default(
     search.more_rounds_finish_no_later(model, list, effort.retries, effort.rounds, rounds)
   }
 }
+
+// Rule 7. A date that's met with the horizon lifted is met when it's the horizon.
+pub proof fn a_date_that_is_met_is_kept(
+  project: Project<Int>,
+  priorities: Map<Int, Int>,
+  effort: Effort,
+) {
+  spec lifted = Project { ..project, horizon: Int.max_value() }
+  claim if by_int_ids(lifted, priorities, effort) returns plan and plan.finish <= project.horizon {
+    not (by_int_ids(project, priorities, effort) fails)
+  }
+
+  claim if with_int_ids(lifted, effort) returns plan and plan.finish <= project.horizon {
+    not (with_int_ids(project, effort) fails)
+  }
+}

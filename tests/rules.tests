@@ -252,3 +252,23 @@ test "most small projects that have a schedule are given one" {
 
   expect possible >= 500 and scheduled * 100 >= possible * 99
 }
+
+// Few small projects need to look past their horizon, so this goes through many larger ones.
+test "a date that's met with the horizon lifted is met when it's the horizon" {
+  var tried = 0
+  for seed in 0..1000 {
+    var project = Project { ..drawn.project(u64(seed), 40), horizon: Int.max_value() }
+    effort = Effort { retries: seed % 3, rounds: seed % 5 }
+    weight = seed % 4 - 1
+    lifted = schedule_by(project, task => weight * task.duration, effort) catch _ { continue }
+    tried += 1
+    for spare in 0..3 {
+      project.horizon = lifted.finish + spare
+      plan = schedule_by(project, task => weight * task.duration, effort)
+      expect plain.is_valid(project, starts_of(plan))
+      expect plan.slots.all((_, slot) => slot.end + slot.slack <= project.horizon)
+    }
+  }
+
+  expect tried >= 500
+}
