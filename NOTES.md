@@ -16,6 +16,8 @@
 - Working time binds a task that takes no time: it has to fall in a working period, or on either end of one. So a deadline on a milestone is never ignored.
 - A task that takes no time uses no resources, whatever it demands. Its slack ends where its working period does.
 - A retry moves the task that was crowded out to the front of the order, behind only the tasks that it has to wait for.
+- A schedule that's found within the horizon is kept, even if lifting the horizon would give a shorter one.
+- If lifting the horizon doesn't help, `:unplaced` names the task that the search within the horizon gave up on. It never turns into `:impossible`.
 - A predecessor that's listed twice counts once.
 - Improvement stops at the first round that gains nothing, and keeps the schedule from before that round.
 - A project with no tasks finishes at 0.

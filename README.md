@@ -57,9 +57,11 @@ demo/main.stet draws a larger plan as a chart, and handles each kind of failure.
 | `:impossible(:cycle(ids))` | These tasks wait for each other. |
 | `:impossible(:no_room(id))` | This task wouldn't fit even if it had every resource to itself. |
 | `:impossible(:overloaded(name))` | There's more work for this resource than it can do within the horizon. |
-| `:unplaced(id)` | The search gave up, and a schedule may still exist. Try more retries, other priorities or a later horizon. Improvement only begins once every task is placed, so to meet a tight date, give a generous horizon and compare `finish` with the date. |
+| `:unplaced(id)` | The search gave up, and a schedule may still exist. Try more retries, other priorities or a later horizon. |
 
 A failure, a mistake or an obstacle prints as a short message, as in `"{failure}"`, if your ids can be printed.
+
+Before it answers `:unplaced`, the package searches again with the horizon lifted to the largest time that there is, using the same priorities and effort. If that schedule finishes by your horizon, you get it. So you can give your real deadline as the horizon. Only the horizon is lifted: working time and capacities hold as you wrote them, also past it. If your shifts stop at the horizon, the second search gains nothing, so list shifts well beyond the date.
 
 ## What's proved
 These hold for what `schedule` and `schedule_by` return, for any project as you wrote it, with any priorities and effort. The claims are in scheduler.stet, and meaning.stet defines their terms.

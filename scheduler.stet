@@ -60,7 +60,8 @@ pub data Resource {
 
 pub data Exception { period: Period, capacity: Amount }
 
-// How hard to search. The same project and effort always give the same answer.
+// How hard to search. The same project and effort always give the same answer. If the search gives
+// up, it's made once more with the horizon lifted, and with the same effort.
 pub data Effort {
   // The most times to start over when a task can't be placed, with that task moved to the front.
   retries: Size = 50,
@@ -91,7 +92,8 @@ pub type Failure<Id> =
   | invalid(Mistake<Id>)
   // No schedule exists, or the tasks wait for each other in a cycle.
   | impossible(Obstacle<Id>)
-  // The search found nowhere to put this task. A schedule may still exist.
+  // The search found nowhere to put this task, and lifting the horizon gave no schedule that meets
+  // it. A schedule may still exist.
   | unplaced(Id)
 
 pub Failure<Id: Shown> is Shown {

@@ -66,6 +66,9 @@ pub spec fn Model.has_successors(self, successors: [List<Size>]) -> Bool {
   }
 }
 
+// Returns the model with the latest horizon that there is. Its calendars and capacities stay.
+pub fn Model.lifted(self) -> Model { Model { ..self, horizon: Int.max_value() } }
+
 // Returns the model as it looks when time runs backward from `end`. Starting a job as early as
 // possible there means ending it as late as possible here.
 pub fn Model.mirrored(self, end: Time) -> Model {

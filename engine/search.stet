@@ -47,6 +47,69 @@ pub fn solve(model: Model, priorities: [Int], retries: Size, rounds: Size) -> So
     }
   }
 
+  // The horizon is only lifted if the search gives up, and then the finish decides.
+  claim if within_horizon(model, priorities, retries, rounds) returns direct {
+    succeeds and result == direct
+  } else if within_horizon(model, priorities, retries, rounds) fails Stuck(_)
+      and within_horizon(model.lifted(), priorities, retries, rounds) returns other
+      and other.finish <= model.horizon {
+    succeeds and result == other
+  } else {
+    fails
+  }
+
+  claim if fails Cycle(cycle) { order.is_cycle(model, cycle.jobs) }
+  claim if fails NoRoom(no_room) { no_room.job < model.jobs.size }
+  claim if fails Overloaded(overloaded) { overloaded.resource < model.capacities.size }
+  claim if fails Stuck(stuck) {
+    stuck.job < model.jobs.size and can_be_crowded_out(model, stuck.job)
+  }
+
+  within_horizon(model, priorities, retries, rounds) catch Stuck(stuck) {
+    // Improvement only begins once every job is placed, so a first plan that runs past the horizon
+    // may still lead to one that doesn't.
+    solution = within_horizon(model.lifted(), priorities, retries, rounds) catch _ { fail stuck }
+    if solution.finish > model.horizon { fail stuck }
+    solution
+  }
+}
+
+// Searches without ever placing a job past the horizon.
+fn within_horizon(model: Model, priorities: [Int], retries: Size, rounds: Size) -> Solution
+    fails Cycle | NoRoom | Overloaded | Stuck {
+  require priorities.size == model.jobs.size
+
+  // The graph library has a limit on its size, and its cycle is checked.
+  claim never panics except [order.too_large, order.checked_cycle, graph.Graph.checked]
+  claim terminates
+  claim if succeeds { model.is_valid(result.starts) }
+  claim if succeeds { model.finishes_at(result.starts, result.finish) }
+  claim if succeeds {
+    result.slacks.size == model.jobs.size and every index, each in result.slacks {
+      slack.can_slip(model, result.starts, result.finish, index, each)
+    }
+  }
+
+  claim every other: List<Time>, finish: Time {
+    if succeeds and model.is_valid(other) and model.ends_by(other, finish) {
+      result.lower_bound <= finish
+    }
+  }
+
+  claim if (fails NoRoom(_)) or (fails Overloaded(_)) {
+    every other: List<Time> { not model.is_valid(other) }
+  }
+
+  // The answer is always a serial one, and with no effort it keeps strictly to the priorities.
+  claim if succeeds { serial.is_generated(model, result.starts) }
+  claim if succeeds and retries == 0 and rounds == 0 {
+    any sequence: List<Size> {
+      order.is_order(model, sequence)
+        and follows_priorities(model, sequence, priorities)
+        and serial.is_serial(model, sequence, serial.as_placed(result.starts))
+    }
+  }
+
   // The rounds only come in once there's a first plan.
   claim if order.by_precedence(model) returns sorted
       and bound.lower_bound(model, sorted) returns least

@@ -11,6 +11,25 @@ type Direction = forward | backward
 
 // Returns each task's start. Every task has to have room when it's by itself.
 pub fn schedule(project: Project<Int>, priorities: [Int], effort: Effort) -> List<Time> {
+  within_horizon(project, priorities, effort) catch unplaced {
+    lifted = Project { ..project, horizon: as_good_as_forever(project) }
+    starts = within_horizon(lifted, priorities, effort) catch _ { fail unplaced }
+    if plain.finish(project, starts) > project.horizon { fail unplaced }
+    starts
+  }
+}
+
+// Trying every start up to the largest time would never end. By this time, all the tasks could
+// have run one after another since the last change in any calendar, so a later one adds nothing.
+fn as_good_as_forever(project: Project<Int>) -> Time {
+  periods = project.working_time
+    + project.tasks.flat_map(task => task.working_time)
+    + project.resources.flat_map(resource => resource.exceptions.map(each => each.period))
+  changes = periods.map(period => if period.to < Int.max_value() { period.to } else { period.from })
+  (changes.max() else 0) + project.tasks.sum(task => task.duration) + 1
+}
+
+fn within_horizon(project: Project<Int>, priorities: [Int], effort: Effort) -> List<Time> {
   latest = latest_starts(project)
   order = in_order(project, :forward, id => (-i128(priorities[id]), latest[id]))
   var best = with_retries(project, order, effort.retries)
