@@ -2,7 +2,7 @@
 // argument sets the number of tasks.
 
 import random
-import scheduler { Demand, Exception, Period, Project, Resource, Schedule, Task, schedule }
+import scheduler { Demand, Exception, Period, Project, Resource, Schedule, Task, Time, schedule }
 
 const hour = 3600
 const day = 24 * hour
@@ -86,12 +86,21 @@ fn is_within_capacity(project: Project<Int>, slots: [scheduler.Slot], resource: 
   true
 }
 
-fn run(name: Str, project: Project<Int>) {
+// Returns the finish.
+fn run(name: Str, project: Project<Int>) -> Time {
   began = Clock.monotonic()
   plan = schedule(project)
   took = Clock.monotonic() - began
   Console.print("{name}: finish {plan.finish}, lower bound {plan.lower_bound}, in {took}")
   if not is_valid(project, plan) { panic("the schedule breaks a constraint") }
+  plan.finish
+}
+
+// With no time to spare, the search often uses up its retries, and then lifts the horizon.
+fn run_to_a_date(name: Str, project: Project<Int>) {
+  _ = run(name, project)
+  date = schedule(Project { ..project, horizon: Int.max_value() }).finish
+  _ = run("{name}, to a date", Project { ..project, horizon: date })
 }
 
 fn main() {
@@ -100,9 +109,9 @@ fn main() {
     else => 5000
   }
 
-  run("chain", chain(count))
-  run("network", network(count, 2))
-  run("network with shifts", with_shifts(network(count, 2)))
-  run("independent tasks", network(count, 0))
-  run("independent tasks with shifts", with_shifts(network(count, 0)))
+  run_to_a_date("chain", chain(count))
+  run_to_a_date("network", network(count, 2))
+  run_to_a_date("network with shifts", with_shifts(network(count, 2)))
+  run_to_a_date("independent tasks", network(count, 0))
+  run_to_a_date("independent tasks with shifts", with_shifts(network(count, 0)))
 }
