@@ -22,6 +22,17 @@ pub fn model_of<Id: Key + Copy + Owned>(project: Project<Id>) -> Model fails Mis
 
   claim if fails mistake { meaning.has_mistake(project, mistake) }
 
+  // The calendars and capacities don't depend on the horizon, so they still hold if it's lifted.
+  claim if succeeds {
+    result.calendar == Calendar(project.working_time)
+      and (every index, resource in project.resources {
+        result.capacities[index] == capacity_of(resource, result.calendar)
+      })
+      and every index, task in project.tasks {
+        result.jobs[index].calendar == Calendar(task.working_time)
+      }
+  }
+
   var job_of = Map<Id, Size>(), resource_of = Map<Text, Size>()
   for index, task in project.tasks {
     invariant every id, at in job_of { at < index and project.tasks[at].id == id }
@@ -65,6 +76,7 @@ fn numbered<Id: Key + Copy + Owned>(
 
   claim if succeeds {
     result.duration == task.duration
+      and result.calendar == Calendar(task.working_time)
       and result.calendar.is_same_as(task.working_time)
       and result.predecessors.size == task.after.size
       and (every at, id in task.after { job_of.get(id) == result.predecessors[at] })

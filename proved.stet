@@ -95,7 +95,33 @@ pub proof fn a_date_that_is_met_is_kept(
     not (by_int_ids(project, priorities, effort) fails)
   }
 
+  numbering.same_when_lifted(project)
+  if numbering.model_of(project) returns model {
+    spec list = project.tasks.map(task => priorities.get(task.id) else 0)
+    if by_int_ids(lifted, priorities, effort) returns plan
+        and plan.finish <= project.horizon
+        and by_int_ids(project, priorities, effort) fails {
+      prove search.solve(model, list, effort.retries, effort.rounds) fails
+      search.a_date_that_is_met_is_kept(model, list, effort.retries, effort.rounds)
+    }
+  }
+}
+
+// The same, for `schedule`.
+pub proof fn a_date_that_is_met_is_kept_by_default(project: Project<Int>, effort: Effort) {
+  spec lifted = Project { ..project, horizon: Int.max_value() }
   claim if with_int_ids(lifted, effort) returns plan and plan.finish <= project.horizon {
     not (with_int_ids(project, effort) fails)
+  }
+
+  numbering.same_when_lifted(project)
+  if numbering.model_of(project) returns model {
+    spec list = project.tasks.map(_ => 0)
+    if with_int_ids(lifted, effort) returns plan
+        and plan.finish <= project.horizon
+        and with_int_ids(project, effort) fails {
+      prove search.solve(model, list, effort.retries, effort.rounds) fails
+      search.a_date_that_is_met_is_kept(model, list, effort.retries, effort.rounds)
+    }
   }
 }

@@ -58,6 +58,11 @@ pub fn solve(model: Model, priorities: [Int], retries: Size, rounds: Size) -> So
     fails
   }
 
+  // If lifting the horizon doesn't help, the first answer stands.
+  claim if fails and within_horizon(model, priorities, retries, rounds) fails Stuck(first) {
+    fails Stuck(stuck) and stuck.job == first.job
+  }
+
   claim if fails Cycle(cycle) { order.is_cycle(model, cycle.jobs) }
   claim if fails NoRoom(no_room) { no_room.job < model.jobs.size }
   claim if fails Overloaded(overloaded) { overloaded.resource < model.capacities.size }
@@ -70,6 +75,14 @@ pub fn solve(model: Model, priorities: [Int], retries: Size, rounds: Size) -> So
     // may still lead to one that doesn't.
     solution = within_horizon(model.lifted(), priorities, retries, rounds) catch _ { fail stuck }
     if solution.finish > model.horizon { fail stuck }
+    prove every sequence: List<Size> {
+      if serial.is_serial(model.lifted(), sequence, serial.as_placed(solution.starts)) {
+        serial.is_serial(model, sequence, serial.as_placed(solution.starts))
+      }
+    } by {
+      serial.lifting_keeps_serial(model, sequence, solution.starts)
+    }
+
     solution
   }
 }
@@ -237,9 +250,60 @@ pub proof fn more_rounds_finish_no_later(
     not (solve(model, priorities, retries, more) fails)
   }
 
+  more_rounds_within_horizon(model, priorities, retries, fewer, more)
+  more_rounds_within_horizon(model.lifted(), priorities, retries, fewer, more)
+}
+
+proof fn more_rounds_within_horizon(
+  model: Model,
+  priorities: [Int],
+  retries: Size,
+  fewer: Size,
+  more: Size,
+) {
+  require priorities.size == model.jobs.size, fewer <= more
+  claim if within_horizon(model, priorities, retries, fewer) returns quick
+      and within_horizon(model, priorities, retries, more) returns slow {
+    slow.finish <= quick.finish
+  }
+
+  claim if within_horizon(model, priorities, retries, fewer) returns _ {
+    not (within_horizon(model, priorities, retries, more) fails)
+  }
+
+  claim if within_horizon(model, priorities, retries, fewer) fails Stuck(_) {
+    within_horizon(model, priorities, retries, more) fails Stuck(_)
+  }
+
   if order.by_precedence(model) returns sorted
       and bound.lower_bound(model, sorted) returns least
       and first_plan(model, priority_order(model, priorities, sorted), retries) returns start {
     improve.more_rounds_finish_no_later(model, start, least, fewer, more)
+  }
+}
+
+// Rule 7. A date that's met with the horizon lifted is met when it's the horizon.
+pub proof fn a_date_that_is_met_is_kept(
+  model: Model,
+  priorities: [Int],
+  retries: Size,
+  rounds: Size,
+) {
+  require priorities.size == model.jobs.size
+  require solve(model.lifted(), priorities, retries, rounds) returns solution
+    and solution.finish <= model.horizon
+  claim not (solve(model, priorities, retries, rounds) fails)
+
+  prove identical(model.lifted().lifted(), model.lifted())
+
+  if within_horizon(model.lifted(), priorities, retries, rounds) returns other {
+    // So neither a lack of room nor an overload is reported.
+    prove model.is_valid(other.starts)
+  }
+
+  if within_horizon(model, priorities, retries, rounds) fails Cycle(cycle) {
+    prove every sequence: List<Size> { not order.is_order(model.lifted(), sequence) } by {
+      order.cycle_has_no_order(model.lifted(), cycle.jobs, sequence)
+    }
   }
 }

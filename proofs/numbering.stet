@@ -117,3 +117,21 @@ pub proof fn same_earliest_starts<Id: Key>(model: Model, project: Project<Id>, p
     same_schedules(model, project, starts.with_item_at(index, earlier))
   }
 }
+
+// Lifting a project's horizon lifts its model's, and changes nothing else.
+pub proof fn same_when_lifted<Id: Key + Copy + Owned>(project: Project<Id>) {
+  spec lifted = Project { ..project, horizon: Int.max_value() }
+  claim if model_of(lifted) returns _ { not (model_of(project) fails) }
+  claim if model_of(project) returns model and model_of(lifted) returns other {
+    other == model.lifted()
+  }
+
+  if model_of(project) returns model and model_of(lifted) returns other {
+    prove other.calendar == model.calendar
+    prove other.capacities == model.capacities
+    prove every index, job in model.jobs { other.jobs[index] == job } by {
+      prove other.jobs[index].predecessors == job.predecessors
+      prove other.jobs[index].needs == job.needs
+    }
+  }
+}

@@ -142,3 +142,9 @@ proof fn fits_among_fewer(model: Model, placed: [Time?], starts: [Time], index: 
     }
   }
 }
+
+// A serial schedule that ends by the horizon is the same whether the horizon is lifted or not.
+pub proof fn lifting_keeps_serial(model: Model, order: [Size], starts: [Time]) {
+  require model.ends_by(starts, model.horizon), is_serial(model.lifted(), order, as_placed(starts))
+  claim is_serial(model, order, as_placed(starts))
+}
