@@ -380,3 +380,29 @@ test "a schedule that runs past the horizon isn't returned" {
   expect schedule(Project { ..project, horizon: Int.max_value() }).finish == 9
   expect schedule(project) fails :unplaced("c")
 }
+
+// Whatever the horizon, the lift that's due is crowded out unless it goes before the long one.
+fn tight_site_with_lifts() -> Project<Text> {
+  var project = tight_site(4)
+  project.resources.push(Resource { name: "crane", capacity: 1 })
+  project.tasks.extend([lift("long", 3), Task { ..lift("due", 1), working_time: [period(0, 1)] }])
+  project
+}
+
+test "looking past the horizon has retries of its own" {
+  plan = schedule_by(
+    tight_site_with_lifts(),
+    task => if task.id == "long" { 1 } else { 0 },
+    Effort { retries: 1 },
+  )
+
+  expect starts_of(plan) == [0, 1, 0, 2, 1, 0]
+}
+
+test "if both searches give up, the task that's named is the first one's" {
+  (horizon, named) = each((4, "d"), (Int.max_value(), "due"))
+  project = Project { ..tight_site_with_lifts(), horizon }
+  expect schedule_by(project, task => if task.id == "due" { -1 } else { 0 }, Effort {
+    retries: 0,
+  }) fails :unplaced(id) and id == named
+}

@@ -272,3 +272,21 @@ test "a date that's met with the horizon lifted is met when it's the horizon" {
 
   expect tried >= 500
 }
+
+// The first search, the second and neither each give the answer for some of these horizons.
+test "near the finish of the lifted project, the answer is the plain search's" {
+  for seed in 0..600 {
+    var project = Project { ..drawn.project(u64(seed), 20), horizon: Int.max_value() }
+    effort = Effort { retries: seed % 3, rounds: seed % 5 }
+    priorities = project.tasks.map(task => (seed % 4 - 1) * task.duration)
+    lifted = schedule_by(project, task => priorities[task.id], effort) catch _ { continue }
+    for horizon in max(lifted.finish - 1, 0)..=lifted.finish + 1 {
+      project.horizon = horizon
+      expect_plain_answer(project, priorities, effort)
+
+      // The same starts have the same slacks and lower bound, whichever search found them.
+      plan = schedule_by(project, task => priorities[task.id], effort) catch _ { continue }
+      if starts_of(plan) == starts_of(lifted) { expect plan == lifted }
+    }
+  }
+}
