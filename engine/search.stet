@@ -294,16 +294,8 @@ pub proof fn a_date_that_is_met_is_kept(
     and solution.finish <= model.horizon
   claim not (solve(model, priorities, retries, rounds) fails)
 
-  prove identical(model.lifted().lifted(), model.lifted())
-
   if within_horizon(model.lifted(), priorities, retries, rounds) returns other {
     // So neither a lack of room nor an overload is reported.
     prove model.is_valid(other.starts)
-  }
-
-  if within_horizon(model, priorities, retries, rounds) fails Cycle(cycle) {
-    prove every sequence: List<Size> { not order.is_order(model.lifted(), sequence) } by {
-      order.cycle_has_no_order(model.lifted(), cycle.jobs, sequence)
-    }
   }
 }

@@ -127,11 +127,6 @@ pub proof fn same_when_lifted<Id: Key + Copy + Owned>(project: Project<Id>) {
   }
 
   if model_of(project) returns model and model_of(lifted) returns other {
-    prove other.calendar == model.calendar
-    prove other.capacities == model.capacities
-    prove every index, job in model.jobs { other.jobs[index] == job } by {
-      prove other.jobs[index].predecessors == job.predecessors
-      prove other.jobs[index].needs == job.needs
-    }
+    prove every index, job in model.jobs { other.jobs[index] == job }
   }
 }

@@ -21,20 +21,6 @@ pub proof fn cycle_has_no_schedule(model: Model, jobs: [Size], starts: [Time]) {
   }
 }
 
-// No job of a cycle can be the first of them in an order.
-pub proof fn cycle_has_no_order(model: Model, jobs: [Size], order: [Size]) {
-  require is_cycle(model, jobs)
-  claim not is_order(model, order)
-
-  if is_order(model, order) {
-    prove every count in 0..=order.size {
-      every job in jobs { not order[..count].has(job) }
-    }
-
-    prove order.has(jobs[0])
-  }
-}
-
 spec fn is_ranked_by<K: Ordered + Copy>(ranked: [Size], keys: [K]) -> Bool {
   every j in 0..ranked.size {
     every i in 0..=j { not goes_before(keys, ranked[j], ranked[i]) }
