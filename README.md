@@ -57,7 +57,7 @@ demo/main.stet draws a larger plan as a chart, and handles each kind of failure.
 | `:impossible(:cycle(ids))` | These tasks wait for each other. |
 | `:impossible(:no_room(id))` | This task wouldn't fit even if it had every resource to itself. |
 | `:impossible(:overloaded(name))` | There's more work for this resource than it can do within the horizon. |
-| `:unplaced(id)` | The search gave up, and a schedule may still exist. Try more retries, other priorities or a later horizon. |
+| `:unplaced(id)` | The search gave up, and a schedule may still exist. Try more retries or rounds, other priorities or a later horizon. |
 
 A failure, a mistake or an obstacle prints as a short message, as in `"{failure}"`, if your ids can be printed.
 
@@ -67,23 +67,25 @@ Before it answers `:unplaced`, the package searches again with the horizon lifte
 These hold for what `schedule` and `schedule_by` return, for any project as you wrote it, with any priorities and effort. The claims are in scheduler.stet, and meaning.stet defines their terms.
 - Every task has a slot of its own length. The slots respect the horizon, the working time, every precedence and every capacity, and `finish` is when the last one ends.
 - No valid schedule finishes before the lower bound.
-- Delaying one task by any time up to its slack leaves a valid schedule with the same finish.
+- Delaying one task by any time up to its slack leaves a valid schedule with the same finish, so it's still within the horizon.
 - No task could start earlier with the others left where they are.
 - You get `:invalid` exactly when the project has a mistake, and the one that's named is real.
 - After `:no_room` or `:overloaded`, no valid schedule exists.
 - Allowing more `rounds`, with all else the same, never loses a schedule or gives one that finishes later. So improvement never finishes later than none would (proved.stet).
+- If the project with its horizon lifted gets a schedule that finishes by some time, you get a schedule with that time as the horizon, given the same priorities and effort (proved.stet).
 - The call ends, and doesn't overflow or panic, apart from the two checks below.
 
 These are proved of the engine, which works on the project once its tasks are numbered (engine/search.stet and engine/serial.stet):
 - Serial generation starts each task as early as those placed before it allow, and only gives up on a task that has no start left. Every schedule that's returned was made that way.
 - The search only gives up on a task that serial generation, in some order, leaves no start for.
+- The horizon is only lifted when the search within it gives up. If the second search finishes in time, its schedule, slacks and lower bound are the answer. Otherwise the first search's task is the one that's named.
 - With no retries and no rounds, no task is placed while one with a higher priority is ready.
 
 ### Where the proofs stop
-- They're made for Int and Text ids, and the one about more rounds for Int ids. Other types run the same code. To prove a rule for yours, claim it on your own function that calls the package.
+- They're made for Int and Text ids, and the two in proved.stet for Int ids. Other types run the same code. To prove a rule for yours, claim it on your own function that calls the package.
 - Your priority function is taken to return a number, and to do nothing else.
 - They assume that Stet's standard and graph libraries work as their authors say, and that memory doesn't run out.
-- They don't say that a schedule is found when one exists, that it's short, or that the lower bound or the slack is more than 0. Those are only tested.
+- They don't say that a schedule is found whenever one exists, that it's short, or that the lower bound or the slack is more than 0. Those are only tested.
 
 ## What's checked on every call
 Both of these panic if they fail.
@@ -95,11 +97,11 @@ Most of these are compared with a checker that looks at each unit of time, with 
 - The default priority and its ties, which tasks a retry moves, how many retries are made, and the order of each pass.
 - Which task or resource `:no_room`, `:overloaded` and `:unplaced` name, and which of several failures is reported. That a cycle, a task with no room or an overloaded resource always gives `:impossible`, and not `:unplaced`.
 - That slack is as long as it can be (but see NOTES.md for a task that takes no time), and that the bound allows for every chain and workload.
-- That the search usually succeeds. It has to schedule 99% of the test projects of up to six tasks that have a schedule. It does worse on large ones with no time to spare (see NOTES.md).
+- That the search usually succeeds. It has to schedule 99% of the test projects of up to six tasks that have a schedule. It can miss one when there's no time to spare, even with the horizon lifted.
 - That the passes really shorten a schedule, that the slots are in the order of the tasks, and that your priority function is called once for each task.
 - That the example above and the demo work in a project that has added the package (test/added.sh), and that such a project can be released, with claims of its own or without (test/released.sh).
 
 ## Speed
-Time depends on the number of tasks and calendar entries, and not on the unit of time. On a crowded project it grows with about the square of their number. With eight busy resources, test/large.stet took up to 0.05 s for 1,000 tasks, 11 s for 10,000 and two minutes (in 83 MB) for 30,000.
+Time depends on the number of tasks and calendar entries, and not on the unit of time. On a crowded project it grows with about the square of their number. With eight busy resources, test/large.stet took up to 0.05 s for 1,000 tasks, 11 s for 10,000 and two minutes (in 83 MB) for 30,000. A project that needs the horizon lifted takes longer, since it uses up its retries first and is then searched again: up to 0.2 s for 1,000 tasks and 40 s for 10,000.
 
 A resource's exceptions cost the square of their number too, if they're out of order or fall among many working periods, and so do one task's demands. 10,000 exceptions took 0.1 s and 100,000 took 9 s. Memory grows with the resources times the project's working periods, including those past the horizon: 1,000 resources and ten years of daily shifts took 250 MB.
