@@ -82,7 +82,7 @@ These are proved of the engine, which works on the project once its tasks are nu
 - With no retries and no rounds, no task is placed while one with a higher priority is ready.
 
 ### Where the proofs stop
-- They're made for Int and Text ids, and the two in proved.stet for Int ids. Other types run the same code. To prove a rule for yours, claim it on your own function that calls the package.
+- They're made for Int and Text ids, and those about more rounds and a lifted horizon for Int ids. Other types run the same code. To prove a rule for yours, claim it on your own function that calls the package.
 - Your priority function is taken to return a number, and to do nothing else.
 - They assume that Stet's standard and graph libraries work as their authors say, and that memory doesn't run out.
 - They don't say that a schedule is found whenever one exists, that it's short, or that the lower bound or the slack is more than 0. Those are only tested.
