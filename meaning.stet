@@ -68,14 +68,22 @@ pub spec fn has_no_schedule<Id: Key>(project: Project<Id>) -> Bool {
 pub spec fn is_cycle<Id: Key>(project: Project<Id>, ids: [Id]) -> Bool {
   ids.size > 0 and every at, id in ids {
     any task in project.tasks {
-      task.id == id and task.after.has(ids[if at == 0 { ids.size - 1 } else { at - 1 }])
+      task.id == id and comes_after(task, ids[if at == 0 { ids.size - 1 } else { at - 1 }])
     }
   }
 }
 
+// Naming a task in a wait makes it a predecessor.
+pub spec fn comes_after<Id: Key>(task: Task<Id>, id: Id) -> Bool {
+  task.after.has(id) or any wait in task.waits { wait.after == id }
+}
+
+// The tasks take no time, and nor does any wait between two of them.
 pub spec fn takes_no_time<Id: Key>(project: Project<Id>, ids: [Id]) -> Bool {
   every task in project.tasks {
-    if ids.has(task.id) { task.duration == 0 }
+    if ids.has(task.id) {
+      task.duration == 0 and every wait in task.waits { wait.time == 0 or not ids.has(wait.after) }
+    }
   }
 }
 
@@ -97,6 +105,7 @@ pub spec fn is_valid<Id: Key>(project: Project<Id>, starts: [Time]) -> Bool {
   starts.size == project.tasks.size
     and keeps_to_working_time(project, starts)
     and keeps_precedences(project, starts)
+    and keeps_waits(project, starts)
     and keeps_to_capacities(project, starts)
 }
 
@@ -112,6 +121,16 @@ pub spec fn keeps_precedences<Id: Key>(project: Project<Id>, starts: [Time]) -> 
   starts.size == project.tasks.size and every index, task in project.tasks {
     every before, other in project.tasks {
       if task.after.has(other.id) { starts[before] + other.duration <= starts[index] }
+    }
+  }
+}
+
+pub spec fn keeps_waits<Id: Key>(project: Project<Id>, starts: [Time]) -> Bool {
+  starts.size == project.tasks.size and every index, task in project.tasks {
+    every wait in task.waits {
+      every before, other in project.tasks {
+        if wait.after == other.id { starts[before] + other.duration + wait.time <= starts[index] }
+      }
     }
   }
 }
@@ -163,7 +182,7 @@ pub spec fn has_mistake<Id: Key>(project: Project<Id>, mistake: Mistake<Id>) -> 
       resource.name == name and any i in 0..j { resources[i].name == name }
     }
     :unknown_predecessor(id, before) => (any task in tasks {
-      task.id == id and task.after.has(before)
+      task.id == id and comes_after(task, before)
     }) and every task in tasks { task.id != before }
     :unknown_resource(id, name) => (any task in tasks {
       task.id == id and any demand in task.demands { demand.resource == name }

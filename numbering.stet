@@ -3,7 +3,7 @@
 part proofs/numbering
 
 import ./engine/calendar { Calendar, Period, Time, has_unit }
-import ./engine/model { Job, Model, Need, demand }
+import ./engine/model { Job, Link, Model, Need, demand }
 import ./engine/order
 import ./engine/profile { Profile }
 import ./engine/search { Solution }
@@ -54,7 +54,7 @@ pub fn model_of<Id: Key + Copy + Owned>(project: Project<Id>) -> Model fails Mis
   capacities = project.resources.map(resource => capacity_of(resource, calendar))
   jobs = project.tasks.map(task => numbered(task, job_of, resource_of))
   prove every job in jobs {
-    every before in job.predecessors { before < jobs.size }
+    every before in job.predecessors { before.job < jobs.size }
   }
 
   prove every job in jobs {
@@ -78,8 +78,10 @@ fn numbered<Id: Key + Copy + Owned>(
     result.duration == task.duration
       and result.calendar == Calendar(task.working_time)
       and result.calendar.is_same_as(task.working_time)
-      and result.predecessors.size == task.after.size
-      and (every at, id in task.after { job_of.get(id) == result.predecessors[at] })
+      and result.predecessors.size == task.after.size + task.waits.size
+      and (every at, before in result.predecessors {
+        job_of.get(link_id(task, at)) == before.job and before.wait == link_wait(task, at)
+      })
       and result.needs.size == task.demands.size
       and every at, asked in task.demands {
         resource_of.get(asked.resource) == result.needs[at].resource
@@ -95,7 +97,7 @@ fn numbered<Id: Key + Copy + Owned>(
   claim if fails mistake {
     match mistake {
       :unknown_predecessor(id, before) =>
-        id == task.id and task.after.has(before) and not job_of.has(before)
+        id == task.id and meaning.comes_after(task, before) and not job_of.has(before)
       :unknown_resource(id, name) => id == task.id
         and not resource_of.has(name)
         and any asked in task.demands { asked.resource == name }
@@ -104,9 +106,14 @@ fn numbered<Id: Key + Copy + Owned>(
     }
   }
 
-  predecessors = task.after.map(id => {
-    job_of.get(id) else fail Mistake<Id>.unknown_predecessor(task.id, id)
+  var predecessors = task.after.map(id => {
+    Link { job: job_of.get(id) else fail Mistake<Id>.unknown_predecessor(task.id, id) }
   })
+
+  for wait in task.waits {
+    job = job_of.get(wait.after) else fail Mistake<Id>.unknown_predecessor(task.id, wait.after)
+    predecessors.push(Link { job, wait: wait.time })
+  }
 
   var needs = List<Need>()
   for asked in task.demands {
@@ -221,9 +228,11 @@ spec fn has_distinct_names<Id: Key>(project: Project<Id>) -> Bool {
 spec fn is_job_of<Id: Key>(job: Job, task: Task<Id>, project: Project<Id>) -> Bool {
   job.duration == task.duration
     and job.calendar.is_same_as(task.working_time)
-    and job.predecessors.size == task.after.size
+    and job.predecessors.size == task.after.size + task.waits.size
     and (every at, before in job.predecessors {
-      before < project.tasks.size and project.tasks[before].id == task.after[at]
+      before.job < project.tasks.size
+        and project.tasks[before.job].id == link_id(task, at)
+        and before.wait == link_wait(task, at)
     })
     and job.needs.size == task.demands.size
     and every at, need in job.needs {
@@ -231,6 +240,17 @@ spec fn is_job_of<Id: Key>(job: Job, task: Task<Id>, project: Project<Id>) -> Bo
         and project.resources[need.resource].name == task.demands[at].resource
         and need.amount == task.demands[at].amount
     }
+}
+
+// A job has a link for each id in its task's `after`, and then one for each of its waits.
+spec fn link_id<Id: Key>(task: Task<Id>, at: Int) -> Id {
+  require 0 <= at < task.after.size + task.waits.size
+
+  if at < task.after.size { task.after[at] } else { task.waits[at - task.after.size].after }
+}
+
+spec fn link_wait<Id: Key>(task: Task<Id>, at: Int) -> Int {
+  task.waits.get(at - task.after.size)?.time else 0
 }
 
 spec fn is_capacity_of(capacity: Profile, resource: Resource, calendar: Calendar) -> Bool {

@@ -42,11 +42,17 @@ pub data Task<Id> {
   duration: Time,
   // The tasks that have to end before this one starts.
   after: List<Id> = [],
+  // More tasks that have to end first, each some time before this one starts.
+  waits: List<Wait<Id>> = [],
   demands: List<Demand> = [],
   // When this task may run, within the project's working time. A single period gives it a release
   // date and a deadline.
   working_time: List<Period> = always,
 }
+
+// A task starts at least `time` after the task `after` ends, and may start later. A wait is on the
+// clock, and holds nothing. Of several waits for one task, the longest holds.
+pub data Wait<Id> { after: Id, time: Time }
 
 // How much of a resource a task holds while it runs.
 pub data Demand { resource: Text, amount: Amount = 1 }
@@ -109,7 +115,7 @@ pub Failure<Id: Shown> is Shown {
 pub type Mistake<Id> =
   | repeated_task(Id)
   | repeated_resource(Text)
-  // A task, and the id in its `after` that no task has.
+  // A task, and the id in its `after` or its `waits` that no task has.
   | unknown_predecessor(Id, Id)
   // A task, and the name in its demands that no resource has.
   | unknown_resource(Id, Text)

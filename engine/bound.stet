@@ -3,7 +3,7 @@
 import ./calendar { Time }
 import ./model { Job, Model, demand, flipping_keeps_times }
 import ./order { is_order }
-import ./serial { earliest_fit, fits, has_room, is_no_later, is_valid_so_far, ready_time }
+import ./serial { first_start, fits, has_room, is_no_later, is_ready, is_valid_so_far }
 
 // Even with every resource to itself, this job has no start after its predecessors.
 pub data NoRoom { job: Size }
@@ -69,13 +69,12 @@ internal fn earliest_starts(model: Model, order: [Size]) -> List<Time> fails NoR
     }
 
     job = model.jobs[index]
-    ready = ready_time(model, earliest, job)
-    found = earliest_fit(model, model.capacities, job, ready)
+    found = first_start(model, earliest, model.capacities, job)
     prove every starts: List<Time> {
       if is_valid_alone(model, starts) { found is some(start) and start <= starts[index] }
     } by {
       // A valid schedule's predecessors end no sooner than these, so its start was a candidate.
-      prove ready <= starts[index]
+      prove is_ready(model, earliest, job, starts[index])
     }
 
     earliest[index] = found else fail NoRoom { job: index }

@@ -8,8 +8,17 @@ import ./profile { Amount, Profile }
 
 pub data Need { resource: Size, amount: Amount }
 
+// One end of a precedence, and the least time between the first job's end and the second's start.
+pub data Link { job: Size, wait: Time = 0 }
+
+pub spec fn has_link(links: [Link], job: Int) -> Bool {
+  any link in links { link.job == job }
+}
+
+pub spec fn count_links(links: [Link], job: Int) -> Int { links.count(link => link.job == job) }
+
 // A task, once it has been numbered.
-pub data Job { duration: Time, predecessors: List<Size>, needs: List<Need>, calendar: Calendar }
+pub data Job { duration: Time, predecessors: List<Link>, needs: List<Need>, calendar: Calendar }
 
 pub data Model { horizon: Time, calendar: Calendar, capacities: List<Profile>, jobs: List<Job> }
   where jobs.all(job => job.is_well_formed(jobs.size, capacities.size))
@@ -18,11 +27,11 @@ pub data Model { horizon: Time, calendar: Calendar, capacities: List<Profile>, j
 fn Job.is_well_formed(self, job_count: Size, resource_count: Size) -> Bool {
   claim never panics
   claim result
-    == ((every before in @predecessors { before < job_count }) and every j, need in @needs {
+    == ((every before in @predecessors { before.job < job_count }) and every j, need in @needs {
       need.resource < resource_count and every i in 0..j { @needs[i].resource != need.resource }
     })
 
-  if @predecessors.any(before => before >= job_count) { return false }
+  if @predecessors.any(before => before.job >= job_count) { return false }
   for at, need in @needs {
     if need.resource >= resource_count { return false }
     if @needs[..at].any(earlier => earlier.resource == need.resource) { return false }
@@ -32,38 +41,51 @@ fn Job.is_well_formed(self, job_count: Size, resource_count: Size) -> Bool {
 }
 
 // Returns, for each job, the jobs that wait for it.
-pub fn Model.successors(self) -> List<List<Size>> {
+pub fn Model.successors(self) -> List<List<Link>> {
   claim @has_successors(result)
 
-  var successors = List.filled(@jobs.size, List<Size>())
+  var successors = List.filled(@jobs.size, List<Link>())
   for index, job in @jobs {
     for at, before in job.predecessors {
       invariant every first, list in successors {
         every next: Size {
-          list.count_of(next)
+          count_links(list, next)
             == if next < index {
-              @jobs[next].predecessors.count_of(first)
+              count_links(@jobs[next].predecessors, first)
             } else if next == index {
-              job.predecessors[..at].count_of(first)
+              count_links(job.predecessors[..at], first)
             } else {
               0
             }
         }
       }
 
-      successors[before].push(index)
+      successors[before.job].push(Link { job: index, wait: before.wait })
     }
   }
 
   successors
 }
 
-// A job is listed as another's successor as many times as it lists that one as a predecessor.
-pub spec fn Model.has_successors(self, successors: [List<Size>]) -> Bool {
-  successors.size == @jobs.size and every first, list in successors {
-    (every next in list { next < @jobs.size })
-      and every next, job in @jobs { list.count_of(next) == job.predecessors.count_of(first) }
-  }
+// A job is listed as another's successor as many times as it lists that one as a predecessor,
+// and with the same waits.
+pub spec fn Model.has_successors(self, successors: [List<Link>]) -> Bool {
+  successors.size == @jobs.size
+    and (every first, list in successors {
+      (every next in list {
+        next.job < @jobs.size and has_wait(@jobs[next.job].predecessors, first, next.wait)
+      })
+        and every next, job in @jobs {
+          count_links(list, next) == count_links(job.predecessors, first)
+        }
+    })
+    and every next, job in @jobs {
+      every before in job.predecessors { has_wait(successors[before.job], next, before.wait) }
+    }
+}
+
+spec fn has_wait(links: [Link], job: Int, wait: Time) -> Bool {
+  any link in links { link.job == job and link.wait == wait }
 }
 
 // Returns the model with the latest horizon that there is. Its calendars and capacities stay.
@@ -114,7 +136,9 @@ pub spec fn Job.is_mirror_of(self, other: Job, end: Time) -> Bool {
 // Each precedence here is one of the other model's, turned round.
 pub spec fn Model.reverses(self, other: Model) -> Bool {
   @jobs.size == other.jobs.size and every index, job in @jobs {
-    every before in job.predecessors { other.jobs[before].predecessors.has(index) }
+    every before in job.predecessors {
+      has_wait(other.jobs[before.job].predecessors, index, before.wait)
+    }
   }
 }
 
@@ -152,7 +176,9 @@ pub spec fn Model.keeps_to_working_time(self, starts: [Time]) -> Bool {
 
 pub spec fn Model.keeps_precedences(self, starts: [Time]) -> Bool {
   starts.size == @jobs.size and every index, job in @jobs {
-    every before in job.predecessors { starts[before] + @jobs[before].duration <= starts[index] }
+    every before in job.predecessors {
+      starts[before.job] + @jobs[before.job].duration + before.wait <= starts[index]
+    }
   }
 }
 

@@ -4,14 +4,14 @@ part proofs/order
 
 import graph
 import ./calendar { Time }
-import ./model { Model }
+import ./model { Link, Model, count_links, has_link }
 
 // Each job has to come before the next, and the last before the first.
 pub data Cycle { jobs: List<Size> }
 
 pub spec fn is_cycle(model: Model, jobs: [Size]) -> Bool {
   jobs.size > 0 and (every job in jobs { job < model.jobs.size }) and every at, job in jobs {
-    model.jobs[job].predecessors.has(jobs[if at == 0 { jobs.size - 1 } else { at - 1 }])
+    has_link(model.jobs[job].predecessors, jobs[if at == 0 { jobs.size - 1 } else { at - 1 }])
   }
 }
 
@@ -24,7 +24,7 @@ pub spec fn is_begun(model: Model, order: [Size]) -> Bool {
   every at, job in order {
     job < model.jobs.size
       and not order[..at].has(job)
-      and every before in model.jobs[job].predecessors { order[..at].has(before) }
+      and every before in model.jobs[job].predecessors { order[..at].has(before.job) }
   }
 }
 
@@ -36,10 +36,10 @@ pub fn by_precedence(model: Model) -> List<Size> fails Cycle {
   var links = List<(Int, Int)>()
   for index, job in model.jobs {
     invariant every earlier in 0..index {
-      every before in model.jobs[earlier].predecessors { links.has((earlier, before)) }
+      every before in model.jobs[earlier].predecessors { links.has((earlier, before.job)) }
     }
 
-    for before in job.predecessors { links.push((index, before)) }
+    for before in job.predecessors { links.push((index, before.job)) }
   }
 
   waits_for = graph.Graph.from_edges(model.jobs.size, links) else too_large()
@@ -50,9 +50,9 @@ pub fn by_precedence(model: Model) -> List<Size> fails Cycle {
   order = found.map(node => Size(node))
   proof none_is_repeated(order)
   prove every at, job in order {
-    every before in model.jobs[job].predecessors { order[..at].has(before) }
+    every before in model.jobs[job].predecessors { order[..at].has(before.job) }
   } by {
-    prove found[..at].has(u32(before))
+    prove found[..at].has(u32(before.job))
   }
 
   order
@@ -71,7 +71,7 @@ fn checked_cycle(model: Model, take jobs: List<Size>) -> Cycle {
   for at, job in jobs {
     invariant before == jobs[if at == 0 { jobs.size - 1 } else { at - 1 }]
 
-    if not model.jobs[job].predecessors.has(before) {
+    if not model.jobs[job].predecessors.any(link => link.job == before) {
       panic("each job of a cycle waits for the one before")
     }
 
@@ -161,7 +161,7 @@ fn by_rank(model: Model, ranked: [Size]) -> List<Size> {
     prove is_eligible(model, gone, index)
     proof one_more(model, gone, ranked, rank)
     prove every job, count in waiting_for {
-      count - successors[index].count_of(job)
+      count - count_links(successors[index], job)
         == count_left(model.jobs[job].predecessors, gone + [index])
     } by {
       one_fewer(model.jobs[job].predecessors, gone, index)
@@ -169,10 +169,10 @@ fn by_rank(model: Model, ranked: [Size]) -> List<Size> {
 
     order.push(index)
     proof is_no_longer_than_jobs(model, order)
-    for at, next in successors[index] {
+    for at, link in successors[index] {
       invariant waiting_for.size == model.jobs.size
       invariant every job, count in waiting_for {
-        count == waited_for[job] - successors[index][..at].count_of(job)
+        count == waited_for[job] - count_links(successors[index][..at], job)
       }
 
       invariant is_heap(eligible.items(), is_less)
@@ -181,7 +181,8 @@ fn by_rank(model: Model, ranked: [Size]) -> List<Size> {
           == if waiting_for[job] == 0 and not order.has(job) { 1 } else { 0 }
       }
 
-      prove successors[index][..at].count_of(next) < successors[index].count_of(next)
+      next = link.job
+      prove count_links(successors[index][..at], next) < count_links(successors[index], next)
       prove waiting_for[next] > 0
       prove not order.has(next)
       waiting_for[next] -= 1
@@ -208,7 +209,7 @@ pub spec fn is_acyclic(model: Model) -> Bool {
 pub spec fn is_eligible(model: Model, gone: [Size], job: Int) -> Bool {
   0 <= job < model.jobs.size
     and not gone.has(job)
-    and every before in model.jobs[job].predecessors { gone.has(before) }
+    and every before in model.jobs[job].predecessors { gone.has(before.job) }
 }
 
 spec fn is_ranking(model: Model, ranked: [Size]) -> Bool {
@@ -243,10 +244,10 @@ internal fn promoted(model: Model, order: [Size], job: Size) -> List<Size> {
     spec was_promoted = is_promoted
     for count, before in model.jobs[index].predecessors {
       invariant every other, flag in is_promoted {
-        flag == (was_promoted[other] or model.jobs[index].predecessors[..count].has(other))
+        flag == (was_promoted[other] or has_link(model.jobs[index].predecessors[..count], other))
       }
 
-      is_promoted[before] = true
+      is_promoted[before.job] = true
     }
   }
 

@@ -1,12 +1,13 @@
 // Small models for the engine's tests.
 
 import ./calendar { Calendar, Period, Time }
-import ./model { Job, Model, Need }
+import ./model { Job, Link, Model, Need }
 import ./profile { Amount, Profile }
 
 fn all_day() -> Calendar { Calendar([Period { from: 0, to: 100 }]) }
 
-pub fn job(duration: Time, crew: Amount, take predecessors: List<Size> = []) -> Job {
+pub fn job(duration: Time, crew: Amount, take after: List<Size> = []) -> Job {
+  predecessors = after.map(before => Link { job: before })
   Job { duration, predecessors, needs: [Need { resource: 0, amount: crew }], calendar: all_day() }
 }
 

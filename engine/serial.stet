@@ -50,15 +50,22 @@ pub spec fn can_start(model: Model, placed: [Time?], index: Size, start: Time) -
   if index >= model.jobs.size or placed.size != model.jobs.size { return false }
   job = model.jobs[index]
   model.is_in_working_time(job, start)
-    and (every before in job.predecessors {
-      placed[before] is some(earlier) and earlier + model.jobs[before].duration <= start
-    })
+    and is_ready(model, placed, job, start)
     and every resource, capacity in model.capacities {
       every time: Time {
         placed_load(model, placed, resource, time) + job.use(start, resource, time)
           <= capacity.level(time)
       }
     }
+}
+
+// Each of the job's predecessors is placed, and has ended for as long as the job has to wait.
+pub spec fn is_ready(model: Model, placed: [Time?], job: Job, start: Int) -> Bool {
+  placed.size == model.jobs.size and every before in job.predecessors {
+    before.job < placed.size
+      and placed[before.job] is some(earlier)
+      and earlier + model.jobs[before.job].duration + before.wait <= start
+  }
 }
 
 // Once the jobs before this one are placed serially, it has no start at all.
@@ -127,9 +134,9 @@ internal fn generate(model: Model, order: [Size]) -> Plan fails Stuck {
 
     if placed[index] is not none { panic("the order has a job twice") }
     job = model.jobs[index]
-    ready = ready_time(model, placed, job)
     prove every time: Time {
-      can_start(model, placed, index, time) == (time >= ready and fits(model, free, job, time))
+      can_start(model, placed, index, time)
+        == (is_ready(model, placed, job, time) and fits(model, free, job, time))
     } by {
       if model.is_in_working_time(job, time) { fits_what_is_left(model, placed, free, index, time) }
     }
@@ -142,7 +149,7 @@ internal fn generate(model: Model, order: [Size]) -> Plan fails Stuck {
       old_place_is_free(model, placed, was, index)
     }
 
-    start = earliest_fit(model, free, job, ready) else {
+    start = first_start(model, placed, free, job) else {
       prove is_stuck_at(model, order, at, placed)
       fail Stuck { job: index }
     }
@@ -159,27 +166,52 @@ internal fn generate(model: Model, order: [Size]) -> Plan fails Stuck {
   Plan { starts, finish: model.finish(starts), free }
 }
 
-// Returns the time at which the last of a job's predecessors ends.
-pub fn ready_time(model: Model, placed: [Time?], job: Job) -> Time {
-  claim every before in job.predecessors {
-    placed[before] is some(start) and start + model.jobs[before].duration <= result
+// Returns the first start that follows a job's predecessors, and suits the calendars and what's
+// free.
+internal fn first_start(model: Model, placed: [Time?], free: [Profile], job: Job) -> Time? {
+  proved require follows_placed(model, placed, job)
+  proved require every need in job.needs { need.resource < free.size }
+  claim if result is some(start) {
+    is_ready(model, placed, job, start) and fits(model, free, job, start)
   }
 
-  claim result == 0 or any before in job.predecessors {
-    placed[before] is some(start) and start + model.jobs[before].duration == result
+  claim every other: Time {
+    if is_ready(model, placed, job, other) and fits(model, free, job, other) {
+      result is some(start) and start <= other
+    }
+  }
+
+  earliest_fit(model, free, job, try ready_time(model, placed, job))
+}
+
+// Returns the time at which the last of a job's waits is over, unless that's beyond every time.
+fn ready_time(model: Model, placed: [Time?], job: Job) -> Time? {
+  proved require follows_placed(model, placed, job)
+  claim every time: Time {
+    is_ready(model, placed, job, time) == (result is some(ready) and ready <= time)
   }
 
   var ready = 0
   for before in job.predecessors {
-    start = placed[before] else panic("the order has a job before its predecessor")
-    ready = max(ready, start + model.jobs[before].duration)
+    start = placed[before.job] else panic("the order has a job before its predecessor")
+    end = start + model.jobs[before.job].duration
+    ready = max(ready, try end.checked_add(before.wait))
   }
 
   ready
 }
 
+// Each of the job's predecessors is placed, and ends within the horizon.
+spec fn follows_placed(model: Model, placed: [Time?], job: Job) -> Bool {
+  placed.size == model.jobs.size and every before in job.predecessors {
+    before.job < placed.size
+      and placed[before.job] is some(start)
+      and start + model.jobs[before.job].duration <= model.horizon
+  }
+}
+
 // Returns the first start, at or after `ready`, that suits the calendars and what's free.
-internal fn earliest_fit(model: Model, free: [Profile], job: Job, ready: Time) -> Time? {
+fn earliest_fit(model: Model, free: [Profile], job: Job, ready: Time) -> Time? {
   proved require every need in job.needs { need.resource < free.size }
   claim if result is some(start) { start >= ready and fits(model, free, job, start) }
   claim every other: Time {
@@ -257,9 +289,7 @@ pub spec fn has_room(free: [Profile], needs: [Need], start: Int, duration: Int) 
 pub spec fn is_valid_so_far(model: Model, placed: [Time?]) -> Bool {
   placed.size == model.jobs.size and every index, job in model.jobs {
     if placed[index] is some(start) {
-      model.is_in_working_time(job, start) and every before in job.predecessors {
-        placed[before] is some(earlier) and earlier + model.jobs[before].duration <= start
-      }
+      model.is_in_working_time(job, start) and is_ready(model, placed, job, start)
     }
   }
 }

@@ -28,7 +28,7 @@ pub spec fn can_slip(model: Model, starts: [Time], finish: Int, index: Int, slac
   }
 }
 
-// Returns, for each job, when the first of its successors starts, or else when the plan finishes.
+// Returns, for each job, the latest end that keeps its successors' waits and the plan's finish.
 fn due_times(model: Model, plan: Plan) -> List<Time> {
   proved require plan.is_sound(model)
   claim result.size == model.jobs.size
@@ -36,7 +36,9 @@ fn due_times(model: Model, plan: Plan) -> List<Time> {
 
   var dues = List.filled(model.jobs.size, plan.finish)
   for index, job in model.jobs {
-    for before in job.predecessors { dues[before] = min(dues[before], plan.starts[index]) }
+    for before in job.predecessors {
+      dues[before.job] = min(dues[before.job], plan.starts[index] - before.wait)
+    }
   }
 
   dues
@@ -48,7 +50,7 @@ spec fn is_due_time(model: Model, plan: Plan, index: Int, due: Int) -> Bool {
     and plan.starts[index] + model.jobs[index].duration <= due <= plan.finish
     and every next, job in model.jobs {
       every before in job.predecessors {
-        if before == index { due <= plan.starts[next] }
+        if before.job == index { due + before.wait <= plan.starts[next] }
       }
     }
 }

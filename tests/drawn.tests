@@ -1,13 +1,16 @@
 // Draws projects that are crowded enough for their constraints to collide.
 
 import random { Rng }
-import scheduler { Demand, Exception, Period, Project, Resource, Task, Time, always }
+import scheduler { Demand, Exception, Period, Project, Resource, Task, Time, Wait, always }
+
+// A project of the first kind has no waits.
+pub type Kind = only_work | with_waiting
 
 // The project has no cycle and no mistake, but may have no schedule. A task's id is its position.
-pub fn project(seed: u64, max_tasks: Size) -> Project<Int> {
+pub fn project(seed: u64, max_tasks: Size, kind: Kind) -> Project<Int> {
   var rng = random.new(seed)
   count = 1 + rng.below(max_tasks)
-  horizon = count + 2 + rng.below(count + 3)
+  horizon = count + 2 + rng.below(count + 3) + if kind is :with_waiting { count } else { 0 }
   resources = ["crew", "crane"].map(name => resource(edit rng, name, horizon))
 
   // Predecessors may be listed before or after the tasks that wait for them.
@@ -26,11 +29,23 @@ pub fn project(seed: u64, max_tasks: Size) -> Project<Int> {
     }
 
     working_time = if rng.below(count + 1) == 0 { calendar(edit rng, horizon) } else { always }
-    tasks.push(Task { id, duration: rng.below(4), after, demands, working_time })
+    var task = Task { id, duration: rng.below(4), after, demands, working_time }
+    if kind is :with_waiting { add_waiting(edit rng, edit task, ranks) }
+    tasks.push(task)
   }
 
   working_time = if rng.below(3) == 0 { calendar(edit rng, horizon) } else { always }
   Project { horizon, tasks, resources, working_time }
+}
+
+// A task may wait for one that's in its `after` or one that isn't, and for either more than once.
+fn add_waiting(edit rng: Rng, edit task: Task<Int>, ranks: [Int]) {
+  for other, rank in ranks {
+    odds = if task.after.has(other) { 3 } else { 2 * ranks.size }
+    while rank < ranks[task.id] and rng.below(odds) == 0 {
+      task.waits.push(Wait { after: other, time: rng.below(4) })
+    }
+  }
 }
 
 fn resource(edit rng: Rng, name: Str, horizon: Time) -> Resource {

@@ -3,6 +3,21 @@
 
 import scheduler { Period, Project, Resource, Task, Time }
 
+// Returns the tasks that a task names, in its `after` or in a wait.
+pub fn predecessors(task: Task<Int>) -> List<Int> {
+  task.after + task.waits.map(wait => wait.after)
+}
+
+// Returns how long a task has to wait after another, or none if that isn't a predecessor.
+pub fn wait_after(task: Task<Int>, other: Int) -> Time? {
+  var longest: Time? = if task.after.has(other) { 0 } else { none }
+  for wait in task.waits {
+    if wait.after == other { longest = max(longest else 0, wait.time) }
+  }
+
+  longest
+}
+
 // Whether these starts, for the first tasks of the project, break no constraint.
 pub fn is_valid(project: Project<Int>, starts: [Time]) -> Bool {
   for id, start in starts {
@@ -10,10 +25,9 @@ pub fn is_valid(project: Project<Int>, starts: [Time]) -> Bool {
     if start + task.duration > project.horizon { return false }
     if not is_working(project.working_time, start, task.duration) { return false }
     if not is_working(task.working_time, start, task.duration) { return false }
-    for before in task.after {
-      if before < starts.size and starts[before] + project.tasks[before].duration > start {
-        return false
-      }
+    for before, earlier in starts {
+      wait = wait_after(task, before) else continue
+      if earlier + project.tasks[before].duration + wait > start { return false }
     }
   }
 
@@ -35,8 +49,11 @@ pub fn can_add(project: Project<Int>, starts: [Time?], id: Int, start: Time) -> 
   if not is_working(task.working_time, start, task.duration) { return false }
   for other in project.tasks {
     other_start = starts[other.id] else continue
-    if task.after.has(other.id) and other_start + other.duration > start { return false }
-    if other.after.has(id) and end > other_start { return false }
+    if wait_after(task, other.id) is some(wait) and other_start + other.duration + wait > start {
+      return false
+    }
+
+    if wait_after(other, id) is some(wait) and end + wait > other_start { return false }
   }
 
   for resource in project.resources {
@@ -90,10 +107,12 @@ pub fn finish(project: Project<Int>, starts: [Time]) -> Time {
   last
 }
 
-// Returns the total duration of the longest chain that ends with a task.
+// Returns the total time of the longest chain that ends with a task, with its waits.
 pub fn chain_length(project: Project<Int>, id: Int) -> Int {
   task = project.tasks[id]
-  task.duration + (task.after.map(before => chain_length(project, before)).max() else 0)
+  chains = task.after.map(before => chain_length(project, before))
+    + task.waits.map(wait => chain_length(project, wait.after) + wait.time)
+  task.duration + (chains.max() else 0)
 }
 
 // Returns the earliest that a task could end, if no task shared a resource with another.
@@ -101,6 +120,9 @@ pub fn earliest_end(project: Project<Int>, id: Int) -> Time? {
   task = project.tasks[id]
   var ready = 0
   for before in task.after { ready = max(ready, try earliest_end(project, before)) }
+  for wait in task.waits {
+    ready = max(ready, (try earliest_end(project, wait.after)) + wait.time)
+  }
 
   alone = List<Time?>.filled(project.tasks.size, none)
   for start in ready..=project.horizon {

@@ -26,7 +26,9 @@ fn as_good_as_forever(project: Project<Int>) -> Time {
     + project.tasks.flat_map(task => task.working_time)
     + project.resources.flat_map(resource => resource.exceptions.map(each => each.period))
   changes = periods.map(period => if period.to < Int.max_value() { period.to } else { period.from })
-  (changes.max() else 0) + project.tasks.sum(task => task.duration) + 1
+  (changes.max() else 0)
+    + project.tasks.sum(task => task.duration + task.waits.sum(wait => wait.time))
+    + 1
 }
 
 fn within_horizon(project: Project<Int>, priorities: [Int], effort: Effort) -> List<Time> {
@@ -54,7 +56,7 @@ fn with_retries(project: Project<Int>, order: [Int], retries: Size) -> List<Time
 }
 
 fn leads_to(project: Project<Int>, from: Int, to: Int) -> Bool {
-  from == to or project.tasks[to].after.any(before => leads_to(project, from, before))
+  from == to or plain.predecessors(project.tasks[to]).any(before => leads_to(project, from, before))
 }
 
 // Of the tasks that have nothing left to wait for, the first with the least key goes next.
@@ -72,8 +74,8 @@ fn in_order<K: Ordered>(project: Project<Int>, way: Direction, key: fn(Int) -> K
 
 fn waits_for(project: Project<Int>, way: Direction, id: Int, other: Int) -> Bool {
   match way {
-    :forward => project.tasks[id].after.has(other)
-    :backward => project.tasks[other].after.has(id)
+    :forward => plain.wait_after(project.tasks[id], other) is not none
+    :backward => plain.wait_after(project.tasks[other], id) is not none
   }
 }
 
@@ -97,8 +99,11 @@ fn serial(project: Project<Int>, way: Direction, order: [Int]) -> List<Time> fai
 fn latest_starts(project: Project<Int>) -> List<Time> {
   var latest = List.filled(project.tasks.size, Time(0))
   for id in in_order(project, :backward, id => id) {
-    successors = project.tasks.filter(task => task.after.has(id))
-    due = successors.map(task => latest[task.id]).min() else project.horizon
+    var due: Int = project.horizon
+    for next in project.tasks {
+      if plain.wait_after(next, id) is some(wait) { due = min(due, latest[next.id] - wait) }
+    }
+
     alone = List<Time?>.filled(project.tasks.size, none)
     for start in 0..=due - project.tasks[id].duration {
       if plain.can_add(project, alone, id, start) { latest[id] = start }

@@ -1,14 +1,14 @@
 // Tries the rules of NOTES.md on drawn projects, through the public interface.
 
 import scheduler { Effort, Period, Project, Schedule, Time, schedule, schedule_by }
-import ./drawn
+import ./drawn { Kind }
 import ./plain
 import ./plain_search
 
 fn starts_of(plan: Schedule<Int>) -> List<Time> { plan.slots.map((_, slot) => slot.start) }
 
 test "a schedule respects every constraint" (seed: u64) {
-  project = drawn.project(seed, 20)
+  project = drawn.project(seed, 20, each(Kind.all))
   plan = schedule(project) catch :unplaced(_) | :impossible(_) { return }
   starts = starts_of(plan)
   expect plan.slots.keys() == project.tasks.map(task => task.id)
@@ -18,7 +18,7 @@ test "a schedule respects every constraint" (seed: u64) {
 }
 
 test "no task could start earlier, with the others left where they are" (seed: u64) {
-  project = drawn.project(seed, 8)
+  project = drawn.project(seed, 8, each(Kind.all))
   plan = schedule(project) catch :unplaced(_) | :impossible(_) { return }
   for id, slot in plan.slots {
     var starts = starts_of(plan)
@@ -30,7 +30,7 @@ test "no task could start earlier, with the others left where they are" (seed: u
 }
 
 test "no schedule beats the lower bound, and none exists for an impossible project" (seed: u64) {
-  project = drawn.project(seed, 6)
+  project = drawn.project(seed, 6, each(Kind.all))
   best = plain.best_finish(project)
   plan = schedule(project) catch failure {
     expect failure is :unplaced(_) or (failure is :impossible(_) and best is none)
@@ -41,7 +41,7 @@ test "no schedule beats the lower bound, and none exists for an impossible proje
 }
 
 test "a task can be delayed by up to its slack, and no further" (seed: u64) {
-  project = drawn.project(seed, 10)
+  project = drawn.project(seed, 10, each(Kind.all))
   plan = schedule(project) catch :unplaced(_) | :impossible(_) { return }
   for id, slot in plan.slots {
     var starts = starts_of(plan)
@@ -63,7 +63,7 @@ test "a task can be delayed by up to its slack, and no further" (seed: u64) {
 }
 
 test "more improvement never finishes later" (seed: u64) {
-  project = drawn.project(seed, 30)
+  project = drawn.project(seed, 30, each(Kind.all))
   var last = schedule(project, Effort { rounds: 0 }) catch :unplaced(_) | :impossible(_) { return }
   for rounds in 1..4 {
     plan = schedule(project, Effort { rounds })
@@ -73,7 +73,7 @@ test "more improvement never finishes later" (seed: u64) {
 }
 
 test "any priorities give a valid schedule" (seed: u64, priorities: [Int; 12]) {
-  project = drawn.project(seed, 12)
+  project = drawn.project(seed, 12, each(Kind.all))
   plan = schedule_by(project, task => priorities[task.id]) catch :unplaced(_) | :impossible(_) {
     return
   }
@@ -101,7 +101,7 @@ test "with no effort, the answer is plain serial generation's" (
   priorities: [Priority; 12],
 ) {
   effort = Effort { retries: 0, rounds: 0 }
-  var project = drawn.project(seed, 12)
+  var project = drawn.project(seed, 12, each(Kind.all))
   expect_plain_answer(project, priorities.map(each => Int(each)), effort)
 
   // With no time to spare, a task is often crowded out.
@@ -116,13 +116,18 @@ test "retries and passes give the plain search's answer" (
   rounds: Few,
 ) {
   effort = Effort { retries, rounds }
-  expect_plain_answer(drawn.project(seed, 16), priorities.map(each => Int(each)), effort)
+  expect_plain_answer(
+    drawn.project(seed, 16, each(Kind.all)),
+    priorities.map(each => Int(each)),
+    effort,
+  )
 }
 
 // Few projects need a retry or a late round, so this goes through many.
 test "`schedule` spends its effort as the plain search does, with no priorities" {
+  kind = each(Kind.all)
   for seed in 0..1000 {
-    project = drawn.project(u64(seed), 16)
+    project = drawn.project(u64(seed), 16, kind)
     priorities = project.tasks.map(_ => 0)
     effort = Effort { retries: seed % 3, rounds: seed % 5 }
     plan = schedule(project, effort) catch failure {
@@ -138,7 +143,7 @@ test "`schedule` spends its effort as the plain search does, with no priorities"
 
 // A bound of 0 would be true, but of no use.
 test "the lower bound allows for every chain and every workload" (seed: u64) {
-  project = drawn.project(seed, 12)
+  project = drawn.project(seed, 12, each(Kind.all))
   plan = schedule(project) catch :unplaced(_) | :impossible(_) { return }
   for task in project.tasks {
     expect plan.lower_bound >= plain.chain_length(project, task.id)
@@ -151,15 +156,14 @@ test "the lower bound allows for every chain and every workload" (seed: u64) {
 }
 
 test "an obstacle names a task or a resource that's at fault" (seed: u64, cut: Few) {
-  var project = drawn.project(seed, 12)
+  var project = drawn.project(seed, 12, each(Kind.all))
   project.horizon = max(0, project.horizon - 2 * cut)
   _ = schedule(project) catch failure {
     match failure {
       :impossible(:no_room(id)) => {
         expect plain.earliest_end(project, id) is none
-        expect project.tasks[id].after.all(
-          before => plain.earliest_end(project, before) is not none
-        )
+        expect plain.predecessors(project.tasks[id])
+          .all(before => plain.earliest_end(project, before) is not none)
       }
       :impossible(:overloaded(name)) => {
         expect project.tasks.all(task => plain.earliest_end(project, task.id) is not none)
@@ -178,7 +182,7 @@ test "an obstacle names a task or a resource that's at fault" (seed: u64, cut: F
 
 // The other tests' ids are positions, which would hide a mix-up of the two.
 test "other ids, and another order of resources, give the same schedule" (seed: u64) {
-  project = drawn.project(seed, 12)
+  project = drawn.project(seed, 12, each(Kind.all))
   plan = schedule(project) catch :unplaced(_) | :impossible(_) { return }
 
   var renamed = copy project
@@ -187,6 +191,7 @@ test "other ids, and another order of resources, give the same schedule" (seed: 
   for edit task in renamed.tasks {
     task.id = last - task.id
     task.after = task.after.map(id => last - id)
+    for edit wait in task.waits { wait.after = last - wait.after }
   }
 
   other = schedule(renamed)
@@ -197,9 +202,16 @@ test "other ids, and another order of resources, give the same schedule" (seed: 
 type Position = Int where 0 <= it < 6
 
 test "a cycle is reported exactly when there is one" (links: List<(Position, Position)>) {
+  are_some_waits = each(false, true)
   var project = Project<Int> { horizon: 6, tasks: [] }
   for id in 0..6 { project.tasks.push(scheduler.Task { id, duration: 1 }) }
-  for (before, id) in links { project.tasks[id].after.push(before) }
+  for at, (before, id) in links {
+    if are_some_waits and at % 2 == 0 {
+      project.tasks[id].waits.push(scheduler.Wait { after: before, time: 0 })
+    } else {
+      project.tasks[id].after.push(before)
+    }
+  }
 
   plan = schedule(project) catch :impossible(:cycle(ids)) {
     expect not ids.is_empty()
@@ -219,7 +231,7 @@ fn scaled(period: Period) -> Period {
 }
 
 test "a finer unit of time gives the same schedule" (seed: u64) {
-  project = drawn.project(seed, 10)
+  project = drawn.project(seed, 10, each(Kind.all))
   plan = schedule(project) catch :unplaced(_) | :impossible(_) { return }
 
   var fine = copy project
@@ -227,6 +239,7 @@ test "a finer unit of time gives the same schedule" (seed: u64) {
   fine.working_time = fine.working_time.map(scaled)
   for edit task in fine.tasks {
     task.duration *= scale
+    for edit wait in task.waits { wait.time *= scale }
     task.working_time = task.working_time.map(scaled)
   }
 
@@ -241,9 +254,11 @@ test "a finer unit of time gives the same schedule" (seed: u64) {
 
 // The other tests would pass if the search always gave up.
 test "most small projects that have a schedule are given one" {
+  set_time_limit(120s)
+  kind = each(Kind.all)
   var possible = 0, scheduled = 0
   for seed in 0..1000 {
-    project = drawn.project(u64(seed), 6)
+    project = drawn.project(u64(seed), 6, kind)
     if plain.best_finish(project) is none { continue }
     possible += 1
     _ = schedule(project) catch :unplaced(_) { continue }
@@ -255,9 +270,10 @@ test "most small projects that have a schedule are given one" {
 
 // Few small projects need to look past their horizon, so this goes through many larger ones.
 test "a date that's met with the horizon lifted is met when it's the horizon" {
+  kind = each(Kind.all)
   var tried = 0
   for seed in 0..1000 {
-    var project = Project { ..drawn.project(u64(seed), 40), horizon: Int.max_value() }
+    var project = Project { ..drawn.project(u64(seed), 40, kind), horizon: Int.max_value() }
     effort = Effort { retries: seed % 3, rounds: seed % 5 }
     weight = seed % 4 - 1
     lifted = schedule_by(project, task => weight * task.duration, effort) catch _ { continue }
@@ -275,8 +291,9 @@ test "a date that's met with the horizon lifted is met when it's the horizon" {
 
 // The first search, the second and neither each give the answer for some of these horizons.
 test "near the finish of the lifted project, the answer is the plain search's" {
+  kind = each(Kind.all)
   for seed in 0..600 {
-    var project = Project { ..drawn.project(u64(seed), 20), horizon: Int.max_value() }
+    var project = Project { ..drawn.project(u64(seed), 20, kind), horizon: Int.max_value() }
     effort = Effort { retries: seed % 3, rounds: seed % 5 }
     priorities = project.tasks.map(task => (seed % 4 - 1) * task.duration)
     lifted = schedule_by(project, task => priorities[task.id], effort) catch _ { continue }

@@ -9,10 +9,13 @@ proof fn none_is_repeated(order: [Size]) {
   pigeonhole(range_list(0, order.size), job => job, order.map(job => Int(job)))
 }
 
-// Each job of a cycle ends before the next starts, so none of them can take any time.
+// Each job of a cycle ends before the next starts, so none of them can take any time, and they
+// all start at once.
 pub proof fn cycle_has_no_schedule(model: Model, jobs: [Size], starts: [Time]) {
   require is_cycle(model, jobs), model.keeps_precedences(starts)
-  claim every job in jobs { model.jobs[job].duration == 0 }
+  claim every job in jobs {
+    model.jobs[job].duration == 0 and starts[job] == starts[jobs[0]]
+  }
 
   prove every at in 0..jobs.size {
     starts[jobs[0]] <= starts[jobs[at]] and every i in 0..at {
@@ -52,16 +55,16 @@ proof fn ranks_follow_keys<K: Ordered + Copy>(
   }
 }
 
-spec fn count_left(jobs: [Size], gone: [Size]) -> Int {
+spec fn count_left(links: [Link], gone: [Size]) -> Int {
   claim result >= 0
-  claim (result == 0) == every job in jobs { gone.has(job) }
+  claim (result == 0) == every link in links { gone.has(link.job) }
 
-  jobs.count(job => not gone.has(job))
+  links.count(link => not gone.has(link.job))
 }
 
-proof fn one_fewer(jobs: [Size], gone: [Size], job: Size) {
+proof fn one_fewer(links: [Link], gone: [Size], job: Size) {
   require not gone.has(job)
-  claim count_left(jobs, gone + [job]) == count_left(jobs, gone) - jobs.count_of(job)
+  claim count_left(links, gone + [job]) == count_left(links, gone) - count_links(links, job)
 }
 
 proof fn one_more(model: Model, gone: [Size], ranked: [Size], rank: Size) {
@@ -92,7 +95,7 @@ spec fn takes_predecessors(model: Model, is_promoted: [Bool], job: Size) -> Bool
   is_promoted.size == model.jobs.size
     and job < model.jobs.size
     and if is_promoted[job] {
-      every before in model.jobs[job].predecessors { is_promoted[before] }
+      every before in model.jobs[job].predecessors { is_promoted[before.job] }
     }
 }
 
@@ -130,7 +133,7 @@ pub proof fn keys_sort_by_start(
   prove every at in 1..order.size { starts[order[at - 1]] <= starts[order[at]] } by {
     // A job either lost to the one before it on their keys, or was still waiting for that one.
     prove is_eligible(model, order[..at - 1], order[at])
-      or model.jobs[order[at]].predecessors.has(order[at - 1])
+      or has_link(model.jobs[order[at]].predecessors, order[at - 1])
   }
 }
 
@@ -141,9 +144,9 @@ pub proof fn mirror_reverses_order(mirror: Model, model: Model, order: [Size]) {
   claim is_order(mirror, reversed)
 
   prove every at, job in reversed {
-    every before in mirror.jobs[job].predecessors { reversed[..at].has(before) }
+    every before in mirror.jobs[job].predecessors { reversed[..at].has(before.job) }
   } by {
-    prove model.jobs[before].predecessors.has(job)
+    prove has_link(model.jobs[before.job].predecessors, job)
   }
 }
 

@@ -79,7 +79,7 @@ proof fn stays_serial(model: Model, order: [Size], at: Size, placed: [Time?], st
 proof fn old_place_is_free(model: Model, placed: [Time?], was: [Time], index: Size) {
   require model.is_valid(was), is_no_later(placed, was), index < placed.size, placed[index] is none
   require every job, start in placed { start is none or was[job] <= was[index] }
-  require every before in model.jobs[index].predecessors { placed[before] is not none }
+  require every before in model.jobs[index].predecessors { placed[before.job] is not none }
   require every resource, capacity in model.capacities {
     every time: Time {
       placed_load(model, placed, resource, time) <= capacity.level(time)
@@ -131,7 +131,7 @@ proof fn fits_among_fewer(model: Model, placed: [Time?], starts: [Time], index: 
     index < placed.size,
     placed[index] is none
   require every job, start in placed { start is none or start == starts[job] }
-  require every before in model.jobs[index].predecessors { placed[before] is not none }
+  require every before in model.jobs[index].predecessors { placed[before.job] is not none }
   claim can_start(model, placed, index, starts[index])
 
   spec after = placed.with_item_at(index, starts[index])
