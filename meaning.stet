@@ -11,7 +11,7 @@ import ./scheduler { Demand, Exception, Failure, Mistake, Project, Resource, Sch
 pub spec fn can_be_carried_out<Id: Key>(project: Project<Id>, plan: Schedule<Id>) -> Bool {
   plan.slots.size == project.tasks.size
     and (every task in project.tasks {
-      plan.slots.get(task.id) is some(slot) and slot.end == slot.start + task.duration
+      plan.slots.get(task.id) is some(slot) and slot.end == slot.start + length(task)
     })
     and is_valid(project, starts_of(project, plan))
     and finishes_at(project, starts_of(project, plan), plan.finish)
@@ -82,10 +82,13 @@ pub spec fn comes_after<Id: Key>(task: Task<Id>, id: Id) -> Bool {
 pub spec fn takes_no_time<Id: Key>(project: Project<Id>, ids: [Id]) -> Bool {
   every task in project.tasks {
     if ids.has(task.id) {
-      task.duration == 0 and every wait in task.waits { wait.time == 0 or not ids.has(wait.after) }
+      length(task) == 0 and every wait in task.waits { wait.time == 0 or not ids.has(wait.after) }
     }
   }
 }
+
+// The time from a task's start to its end.
+pub spec fn length<Id: Key>(task: Task<Id>) -> Int { task.duration + task.unattended }
 
 pub spec fn starts_of<Id: Key>(project: Project<Id>, plan: Schedule<Id>) -> [Time] {
   project.tasks.map(task => plan.slots.get(task.id)?.start else 0)
@@ -93,12 +96,12 @@ pub spec fn starts_of<Id: Key>(project: Project<Id>, plan: Schedule<Id>) -> [Tim
 
 pub spec fn ends_by<Id: Key>(project: Project<Id>, starts: [Time], time: Int) -> Bool {
   starts.size == project.tasks.size
-    and every index, task in project.tasks { starts[index] + task.duration <= time }
+    and every index, task in project.tasks { starts[index] + length(task) <= time }
 }
 
 pub spec fn finishes_at<Id: Key>(project: Project<Id>, starts: [Time], time: Int) -> Bool {
   ends_by(project, starts, time)
-    and (time == 0 or any index, task in project.tasks { starts[index] + task.duration == time })
+    and (time == 0 or any index, task in project.tasks { starts[index] + length(task) == time })
 }
 
 pub spec fn is_valid<Id: Key>(project: Project<Id>, starts: [Time]) -> Bool {
@@ -111,7 +114,7 @@ pub spec fn is_valid<Id: Key>(project: Project<Id>, starts: [Time]) -> Bool {
 
 pub spec fn keeps_to_working_time<Id: Key>(project: Project<Id>, starts: [Time]) -> Bool {
   starts.size == project.tasks.size and every index, task in project.tasks {
-    starts[index] + task.duration <= project.horizon
+    starts[index] + length(task) <= project.horizon
       and is_working(project.working_time, starts[index], task.duration)
       and is_working(task.working_time, starts[index], task.duration)
   }
@@ -120,7 +123,7 @@ pub spec fn keeps_to_working_time<Id: Key>(project: Project<Id>, starts: [Time])
 pub spec fn keeps_precedences<Id: Key>(project: Project<Id>, starts: [Time]) -> Bool {
   starts.size == project.tasks.size and every index, task in project.tasks {
     every before, other in project.tasks {
-      if task.after.has(other.id) { starts[before] + other.duration <= starts[index] }
+      if task.after.has(other.id) { starts[before] + length(other) <= starts[index] }
     }
   }
 }
@@ -129,7 +132,7 @@ pub spec fn keeps_waits<Id: Key>(project: Project<Id>, starts: [Time]) -> Bool {
   starts.size == project.tasks.size and every index, task in project.tasks {
     every wait in task.waits {
       every before, other in project.tasks {
-        if wait.after == other.id { starts[before] + other.duration + wait.time <= starts[index] }
+        if wait.after == other.id { starts[before] + length(other) + wait.time <= starts[index] }
       }
     }
   }

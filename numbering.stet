@@ -75,7 +75,9 @@ fn numbered<Id: Key + Copy + Owned>(
   }
 
   claim if succeeds {
-    result.duration == task.duration
+    result.lead == 0
+      and result.duration == task.duration
+      and result.trail == task.unattended
       and result.calendar == Calendar(task.working_time)
       and result.calendar.is_same_as(task.working_time)
       and result.predecessors.size == task.after.size + task.waits.size
@@ -126,7 +128,13 @@ fn numbered<Id: Key + Copy + Owned>(
     needs.push(Need { resource, amount: asked.amount })
   }
 
-  Job { duration: task.duration, predecessors, needs, calendar: Calendar(task.working_time) }
+  Job {
+    duration: task.duration,
+    trail: task.unattended,
+    predecessors,
+    needs,
+    calendar: Calendar(task.working_time),
+  }
 }
 
 fn capacity_of(resource: Resource, calendar: Calendar) -> Profile {
@@ -182,7 +190,8 @@ internal fn schedule_of<Id: Key + Copy + Owned>(
     }
 
     start = solution.starts[index]
-    slots[task.id] = Slot { start, end: start + task.duration, slack: solution.slacks[index] }
+    end = start + task.duration + task.unattended
+    slots[task.id] = Slot { start, end, slack: solution.slacks[index] }
   }
 
   Schedule { slots, finish: solution.finish, lower_bound: solution.lower_bound }
@@ -226,7 +235,9 @@ spec fn has_distinct_names<Id: Key>(project: Project<Id>) -> Bool {
 }
 
 spec fn is_job_of<Id: Key>(job: Job, task: Task<Id>, project: Project<Id>) -> Bool {
-  job.duration == task.duration
+  job.lead == 0
+    and job.duration == task.duration
+    and job.trail == task.unattended
     and job.calendar.is_same_as(task.working_time)
     and job.predecessors.size == task.after.size + task.waits.size
     and (every at, before in job.predecessors {
@@ -263,6 +274,6 @@ spec fn is_capacity_of(capacity: Profile, resource: Resource, calendar: Calendar
 spec fn has_slot<Id: Key>(task: Task<Id>, slots: Map<Id, Slot>, start: Time, slack: Time) -> Bool {
   slots.get(task.id) is some(slot)
     and slot.start == start
-    and slot.end == start + task.duration
+    and slot.end == start + meaning.length(task)
     and slot.slack == slack
 }

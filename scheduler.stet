@@ -36,17 +36,21 @@ pub data Project<Id> {
   working_time: List<Period> = always,
 }
 
-// Work that runs from start to end without a break.
+// Work that runs from start to end without a break: first its duration, and then its unattended
+// time.
 pub data Task<Id> {
   id: Id,
   duration: Time,
+  // How long the task goes on by itself once its duration is over, such as to cure or to dry. This
+  // is on the clock, so it needn't be in working time.
+  unattended: Time = 0,
   // The tasks that have to end before this one starts.
   after: List<Id> = [],
   // More tasks that have to end first, each some time before this one starts.
   waits: List<Wait<Id>> = [],
   demands: List<Demand> = [],
-  // When this task may run, within the project's working time. A single period gives it a release
-  // date and a deadline.
+  // When this task's duration may be, within the project's working time. A single period gives it a
+  // release date, and a deadline for all but its unattended time.
   working_time: List<Period> = always,
 }
 
@@ -54,7 +58,7 @@ pub data Task<Id> {
 // clock, and holds nothing. Of several waits for one task, the longest holds.
 pub data Wait<Id> { after: Id, time: Time }
 
-// How much of a resource a task holds while it runs.
+// How much of a resource a task holds for its duration.
 pub data Demand { resource: Text, amount: Amount = 1 }
 
 pub data Resource {
@@ -86,6 +90,7 @@ pub data Schedule<Id: Key> {
 
 pub data Slot {
   start: Time,
+  // When the task's unattended time is over, or its duration if it has none.
   end: Time,
   // The task can be delayed by any time up to this, if no other task moves, without breaking a
   // constraint or changing the finish.

@@ -178,7 +178,7 @@ proof fn fits_alone(model: Model, starts: [Time], index: Size) {
   claim fits(model, model.capacities, job, starts[index])
 
   prove every need in job.needs {
-    every time in starts[index]..starts[index] + job.duration {
+    every time in starts[index] + job.lead..starts[index] + job.lead + job.duration {
       need.amount <= model.capacities[need.resource].level(time)
     }
   } by {
@@ -237,7 +237,7 @@ proof fn first_jobs_add_up(model: Model, starts: [Time], resource: Size, end: Ti
 
 proof fn use_adds_up(job: Job, start: Time, resource: Size, end: Time) {
   claim range_list(0, end).sum(time => job.use(start, resource, time))
-    == min(max(end - start, 0), job.duration) * demand(job.needs, resource)
+    == min(max(end - start - job.lead, 0), job.duration) * demand(job.needs, resource)
 
   if end > 0 { use_adds_up(job, start, resource, end - 1) }
 }

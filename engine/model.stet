@@ -18,7 +18,32 @@ pub spec fn has_link(links: [Link], job: Int) -> Bool {
 pub spec fn count_links(links: [Link], job: Int) -> Int { links.count(link => link.job == job) }
 
 // A task, once it has been numbered.
-pub data Job { duration: Time, predecessors: List<Link>, needs: List<Need>, calendar: Calendar }
+pub data Job {
+  // The unattended time before the duration. Only a mirrored job has any.
+  lead: Time = 0,
+  duration: Time,
+  // The unattended time after the duration.
+  trail: Time = 0,
+  predecessors: List<Link>,
+  needs: List<Need>,
+  calendar: Calendar,
+}
+
+// The time from a job's start to its end, which may be more than fits in an Int.
+pub spec fn Job.length(self) -> Int { @lead + @duration + @trail }
+
+pub fn Job.end(self, start: Time) -> Time { start + @lead + @duration + @trail }
+
+// Returns the start that makes a job end at a time, unless it's too long for that.
+pub fn Job.start_for(self, end: Time) -> Time? {
+  claim if @length() <= end {
+    result is some(start) and start == end - @length()
+  } else {
+    result is none
+  }
+
+  Time.of(i128(end) - @lead - @duration - @trail)
+}
 
 pub data Model { horizon: Time, calendar: Calendar, capacities: List<Profile>, jobs: List<Job> }
   where jobs.all(job => job.is_well_formed(jobs.size, capacities.size))
@@ -88,6 +113,11 @@ spec fn has_wait(links: [Link], job: Int, wait: Time) -> Bool {
   any link in links { link.job == job and link.wait == wait }
 }
 
+// Every job begins with its duration, as a task does.
+pub spec fn Model.runs_forward(self) -> Bool {
+  every job in @jobs { job.lead == 0 }
+}
+
 // Returns the model with the latest horizon that there is. Its calendars and capacities stay.
 pub fn Model.lifted(self) -> Model { Model { ..self, horizon: Int.max_value() } }
 
@@ -107,7 +137,14 @@ pub fn Model.mirrored(self, end: Time) -> Model {
 
     job = @jobs[index]
     calendar = job.calendar.mirrored(end)
-    jobs.push(Job { duration: job.duration, predecessors: successors, needs: job.needs, calendar })
+    jobs.push(Job {
+      lead: job.trail,
+      duration: job.duration,
+      trail: job.lead,
+      predecessors: successors,
+      needs: job.needs,
+      calendar,
+    })
   }
 
   capacities = @capacities.map(capacity => capacity.mirrored(end))
@@ -128,7 +165,9 @@ pub spec fn Model.is_mirror_of(self, other: Model, end: Time) -> Bool {
 }
 
 pub spec fn Job.is_mirror_of(self, other: Job, end: Time) -> Bool {
-  @duration == other.duration
+  @lead == other.trail
+    and @duration == other.duration
+    and @trail == other.lead
     and @needs == other.needs
     and @calendar.is_mirror_of(other.calendar, end)
 }
@@ -146,11 +185,11 @@ pub spec fn Model.reverses(self, other: Model) -> Bool {
 pub spec fn Model.flipped(self, starts: [Time], end: Time) -> [Time] {
   claim result.size == @jobs.size
   claim if @ends_by(starts, end) {
-    every index, start in result { start == end - starts[index] - @jobs[index].duration }
+    every index, start in result { start == end - starts[index] - @jobs[index].length() }
   }
 
   range_list(0, @jobs.size)
-    .map(index => Time(max(end - (starts.get(index) else 0) - @jobs[index].duration, 0)))
+    .map(index => Time(max(end - (starts.get(index) else 0) - @jobs[index].length(), 0)))
 }
 
 // Returns the time at which the last job ends.
@@ -159,7 +198,7 @@ pub fn Model.finish(self, starts: [Time]) -> Time {
   claim @finishes_at(starts, result)
 
   var finish = 0
-  for index, job in @jobs { finish = max(finish, starts[index] + job.duration) }
+  for index, job in @jobs { finish = max(finish, job.end(starts[index])) }
   finish
 }
 
@@ -177,7 +216,7 @@ pub spec fn Model.keeps_to_working_time(self, starts: [Time]) -> Bool {
 pub spec fn Model.keeps_precedences(self, starts: [Time]) -> Bool {
   starts.size == @jobs.size and every index, job in @jobs {
     every before in job.predecessors {
-      starts[before.job] + @jobs[before.job].duration + before.wait <= starts[index]
+      starts[before.job] + @jobs[before.job].length() + before.wait <= starts[index]
     }
   }
 }
@@ -189,18 +228,18 @@ pub spec fn Model.keeps_to_capacities(self, starts: [Time]) -> Bool {
 }
 
 pub spec fn Model.ends_by(self, starts: [Time], time: Int) -> Bool {
-  starts.size == @jobs.size and every index, job in @jobs { starts[index] + job.duration <= time }
+  starts.size == @jobs.size and every index, job in @jobs { starts[index] + job.length() <= time }
 }
 
 pub spec fn Model.finishes_at(self, starts: [Time], time: Int) -> Bool {
   @ends_by(starts, time)
-    and (time == 0 or any index, job in @jobs { starts[index] + job.duration == time })
+    and (time == 0 or any index, job in @jobs { starts[index] + job.length() == time })
 }
 
 pub spec fn Model.is_in_working_time(self, job: Job, start: Int) -> Bool {
-  start + job.duration <= @horizon
-    and @calendar.allows(start, job.duration)
-    and job.calendar.allows(start, job.duration)
+  start + job.length() <= @horizon
+    and @calendar.allows(start + job.lead, job.duration)
+    and job.calendar.allows(start + job.lead, job.duration)
 }
 
 // How much of a resource all the jobs are using at a time.
@@ -212,7 +251,11 @@ pub spec fn Model.load(self, starts: [Time], resource: Int, time: Int) -> Int {
 pub spec fn Job.use(self, start: Time?, resource: Int, time: Int) -> Int {
   claim result >= 0
 
-  if start is some(from) and from <= time < from + @duration { demand(@needs, resource) } else { 0 }
+  if start is some(from) and from + @lead <= time < from + @lead + @duration {
+    demand(@needs, resource)
+  } else {
+    0
+  }
 }
 
 pub spec fn demand(needs: [Need], resource: Int) -> Int {

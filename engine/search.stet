@@ -15,6 +15,7 @@ pub data Solution { starts: List<Time>, slacks: List<Time>, finish: Time, lower_
 pub fn solve(model: Model, priorities: [Int], retries: Size, rounds: Size) -> Solution
     fails Cycle | NoRoom | Overloaded | Stuck {
   require priorities.size == model.jobs.size
+  require model.jobs.all(job => job.lead == 0)
 
   // The graph library has a limit on its size, and its cycle is checked.
   claim never panics except [order.too_large, order.checked_cycle, graph.Graph.checked]
@@ -91,6 +92,7 @@ pub fn solve(model: Model, priorities: [Int], retries: Size, rounds: Size) -> So
 fn within_horizon(model: Model, priorities: [Int], retries: Size, rounds: Size) -> Solution
     fails Cycle | NoRoom | Overloaded | Stuck {
   require priorities.size == model.jobs.size
+  require model.jobs.all(job => job.lead == 0)
 
   // The graph library has a limit on its size, and its cycle is checked.
   claim never panics except [order.too_large, order.checked_cycle, graph.Graph.checked]
@@ -228,7 +230,7 @@ fn latest_starts(model: Model, by_precedence: [Size]) -> List<Time> {
   }
 
   List.filled_by(model.jobs.size, index => {
-    model.horizon - from_horizon[index] - model.jobs[index].duration
+    model.horizon - model.jobs[index].end(from_horizon[index])
   })
 }
 
@@ -240,7 +242,7 @@ pub proof fn more_rounds_finish_no_later(
   fewer: Size,
   more: Size,
 ) {
-  require priorities.size == model.jobs.size, fewer <= more
+  require priorities.size == model.jobs.size, model.runs_forward(), fewer <= more
   claim if solve(model, priorities, retries, fewer) returns quick
       and solve(model, priorities, retries, more) returns slow {
     slow.finish <= quick.finish
@@ -261,7 +263,7 @@ proof fn more_rounds_within_horizon(
   fewer: Size,
   more: Size,
 ) {
-  require priorities.size == model.jobs.size, fewer <= more
+  require priorities.size == model.jobs.size, model.runs_forward(), fewer <= more
   claim if within_horizon(model, priorities, retries, fewer) returns quick
       and within_horizon(model, priorities, retries, more) returns slow {
     slow.finish <= quick.finish
@@ -289,7 +291,7 @@ pub proof fn a_date_that_is_met_is_kept(
   retries: Size,
   rounds: Size,
 ) {
-  require priorities.size == model.jobs.size
+  require priorities.size == model.jobs.size, model.runs_forward()
   require solve(model.lifted(), priorities, retries, rounds) returns solution
     and solution.finish <= model.horizon
   claim not (solve(model, priorities, retries, rounds) fails)

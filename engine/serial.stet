@@ -64,7 +64,7 @@ pub spec fn is_ready(model: Model, placed: [Time?], job: Job, start: Int) -> Boo
   placed.size == model.jobs.size and every before in job.predecessors {
     before.job < placed.size
       and placed[before.job] is some(earlier)
-      and earlier + model.jobs[before.job].duration + before.wait <= start
+      and earlier + model.jobs[before.job].length() + before.wait <= start
   }
 }
 
@@ -114,9 +114,10 @@ internal fn generate(model: Model, order: [Size]) -> Plan fails Stuck {
   claim if succeeds { is_serial(model, order, as_placed(result.starts)) }
   claim if fails stuck { is_crowded_out(model, order, stuck.job) }
 
-  // Given the jobs in the order that a valid schedule starts them, it delays none of them.
+  // Given the jobs in the order that a valid schedule starts them, it delays none of them. That
+  // isn't so of a job with a lead, whose duration may move into the old place of a later job.
   claim every was: List<Time> {
-    if model.is_valid(was) and is_by_start(order, was) {
+    if model.runs_forward() and model.is_valid(was) and is_by_start(order, was) {
       succeeds and every index, start in was { result.starts[index] <= start }
     }
   }
@@ -129,7 +130,9 @@ internal fn generate(model: Model, order: [Size]) -> Plan fails Stuck {
     invariant is_valid_so_far(model, placed)
     invariant is_left_over(model, placed, free)
     invariant every was: List<Time> {
-      if model.is_valid(was) and is_by_start(order, was) { is_no_later(placed, was) }
+      if model.runs_forward() and model.is_valid(was) and is_by_start(order, was) {
+        is_no_later(placed, was)
+      }
     }
 
     if placed[index] is not none { panic("the order has a job twice") }
@@ -142,7 +145,7 @@ internal fn generate(model: Model, order: [Size]) -> Plan fails Stuck {
     }
 
     prove every was: List<Time> {
-      if model.is_valid(was) and is_by_start(order, was) {
+      if model.runs_forward() and model.is_valid(was) and is_by_start(order, was) {
         can_start(model, placed, index, was[index])
       }
     } by {
@@ -194,7 +197,7 @@ fn ready_time(model: Model, placed: [Time?], job: Job) -> Time? {
   var ready = 0
   for before in job.predecessors {
     start = placed[before.job] else panic("the order has a job before its predecessor")
-    end = start + model.jobs[before.job].duration
+    end = model.jobs[before.job].end(start)
     ready = max(ready, try end.checked_add(before.wait))
   }
 
@@ -206,7 +209,7 @@ spec fn follows_placed(model: Model, placed: [Time?], job: Job) -> Bool {
   placed.size == model.jobs.size and every before in job.predecessors {
     before.job < placed.size
       and placed[before.job] is some(start)
-      and start + model.jobs[before.job].duration <= model.horizon
+      and start + model.jobs[before.job].length() <= model.horizon
   }
 }
 
@@ -218,9 +221,11 @@ fn earliest_fit(model: Model, free: [Profile], job: Job, ready: Time) -> Time? {
     if other >= ready and fits(model, free, job, other) { result is some(start) and start <= other }
   }
 
+  last = try job.start_for(model.horizon)
+
   // Each constraint pushes the start to the next time that it accepts, until they all agree.
   var start = ready
-  while start <= model.horizon - job.duration {
+  while start <= last {
     invariant start >= ready
     invariant every other: Time {
       if other >= ready and fits(model, free, job, other) { start <= other }
@@ -229,17 +234,18 @@ fn earliest_fit(model: Model, free: [Profile], job: Job, ready: Time) -> Time? {
     decreases model.horizon - start
 
     tried = start
-    start = try model.calendar.earliest_start(start, job.duration)
-    start = try job.calendar.earliest_start(start, job.duration)
+    start = (try model.calendar.earliest_start(start + job.lead, job.duration)) - job.lead
+    start = (try job.calendar.earliest_start(start + job.lead, job.duration)) - job.lead
     for at, need in job.needs {
       invariant start >= tried
 
       invariant if start == tried {
         model.is_in_working_time(job, start)
-          and has_room(free, job.needs[..at], start, job.duration)
+          and has_room(free, job.needs[..at], start + job.lead, job.duration)
       }
 
-      start = try free[need.resource].earliest_start(start, job.duration, need.amount)
+      start = (try free[need.resource].earliest_start(start + job.lead, job.duration, need.amount))
+        - job.lead
     }
 
     if start == tried { return start }
@@ -250,7 +256,7 @@ fn earliest_fit(model: Model, free: [Profile], job: Job, ready: Time) -> Time? {
 
 // Takes what a job needs out of what's free.
 fn reserve(edit free: List<Profile>, job: Job, start: Time) {
-  proved require has_room(free, job.needs, start, job.duration)
+  proved require has_room(free, job.needs, start + job.lead, job.duration)
   proved require every j, need in job.needs {
     every i in 0..j { job.needs[i].resource != need.resource }
   }
@@ -262,7 +268,7 @@ fn reserve(edit free: List<Profile>, job: Job, start: Time) {
     }
   }
 
-  period = Period { from: start, to: start + job.duration }
+  period = Period { from: start + job.lead, to: start + job.lead + job.duration }
   for at, need in job.needs {
     invariant every resource, profile in free {
       every time: Time {
@@ -277,7 +283,7 @@ fn reserve(edit free: List<Profile>, job: Job, start: Time) {
 }
 
 pub spec fn fits(model: Model, free: [Profile], job: Job, start: Int) -> Bool {
-  model.is_in_working_time(job, start) and has_room(free, job.needs, start, job.duration)
+  model.is_in_working_time(job, start) and has_room(free, job.needs, start + job.lead, job.duration)
 }
 
 pub spec fn has_room(free: [Profile], needs: [Need], start: Int, duration: Int) -> Bool {

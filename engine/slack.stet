@@ -6,7 +6,7 @@ import ./serial { Plan, has_room }
 
 // Returns the slack of each job.
 internal fn of_each(model: Model, plan: Plan) -> List<Time> {
-  proved require plan.is_sound(model)
+  proved require plan.is_sound(model) and model.runs_forward()
   claim never panics
   claim terminates
   claim result.size == model.jobs.size
@@ -47,7 +47,7 @@ fn due_times(model: Model, plan: Plan) -> List<Time> {
 spec fn is_due_time(model: Model, plan: Plan, index: Int, due: Int) -> Bool {
   plan.starts.size == model.jobs.size
     and 0 <= index < model.jobs.size
-    and plan.starts[index] + model.jobs[index].duration <= due <= plan.finish
+    and plan.starts[index] + model.jobs[index].length() <= due <= plan.finish
     and every next, job in model.jobs {
       every before in job.predecessors {
         if before.job == index { due + before.wait <= plan.starts[next] }
@@ -56,29 +56,31 @@ spec fn is_due_time(model: Model, plan: Plan, index: Int, due: Int) -> Bool {
 }
 
 fn slack_of(model: Model, plan: Plan, index: Size, due: Time) -> Time {
-  proved require plan.is_sound(model) and is_due_time(model, plan, index, due)
+  proved require plan.is_sound(model)
+    and model.runs_forward()
+    and is_due_time(model, plan, index, due)
   claim can_slip(model, plan.starts, plan.finish, index, result)
 
   job = model.jobs[index]
   start = plan.starts[index]
   end = start + job.duration
   working_until = min(model.calendar.next_break(start), job.calendar.next_break(start))
-  var latest_end = min(due, working_until)
+  var slack = min(due - job.end(start), working_until - end)
 
-  // The job already holds its resources until its end, so a delay only needs more of them after
-  // that. A job that takes no time never holds any.
+  // The job already holds its resources until its duration is over, so a delay only needs more of
+  // them after that. A job with no duration never holds any.
   if job.duration > 0 {
     for at, need in job.needs {
-      invariant end <= latest_end <= min(due, working_until)
-      invariant has_room(plan.free, job.needs[..at], end, latest_end - end)
+      invariant 0 <= slack <= min(due - start - job.length(), working_until - end)
+      invariant has_room(plan.free, job.needs[..at], end, slack)
 
       spare = plan.free[need.resource]
-      latest_end = spare.next_shortage(Period { from: end, to: latest_end }, need.amount)
+      slack = spare.next_shortage(Period { from: end, to: end + slack }, need.amount) - end
     }
   }
 
   prove every later: Time {
-    if start <= later <= latest_end - job.duration {
+    if start <= later <= start + slack {
       model.is_valid(plan.starts.with_item_at(index, later))
         and model.finishes_at(plan.starts.with_item_at(index, later), plan.finish)
     }
@@ -86,16 +88,16 @@ fn slack_of(model: Model, plan: Plan, index: Size, due: Time) -> Time {
     delay_is_harmless(model, plan, index, due, later)
   }
 
-  latest_end - end
+  slack
 }
 
 proof fn delay_is_harmless(model: Model, plan: Plan, index: Size, due: Time, later: Time) {
-  require plan.is_sound(model), is_due_time(model, plan, index, due)
+  require plan.is_sound(model), model.runs_forward(), is_due_time(model, plan, index, due)
 
   spec job = model.jobs[index]
   spec start = plan.starts[index]
 
-  require start <= later <= due - job.duration, model.is_in_working_time(job, later)
+  require start <= later <= due - job.length(), model.is_in_working_time(job, later)
   require job.duration == 0 or has_room(plan.free, job.needs, start + job.duration, later - start)
 
   spec delayed = plan.starts.with_item_at(index, later)

@@ -37,7 +37,7 @@ fn planned(project: Project<Sample>, effort: Effort, is_shortest_first: Bool) ->
   claim if succeeds {
     every task in project.tasks {
       result.slots.get(task.id) is some(slot)
-        and slot.end == slot.start + task.duration
+        and slot.end == slot.start + task.duration + task.unattended
         and slot.end + slot.slack <= result.finish
     }
   }

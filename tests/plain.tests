@@ -3,6 +3,9 @@
 
 import scheduler { Period, Project, Resource, Task, Time }
 
+// Returns the time from a task's start to its end.
+pub fn length(task: Task<Int>) -> Time { task.duration + task.unattended }
+
 // Returns the tasks that a task names, in its `after` or in a wait.
 pub fn predecessors(task: Task<Int>) -> List<Int> {
   task.after + task.waits.map(wait => wait.after)
@@ -22,12 +25,12 @@ pub fn wait_after(task: Task<Int>, other: Int) -> Time? {
 pub fn is_valid(project: Project<Int>, starts: [Time]) -> Bool {
   for id, start in starts {
     task = project.tasks[id]
-    if start + task.duration > project.horizon { return false }
+    if start + length(task) > project.horizon { return false }
     if not is_working(project.working_time, start, task.duration) { return false }
     if not is_working(task.working_time, start, task.duration) { return false }
     for before, earlier in starts {
       wait = wait_after(task, before) else continue
-      if earlier + project.tasks[before].duration + wait > start { return false }
+      if earlier + length(project.tasks[before]) + wait > start { return false }
     }
   }
 
@@ -43,13 +46,13 @@ pub fn is_valid(project: Project<Int>, starts: [Time]) -> Bool {
 // Whether a task can start at a time, beside those that have a start already.
 pub fn can_add(project: Project<Int>, starts: [Time?], id: Int, start: Time) -> Bool {
   task = project.tasks[id]
-  end = start + task.duration
+  end = start + length(task)
   if end > project.horizon { return false }
   if not is_working(project.working_time, start, task.duration) { return false }
   if not is_working(task.working_time, start, task.duration) { return false }
   for other in project.tasks {
     other_start = starts[other.id] else continue
-    if wait_after(task, other.id) is some(wait) and other_start + other.duration + wait > start {
+    if wait_after(task, other.id) is some(wait) and other_start + length(other) + wait > start {
       return false
     }
 
@@ -57,7 +60,7 @@ pub fn can_add(project: Project<Int>, starts: [Time?], id: Int, start: Time) -> 
   }
 
   for resource in project.resources {
-    for time in start..end {
+    for time in start..start + task.duration {
       var left = capacity(resource, time) - demand_for(task, resource)
       for other in project.tasks {
         if starts[other.id] is some(from) and from <= time < from + other.duration {
@@ -103,7 +106,7 @@ fn capacity(resource: Resource, time: Time) -> Int {
 
 pub fn finish(project: Project<Int>, starts: [Time]) -> Time {
   var last = 0
-  for id, start in starts { last = max(last, start + project.tasks[id].duration) }
+  for id, start in starts { last = max(last, start + length(project.tasks[id])) }
   last
 }
 
@@ -112,7 +115,7 @@ pub fn chain_length(project: Project<Int>, id: Int) -> Int {
   task = project.tasks[id]
   chains = task.after.map(before => chain_length(project, before))
     + task.waits.map(wait => chain_length(project, wait.after) + wait.time)
-  task.duration + (chains.max() else 0)
+  length(task) + (chains.max() else 0)
 }
 
 // Returns the earliest that a task could end, if no task shared a resource with another.
@@ -126,7 +129,7 @@ pub fn earliest_end(project: Project<Int>, id: Int) -> Time? {
 
   alone = List<Time?>.filled(project.tasks.size, none)
   for start in ready..=project.horizon {
-    if can_add(project, alone, id, start) { return start + task.duration }
+    if can_add(project, alone, id, start) { return start + length(task) }
   }
 
   none

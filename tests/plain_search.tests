@@ -27,7 +27,7 @@ fn as_good_as_forever(project: Project<Int>) -> Time {
     + project.resources.flat_map(resource => resource.exceptions.map(each => each.period))
   changes = periods.map(period => if period.to < Int.max_value() { period.to } else { period.from })
   (changes.max() else 0)
-    + project.tasks.sum(task => task.duration + task.waits.sum(wait => wait.time))
+    + project.tasks.sum(task => plain.length(task) + task.waits.sum(wait => wait.time))
     + 1
 }
 
@@ -37,8 +37,8 @@ fn within_horizon(project: Project<Int>, priorities: [Int], effort: Effort) -> L
   var best = with_retries(project, order, effort.retries)
   for _ in 0..effort.rounds {
     finish = plain.finish(project, best)
-    last_first = in_order(project, :backward, id => -(best[id] + project.tasks[id].duration))
-    late = serial(Project { ..project, horizon: finish }, :backward, last_first)
+    last_first = in_order(project, :backward, id => -(best[id] + plain.length(project.tasks[id])))
+    late = serial(Project { ..project, horizon: finish }, :backward, last_first) catch _ { break }
     early = serial(project, :forward, in_order(project, :forward, id => late[id]))
     if plain.finish(project, early) >= finish { break }
     best = early
@@ -105,7 +105,7 @@ fn latest_starts(project: Project<Int>) -> List<Time> {
     }
 
     alone = List<Time?>.filled(project.tasks.size, none)
-    for start in 0..=due - project.tasks[id].duration {
+    for start in 0..=due - plain.length(project.tasks[id]) {
       if plain.can_add(project, alone, id, start) { latest[id] = start }
     }
   }

@@ -14,7 +14,9 @@ test "a schedule respects every constraint" (seed: u64) {
   expect plan.slots.keys() == project.tasks.map(task => task.id)
   expect plain.is_valid(project, starts)
   expect plan.finish == plain.finish(project, starts)
-  for id, slot in plan.slots { expect slot.end == slot.start + project.tasks[id].duration }
+  for id, slot in plan.slots {
+    expect slot.end == slot.start + plain.length(project.tasks[id])
+  }
 }
 
 test "no task could start earlier, with the others left where they are" (seed: u64) {
@@ -52,13 +54,13 @@ test "a task can be delayed by up to its slack, and no further" (seed: u64) {
 
     // Further means across the next unit of time. A milestone could jump a break of one unit, but
     // its slack ends where the break begins.
-    time = slot.end + slot.slack
+    time = slot.start + project.tasks[id].duration + slot.slack
     is_break = [project.working_time, project.tasks[id].working_time].any(periods => {
       not periods.any(period => period.from <= time < period.to)
     })
 
     starts[id] += 1
-    expect is_break or time == plan.finish or not plain.is_valid(project, starts)
+    expect is_break or slot.end + slot.slack == plan.finish or not plain.is_valid(project, starts)
   }
 }
 
@@ -239,6 +241,7 @@ test "a finer unit of time gives the same schedule" (seed: u64) {
   fine.working_time = fine.working_time.map(scaled)
   for edit task in fine.tasks {
     task.duration *= scale
+    task.unattended *= scale
     for edit wait in task.waits { wait.time *= scale }
     task.working_time = task.working_time.map(scaled)
   }

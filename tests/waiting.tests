@@ -1,4 +1,4 @@
-// Waits, in a laboratory with one tech and one oven.
+// Waits and unattended time, in a laboratory with one tech and one oven.
 
 import scheduler { Demand, Period, Project, Resource, Schedule, Task, Time, Wait, always, schedule }
 
@@ -67,4 +67,42 @@ test "a task that's crowded out goes first on a retry, even if its wait would en
   tasks: List<Task<Text>> = [work("long", 5), work("a", 1), work("b", 1, [wait(most - 2, "a")])]
   plan = scheduler.schedule_by(unbroken(tasks, most), task => task.duration)
   expect slots_of(plan) == [(1, 6), (0, 1), (most - 1, most)]
+}
+
+fn dry(id: Str, duration: Time, unattended: Time) -> Task<Text> {
+  Task { ..work(id, duration), unattended }
+}
+
+test "unattended time runs through the night, frees the tech and holds up a successor" {
+  plan = schedule(lab([
+    dry("paint", 2, 25),
+    work("sweep", 1),
+    Task { ..work("sand", 1), after: ["paint"] },
+  ]))
+  expect slots_of(plan) == [(8, 35), (10, 11), (35, 36)] and slacks_of(plan) == [0, 5, 0]
+  expect plan.finish == 36 and plan.lower_bound == 36
+}
+
+test "only the duration has to be in the task's own working time, but all of it within the horizon" {
+  paint = Task { ..dry("paint", 2, 48), working_time: [Period { from: 32, to: 34 }] }
+  expect slots_of(schedule(lab([paint], 82))) == [(32, 82)]
+  expect schedule(lab([paint], 81)) fails :impossible(:no_room("paint"))
+}
+
+test "by default, a task with unattended time or a wait ahead of it goes first" {
+  effort = scheduler.Effort { rounds: 0 }
+  expect slots_of(schedule(unbroken([work("x", 3), dry("y", 1, 3)]), effort)) == [(1, 4), (0, 4)]
+
+  tasks: List<Task<Text>> = [work("x", 3), work("y", 1), work("z", 1, [wait(3, "y")])]
+  expect slots_of(schedule(unbroken(tasks), effort)) == [(1, 4), (0, 1), (4, 5)]
+}
+
+test "unattended time that's too long for the horizon leaves no room, however long it is" {
+  a = dry("a", each(1, most), most)
+  expect schedule(unbroken([a, work("b", 1)], each(120, most))) fails :impossible(:no_room("a"))
+}
+
+test "unattended time may use all the time that there is" {
+  plan = schedule(unbroken([work("b", 1), dry("a", 1, most - 1)], most))
+  expect slots_of(plan) == [(1, 2), (0, most)] and slacks_of(plan) == [most - 2, 0]
 }

@@ -14,12 +14,12 @@ proof fn none_is_repeated(order: [Size]) {
 pub proof fn cycle_has_no_schedule(model: Model, jobs: [Size], starts: [Time]) {
   require is_cycle(model, jobs), model.keeps_precedences(starts)
   claim every job in jobs {
-    model.jobs[job].duration == 0 and starts[job] == starts[jobs[0]]
+    model.jobs[job].length() == 0 and starts[job] == starts[jobs[0]]
   }
 
   prove every at in 0..jobs.size {
     starts[jobs[0]] <= starts[jobs[at]] and every i in 0..at {
-      starts[jobs[0]] + model.jobs[jobs[i]].duration <= starts[jobs[at]]
+      starts[jobs[0]] + model.jobs[jobs[i]].length() <= starts[jobs[at]]
     }
   }
 }

@@ -37,10 +37,10 @@ proof fn fits_what_is_left(
   start: Time,
 ) {
   require index < model.jobs.size, is_left_over(model, placed, free)
-  require start + model.jobs[index].duration <= model.horizon
+  require start + model.jobs[index].length() <= model.horizon
 
   spec job = model.jobs[index]
-  claim has_room(free, job.needs, start, job.duration)
+  claim has_room(free, job.needs, start + job.lead, job.duration)
     == every resource, capacity in model.capacities {
       every time: Time {
         placed_load(model, placed, resource, time) + job.use(start, resource, time)
@@ -48,7 +48,7 @@ proof fn fits_what_is_left(
       }
     }
 
-  prove if has_room(free, job.needs, start, job.duration) {
+  prove if has_room(free, job.needs, start + job.lead, job.duration) {
     every resource, profile in free {
       every time: Time { job.use(start, resource, time) <= profile.level(time) }
     }
@@ -77,6 +77,7 @@ proof fn stays_serial(model: Model, order: [Size], at: Size, placed: [Time?], st
 // The placed jobs started no later than this one did, and have only moved earlier, so from its old
 // start on they use no more than they did.
 proof fn old_place_is_free(model: Model, placed: [Time?], was: [Time], index: Size) {
+  require model.runs_forward()
   require model.is_valid(was), is_no_later(placed, was), index < placed.size, placed[index] is none
   require every job, start in placed { start is none or was[job] <= was[index] }
   require every before in model.jobs[index].predecessors { placed[before.job] is not none }
