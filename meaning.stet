@@ -153,12 +153,17 @@ pub spec fn load<Id: Key>(project: Project<Id>, starts: [Time], name: Text, time
 }
 
 pub spec fn use<Id: Key>(task: Task<Id>, start: Time?, name: Text, time: Int) -> Int {
-  is_running = start is some(from) and from <= time < from + task.duration
-  if is_running { demand_for(task.demands, name) } else { 0 }
+  from = start else return 0
+  if from <= time < from + task.duration { return demand_for(task.demands, name) }
+  if from <= time < from + length(task) { kept_for(task.demands, name) } else { 0 }
 }
 
 pub spec fn demand_for(demands: [Demand], name: Text) -> Int {
   demands.sum(demand => if demand.resource == name { demand.amount } else { 0 })
+}
+
+pub spec fn kept_for(demands: [Demand], name: Text) -> Int {
+  demands.sum(demand => if demand.resource == name and demand.is_kept { demand.amount } else { 0 })
 }
 
 pub spec fn capacity(resource: Resource, time: Int) -> Int {

@@ -2,8 +2,8 @@
 
 part proofs/numbering
 
-import ./engine/calendar { Calendar, Period, Time, has_unit }
-import ./engine/model { Job, Link, Model, Need, demand }
+import ./engine/calendar { Calendar, Time, has_unit }
+import ./engine/model { Job, Link, Model, Need, demand, kept }
 import ./engine/order
 import ./engine/profile { Profile }
 import ./engine/search { Solution }
@@ -26,7 +26,8 @@ pub fn model_of<Id: Key + Copy + Owned>(project: Project<Id>) -> Model fails Mis
   claim if succeeds {
     result.calendar == Calendar(project.working_time)
       and (every index, resource in project.resources {
-        result.capacities[index] == capacity_of(resource, result.calendar)
+        result.capacities[index]
+          == capacity_of(resource, result.calendar, is_held_unattended(result.jobs, index))
       })
       and every index, task in project.tasks {
         result.jobs[index].calendar == Calendar(task.working_time)
@@ -51,17 +52,21 @@ pub fn model_of<Id: Key + Copy + Owned>(project: Project<Id>) -> Model fails Mis
   }
 
   calendar = Calendar(project.working_time)
-  capacities = project.resources.map(resource => capacity_of(resource, calendar))
   jobs = project.tasks.map(task => numbered(task, job_of, resource_of))
   prove every job in jobs {
     every before in job.predecessors { before.job < jobs.size }
   }
 
   prove every job in jobs {
-    every need in job.needs { need.resource < capacities.size }
+    every need in job.needs { need.resource < project.resources.size }
   }
 
   prove every job in jobs { job.needs.all_distinct(need => need.resource) }
+  is_held = held_unattended(jobs, project.resources.size)
+  capacities = List.filled_by(project.resources.size, index => {
+    capacity_of(project.resources[index], calendar, is_held[index])
+  })
+
   Model { horizon: project.horizon, calendar, capacities, jobs }
 }
 
@@ -88,6 +93,7 @@ fn numbered<Id: Key + Copy + Owned>(
       and every at, asked in task.demands {
         resource_of.get(asked.resource) == result.needs[at].resource
           and result.needs[at].amount == asked.amount
+          and result.needs[at].is_kept == asked.is_kept
       }
   }
 
@@ -125,7 +131,7 @@ fn numbered<Id: Key + Copy + Owned>(
       fail Mistake<Id>.repeated_demand(task.id, name)
     }
 
-    needs.push(Need { resource, amount: asked.amount })
+    needs.push(Need { resource, amount: asked.amount, is_kept: asked.is_kept })
   }
 
   Job {
@@ -137,34 +143,42 @@ fn numbered<Id: Key + Copy + Owned>(
   }
 }
 
-fn capacity_of(resource: Resource, calendar: Calendar) -> Profile {
-  claim every time in 0..Int.max_value() {
-    result.level(time)
-      == if has_unit(calendar.periods, time) { meaning.capacity(resource, time) } else { 0 }
+// Returns, for each resource, whether any job holds some of it while unattended.
+fn held_unattended(jobs: [Job], resource_count: Size) -> List<Bool> {
+  proved require every job in jobs {
+    every need in job.needs { need.resource < resource_count }
   }
+
+  claim result.size == resource_count
+  claim every resource, is_held in result { is_held == is_held_unattended(jobs, resource) }
+
+  var is_held = List.filled(resource_count, false)
+  for job in jobs {
+    for need in job.needs {
+      if need.is_kept and need.amount > 0 and job.trail > 0 { is_held[need.resource] = true }
+    }
+  }
+
+  is_held
+}
+
+spec fn is_held_unattended(jobs: [Job], resource: Int) -> Bool {
+  any job in jobs {
+    job.trail > 0 and any need in job.needs {
+      need.resource == resource and need.is_kept and need.amount > 0
+    }
+  }
+}
+
+fn capacity_of(resource: Resource, calendar: Calendar, is_used_in_breaks: Bool) -> Profile {
+  claim is_capacity_of(result, resource, calendar, is_used_in_breaks)
 
   var capacity = Profile(resource.capacity)
   for exception in resource.exceptions { capacity.set(exception.period, exception.capacity) }
 
-  // Nothing runs during the project's breaks anyway, but the lower bound is closer if it doesn't
-  // count on their capacity.
-  var break_start = 0
-  for at, period in calendar.periods {
-    invariant break_start == if at == 0 { 0 } else { calendar.periods[at - 1].to }
-    invariant every time: Time {
-      capacity.level(time)
-        == if time >= break_start or has_unit(calendar.periods, time) {
-          meaning.capacity(resource, time)
-        } else {
-          0
-        }
-    }
-
-    capacity.set(Period { from: break_start, to: period.from }, 0)
-    break_start = period.to
-  }
-
-  capacity.set(Period { from: break_start, to: Int.max_value() }, 0)
+  // If nothing can use it in the project's breaks, a search needn't stop at each one as a gap, and
+  // the lower bound is closer if it doesn't count on them.
+  if not is_used_in_breaks { capacity.close_in_breaks(calendar) }
   capacity
 }
 
@@ -221,7 +235,12 @@ pub spec fn is_model_of<Id: Key>(model: Model, project: Project<Id>) -> Bool {
     and has_distinct_names(project)
     and (every index, job in model.jobs { is_job_of(job, project.tasks[index], project) })
     and every index, capacity in model.capacities {
-      is_capacity_of(capacity, project.resources[index], model.calendar)
+      is_capacity_of(
+        capacity,
+        project.resources[index],
+        model.calendar,
+        is_held_unattended(model.jobs, index),
+      )
     }
 }
 
@@ -250,6 +269,7 @@ spec fn is_job_of<Id: Key>(job: Job, task: Task<Id>, project: Project<Id>) -> Bo
       need.resource < project.resources.size
         and project.resources[need.resource].name == task.demands[at].resource
         and need.amount == task.demands[at].amount
+        and need.is_kept == task.demands[at].is_kept
     }
 }
 
@@ -264,10 +284,19 @@ spec fn link_wait<Id: Key>(task: Task<Id>, at: Int) -> Int {
   task.waits.get(at - task.after.size)?.time else 0
 }
 
-spec fn is_capacity_of(capacity: Profile, resource: Resource, calendar: Calendar) -> Bool {
+spec fn is_capacity_of(
+  capacity: Profile,
+  resource: Resource,
+  calendar: Calendar,
+  is_used_in_breaks: Bool,
+) -> Bool {
   every time in 0..Int.max_value() {
     capacity.level(time)
-      == if has_unit(calendar.periods, time) { meaning.capacity(resource, time) } else { 0 }
+      == if is_used_in_breaks or has_unit(calendar.periods, time) {
+        meaning.capacity(resource, time)
+      } else {
+        0
+      }
   }
 }
 

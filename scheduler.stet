@@ -59,12 +59,18 @@ pub data Task<Id> {
 pub data Wait<Id> { after: Id, time: Time }
 
 // How much of a resource a task holds for its duration.
-pub data Demand { resource: Text, amount: Amount = 1 }
+pub data Demand {
+  resource: Text,
+  amount: Amount = 1,
+  // Whether it's held through the task's unattended time too, as an oven is.
+  is_kept: Bool = false,
+}
 
 pub data Resource {
   name: Text,
   capacity: Amount,
   // The periods when the capacity is something else. Where they overlap, the last one listed holds.
+  // Like the capacity, they also hold outside working time.
   exceptions: List<Exception> = [],
 }
 
@@ -146,7 +152,8 @@ pub type Obstacle<Id> =
   // Even if it shared no resources, this task would have no start that follows its predecessors
   // and suits the working time, the capacities and the horizon.
   | no_room(Id)
-  // The tasks need more of this resource, in all, than it has in working time before the horizon.
+  // Before the horizon, the tasks' durations need more of this resource than it has in working
+  // time, or the tasks hold more of it, with what they keep, than it has around the clock.
   | overloaded(Text)
 
 pub Obstacle<Id: Shown> is Shown {

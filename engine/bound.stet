@@ -1,8 +1,9 @@
 // What can be said of every schedule, without searching for one.
 
-import ./calendar { Time }
-import ./model { Job, Model, demand, flipping_keeps_times }
+import ./calendar { Time, has_unit }
+import ./model { Job, Model, Need, demand, flipping_keeps_times, kept, use_is_of_one_need }
 import ./order { is_order }
+import ./profile { Profile }
 import ./serial { first_start, fits, has_room, is_no_later, is_ready, is_valid_so_far }
 
 // Even with every resource to itself, this job has no start after its predecessors.
@@ -10,6 +11,10 @@ pub data NoRoom { job: Size }
 
 // The jobs need more of this resource, in all, than it supplies within the horizon.
 pub data Overloaded { resource: Size }
+
+// A resource has two workloads. What's held during durations has to be supplied in working time,
+// and all that's held has to be supplied around the clock.
+type Counted = attended | all
 
 // No resource can supply this much, since a level and the horizon are each less than 2^63. Counting
 // no further keeps a workload within an i128, and changes no answer.
@@ -83,49 +88,75 @@ internal fn earliest_starts(model: Model, order: [Size]) -> List<Time> fails NoR
   earliest.map(start => start else panic("the order leaves out a job"))
 }
 
-// Returns the time by which every resource could have supplied all that's asked of it.
+// Returns the time by which every resource could have supplied both of its workloads.
 fn time_for_workloads(model: Model) -> Time fails Overloaded {
+  proved require every job in model.jobs { job.length() <= model.horizon }
   claim if fails overloaded { overloaded.resource < model.capacities.size }
   claim every starts: List<Time>, finish: Time {
     if model.is_valid(starts) and model.ends_by(starts, finish) { succeeds and result <= finish }
   }
 
-  work = workloads(model)
+  attended = workloads(model, :attended)
+  all = workloads(model, :all)
   var latest: Time = 0
   for resource, capacity in model.capacities {
-    found = capacity.time_to_supply(work[resource], model.horizon)
-    prove every starts: List<Time>, finish: Time {
-      if model.is_valid(starts) and model.ends_by(starts, finish) {
-        found is some(time) and time <= finish
-      }
-    } by {
-      work_is_supplied(model, starts, resource, min(finish, model.horizon))
-    }
+    latest = max(latest, time_for(model, resource, :all, capacity, all[resource]))
 
-    latest = max(latest, found else fail Overloaded { resource })
+    // If nothing holds the resource unattended, its capacity was closed in the breaks already.
+    if attended[resource] == all[resource] { continue }
+    var in_working_time = copy capacity
+    in_working_time.close_in_breaks(model.calendar)
+    proof attended_load_is_in_working_time(model, resource, in_working_time)
+    latest = max(latest, time_for(model, resource, :attended, in_working_time, attended[resource]))
   }
 
   latest
 }
 
-// Returns the total of duration times demand, for each resource.
-fn workloads(model: Model) -> List<i128> {
+// Returns the time by which a capacity could have supplied one workload of a resource.
+fn time_for(model: Model, resource: Size, counted: Counted, capacity: Profile, work: i128) -> Time
+    fails Overloaded {
+  proved require work <= workload(model.jobs, resource, counted)
+  proved require can_carry(model, capacity, resource, counted)
+  claim if fails overloaded { overloaded.resource == resource }
+  claim every starts: List<Time>, finish: Time {
+    if model.is_valid(starts) and model.ends_by(starts, finish) { succeeds and result <= finish }
+  }
+
+  found = capacity.time_to_supply(work, model.horizon)
+  prove every starts: List<Time>, finish: Time {
+    if model.is_valid(starts) and model.ends_by(starts, finish) {
+      found is some(time) and time <= finish
+    }
+  } by {
+    work_is_supplied(model, starts, resource, counted, capacity, min(finish, model.horizon))
+  }
+
+  found else fail Overloaded { resource }
+}
+
+// Returns the total of each amount times how long it's held, for each resource.
+fn workloads(model: Model, counted: Counted) -> List<i128> {
+  proved require every job in model.jobs { job.length() <= model.horizon }
   claim result.size == model.capacities.size
-  claim every resource, work in result { work <= workload(model.jobs, resource) }
+  claim every resource, work in result { work <= workload(model.jobs, resource, counted) }
 
   var totals = List.filled(model.capacities.size, i128(0))
   for index, job in model.jobs {
     invariant every work in totals { 0 <= work <= beyond_any_supply }
-    invariant every resource, work in totals { work <= workload(model.jobs[..index], resource) }
+    invariant every resource, work in totals {
+      work <= workload(model.jobs[..index], resource, counted)
+    }
 
     for at, need in job.needs {
       invariant every resource, work in totals {
         work
-          <= workload(model.jobs[..index], resource)
-            + job.duration * demand(job.needs[..at], resource)
+          <= workload(model.jobs[..index], resource, counted)
+            + work_of(job, job.needs[..at], resource, counted)
       }
 
-      total = totals[need.resource] + i128(job.duration) * need.amount
+      time = if counted is :all { job.hold_time(need) } else { job.duration }
+      total = totals[need.resource] + i128(time) * need.amount
       totals[need.resource] = min(total, beyond_any_supply)
     }
   }
@@ -133,9 +164,31 @@ fn workloads(model: Model) -> List<i128> {
   totals
 }
 
-spec fn workload(jobs: [Job], resource: Int) -> Int { jobs.sum(job => work_of(job, resource)) }
+spec fn workload(jobs: [Job], resource: Int, counted: Counted) -> Int {
+  jobs.sum(job => work_of(job, job.needs, resource, counted))
+}
 
-spec fn work_of(job: Job, resource: Int) -> Int { job.duration * demand(job.needs, resource) }
+spec fn work_of(job: Job, needs: [Need], resource: Int, counted: Counted) -> Int {
+  job.duration * demand(needs, resource)
+    + if counted is :all { (job.lead + job.trail) * kept(needs, resource) } else { 0 }
+}
+
+spec fn counted_use(job: Job, start: Time?, resource: Int, time: Int, counted: Counted) -> Int {
+  is_counted = counted is :all or (start is some(from) and job.is_attended(from, time))
+  if is_counted { job.use(start, resource, time) } else { 0 }
+}
+
+// In every valid schedule, what's counted of a resource's load stays within this capacity.
+spec fn can_carry(model: Model, capacity: Profile, resource: Int, counted: Counted) -> Bool {
+  every starts: List<Time> {
+    if model.is_valid(starts) {
+      every time in 0..model.horizon {
+        load_of_first(model, starts, resource, time, counted, model.jobs.size)
+          <= capacity.level(time)
+      }
+    }
+  }
+}
 
 // The starts would be valid if each job had every resource to itself.
 pub spec fn is_valid_alone(model: Model, starts: [Time]) -> Bool {
@@ -178,11 +231,14 @@ proof fn fits_alone(model: Model, starts: [Time], index: Size) {
   claim fits(model, model.capacities, job, starts[index])
 
   prove every need in job.needs {
-    every time in starts[index] + job.lead..starts[index] + job.lead + job.duration {
-      need.amount <= model.capacities[need.resource].level(time)
+    every time: Time {
+      if job.holds(need, starts[index], time) {
+        need.amount <= model.capacities[need.resource].level(time)
+      }
     }
   } by {
     load_has_use(model, starts, index, need.resource, time)
+    use_is_of_one_need(job, starts[index], need.resource, time)
   }
 }
 
@@ -197,47 +253,99 @@ proof fn load_has_use(model: Model, starts: [Time], index: Size, resource: Size,
   )
 }
 
-// Adding up a resource's use job by job gives its workload. Adding it up time by time gives the
-// same total, and at each time it's within the capacity.
-proof fn work_is_supplied(model: Model, starts: [Time], resource: Size, end: Time) {
-  require model.is_valid(starts), model.ends_by(starts, end), resource < model.capacities.size
-  claim workload(model.jobs, resource) <= model.capacities[resource].supply(end)
+proof fn attended_load_is_in_working_time(model: Model, resource: Size, closed: Profile) {
+  require resource < model.capacities.size
+  require every time in 0..model.horizon {
+    if has_unit(model.calendar.periods, time) {
+      closed.level(time) == model.capacities[resource].level(time)
+    }
+  }
 
-  first_jobs_add_up(model, starts, resource, end, model.jobs.size)
+  claim can_carry(model, closed, resource, :attended)
 
-  // This is where the schedule's validity comes in.
-  sum_le(
-    range_list(0, end),
-    time => load_of_first(model, starts, resource, time, model.jobs.size),
-    time => model.capacities[resource].level(time),
-  )
-}
-
-spec fn load_of_first(model: Model, starts: [Time], resource: Int, time: Int, count: Int) -> Int {
-  range_list(0, min(count, model.jobs.size))
-    .sum(index => model.jobs[index].use(starts.get(index), resource, time))
-}
-
-proof fn first_jobs_add_up(model: Model, starts: [Time], resource: Size, end: Time, count: Size) {
-  require model.ends_by(starts, end), count <= model.jobs.size
-  claim workload(model.jobs[..count], resource)
-    == range_list(0, end).sum(time => load_of_first(model, starts, resource, time, count))
-
-  if count > 0 {
-    spec last = count - 1
-    first_jobs_add_up(model, starts, resource, end, last)
-    use_adds_up(model.jobs[last], starts[last], resource, end)
-    prove every time in range_list(0, end) {
-      load_of_first(model, starts, resource, time, count)
-        == load_of_first(model, starts, resource, time, last)
-          + model.jobs[last].use(starts[last], resource, time)
+  prove every starts: List<Time>, time: Time {
+    if model.is_valid(starts) and time < model.horizon {
+      load_of_first(model, starts, resource, time, :attended, model.jobs.size) <= closed.level(time)
+    }
+  } by {
+    if model.is_valid(starts) {
+      prove load_of_first(model, starts, resource, time, :attended, model.jobs.size)
+        <= model.load(starts, resource, time)
+      if not has_unit(model.calendar.periods, time) {
+        prove every index, job in model.jobs { not job.is_attended(starts[index], time) }
+        prove load_of_first(model, starts, resource, time, :attended, model.jobs.size) == 0
+      }
     }
   }
 }
 
-proof fn use_adds_up(job: Job, start: Time, resource: Size, end: Time) {
-  claim range_list(0, end).sum(time => job.use(start, resource, time))
-    == min(max(end - start - job.lead, 0), job.duration) * demand(job.needs, resource)
+// Adding up a resource's use job by job gives its workload. Adding it up time by time gives the
+// same total, and at each time it's within the capacity.
+proof fn work_is_supplied(
+  model: Model,
+  starts: [Time],
+  resource: Size,
+  counted: Counted,
+  capacity: Profile,
+  end: Time,
+) {
+  require model.ends_by(starts, end)
+  require every time in 0..end {
+    load_of_first(model, starts, resource, time, counted, model.jobs.size) <= capacity.level(time)
+  }
 
-  if end > 0 { use_adds_up(job, start, resource, end - 1) }
+  claim workload(model.jobs, resource, counted) <= capacity.supply(end)
+
+  first_jobs_add_up(model, starts, resource, counted, end, model.jobs.size)
+  sum_le(
+    range_list(0, end),
+    time => load_of_first(model, starts, resource, time, counted, model.jobs.size),
+    time => capacity.level(time),
+  )
+}
+
+spec fn load_of_first(
+  model: Model,
+  starts: [Time],
+  resource: Int,
+  time: Int,
+  counted: Counted,
+  count: Int,
+) -> Int {
+  range_list(0, min(count, model.jobs.size))
+    .sum(index => counted_use(model.jobs[index], starts.get(index), resource, time, counted))
+}
+
+proof fn first_jobs_add_up(
+  model: Model,
+  starts: [Time],
+  resource: Size,
+  counted: Counted,
+  end: Time,
+  count: Size,
+) {
+  require model.ends_by(starts, end), count <= model.jobs.size
+  claim workload(model.jobs[..count], resource, counted)
+    == range_list(0, end).sum(time => load_of_first(model, starts, resource, time, counted, count))
+
+  if count > 0 {
+    spec last = count - 1
+    first_jobs_add_up(model, starts, resource, counted, end, last)
+    use_adds_up(model.jobs[last], starts[last], resource, counted, end)
+    prove every time in range_list(0, end) {
+      load_of_first(model, starts, resource, time, counted, count)
+        == load_of_first(model, starts, resource, time, counted, last)
+          + counted_use(model.jobs[last], starts[last], resource, time, counted)
+    }
+  }
+}
+
+proof fn use_adds_up(job: Job, start: Time, resource: Size, counted: Counted, end: Time) {
+  spec attended = min(max(end - start - job.lead, 0), job.duration)
+  spec unattended = min(max(end - start, 0), job.length()) - attended
+  claim range_list(0, end).sum(time => counted_use(job, start, resource, time, counted))
+    == attended * demand(job.needs, resource)
+      + if counted is :all { unattended * kept(job.needs, resource) } else { 0 }
+
+  if end > 0 { use_adds_up(job, start, resource, counted, end - 1) }
 }

@@ -3,10 +3,10 @@
 
 part proofs/model
 
-import ./calendar { Calendar, Time }
+import ./calendar { Calendar, Period, Time }
 import ./profile { Amount, Profile }
 
-pub data Need { resource: Size, amount: Amount }
+pub data Need { resource: Size, amount: Amount, is_kept: Bool = false }
 
 // One end of a precedence, and the least time between the first job's end and the second's start.
 pub data Link { job: Size, wait: Time = 0 }
@@ -33,6 +33,22 @@ pub data Job {
 pub spec fn Job.length(self) -> Int { @lead + @duration + @trail }
 
 pub fn Job.end(self, start: Time) -> Time { start + @lead + @duration + @trail }
+
+// Returns how long after its start a job begins to hold what it needs.
+pub fn Job.hold_offset(self, need: Need) -> Time {
+  if need.is_kept { 0 } else { @lead }
+}
+
+// Returns how long a job holds what it needs.
+pub fn Job.hold_time(self, need: Need) -> Time {
+  if need.is_kept { @end(0) } else { @duration }
+}
+
+// Returns the period in which a job holds what it needs.
+pub fn Job.hold(self, need: Need, start: Time) -> Period {
+  from = start + @hold_offset(need)
+  Period { from, to: from + @hold_time(need) }
+}
 
 // Returns the start that makes a job end at a time, unless it's too long for that.
 pub fn Job.start_for(self, end: Time) -> Time? {
@@ -251,11 +267,25 @@ pub spec fn Model.load(self, starts: [Time], resource: Int, time: Int) -> Int {
 pub spec fn Job.use(self, start: Time?, resource: Int, time: Int) -> Int {
   claim result >= 0
 
-  if start is some(from) and from + @lead <= time < from + @lead + @duration {
-    demand(@needs, resource)
-  } else {
-    0
-  }
+  from = start else return 0
+  if @is_attended(from, time) { return demand(@needs, resource) }
+  if from <= time < from + @length() { kept(@needs, resource) } else { 0 }
+}
+
+// Whether a time is in a job's duration.
+pub spec fn Job.is_attended(self, start: Int, time: Int) -> Bool {
+  start + @lead <= time < start + @lead + @duration
+}
+
+// Whether a job is holding what it needs at a time.
+pub spec fn Job.holds(self, need: Need, start: Int, time: Int) -> Bool {
+  if need.is_kept { start <= time < start + @length() } else { @is_attended(start, time) }
+}
+
+pub spec fn kept(needs: [Need], resource: Int) -> Int {
+  claim 0 <= result <= demand(needs, resource)
+
+  needs.sum(need => if need.resource == resource and need.is_kept { need.amount } else { 0 })
 }
 
 pub spec fn demand(needs: [Need], resource: Int) -> Int {

@@ -1,6 +1,6 @@
 // How much there is of one resource, over time.
 
-import ./calendar { Period, Time }
+import ./calendar { Calendar, Period, Time, has_unit }
 
 pub type Amount = Int where it >= 0
 
@@ -82,6 +82,31 @@ pub fn Profile.set(edit self, period: Period, level: Amount) {
 
   @join(end)
   @join(first)
+}
+
+// Sets the level to 0 outside a calendar's periods.
+pub fn Profile.close_in_breaks(edit self, calendar: Calendar) {
+  claim every time in 0..Int.max_value() {
+    @level(time) == if has_unit(calendar.periods, time) { (old self).level(time) } else { 0 }
+  }
+
+  var break_start = 0
+  for at, period in calendar.periods {
+    invariant break_start == if at == 0 { 0 } else { calendar.periods[at - 1].to }
+    invariant every time: Time {
+      @level(time)
+        == if time >= break_start or has_unit(calendar.periods, time) {
+          (old self).level(time)
+        } else {
+          0
+        }
+    }
+
+    @set(Period { from: break_start, to: period.from }, 0)
+    break_start = period.to
+  }
+
+  @set(Period { from: break_start, to: Int.max_value() }, 0)
 }
 
 // Takes an amount away for a period.

@@ -2,8 +2,8 @@
 
 part proofs/serial
 
-import ./calendar { Period, Time }
-import ./model { Job, Model, Need, demand, demand_is_of_one_need }
+import ./calendar { Time }
+import ./model { Job, Model, Need, use_is_of_one_need }
 import ./order { is_by_start, is_order }
 import ./profile { Profile }
 
@@ -240,12 +240,13 @@ fn earliest_fit(model: Model, free: [Profile], job: Job, ready: Time) -> Time? {
       invariant start >= tried
 
       invariant if start == tried {
-        model.is_in_working_time(job, start)
-          and has_room(free, job.needs[..at], start + job.lead, job.duration)
+        model.is_in_working_time(job, start) and has_room(free, job, job.needs[..at], start)
       }
 
-      start = (try free[need.resource].earliest_start(start + job.lead, job.duration, need.amount))
-        - job.lead
+      if start > last { return none }
+      offset = job.hold_offset(need)
+      spare = free[need.resource]
+      start = (try spare.earliest_start(start + offset, job.hold_time(need), need.amount)) - offset
     }
 
     if start == tried { return start }
@@ -256,7 +257,8 @@ fn earliest_fit(model: Model, free: [Profile], job: Job, ready: Time) -> Time? {
 
 // Takes what a job needs out of what's free.
 fn reserve(edit free: List<Profile>, job: Job, start: Time) {
-  proved require has_room(free, job.needs, start + job.lead, job.duration)
+  proved require has_room(free, job, job.needs, start)
+  proved require start + job.length() <= Int.max_value()
   proved require every j, need in job.needs {
     every i in 0..j { job.needs[i].resource != need.resource }
   }
@@ -268,27 +270,36 @@ fn reserve(edit free: List<Profile>, job: Job, start: Time) {
     }
   }
 
-  period = Period { from: start + job.lead, to: start + job.lead + job.duration }
   for at, need in job.needs {
     invariant every resource, profile in free {
       every time: Time {
         profile.level(time)
           == (old free)[resource].level(time)
-            - if period.from <= time < period.to { demand(job.needs[..at], resource) } else { 0 }
+            - if is_among(job.needs[..at], resource) { job.use(start, resource, time) } else { 0 }
       }
     }
 
-    free[need.resource].reserve(period, need.amount)
+    free[need.resource].reserve(job.hold(need, start), need.amount)
   }
 }
 
-pub spec fn fits(model: Model, free: [Profile], job: Job, start: Int) -> Bool {
-  model.is_in_working_time(job, start) and has_room(free, job.needs, start + job.lead, job.duration)
+spec fn is_among(needs: [Need], resource: Int) -> Bool {
+  any need in needs { need.resource == resource }
 }
 
-pub spec fn has_room(free: [Profile], needs: [Need], start: Int, duration: Int) -> Bool {
+pub spec fn fits(model: Model, free: [Profile], job: Job, start: Int) -> Bool {
+  model.is_in_working_time(job, start) and has_room(free, job, job.needs, start)
+}
+
+// Each of these needs is free for as long as the job would hold it.
+pub spec fn has_room(free: [Profile], job: Job, needs: [Need], start: Int) -> Bool {
   every need in needs {
-    need.resource < free.size and free[need.resource].has_room(start, duration, need.amount)
+    need.resource < free.size
+      and if need.is_kept {
+        free[need.resource].has_room(start, job.length(), need.amount)
+      } else {
+        free[need.resource].has_room(start + job.lead, job.duration, need.amount)
+      }
   }
 }
 

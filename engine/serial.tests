@@ -1,4 +1,4 @@
-import ./calendar { Calendar }
+import ./calendar { Calendar, Period }
 import ./samples { job, with_crew_of_two }
 
 test "jobs run side by side while there's enough for them" {

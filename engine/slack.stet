@@ -1,8 +1,9 @@
 // How far each job can slip while the others stay where they are.
 
 import ./calendar { Period, Time }
-import ./model { Model, demand_is_of_one_need }
-import ./serial { Plan, has_room }
+import ./model { Job, Model, Need, use_is_of_one_need }
+import ./profile { Profile }
+import ./serial { Plan }
 
 // Returns the slack of each job.
 internal fn of_each(model: Model, plan: Plan) -> List<Time> {
@@ -63,20 +64,19 @@ fn slack_of(model: Model, plan: Plan, index: Size, due: Time) -> Time {
 
   job = model.jobs[index]
   start = plan.starts[index]
-  end = start + job.duration
   working_until = min(model.calendar.next_break(start), job.calendar.next_break(start))
-  var slack = min(due - job.end(start), working_until - end)
+  var slack = min(due - job.end(start), working_until - start - job.duration)
+  spec most = slack
+  for at, need in job.needs {
+    invariant 0 <= slack <= most
+    invariant has_room_after(plan.free, job, job.needs[..at], start, slack)
 
-  // The job already holds its resources until its duration is over, so a delay only needs more of
-  // them after that. A job with no duration never holds any.
-  if job.duration > 0 {
-    for at, need in job.needs {
-      invariant 0 <= slack <= min(due - start - job.length(), working_until - end)
-      invariant has_room(plan.free, job.needs[..at], end, slack)
-
-      spare = plan.free[need.resource]
-      slack = spare.next_shortage(Period { from: end, to: end + slack }, need.amount) - end
-    }
+    // The job already holds this for a period, so a delay only needs more of it after that. If the
+    // period is empty, it never holds any.
+    held = job.hold(need, start)
+    if held.from == held.to { continue }
+    after = Period { from: held.to, to: held.to + slack }
+    slack = plan.free[need.resource].next_shortage(after, need.amount) - held.to
   }
 
   prove every later: Time {
@@ -91,6 +91,15 @@ fn slack_of(model: Model, plan: Plan, index: Size, due: Time) -> Time {
   slack
 }
 
+// Of these needs, each that the job holds at all is free for a while after it lets go.
+spec fn has_room_after(free: [Profile], job: Job, needs: [Need], start: Int, delay: Int) -> Bool {
+  every need in needs {
+    held_for = if need.is_kept { job.length() } else { job.duration }
+    need.resource < free.size
+      and (held_for == 0 or free[need.resource].has_room(start + held_for, delay, need.amount))
+  }
+}
+
 proof fn delay_is_harmless(model: Model, plan: Plan, index: Size, due: Time, later: Time) {
   require plan.is_sound(model), model.runs_forward(), is_due_time(model, plan, index, due)
 
@@ -98,7 +107,7 @@ proof fn delay_is_harmless(model: Model, plan: Plan, index: Size, due: Time, lat
   spec start = plan.starts[index]
 
   require start <= later <= due - job.length(), model.is_in_working_time(job, later)
-  require job.duration == 0 or has_room(plan.free, job.needs, start + job.duration, later - start)
+  require has_room_after(plan.free, job, job.needs, start, later - start)
 
   spec delayed = plan.starts.with_item_at(index, later)
   claim model.is_valid(delayed) and model.finishes_at(delayed, plan.finish)
@@ -112,6 +121,7 @@ proof fn delay_is_harmless(model: Model, plan: Plan, index: Size, due: Time, lat
       each => model.jobs[each].use(delayed.get(each), resource, time),
       each => model.jobs[each].use(plan.starts.get(each), resource, time),
     )
-    demand_is_of_one_need(job.needs, resource)
+    use_is_of_one_need(job, start, resource, time)
+    use_is_of_one_need(job, later, resource, time)
   }
 }

@@ -7,7 +7,8 @@ pub proof fn same_schedules<Id: Key>(model: Model, project: Project<Id>, starts:
   require is_model_of(model, project)
   claim model.is_valid(starts) == meaning.is_valid(project, starts)
 
-  // The model has no capacity in the project's breaks, which only matters to a task that's in one.
+  // The model may have no capacity in the project's breaks, but only of a resource that nothing
+  // keeps there.
   if meaning.keeps_to_working_time(project, starts) { same_capacities(model, project, starts) }
 }
 
@@ -22,7 +23,9 @@ proof fn same_capacities<Id: Key>(model: Model, project: Project<Id>, starts: [T
     }
   } by {
     same_load(model, project, starts, index, time)
-    if time >= project.horizon or not has_unit(model.calendar.periods, time) {
+    spec is_closed =
+      not is_held_unattended(model.jobs, index) and not has_unit(model.calendar.periods, time)
+    if time >= project.horizon or is_closed {
       prove every at, job in model.jobs { job.use(starts.get(at), index, time) == 0 }
     }
   }
@@ -42,6 +45,7 @@ proof fn same_load<Id: Key>(
 
   prove every index, job in model.jobs {
     demand(job.needs, resource) == meaning.demand_for(project.tasks[index].demands, name)
+      and kept(job.needs, resource) == meaning.kept_for(project.tasks[index].demands, name)
   } by {
     same_demand(job.needs, project.tasks[index].demands, resource, name)
   }
@@ -51,10 +55,12 @@ proof fn same_demand(needs: [Need], demands: [Demand], resource: Size, name: Tex
   require needs.size == demands.size
   require every at, need in needs {
     need.amount == demands[at].amount
+      and need.is_kept == demands[at].is_kept
       and (need.resource == resource) == (demands[at].resource == name)
   }
 
   claim demand(needs, resource) == meaning.demand_for(demands, name)
+  claim kept(needs, resource) == meaning.kept_for(demands, name)
 }
 
 pub proof fn same_cycle<Id: Key>(model: Model, project: Project<Id>, jobs: [Size]) {

@@ -3,7 +3,7 @@
 import random { Rng }
 import scheduler { Demand, Exception, Period, Project, Resource, Task, Time, Wait, always }
 
-// A project of the first kind has no waits and no unattended time.
+// A project of the first kind has no waits and no unattended time, and keeps nothing.
 pub type Kind = only_work | with_waiting
 
 // The project has no cycle and no mistake, but may have no schedule. A task's id is its position.
@@ -40,6 +40,7 @@ pub fn project(seed: u64, max_tasks: Size, kind: Kind) -> Project<Int> {
 
 fn add_waiting(edit rng: Rng, edit task: Task<Int>, ranks: [Int]) {
   if rng.below(2) == 0 { task.unattended = rng.below(5) }
+  for edit demand in task.demands { demand.is_kept = rng.below(3) == 0 }
 
   // A task may wait for one that's in its `after` or one that isn't, and for either more than once.
   for other, rank in ranks {

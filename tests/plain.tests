@@ -60,12 +60,10 @@ pub fn can_add(project: Project<Int>, starts: [Time?], id: Int, start: Time) -> 
   }
 
   for resource in project.resources {
-    for time in start..start + task.duration {
-      var left = capacity(resource, time) - demand_for(task, resource)
+    for time in start..end {
+      var left = capacity(resource, time) - held(task, start, resource.name, time)
       for other in project.tasks {
-        if starts[other.id] is some(from) and from <= time < from + other.duration {
-          left -= demand_for(other, resource)
-        }
+        if starts[other.id] is some(from) { left -= held(other, from, resource.name, time) }
       }
 
       if left < 0 { return false }
@@ -75,8 +73,13 @@ pub fn can_add(project: Project<Int>, starts: [Time?], id: Int, start: Time) -> 
   true
 }
 
-fn demand_for(task: Task<Int>, resource: Resource) -> Int {
-  task.demands.sum(demand => if demand.resource == resource.name { demand.amount } else { 0 })
+// Returns how much of a resource a task holds at a time.
+fn held(task: Task<Int>, start: Time, name: Str, time: Time) -> Int {
+  if not (start <= time < start + length(task)) { return 0 }
+  task.demands.sum(demand => {
+    is_held = demand.is_kept or time < start + task.duration
+    if is_held and demand.resource == name { demand.amount } else { 0 }
+  })
 }
 
 fn is_working(periods: [Period], start: Time, duration: Time) -> Bool {
@@ -89,13 +92,7 @@ fn is_working(periods: [Period], start: Time, duration: Time) -> Bool {
 
 fn load(project: Project<Int>, starts: [Time], name: Str, time: Time) -> Int {
   var total = 0
-  for id, start in starts {
-    if not (start <= time < start + project.tasks[id].duration) { continue }
-    for demand in project.tasks[id].demands {
-      if demand.resource == name { total += demand.amount }
-    }
-  }
-
+  for id, start in starts { total += held(project.tasks[id], start, name, time) }
   total
 }
 
@@ -135,40 +132,46 @@ pub fn earliest_end(project: Project<Int>, id: Int) -> Time? {
   none
 }
 
-// Whether a resource has had enough capacity, by some time, for all that the tasks ask of it.
+// Whether a resource has had enough capacity, by some time, for both of its workloads: in working
+// time for what's held during durations, and around the clock for all that's held.
 pub fn covers_workload(project: Project<Int>, resource: Resource, end: Time) -> Bool {
-  var left = 0
+  var attended = 0, all = 0
   for task in project.tasks {
     for demand in task.demands {
-      if demand.resource == resource.name { left += task.duration * demand.amount }
+      if demand.resource != resource.name { continue }
+      attended += task.duration * demand.amount
+      all += (if demand.is_kept { length(task) } else { task.duration }) * demand.amount
     }
   }
 
   for time in 0..end {
-    if is_working(project.working_time, time, 1) { left -= capacity(resource, time) }
+    all -= capacity(resource, time)
+    if is_working(project.working_time, time, 1) { attended -= capacity(resource, time) }
   }
 
-  left <= 0
+  attended <= 0 and all <= 0
 }
 
 // Returns the earliest finish of any valid schedule, or none if there's no such schedule.
 pub fn best_finish(project: Project<Int>) -> Time? {
-  var best: Time? = none, starts = List<Time>()
-  search(project, edit starts, edit best)
+  var best: Time? = none, starts = List<Time?>.filled(project.tasks.size, none)
+  search(project, 0, edit starts, edit best)
   best
 }
 
-fn search(project: Project<Int>, edit starts: List<Time>, edit best: Time?) {
-  if best is some(time) and finish(project, starts) >= time { return }
-  if not is_valid(project, starts) { return }
-  if starts.size == project.tasks.size {
-    best = finish(project, starts)
+// Tries every start for this task and the later ones, beside those that the earlier ones have.
+fn search(project: Project<Int>, id: Int, edit starts: List<Time?>, edit best: Time?) {
+  reached = finish(project, starts.filter_map(start => start))
+  if best is some(time) and reached >= time { return }
+  if id == project.tasks.size {
+    best = reached
     return
   }
 
   for start in 0..=project.horizon {
-    starts.push(start)
-    search(project, edit starts, edit best)
-    _ = starts.pop()
+    if not can_add(project, starts, id, start) { continue }
+    starts[id] = start
+    search(project, id + 1, edit starts, edit best)
+    starts[id] = none
   }
 }

@@ -155,6 +155,11 @@ test "the lower bound allows for every chain and every workload" (seed: u64) {
   for resource in project.resources {
     expect plain.covers_workload(project, resource, plan.lower_bound)
   }
+
+  // And it's no later than one of them asks for.
+  expect plan.lower_bound == 0
+    or project.tasks.any(task => plain.earliest_end(project, task.id) == plan.lower_bound)
+    or project.resources.any(each => not plain.covers_workload(project, each, plan.lower_bound - 1))
 }
 
 test "an obstacle names a task or a resource that's at fault" (seed: u64, cut: Few) {

@@ -1,6 +1,9 @@
-// Waits and unattended time, in a laboratory with one tech and one oven.
+// Waits, unattended time and kept demands, in a laboratory with one tech and one oven.
 
-import scheduler { Demand, Period, Project, Resource, Schedule, Task, Time, Wait, always, schedule }
+import scheduler {
+  Demand, Effort, Exception, Period, Project, Resource, Schedule, Task, Time, Wait, always,
+  schedule,
+}
 
 const most = Int.max_value()
 
@@ -90,7 +93,7 @@ test "only the duration has to be in the task's own working time, but all of it 
 }
 
 test "by default, a task with unattended time or a wait ahead of it goes first" {
-  effort = scheduler.Effort { rounds: 0 }
+  effort = Effort { rounds: 0 }
   expect slots_of(schedule(unbroken([work("x", 3), dry("y", 1, 3)]), effort)) == [(1, 4), (0, 4)]
 
   tasks: List<Task<Text>> = [work("x", 3), work("y", 1), work("z", 1, [wait(3, "y")])]
@@ -105,4 +108,112 @@ test "unattended time that's too long for the horizon leaves no room, however lo
 test "unattended time may use all the time that there is" {
   plan = schedule(unbroken([work("b", 1), dry("a", 1, most - 1)], most))
   expect slots_of(plan) == [(1, 2), (0, most)] and slacks_of(plan) == [most - 2, 0]
+}
+
+fn bake(id: Str, duration: Time, unattended: Time) -> Task<Text> {
+  var task = dry(id, duration, unattended)
+  task.demands.push(Demand { resource: "oven", is_kept: true })
+  task
+}
+
+test "the oven is kept overnight, and the tech isn't" {
+  read = Task { ..work("read", 2), after: ["a"] }
+  plan = schedule(lab([bake("a", 1, 16), bake("b", 1, 16), read]))
+  expect slots_of(plan) == [(8, 25), (32, 49), (33, 35)] and slacks_of(plan) == [7, 0, 5]
+  expect plan.finish == 49 and plan.lower_bound == 34
+}
+
+test "bakes need the horizon's time on the clock, and not its working time" {
+  tasks: List<Task<Text>> = [bake("a", 1, 16), bake("b", 1, 16)]
+  expect slots_of(schedule(lab(tasks, 49))) == [(8, 25), (32, 49)]
+  expect schedule(lab(tasks, 33)) fails :impossible(:overloaded("oven"))
+  expect schedule(lab(tasks, 24)) fails :impossible(:no_room("a"))
+}
+
+fn with_oven_serviced(from: Time, to: Time) -> Project<Text> {
+  var project = lab([bake("a", 1, 16), Task { id: "dry", duration: 1, unattended: 30 }])
+  project.resources[1].exceptions.push(Exception { period: Period { from, to }, capacity: 0 })
+  project
+}
+
+test "a bake's slack ends where it would run into the oven's service" {
+  plan = schedule(with_oven_serviced(27, 29))
+  expect slots_of(plan) == [(8, 25), (8, 39)] and slacks_of(plan) == [2, 0]
+}
+
+test "an oven that's serviced at night can't run then" {
+  plan = schedule(with_oven_serviced(20, 22))
+  expect slots_of(plan) == [(32, 49), (8, 39)] and slacks_of(plan) == [0, 7]
+}
+
+test "a demand that isn't kept is only held for the duration" {
+  var y = bake("y", 1, 10)
+  y.demands[1].is_kept = false
+  plan = schedule(unbroken([work("x", 3), y, bake("z", 1, 4)]), Effort { rounds: 0 })
+  expect slots_of(plan) == [(2, 5), (0, 11), (1, 6)] and slacks_of(plan) == [6, 0, 0]
+  expect plan.finish == 11 and plan.lower_bound == 11
+}
+
+test "a bake with no duration may start on the end of a period, and the longest wait holds" {
+  a = Task { ..bake("a", 0, 10), working_time: [Period { from: 16, to: 20 }] }
+  (first, second) = each((9, 7), (7, 9))
+  b = Task { ..work("b", 1, [wait(first, "a"), wait(second, "a")]), after: ["a"] }
+  plan = schedule(lab([a, b]))
+  expect slots_of(plan) == [(16, 26), (35, 36)] and slacks_of(plan) == [0, 0]
+}
+
+test "a bake with no duration holds only the oven, and its slack ends with its working period" {
+  plan = schedule(lab([dry("long", 8, 50), bake("a", 0, 10), bake("b", 0, 10)]))
+  expect slots_of(plan) == [(8, 66), (8, 18), (32, 42)] and slacks_of(plan) == [0, 8, 8]
+}
+
+test "the passes shorten a project with bakes and waits, also when the horizon has to be lifted" {
+  c = Task { ..bake("c", 1, 1), waits: [wait(2, "a")] }
+  tasks: List<Task<Text>> = [work("a", 3), bake("b", 2, 5), c]
+  expect slots_of(schedule(unbroken(tasks), Effort { rounds: 0 })) == [(0, 3), (3, 10), (10, 12)]
+
+  plan = schedule(unbroken(tasks, each(120, 9)))
+  expect slots_of(plan) == [(2, 5), (0, 7), (7, 9)]
+  expect plan.finish == 9 and plan.lower_bound == 9
+}
+
+test "a resource can't be demanded twice, even if only one demand is kept" {
+  var a = bake("a", 1, 1)
+  a.demands.push(Demand { resource: "oven" })
+  expect schedule(lab([a])) fails :invalid(:repeated_demand("a", "oven"))
+}
+
+test "an oven that's kept overnight still has only working time for durations" {
+  loads = ["a", "b", "c"].map(id => {
+    Task<Text> {
+      id,
+      duration: 5,
+      unattended: 1,
+      demands: [Demand { resource: "oven", is_kept: true }],
+    }
+  })
+
+  expect schedule(lab(loads)).lower_bound == 39
+  expect schedule(lab(loads, 38)) fails :impossible(:overloaded("oven"))
+}
+
+test "the largest amounts can be kept for the largest times" {
+  huge = ["a", "b", "c", "d"].map(id => {
+    demands: List<Demand> = [Demand { resource: "dam", amount: most, is_kept: true }]
+    Task<Text> { id, duration: 1, unattended: most - 1, demands }
+  })
+
+  project = Project {
+    horizon: most,
+    tasks: huge,
+    resources: [Resource { name: "dam", capacity: most }],
+  }
+
+  expect schedule(project) fails :impossible(:overloaded("dam"))
+  expect schedule(Project { ..project, tasks: [huge[0]] }).lower_bound == most
+
+  too_long = Task { ..huge[1], duration: most, unattended: most }
+  expect schedule(Project { ..project, tasks: [huge[0], too_long] }) fails :impossible(
+    :no_room("b")
+  )
 }

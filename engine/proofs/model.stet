@@ -2,14 +2,37 @@
 
 part of model
 
-pub proof fn demand_is_of_one_need(needs: [Need], resource: Int) {
+// A job uses a resource just while it holds its one need for it.
+pub proof fn use_is_of_one_need(job: Job, start: Time, resource: Int, time: Int) {
+  require every j, need in job.needs {
+    every i in 0..j { job.needs[i].resource != need.resource }
+  }
+
+  spec used = job.use(start, resource, time)
+  claim used == 0 or any need in job.needs { need.resource == resource }
+  claim every need in job.needs {
+    if need.resource == resource {
+      used == if job.holds(need, start, time) { need.amount } else { 0 }
+    }
+  }
+
+  demand_is_of_one_need(job.needs, resource)
+}
+
+proof fn demand_is_of_one_need(needs: [Need], resource: Int) {
   require every j, need in needs {
     every i in 0..j { needs[i].resource != need.resource }
   }
 
-  claim demand(needs, resource) == 0 or any need in needs {
-    need.resource == resource and need.amount == demand(needs, resource)
+  claim demand(needs, resource) == 0 or any need in needs { need.resource == resource }
+  claim every need in needs {
+    if need.resource == resource {
+      demand(needs, resource) == need.amount
+        and kept(needs, resource) == if need.is_kept { need.amount } else { 0 }
+    }
   }
+
+  if needs.size > 0 { demand_is_of_one_need(needs[..needs.size - 1], resource) }
 }
 
 pub proof fn mirrors_both_ways(mirror: Model, model: Model, end: Time) {

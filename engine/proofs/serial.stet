@@ -40,15 +40,14 @@ proof fn fits_what_is_left(
   require start + model.jobs[index].length() <= model.horizon
 
   spec job = model.jobs[index]
-  claim has_room(free, job.needs, start + job.lead, job.duration)
-    == every resource, capacity in model.capacities {
-      every time: Time {
-        placed_load(model, placed, resource, time) + job.use(start, resource, time)
-          <= capacity.level(time)
-      }
+  claim has_room(free, job, job.needs, start) == every resource, capacity in model.capacities {
+    every time: Time {
+      placed_load(model, placed, resource, time) + job.use(start, resource, time)
+        <= capacity.level(time)
     }
+  }
 
-  prove if has_room(free, job.needs, start + job.lead, job.duration) {
+  prove if has_room(free, job, job.needs, start) {
     every resource, profile in free {
       every time: Time { job.use(start, resource, time) <= profile.level(time) }
     }
@@ -56,7 +55,7 @@ proof fn fits_what_is_left(
     prove every resource, profile in free {
       every time: Time { job.use(start, resource, time) <= profile.level(time) }
     } by {
-      demand_is_of_one_need(job.needs, resource)
+      use_is_of_one_need(job, start, resource, time)
     }
   }
 }
