@@ -27,5 +27,6 @@ In all of these, a task ends when its unattended time does.
 - Unattended time or a wait that's too long for the horizon, however long, gives `:no_room`.
 - The lower bound allows for two workloads of each resource: what's held during durations, against its capacity in working time, and all that's held, against its capacity around the clock. If either doesn't fit within the horizon, the resource is overloaded.
 - Improvement stops at the first round that gains nothing, and keeps the schedule from before that round.
+- With unattended time, a backward pass can crowd a task out. That pass is then made again, moving one task at a time around all the others, so improvement goes on.
 - A project with no tasks finishes at 0.
 - Only one failure is reported. Mistakes come first, then a cycle, a task with no room and an overloaded resource.

@@ -36,73 +36,58 @@ fn both_passes(model: Model, plan: Plan) -> Plan {
   claim never panics
   claim terminates
   claim result.is_sound(model)
-  claim result.starts == plan.starts or serial.is_generated(model, result.starts)
+  claim serial.is_generated(model, result.starts)
   claim result.finish <= plan.finish
 
   end = plan.finish
   mirror = model.mirrored(end)
   proof order.mirror_is_acyclic(mirror, model)
   proof flipping_keeps_valid(mirror, model, end, plan.starts)
-  prove mirror.flipped(plan.starts, end) == model.flipped(plan.starts, end)
-
-  // In the mirror, a job's duration may move into the old place of a job that comes after it.
-  backward = serial.generate(mirror, last_first(mirror, plan)) catch _ { return plan }
+  backward = backward_pass(mirror, flip(model, plan.starts, end))
 
   // The same argument, from the mirror back to the model.
   proof mirrors_both_ways(mirror, model, end)
 
   // The backward schedule is valid in the mirror, so its flip is valid in the model.
-  proof flipping_keeps_valid(model, mirror, end, backward.starts)
-  prove mirror.flipped(backward.starts, end) == model.flipped(backward.starts, end)
-  prove can_repack(model, backward.starts, end)
-  repack(model, backward)
-}
-
-// Places the jobs again, given a plan in which time ran the other way.
-fn repack(model: Model, opposite: Plan) -> Plan {
-  proved require order.is_acyclic(model) and model.runs_forward()
-  proved require any end: Time { can_repack(model, opposite.starts, end) }
-  claim never panics
-  claim terminates
-  claim result.is_sound(model)
-  claim serial.is_generated(model, result.starts)
-  claim every end: Time {
-    if can_repack(model, opposite.starts, end) { result.finish <= end }
-  }
-
-  sequence = last_first(model, opposite)
+  proof flipping_keeps_valid(model, mirror, end, backward)
+  late = flip(mirror, backward, end)
+  prove model.ends_by(late, end)
 
   // The jobs ahead of one in this order have only moved away from its old place, so that's free.
-  serial.generate(model, sequence) catch _ { panic("a job always fits where it was before") }
+  serial.generate(model, by_start(model, late)) catch _ {
+    panic("a job always fits where it was before")
+  }
 }
 
-// Orders the jobs so that the one that ended last, when time ran the other way, goes first.
-fn last_first(model: Model, opposite: Plan) -> List<Size> {
-  proved require order.is_acyclic(model)
-  proved require any end: Time { can_repack(model, opposite.starts, end) }
-  claim order.is_order(model, result)
-  claim every end: Time {
-    if can_repack(model, opposite.starts, end) {
-      order.is_by_start(result, model.flipped(opposite.starts, end))
-    }
-  }
+// Places the jobs of a mirrored schedule again, so that the one that ended last goes first.
+fn backward_pass(mirror: Model, was: [Time]) -> List<Time> {
+  proved require order.is_acyclic(mirror) and mirror.is_valid(was)
+  claim never panics
+  claim terminates
+  claim mirror.is_valid(result)
 
-  keys = List.filled_by(model.jobs.size, index => -model.jobs[index].end(opposite.starts[index]))
-  sequence = order.by_key(model, keys)
-  prove every end: Time {
-    if can_repack(model, opposite.starts, end) {
-      order.is_by_start(sequence, model.flipped(opposite.starts, end))
-    }
-  } by {
-    order.keys_sort_by_start(model, sequence, keys, model.flipped(opposite.starts, end), end)
-  }
+  // Here a job's unattended time comes first, so its duration may move into the old place of a job
+  // that's still to come. If that leaves one no start, the jobs move around each other instead.
+  sequence = by_start(mirror, was)
+  plan = serial.generate(mirror, sequence) catch _ { return serial.shift(mirror, sequence, was) }
+  plan.starts
+}
 
+fn by_start(model: Model, starts: [Time]) -> List<Size> {
+  proved require order.is_acyclic(model) and model.keeps_precedences(starts)
+  claim order.is_order(model, result) and order.is_by_start(result, starts)
+
+  sequence = order.by_key(model, starts)
+  proof order.keys_sort_by_start(model, sequence, starts)
   sequence
 }
 
-// With time running backward from `end`, these starts are a valid schedule.
-spec fn can_repack(model: Model, opposite: [Time], end: Time) -> Bool {
-  model.ends_by(opposite, end) and model.is_valid(model.flipped(opposite, end))
+// Returns the same schedule, as it looks when time runs the other way from `end`.
+fn flip(model: Model, starts: [Time], end: Time) -> List<Time> {
+  proved require model.ends_by(starts, end)
+  claim result == model.flipped(starts, end)
+
+  List.filled_by(model.jobs.size, index => Time(end - model.jobs[index].end(starts[index])))
 }
 
 // Each round that's allowed is made, for as long as they gain.

@@ -16,5 +16,6 @@ test "a backward pass ends each job as late as it can" {
   expect plan.starts == [0, 0, 1]
 
   // These say how long before the finish each job ends.
-  expect repack(model.mirrored(plan.finish), plan).starts == [0, 2, 0]
+  was = flip(model, plan.starts, plan.finish)
+  expect backward_pass(model.mirrored(plan.finish), was) == [0, 2, 0]
 }

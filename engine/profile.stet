@@ -117,6 +117,30 @@ internal fn Profile.reserve(edit self, period: Period, amount: Amount) {
       == (old self).level(time) - if period.from <= time < period.to { amount } else { 0 }
   }
 
+  @add(period, -amount)
+}
+
+// Gives an amount back for a period.
+internal fn Profile.release(edit self, period: Period, amount: Amount) {
+  proved require every time in period.from..period.to { @level(time) + amount <= Int.max_value() }
+  claim every time: Time {
+    @level(time)
+      == (old self).level(time) + if period.from <= time < period.to { amount } else { 0 }
+  }
+
+  @add(period, amount)
+}
+
+fn Profile.add(edit self, period: Period, change: Int) {
+  proved require every time in period.from..period.to {
+    0 <= @level(time) + change <= Int.max_value()
+  }
+
+  claim every time: Time {
+    @level(time)
+      == (old self).level(time) + if period.from <= time < period.to { change } else { 0 }
+  }
+
   first = @split(period.from)
   end = @split(period.to)
   spec before = @steps
@@ -124,15 +148,15 @@ internal fn Profile.reserve(edit self, period: Period, amount: Amount) {
     invariant @steps.size == before.size
     invariant every i, step in @steps {
       step.from == before[i].from
-        and step.level == before[i].level - if first <= i < at { amount } else { 0 }
+        and step.level == before[i].level + if first <= i < at { change } else { 0 }
     }
 
-    @steps[at].level -= amount
+    @steps[at].level += change
   }
 
   prove every time: Time {
     level_in(@steps, time)
-      == level_in(before, time) - if period.from <= time < period.to { amount } else { 0 }
+      == level_in(before, time) + if period.from <= time < period.to { change } else { 0 }
   } by {
     prove covers(@steps, step_at(before, time), time)
   }

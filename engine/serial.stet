@@ -1,4 +1,5 @@
-// Serial schedule generation, which places one job at a time and never moves it again.
+// Serial schedule generation, which places one job at a time and never moves it again, and a
+// pass that moves the jobs of a schedule one at a time.
 
 part proofs/serial
 
@@ -169,6 +170,66 @@ internal fn generate(model: Model, order: [Size]) -> Plan fails Stuck {
   Plan { starts, finish: model.finish(starts), free }
 }
 
+// Moves each job of a valid schedule in turn to its first start, with all the others where they
+// are. That leaves a job less room than `generate` does, but its old place is always free.
+internal fn shift(model: Model, order: [Size], was: [Time]) -> List<Time> {
+  proved require is_order(model, order) and model.is_valid(was)
+  claim never panics
+  claim terminates
+  claim model.is_valid(result)
+
+  var placed = List<Time?>.filled(model.jobs.size, none), free = copy model.capacities
+  for at, index in order {
+    invariant placed.size == model.jobs.size
+    invariant every job, start in placed {
+      start == if order[..at].has(job) { was[job] } else { none }
+    }
+
+    invariant is_left_over(model, placed, free)
+
+    proof fits_among_fewer(model, placed, was, index)
+    proof fits_what_is_left(model, placed, free, index, was[index])
+    reserve(edit free, model.jobs[index], was[index])
+    proof placing_adds_use(model, placed, index, was[index])
+    placed[index] = was[index]
+  }
+
+  for index in order {
+    invariant placed.size == model.jobs.size and every start in placed { start is not none }
+    invariant is_valid_so_far(model, placed)
+    invariant is_left_over(model, placed, free)
+
+    move_earlier(model, edit placed, edit free, index)
+  }
+
+  starts = placed.map(start => start else panic("the order leaves out a job"))
+  proof loads_agree(model, placed, starts)
+  starts
+}
+
+fn move_earlier(model: Model, edit placed: List<Time?>, edit free: List<Profile>, index: Size) {
+  proved require index < placed.size and every start in placed { start is not none }
+  proved require is_valid_so_far(model, placed) and is_left_over(model, placed, free)
+  claim every start in placed { start is not none }
+  claim is_valid_so_far(model, placed) and is_left_over(model, placed, free)
+
+  job = model.jobs[index]
+  old_start = placed[index] else panic("every job is placed")
+  spec others = placed.with_item_at(index, none)
+  proof placing_adds_use(model, others, index, old_start)
+  prove others.with_item_at(index, old_start) == placed
+  release(edit free, job, old_start)
+  prove is_left_over(model, others, free)
+  proof fits_what_is_left(model, others, free, index, old_start)
+  prove fits(model, free, job, old_start)
+
+  start = first_start(model, placed, free, job) else panic("a job fits where it was")
+  reserve(edit free, job, start)
+  proof placing_adds_use(model, others, index, start)
+  placed[index] = start
+  prove others.with_item_at(index, start) == placed
+}
+
 // Returns the first start that follows a job's predecessors, and suits the calendars and what's
 // free.
 internal fn first_start(model: Model, placed: [Time?], free: [Profile], job: Job) -> Time? {
@@ -280,6 +341,39 @@ fn reserve(edit free: List<Profile>, job: Job, start: Time) {
     }
 
     free[need.resource].reserve(job.hold(need, start), need.amount)
+  }
+}
+
+// Gives back what a job had reserved.
+fn release(edit free: List<Profile>, job: Job, start: Time) {
+  proved require start + job.length() <= Int.max_value()
+  proved require every j, need in job.needs {
+    need.resource < free.size and every i in 0..j { job.needs[i].resource != need.resource }
+  }
+
+  proved require every resource, profile in free {
+    every time: Time {
+      profile.level(time) + job.use(start, resource, time) <= Int.max_value()
+    }
+  }
+
+  claim free.size == old free.size
+  claim every resource, profile in free {
+    every time: Time {
+      profile.level(time) == (old free)[resource].level(time) + job.use(start, resource, time)
+    }
+  }
+
+  for at, need in job.needs {
+    invariant every resource, profile in free {
+      every time: Time {
+        profile.level(time)
+          == (old free)[resource].level(time)
+            + if is_among(job.needs[..at], resource) { job.use(start, resource, time) } else { 0 }
+      }
+    }
+
+    free[need.resource].release(job.hold(need, start), need.amount)
   }
 }
 

@@ -38,7 +38,11 @@ fn within_horizon(project: Project<Int>, priorities: [Int], effort: Effort) -> L
   for _ in 0..effort.rounds {
     finish = plain.finish(project, best)
     last_first = in_order(project, :backward, id => -(best[id] + plain.length(project.tasks[id])))
-    late = serial(Project { ..project, horizon: finish }, :backward, last_first) catch _ { break }
+    until_finish = Project { ..project, horizon: finish }
+    late = serial(until_finish, :backward, last_first) catch _ {
+      delayed(until_finish, last_first, best)
+    }
+
     early = serial(project, :forward, in_order(project, :forward, id => late[id]))
     if plain.finish(project, early) >= finish { break }
     best = early
@@ -93,6 +97,20 @@ fn serial(project: Project<Int>, way: Direction, order: [Int]) -> List<Time> fai
   }
 
   starts.filter_map(start => start)
+}
+
+// Gives each task in turn the last start that breaks no constraint, with the others where they are.
+fn delayed(project: Project<Int>, order: [Int], was: [Time]) -> List<Time> {
+  var starts = copy was
+  for id in order {
+    for later in was[id]..=project.horizon {
+      var moved = copy starts
+      moved[id] = later
+      if plain.is_valid(project, moved) { starts = moved }
+    }
+  }
+
+  starts
 }
 
 // Returns the latest start that each task could have, if it shared no resources.

@@ -143,6 +143,26 @@ test "`schedule` spends its effort as the plain search does, with no priorities"
   }
 }
 
+// A backward pass seldom crowds a task out, unless there's much unattended time.
+test "with long unattended times, the passes give the plain search's answer, and often gain" {
+  set_time_limit(120s)
+  var shortened = 0
+  for seed in 0..300 {
+    var project = Project { ..drawn.project(u64(seed), 12, :with_waiting), horizon: 80 }
+    for edit task in project.tasks { task.unattended *= 2 }
+    priorities = project.tasks.map(task => (seed % 2) * task.duration)
+    expect_plain_answer(project, priorities, Effort {})
+
+    first = schedule_by(project, task => priorities[task.id], Effort { rounds: 0 }) catch _ {
+      continue
+    }
+
+    if schedule_by(project, task => priorities[task.id]).finish < first.finish { shortened += 1 }
+  }
+
+  expect shortened >= 15
+}
+
 // A bound of 0 would be true, but of no use.
 test "the lower bound allows for every chain and every workload" (seed: u64) {
   project = drawn.project(seed, 12, each(Kind.all))

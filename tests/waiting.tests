@@ -217,3 +217,11 @@ test "the largest amounts can be kept for the largest times" {
     :no_room("b")
   )
 }
+
+test "the passes still shorten a project when the backward one crowds a task out" {
+  both = Task { ..work("both", 3), demands: [Demand { resource: "tech", amount: 2 }] }
+  var project = unbroken([work("a", 3), dry("b", 2, 5), both, dry("c", 2, 1)])
+  project.resources[0].capacity = 2
+  expect schedule(project, Effort { rounds: 0 }).finish == 9
+  expect schedule(project).finish == 8
+}

@@ -119,15 +119,10 @@ proof fn rest_follows(model: Model, order: [Size], is_promoted: [Bool], front: [
 }
 
 // A predecessor never starts later, so it never holds back a job that has a lesser key.
-pub proof fn keys_sort_by_start(
-  model: Model,
-  order: [Size],
-  keys: [Int],
-  starts: [Time],
-  offset: Int,
-) {
-  require is_order(model, order), follows_keys(model, order, keys), model.keeps_precedences(starts)
-  require keys.size == starts.size, every job, key in keys { starts[job] == key + offset }
+pub proof fn keys_sort_by_start(model: Model, order: [Size], starts: [Time]) {
+  require is_order(model, order),
+    follows_keys(model, order, starts),
+    model.keeps_precedences(starts)
   claim is_by_start(order, starts)
 
   prove every at in 1..order.size { starts[order[at - 1]] <= starts[order[at]] } by {
