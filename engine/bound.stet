@@ -331,13 +331,25 @@ proof fn first_jobs_add_up(
   if count > 0 {
     spec last = count - 1
     first_jobs_add_up(model, starts, resource, counted, end, last)
-    use_adds_up(model.jobs[last], starts[last], resource, counted, end)
+    spec job = model.jobs[last]
+    all_use_adds_up(job, starts[last], resource, counted, end)
+    prove workload(model.jobs[..count], resource, counted)
+      == workload(model.jobs[..last], resource, counted)
+        + work_of(job, job.needs, resource, counted)
     prove every time in range_list(0, end) {
       load_of_first(model, starts, resource, time, counted, count)
         == load_of_first(model, starts, resource, time, counted, last)
-          + counted_use(model.jobs[last], starts[last], resource, time, counted)
+          + counted_use(job, starts[last], resource, time, counted)
     }
   }
+}
+
+proof fn all_use_adds_up(job: Job, start: Time, resource: Size, counted: Counted, end: Time) {
+  require start + job.length() <= end
+  claim range_list(0, end).sum(time => counted_use(job, start, resource, time, counted))
+    == work_of(job, job.needs, resource, counted)
+
+  use_adds_up(job, start, resource, counted, end)
 }
 
 proof fn use_adds_up(job: Job, start: Time, resource: Size, counted: Counted, end: Time) {
