@@ -19,7 +19,7 @@ fn house() -> Project<Text> {
       Task { id: "dig", duration: 4, demands: [crew(2)] },
       Task { id: "fence", duration: 3, demands: [crew(1)] },
       Task { id: "unload", duration: 2, demands: [crew(1), crane] },
-      Task { id: "footings", duration: 5, after: ["dig"], demands: [crew(2)] },
+      Task { id: "footings", duration: 5, unattended: 4, after: ["dig"], demands: [crew(2)] },
       Task { id: "drains", duration: 4, after: ["dig"], demands: [crew(1)] },
       Task { id: "frame", duration: 6, after: ["footings", "unload"], demands: [crew(2), crane] },
       Task { id: "roof", duration: 3, after: ["frame"], demands: [crew(2), crane] },
@@ -34,13 +34,17 @@ fn house() -> Project<Text> {
   }
 }
 
-// Draws a task's hours as #, and its slack as dots.
-fn bar(slot: Slot) -> Text {
-  " ".repeat(slot.start) + "#".repeat(slot.end - slot.start) + ".".repeat(slot.slack)
+// Draws a task's work as #, its unattended time as ~, and its slack as dots.
+fn bar(task: Task<Text>, slot: Slot) -> Text {
+  " ".repeat(slot.start)
+    + "#".repeat(task.duration)
+    + "~".repeat(task.unattended)
+    + ".".repeat(slot.slack)
 }
 
 fn main() -> u8 {
-  plan = scheduler.schedule(house()) catch failure {
+  project = house()
+  plan = scheduler.schedule(project) catch failure {
     Log.line(match failure {
       :invalid(mistake) => "the project has a mistake: {mistake}"
       :impossible(obstacle) => "no schedule exists: {obstacle}"
@@ -50,8 +54,8 @@ fn main() -> u8 {
     return 1
   }
 
-  for id, slot in plan.slots {
-    Console.print("{id.pad_end(9)}|{bar(slot).pad_end(plan.finish)}|")
+  for task in project.tasks {
+    Console.print("{task.id.pad_end(9)}|{bar(task, plan.slots[task.id]).pad_end(plan.finish)}|")
   }
 
   Console.print("Done at hour {plan.finish}. No plan is done before hour {plan.lower_bound}.")

@@ -37,7 +37,7 @@ readme_block stet | expect 0 "$(readme_block text)"
 readme_block stet | sed 's/horizon: 24/horizon: 14/' |
   expect 1 "error: no schedule exists: task roof wouldn't fit even with every resource to itself"
 
-demo '/^  for id, slot/,/^  }/d; /^\/\/ Draws/,/^}/d; s/ Slot,//' |
+demo '/^  for task in/,/^  }/d; /^\/\/ Draws/,/^}/d; s/ Slot,//' |
   expect 0 'Done at hour 28. No plan is done before hour 28.'
 
 demo 's/id: "fence"/id: "dig"/' |
