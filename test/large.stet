@@ -2,7 +2,9 @@
 // argument sets the number of tasks.
 
 import random
-import scheduler { Demand, Exception, Period, Project, Resource, Schedule, Task, Time, schedule }
+import scheduler {
+  Demand, Exception, Period, Project, Resource, Schedule, Task, Time, Wait, schedule,
+}
 
 const hour = 3600
 const day = 24 * hour
@@ -36,6 +38,21 @@ fn with_shifts(take project: Project<Int>) -> Project<Int> {
   project
 }
 
+// A third of the tasks run on for up to 16 hours and keep one resource, and a third wait after one.
+fn with_waiting(take project: Project<Int>) -> Project<Int> {
+  var rng = random.new(2)
+  for edit task in project.tasks {
+    if task.id % 3 == 0 {
+      task.unattended = rng.below(16 * hour)
+      task.demands[0].is_kept = true
+    } else if task.id % 3 == 1 and task.after.first() is some(after) {
+      task.waits.push(Wait { after, time: rng.below(day) })
+    }
+  }
+
+  project
+}
+
 fn hours(date: Size, from: Size, to: Size) -> Period {
   Period { from: date * day + from * hour, to: date * day + to * hour }
 }
@@ -51,9 +68,15 @@ fn is_valid(project: Project<Int>, plan: Schedule<Int>) -> Bool {
   periods = project.working_time
   for task in project.tasks {
     slot = slots[task.id]
-    shift = periods[periods.partition_point(period => period.to < slot.end)]
-    if slot.start < shift.from or slot.end + slot.slack > min(shift.to, plan.finish) {
+    work_end = slot.start + task.duration
+    shift = periods[periods.partition_point(period => period.to < work_end)]
+    if slot.start < shift.from or work_end + slot.slack > shift.to { return false }
+    if slot.end != work_end + task.unattended or slot.end + slot.slack > plan.finish {
       return false
+    }
+
+    for wait in task.waits {
+      if slots[wait.after].end + slots[wait.after].slack + wait.time > slot.start { return false }
     }
 
     if task.after.any(before => slots[before].end + slots[before].slack > slot.start) {
@@ -74,7 +97,9 @@ fn is_within_capacity(project: Project<Int>, slots: [scheduler.Slot], resource: 
 
   for task in project.tasks {
     demand = task.demands.first_where(each => each.resource == resource.name) else continue
-    changes.extend([(slots[task.id].start, demand.amount), (slots[task.id].end, -demand.amount)])
+    slot = slots[task.id]
+    released = if demand.is_kept { slot.end } else { slot.start + task.duration }
+    changes.extend([(slot.start, demand.amount), (released, -demand.amount)])
   }
 
   var used = 0
@@ -114,4 +139,7 @@ fn main() {
   run_to_a_date("network with shifts", with_shifts(network(count, 2)))
   run_to_a_date("independent tasks", network(count, 0))
   run_to_a_date("independent tasks with shifts", with_shifts(network(count, 0)))
+  run_to_a_date("network with waiting", with_waiting(network(count, 2)))
+  _ = run("network with waiting and shifts", with_waiting(with_shifts(network(count, 2))))
+  _ = run("independent tasks with waiting and shifts", with_waiting(with_shifts(network(count, 0))))
 }
