@@ -2,8 +2,9 @@
 // `schedule` and `schedule_by` proved for Int and Text ids, and for any priorities.
 
 import ./engine/search
+import ./meaning
 import ./numbering
-import ./scheduler { Effort, Project, Schedule }
+import ./scheduler { Effort, Project, Resource, Schedule, Task, Time }
 
 pub fn with_int_ids(project: Project<Int>, effort: Effort) -> Schedule<Int> {
   scheduler.schedule(project, effort)
@@ -123,5 +124,79 @@ pub proof fn a_date_that_is_met_is_kept_by_default(project: Project<Int>, effort
       prove search.solve(model, list, effort.retries, effort.rounds) fails
       search.a_date_that_is_met_is_kept(model, list, effort.retries, effort.rounds)
     }
+  }
+}
+
+// Rule 8, read straight from the slots of two tasks.
+pub proof fn none_starts_too_soon(
+  project: Project<Int>,
+  priorities: Map<Int, Int>,
+  effort: Effort,
+  first: Size,
+  second: Size,
+) {
+  require first < project.tasks.size, second < project.tasks.size
+
+  spec earlier = project.tasks[first]
+  spec later = project.tasks[second]
+  claim if by_int_ids(project, priorities, effort) returns plan {
+    plan.slots.get(earlier.id) is some(before)
+      and plan.slots.get(later.id) is some(slot)
+      and before.end == before.start + earlier.duration + earlier.unattended
+      and (before.end <= slot.start or not later.after.has(earlier.id))
+      and every wait in later.waits {
+        if wait.after == earlier.id { before.end + wait.time <= slot.start }
+      }
+  }
+}
+
+// Rule 9. All that's kept at any time fits the capacity, with one task delayed by up to its slack.
+pub proof fn what_is_kept_fits(
+  project: Project<Int>,
+  priorities: Map<Int, Int>,
+  effort: Effort,
+  delayed: Size,
+  start: Time,
+  resource: Resource,
+  time: Time,
+) {
+  require delayed < project.tasks.size, project.resources.has(resource)
+  claim if by_int_ids(project, priorities, effort) returns plan
+      and plan.slots.get(project.tasks[delayed].id) is some(slot)
+      and slot.start <= start <= slot.start + slot.slack {
+    all_kept(
+      project,
+      meaning.starts_of(project, plan).with_item_at(delayed, start),
+      resource.name,
+      time,
+    ) <= meaning.capacity(resource, time)
+  }
+
+  if by_int_ids(project, priorities, effort) returns plan {
+    kept_is_in_load(
+      project,
+      meaning.starts_of(project, plan).with_item_at(delayed, start),
+      resource.name,
+      time,
+    )
+  }
+}
+
+// What's kept is held from a task's start to its end, whatever the working time.
+spec fn all_kept(project: Project<Int>, starts: [Time], name: Text, time: Time) -> Int {
+  range_list(0, project.tasks.size)
+    .sum(index => kept_by(project.tasks[index], starts.get(index), name, time))
+}
+
+spec fn kept_by(task: Task<Int>, start: Time?, name: Text, time: Time) -> Int {
+  is_running = start is some(from) and from <= time < from + task.duration + task.unattended
+  if is_running { meaning.kept_for(task.demands, name) } else { 0 }
+}
+
+proof fn kept_is_in_load(project: Project<Int>, starts: [Time], name: Text, time: Time) {
+  claim all_kept(project, starts, name, time) <= meaning.load(project, starts, name, time)
+
+  prove every task in project.tasks {
+    0 <= meaning.kept_for(task.demands, name) <= meaning.demand_for(task.demands, name)
   }
 }
