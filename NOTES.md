@@ -1,5 +1,8 @@
 # Notes
 
+## Open questions
+- Is it enough that a program which only builds projects and reads schedules is unchanged? Task and Demand have new fields. So a pattern that lists all of their old fields now needs a `..`, and a user's claim that every slot ends at `start + duration` has to add `unattended` before it can be released. Avoiding that would take a second set of types for projects that wait.
+
 ## Rules that must always hold
 1. A schedule that I'm given can be carried out: every task runs unbroken, with its duration in working time, ends within the horizon and starts after its predecessors, and no resource is ever overbooked.
 2. Improving a schedule never makes it finish later. Allowing more rounds never loses a schedule, nor gives one that finishes later.

@@ -40,14 +40,54 @@ finish 16, lower bound 16
 shortest first: finish 16
 ```
 
-demo/main.stet draws a larger plan as a chart, and handles each kind of failure. Build it with `stet build demo/main.stet -o tmp/demo`. To copy it into your own program, change its import to `local/scheduler`.
+### Curing, drying and running overnight
+Here an oven is loaded in an hour and then runs all night, and concrete cures for 48 hours before it's stripped.
+
+```stet
+import local/scheduler { Demand, Period, Project, Resource, Task, Wait }
+
+fn main() {
+  tech = Demand { resource: "tech" }
+  oven = Demand { resource: "oven", is_kept: true }
+  project = Project<Text> {
+    horizon: 120,
+    working_time: List.filled_by(5, day => Period { from: 24 * day + 8, to: 24 * day + 16 }),
+    resources: [Resource { name: "tech", capacity: 1 }, Resource { name: "oven", capacity: 1 }],
+    tasks: [
+      Task { id: "pour", duration: 4, demands: [tech] },
+      Task { id: "strip", duration: 2, waits: [Wait { after: "pour", time: 48 }], demands: [tech] },
+      Task { id: "bake", duration: 1, unattended: 16, demands: [tech, oven] },
+      Task { id: "read", duration: 2, after: ["bake"], demands: [tech] },
+    ],
+  }
+
+  for id, slot in scheduler.schedule(project).slots {
+    Console.print("{id}: {slot.start} to {slot.end}")
+  }
+}
+```
+```text
+pour: 8 to 12
+strip: 60 to 62
+bake: 12 to 29
+read: 32 to 34
+```
+
+There are two limits:
+- **A wait has no maximum.** A task never starts sooner than its wait allows, but may start any time later. You can't ask for "within an hour of".
+- **What's kept is free as soon as the task ends, even at night.** Above, the oven is free at 29, though nobody is there to empty it until 32.
+
+demo/main.stet draws a larger plan as a chart, with `#` for work, `~` for unattended time and `.` for slack, and handles each kind of failure. Build it with `stet build demo/main.stet -o tmp/demo`. To copy it into your own program, change its import to `local/scheduler`.
 
 ## Describing a project
 - **Times and amounts** are Ints that aren't negative, in any unit. A period includes its `from` but not its `to`. A negative number or a reversed period panics where you write it, so check outside input first, as with `scheduler.Time.of(n)`.
 - **An id** can be of any type that's `Key + Copy + Owned`, such as Int, Text or a record of those. Use Text for a name, since a Str is only borrowed.
-- **Working time** is a list of periods, and is unbroken by default. A task runs without a break, within both the project's working time and its own. Give a task one period to set a release date and a deadline.
-- **A resource** has a `capacity`, and `exceptions` for the periods when it has more or less. Where exceptions overlap, the last one listed holds.
-- **Priority** decides which task is placed next, among those whose predecessors are placed. The highest goes first. By default, and in a tie, it's the task whose latest possible start is soonest.
+- **Working time** is a list of periods, and is unbroken by default. A task runs without a break, and its `duration` is within both the project's working time and its own. Give a task one period to set a release date and a deadline for its duration.
+- **Unattended time** begins the instant that a task's duration is over, and runs on the clock. The task ends when it does. That's its slot's `end`, which its successors wait for, and which has to be within the horizon. A task may have `unattended` time and no duration.
+- **A demand** is held for the task's duration, or from its start to its end if it `is_kept`.
+- **A wait** makes the task that it names a predecessor, and is the least time from that one's end to this one's start. It's on the clock, and holds nothing. Of several waits for one task, the longest holds.
+- **A resource** has a `capacity`, and `exceptions` for the periods when it has more or less. Where exceptions overlap, the last one listed holds. They all hold outside working time too, so an oven that's serviced at night can't run then.
+- **Priority** decides which task is placed next, among those whose predecessors are placed. The highest goes first. By default, and in a tie, it's the task whose latest possible start is soonest, allowing for unattended time and waits.
 - **Effort** limits the search: up to 50 `retries` when a task is crowded out, and up to 10 `rounds` of improvement. Both may override priorities, so set both to 0 to keep strictly to yours.
 
 ## When there's no schedule
@@ -56,7 +96,7 @@ demo/main.stet draws a larger plan as a chart, and handles each kind of failure.
 | `:invalid(mistake)` | An id, a resource or a demand is repeated, or names something that isn't there. |
 | `:impossible(:cycle(ids))` | These tasks wait for each other. |
 | `:impossible(:no_room(id))` | This task wouldn't fit even if it had every resource to itself. |
-| `:impossible(:overloaded(name))` | There's more work for this resource than it can do within the horizon. |
+| `:impossible(:overloaded(name))` | There's more work for this resource than it can do within the horizon, either in working time or, with what's kept, around the clock. |
 | `:unplaced(id)` | The search gave up, and a schedule may still exist. Try more retries or rounds, other priorities or a later horizon. |
 
 A failure, a mistake or an obstacle prints as a short message, as in `"{failure}"`, if your ids can be printed.
@@ -65,9 +105,10 @@ Before it answers `:unplaced`, the package searches again with the horizon lifte
 
 ## What's proved
 These hold for what `schedule` and `schedule_by` return, for any project as you wrote it, with any priorities and effort. The claims are in scheduler.stet, and meaning.stet defines their terms.
-- Every task has a slot of its own length. The slots respect the horizon, the working time, every precedence and every capacity, and `finish` is when the last one ends.
+- Every task has a slot as long as its duration and its unattended time. The slots respect the horizon, the working time, every precedence, every wait and every capacity, and `finish` is when the last one ends.
+- So no task starts before its predecessors' unattended time and its own waits are over. Nothing that's kept is overbooked, by day or night, even if one task is delayed by up to its slack. proved.stet has both in these words too.
 - No valid schedule finishes before the lower bound.
-- Delaying one task by any time up to its slack leaves a valid schedule with the same finish, so it's still within the horizon.
+- Delaying one whole task by any time up to its slack leaves a valid schedule with the same finish, so it's still within the horizon.
 - No task could start earlier with the others left where they are.
 - You get `:invalid` exactly when the project has a mistake, and the one that's named is real.
 - After `:no_room` or `:overloaded`, no valid schedule exists.
@@ -89,17 +130,17 @@ These are proved of the engine, which works on the project once its tasks are nu
 
 ## What's checked on every call
 Both of these panic if they fail.
-- A cycle is found by the graph library, and is checked against the precedences before it's reported. It's proved that one which passes is a cycle of your tasks, and that no valid schedule exists unless all of them take no time (see NOTES.md).
-- A project has at most 2^30 tasks, and as many precedences, which is the graph library's limit.
+- A cycle is found by the graph library, and is checked against the precedences before it's reported. It's proved that one which passes is a cycle of your tasks, and that no valid schedule exists unless all of them, and the waits between them, take no time (see NOTES.md).
+- A project has at most 2^30 tasks, and as many precedences and waits together, which is the graph library's limit.
 
 ## What's only tested
 Most of these are compared with a checker that looks at each unit of time, with an exhaustive search, or with a plain version of the whole search, on generated projects (tests/):
 - The default priority and its ties, which tasks a retry moves, how many retries are made, and the order of each pass.
 - Which task or resource `:no_room`, `:overloaded` and `:unplaced` name, and which of several failures is reported. That a cycle, a task with no room or an overloaded resource always gives `:impossible`, and not `:unplaced`.
-- That slack is as long as it can be (but see NOTES.md for a task that takes no time), and that the bound allows for every chain and workload.
+- That slack is as long as it can be (but see NOTES.md for a task with no duration), and that the bound allows for every chain and for both workloads of each resource.
 - That the search usually succeeds. It has to schedule 99% of the test projects of up to six tasks that have a schedule. It can miss one when there's no time to spare, even with the horizon lifted.
-- That the passes really shorten a schedule, that the slots are in the order of the tasks, and that your priority function is called once for each task.
-- That the example above and the demo work in a project that has added the package (test/added.sh), and that such a project can be released, with claims of its own or without (test/released.sh).
+- That the passes really shorten a schedule, also with unattended time and waits, that the slots are in the order of the tasks, and that your priority function is called once for each task.
+- That the examples above and the demo work in a project that has added the package (test/added.sh), and that such a project can be released, with claims of its own or without (test/released.sh).
 
 ## Speed
 Time depends on the number of tasks and calendar entries, and not on the unit of time. On a crowded project it grows with about the square of their number. With eight busy resources, test/large.stet took up to 0.05 s for 1,000 tasks, 11 s for 10,000 and two minutes (in 83 MB) for 30,000. A project that needs the horizon lifted takes longer, since it uses up its retries first and is then searched again: up to 0.2 s for 1,000 tasks and 40 s for 10,000.

@@ -1,5 +1,5 @@
 #!/bin/sh
-# Adds the package to a new project, as its users do, and runs README.md's example and the demo
+# Adds the package to a new project, as its users do, and runs README.md's examples and the demo
 # there. Some things compile inside the package that don't outside it.
 set -eu
 
@@ -27,14 +27,20 @@ expect() {
   fi
 }
 
-readme_block() { sed -n "/^\`\`\`$1\$/,/^\`\`\`\$/p" "$package/README.md" | sed '/^```/d'; }
+# Prints one of README.md's blocks, given its language and its number among those of that language.
+readme_block() {
+  awk -v fence='```'"$1" -v number="$2" '
+    /^```/ { is_inside = $0 == fence && ++seen == number; next }
+    is_inside' "$package/README.md"
+}
 
 # The demo as a user would copy it, with one edit to its project.
 demo() { sed -e 's|^import scheduler|import local/scheduler|' -e "$1" "$package/demo/main.stet"; }
 
-readme_block stet | expect 0 "$(readme_block text)"
+readme_block stet 1 | expect 0 "$(readme_block text 1)"
+readme_block stet 2 | expect 0 "$(readme_block text 2)"
 
-readme_block stet | sed 's/horizon: 24/horizon: 14/' |
+readme_block stet 1 | sed 's/horizon: 24/horizon: 14/' |
   expect 1 "error: no schedule exists: task roof wouldn't fit even with every resource to itself"
 
 demo '/^  for task in/,/^  }/d; /^\/\/ Draws/,/^}/d; s/ Slot,//' |

@@ -10,7 +10,8 @@ cd "$user"
 stet new . tool empty
 stet add "$package" local/scheduler
 
-sed -n '/^```stet$/,/^```$/p' "$package/README.md" | sed '/^```/d' > src/main.stet
+# README.md's first example.
+sed -n '/^```stet$/,/^```$/p' "$package/README.md" | sed '/^```$/q' | sed '/^```/d' > src/main.stet
 
 # A program that claims nothing shouldn't have to prove any of the package, as it would if a `pub`
 # function had a `proved require`. A proof's report always says what it assumed.
