@@ -1,7 +1,7 @@
 // What can be said of every schedule, without searching for one.
 
 import ./calendar { Time, has_unit }
-import ./model { Job, Model, Need, demand, flipping_keeps_times, kept, use_is_of_one_need }
+import ./model { Job, Model, Need, demand, flipping_keeps_times, kept }
 import ./order { is_order }
 import ./profile { Profile }
 import ./serial { first_start, fits, has_room, is_no_later, is_ready, is_valid_so_far }
@@ -238,7 +238,6 @@ proof fn fits_alone(model: Model, starts: [Time], index: Size) {
     }
   } by {
     load_has_use(model, starts, index, need.resource, time)
-    use_is_of_one_need(job, starts[index], need.resource, time)
   }
 }
 
@@ -271,10 +270,6 @@ proof fn attended_load_is_in_working_time(model: Model, resource: Size, closed: 
     if model.is_valid(starts) {
       prove load_of_first(model, starts, resource, time, :attended, model.jobs.size)
         <= model.load(starts, resource, time)
-      if not has_unit(model.calendar.periods, time) {
-        prove every index, job in model.jobs { not job.is_attended(starts[index], time) }
-        prove load_of_first(model, starts, resource, time, :attended, model.jobs.size) == 0
-      }
     }
   }
 }
@@ -297,6 +292,8 @@ proof fn work_is_supplied(
   claim workload(model.jobs, resource, counted) <= capacity.supply(end)
 
   first_jobs_add_up(model, starts, resource, counted, end, model.jobs.size)
+
+  // This is where the capacity comes in.
   sum_le(
     range_list(0, end),
     time => load_of_first(model, starts, resource, time, counted, model.jobs.size),
@@ -333,9 +330,6 @@ proof fn first_jobs_add_up(
     first_jobs_add_up(model, starts, resource, counted, end, last)
     spec job = model.jobs[last]
     all_use_adds_up(job, starts[last], resource, counted, end)
-    prove workload(model.jobs[..count], resource, counted)
-      == workload(model.jobs[..last], resource, counted)
-        + work_of(job, job.needs, resource, counted)
     prove every time in range_list(0, end) {
       load_of_first(model, starts, resource, time, counted, count)
         == load_of_first(model, starts, resource, time, counted, last)

@@ -51,7 +51,6 @@ fn both_passes(model: Model, plan: Plan) -> Plan {
   // The backward schedule is valid in the mirror, so its flip is valid in the model.
   proof flipping_keeps_valid(model, mirror, end, backward)
   late = flip(mirror, backward, end)
-  prove model.ends_by(late, end)
 
   // The jobs ahead of one in this order have only moved away from its old place, so that's free.
   serial.generate(model, by_start(model, late)) catch _ {

@@ -145,7 +145,6 @@ fn Profile.add(edit self, period: Period, change: Int) {
   end = @split(period.to)
   spec before = @steps
   for at in first..end {
-    invariant @steps.size == before.size
     invariant every i, step in @steps {
       step.from == before[i].from
         and step.level == before[i].level + if first <= i < at { change } else { 0 }

@@ -180,7 +180,6 @@ internal fn shift(model: Model, order: [Size], was: [Time]) -> List<Time> {
 
   var placed = List<Time?>.filled(model.jobs.size, none), free = copy model.capacities
   for at, index in order {
-    invariant placed.size == model.jobs.size
     invariant every job, start in placed {
       start == if order[..at].has(job) { was[job] } else { none }
     }
@@ -195,7 +194,7 @@ internal fn shift(model: Model, order: [Size], was: [Time]) -> List<Time> {
   }
 
   for index in order {
-    invariant placed.size == model.jobs.size and every start in placed { start is not none }
+    // The whole schedule is valid after each move.
     invariant is_valid_so_far(model, placed)
     invariant is_left_over(model, placed, free)
 

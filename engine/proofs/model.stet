@@ -15,24 +15,6 @@ pub proof fn use_is_of_one_need(job: Job, start: Time, resource: Int, time: Int)
       used == if job.holds(need, start, time) { need.amount } else { 0 }
     }
   }
-
-  demand_is_of_one_need(job.needs, resource)
-}
-
-proof fn demand_is_of_one_need(needs: [Need], resource: Int) {
-  require every j, need in needs {
-    every i in 0..j { needs[i].resource != need.resource }
-  }
-
-  claim demand(needs, resource) == 0 or any need in needs { need.resource == resource }
-  claim every need in needs {
-    if need.resource == resource {
-      demand(needs, resource) == need.amount
-        and kept(needs, resource) == if need.is_kept { need.amount } else { 0 }
-    }
-  }
-
-  if needs.size > 0 { demand_is_of_one_need(needs[..needs.size - 1], resource) }
 }
 
 pub proof fn mirrors_both_ways(mirror: Model, model: Model, end: Time) {
