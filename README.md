@@ -143,6 +143,6 @@ Most of these are compared with a checker that looks at each unit of time, with 
 - That the examples above and the demo work in a project that has added the package (test/added.sh), and that such a project can be released, with claims of its own or without (test/released.sh).
 
 ## Speed
-Time depends on the number of tasks and calendar entries, and not on the unit of time. On a crowded project it grows with about the square of their number. With eight busy resources, test/large.stet took up to 0.05 s for 1,000 tasks, 11 s for 10,000 and two minutes (in 83 MB) for 30,000. A project that needs the horizon lifted takes longer, since it uses up its retries first and is then searched again: up to 0.2 s for 1,000 tasks and 40 s for 10,000.
+Time depends on the number of tasks and calendar entries, and not on the unit of time. On a crowded project it grows with about the square of their number. With eight busy resources, test/large.stet took up to 0.05 s for 1,000 tasks, 11 s for 10,000 and two minutes (in 83 MB) for 30,000. A project that needs the horizon lifted takes longer, since it uses up its retries first and is then searched again: up to 0.2 s for 1,000 tasks and 40 s for 10,000. With unattended time and waits on two thirds of the tasks, it took up to 0.07 s for 1,000 and 11 s for 10,000.
 
 A resource's exceptions cost the square of their number too, if they're out of order or fall among many working periods, and so do one task's demands. 10,000 exceptions took 0.1 s and 100,000 took 9 s. Memory grows with the resources times the project's working periods, including those past the horizon: 1,000 resources and ten years of daily shifts took 250 MB.
