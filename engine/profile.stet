@@ -19,7 +19,7 @@ spec fn are_in_order(steps: [Step]) -> Bool {
 
 // The level at a time is that of the last step that has begun.
 spec fn level_in(steps: [Step], time: Int) -> Int {
-  claim result >= 0
+  claim 0 <= result <= Int.max_value()
 
   last = steps.last() else return 0
   if last.from <= time { last.level } else { level_in(steps[..steps.size - 1], time) }

@@ -195,6 +195,7 @@ internal fn shift(model: Model, order: [Size], was: [Time]) -> List<Time> {
 
   for index in order {
     // The whole schedule is valid after each move.
+    invariant placed.size == model.jobs.size and every start in placed { start is not none }
     invariant is_valid_so_far(model, placed)
     invariant is_left_over(model, placed, free)
 
@@ -217,6 +218,18 @@ fn move_earlier(model: Model, edit placed: List<Time?>, edit free: List<Profile>
   spec others = placed.with_item_at(index, none)
   proof placing_adds_use(model, others, index, old_start)
   prove others.with_item_at(index, old_start) == placed
+
+  // Giving back can't overflow, as it leaves no more than the capacity. An importer's proof needs
+  // this.
+  prove every resource, profile in free {
+    every time: Time {
+      profile.level(time) + job.use(old_start, resource, time)
+        <= model.capacities[resource].level(time)
+    }
+  } by {
+    prove placed_load(model, others, resource, time) >= 0
+  }
+
   release(edit free, job, old_start)
   prove is_left_over(model, others, free)
   proof fits_what_is_left(model, others, free, index, old_start)
