@@ -1,7 +1,8 @@
 # Notes
 
 ## Open questions
-- Is it enough that a program which only builds projects and reads schedules is unchanged? Task and Demand have new fields. So a pattern that lists all of their old fields now needs a `..`, and a user's claim that every slot ends at `start + duration` has to add `unattended` before it can be released. Avoiding that would take a second set of types for projects that wait.
+- Which of two marked tasks should get a late place that only one can have? The ticket doesn't say. It's the one that starts later, so work tends to keep its order (see below).
+- Should a priority function see a task's mark? It does, since it's given the task as you wrote it. One that reads the mark gives other priorities when the marks change, so rules 10 and 11 compare schedules with the same priorities.
 
 ## Rules that must always hold
 1. A schedule that I'm given can be carried out: every task runs unbroken, with its duration in working time, ends within the horizon and starts after its predecessors, and no resource is ever overbooked.
@@ -13,6 +14,8 @@
 7. If my project, with the horizon lifted to the largest time that there is, gets a schedule that finishes by some time, then I get a schedule when I give that time as the horizon.
 8. No task starts before its predecessors' unattended time and its own waits are over.
 9. Nothing that's kept is ever overbooked, by day or night, even if I delay one task by its slack.
+10. Marking tasks as just in time never changes the finish, or whether I get a schedule.
+11. A marked task never starts earlier than it would with no marks, and every other task starts exactly when it would.
 
 In all of these, a task ends when its unattended time does.
 
@@ -31,5 +34,8 @@ In all of these, a task ends when its unattended time does.
 - The lower bound allows for two workloads of each resource: what's held during durations, against its capacity in working time, and all that's held, against its capacity around the clock. If either doesn't fit within the horizon, the resource is overloaded.
 - Improvement stops at the first round that gains nothing, and keeps the schedule from before that round.
 - With unattended time, a backward pass can crowd a task out. That pass is then made again, moving one task at a time around all the others, so improvement goes on.
+- Marked tasks move one at a time, each to its latest start with all the others where they are. The one that starts last goes first. In a tie, a task goes before its predecessors, and otherwise the one that's listed first does. That's repeated until none can move, since one may leave a place that another can use.
+- Slack is that of the schedule after the marked tasks have moved. So a marked task has none, and another task may have more or less than with no marks.
 - A project with no tasks finishes at 0.
 - Only one failure is reported. Mistakes come first, then a cycle, a task with no room and an overloaded resource.
+- When a type gains a field, a program that only builds projects and reads schedules builds unchanged. A pattern that lists all the old fields, or a user's own claim, may need an edit.
