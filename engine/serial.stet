@@ -170,36 +170,50 @@ internal fn generate(model: Model, order: [Size]) -> Plan fails Stuck {
   Plan { starts, finish: model.finish(starts), free }
 }
 
-// Moves each job of a valid schedule in turn to its first start, with all the others where they
-// are. That leaves a job less room than `generate` does, but its old place is always free.
-internal fn shift(model: Model, order: [Size], was: [Time]) -> List<Time> {
-  proved require is_order(model, order) and model.is_valid(was)
+// Works out the finish of a valid schedule, and what it leaves free.
+internal fn plan_of(model: Model, order: [Size], starts: [Time]) -> Plan {
+  proved require is_order(model, order) and model.is_valid(starts)
   claim never panics
   claim terminates
-  claim model.is_valid(result)
+  claim result.starts == starts and result.is_sound(model)
 
-  var placed = List<Time?>.filled(model.jobs.size, none), free = copy model.capacities
+  spec var placed = List<Time?>.filled(model.jobs.size, none)
+  var free = copy model.capacities
   for at, index in order {
-    invariant every job, start in placed {
-      start == if order[..at].has(job) { was[job] } else { none }
+    invariant placed.size == model.jobs.size and every job, start in placed {
+      start == if order[..at].has(job) { starts[job] } else { none }
     }
 
     invariant is_left_over(model, placed, free)
 
-    proof fits_among_fewer(model, placed, was, index)
-    proof fits_what_is_left(model, placed, free, index, was[index])
-    reserve(edit free, model.jobs[index], was[index])
-    proof placing_adds_use(model, placed, index, was[index])
-    placed[index] = was[index]
+    proof fits_among_fewer(model, placed, starts, index)
+    proof fits_what_is_left(model, placed, free, index, starts[index])
+    reserve(edit free, model.jobs[index], starts[index])
+    proof placing_adds_use(model, placed, index, starts[index])
+    spec placed = placed.with_item_at(index, starts[index])
   }
 
+  proof loads_agree(model, placed, starts)
+  Plan { starts, finish: model.finish(starts), free }
+}
+
+// Moves each movable job of a valid schedule in turn to its first start, with all the others where
+// they are. That leaves a job less room than `generate` does, but its old place is always free.
+internal fn shift(model: Model, order: [Size], was: [Time], is_movable: [Bool]) -> List<Time> {
+  proved require is_order(model, order) and model.is_valid(was) and is_movable.size == was.size
+  claim never panics
+  claim terminates
+  claim model.is_valid(result)
+
+  var placed: List<Time?> = was.map(start => some(start)), free = plan_of(model, order, was).free
+  proof loads_agree(model, placed, was)
   for index in order {
     // The whole schedule is valid after each move.
     invariant placed.size == model.jobs.size and every start in placed { start is not none }
     invariant is_valid_so_far(model, placed)
     invariant is_left_over(model, placed, free)
 
-    move_earlier(model, edit placed, edit free, index)
+    if is_movable[index] { move_earlier(model, edit placed, edit free, index) }
   }
 
   starts = placed.map(start => start else panic("the order leaves out a job"))

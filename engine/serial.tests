@@ -24,3 +24,14 @@ test "a job may end on the horizon, and no later" {
   expect generate(with_crew_of_two(jobs, 6), [0, 1]).starts == [0, 3]
   expect generate(with_crew_of_two(jobs, 5), [0, 1]) fails Stuck { job: 1 }
 }
+
+test "a schedule's plan has its finish, and what it leaves free" {
+  model = with_crew_of_two([job(3, 1), job(2, 2, [0]), job(3, 1)])
+  expect plan_of(model, [2, 0, 1], [0, 3, 0]) == generate(model, [0, 1, 2])
+}
+
+test "a shift moves only the jobs that it may, and around the others" {
+  model = with_crew_of_two([job(3, 2), job(3, 2), job(2, 2)])
+  expect shift(model, [0, 1, 2], [2, 10, 20], [true, true, true]) == [0, 3, 6]
+  expect shift(model, [0, 1, 2], [2, 10, 20], [false, true, true]) == [2, 5, 0]
+}
