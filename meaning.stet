@@ -60,6 +60,10 @@ pub spec fn none_could_start_earlier<Id: Key>(project: Project<Id>, plan: Schedu
   }
 }
 
+pub spec fn has_no_marks<Id: Key>(project: Project<Id>) -> Bool {
+  every task in project.tasks { not task.is_just_in_time }
+}
+
 pub spec fn has_no_schedule<Id: Key>(project: Project<Id>) -> Bool {
   every starts: List<Time> { not is_valid(project, starts) }
 }

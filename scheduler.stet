@@ -8,6 +8,7 @@ pub module
 import graph
 import ./engine/bound { NoRoom, Overloaded }
 import ./engine/calendar
+import ./engine/just_in_time
 import ./engine/order { Cycle }
 import ./engine/profile
 import ./engine/search
@@ -52,6 +53,9 @@ pub data Task<Id> {
   // When this task's duration may be, within the project's working time. A single period gives it a
   // release date, and a deadline for all but its unattended time.
   working_time: List<Period> = always,
+  // Whether the task moves to its latest start once the schedule is worked out, as suits work that
+  // spoils. That doesn't move a task that isn't marked, or change the finish.
+  is_just_in_time: Bool = false,
 }
 
 // A task starts at least `time` after the task `after` ends, and may start later. A wait is on the
@@ -177,7 +181,10 @@ pub fn schedule<Id: Key + Copy + Owned>(
   claim if succeeds { meaning.can_be_carried_out(project, result) }
   claim if succeeds { meaning.none_finishes_before(project, result.lower_bound) }
   claim if succeeds { meaning.slack_is_harmless(project, result) }
-  claim if succeeds { meaning.none_could_start_earlier(project, result) }
+  claim if succeeds and meaning.has_no_marks(project) {
+    meaning.none_could_start_earlier(project, result)
+  }
+
   claim if fails failure { meaning.is_true_of(project, failure) }
   claim (fails :invalid(_))
     or every mistake: Mistake<Id> { not meaning.has_mistake(project, mistake) }
@@ -211,7 +218,10 @@ pub fn schedule_by<Id: Key + Copy + Owned>(
   claim if succeeds { meaning.can_be_carried_out(project, result) }
   claim if succeeds { meaning.none_finishes_before(project, result.lower_bound) }
   claim if succeeds { meaning.slack_is_harmless(project, result) }
-  claim if succeeds { meaning.none_could_start_earlier(project, result) }
+  claim if succeeds and meaning.has_no_marks(project) {
+    meaning.none_could_start_earlier(project, result)
+  }
+
   claim if fails failure { meaning.is_true_of(project, failure) }
   claim (fails :invalid(_))
     or every mistake: Mistake<Id> { not meaning.has_mistake(project, mistake) }
@@ -237,7 +247,10 @@ pub fn schedule_by<Id: Key + Copy + Owned>(
   }
 
   priorities = project.tasks.map(priority)
-  solution = search.solve(model, priorities, effort.retries, effort.rounds) catch reason {
+  marks = project.tasks.map(task => task.is_just_in_time)
+  solution = just_in_time.solve(
+    model, priorities, marks, effort.retries, effort.rounds,
+  ) catch reason {
     failure: Failure<Id> = match reason {
       Cycle(cycle) => :impossible(:cycle(cycle.jobs.map(job => project.tasks[job].id)))
       NoRoom(no_room) => :impossible(:no_room(project.tasks[no_room.job].id))

@@ -75,7 +75,7 @@ fn backward_pass(mirror: Model, was: [Time]) -> List<Time> {
   plan.starts
 }
 
-fn by_start(model: Model, starts: [Time]) -> List<Size> {
+internal fn by_start(model: Model, starts: [Time]) -> List<Size> {
   proved require order.is_acyclic(model) and model.keeps_precedences(starts)
   claim order.is_order(model, result) and order.is_by_start(result, starts)
 
@@ -85,7 +85,7 @@ fn by_start(model: Model, starts: [Time]) -> List<Size> {
 }
 
 // Returns the same schedule, as it looks when time runs the other way from `end`.
-fn flip(model: Model, starts: [Time], end: Time) -> List<Time> {
+internal fn flip(model: Model, starts: [Time], end: Time) -> List<Time> {
   proved require model.ends_by(starts, end)
   claim result == model.flipped(starts, end)
 

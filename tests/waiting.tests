@@ -1,37 +1,9 @@
 // Waits, unattended time and kept demands, in a laboratory with one tech and one oven.
 
-import scheduler {
-  Demand, Effort, Exception, Period, Project, Resource, Schedule, Task, Time, Wait, always,
-  schedule,
-}
+import scheduler { Demand, Effort, Exception, Period, Project, Resource, Task, Time, schedule }
+import ./laboratory { lab, slacks_of, slots_of, unbroken, wait, work }
 
 const most = Int.max_value()
-
-// Five working days, from 8 to 16.
-fn lab(take tasks: List<Task<Text>>, horizon: Time = 120) -> Project<Text> {
-  Project {
-    horizon,
-    tasks,
-    resources: [Resource { name: "tech", capacity: 1 }, Resource { name: "oven", capacity: 1 }],
-    working_time: List.filled_by(5, day => Period { from: 24 * day + 8, to: 24 * day + 16 }),
-  }
-}
-
-fn unbroken(take tasks: List<Task<Text>>, horizon: Time = 120) -> Project<Text> {
-  Project { ..lab(tasks, horizon), working_time: always }
-}
-
-fn work(id: Str, duration: Time, take waits: List<Wait<Text>> = []) -> Task<Text> {
-  Task { id, duration, waits, demands: [Demand { resource: "tech" }] }
-}
-
-fn wait(time: Time, after: Str) -> Wait<Text> { Wait { after, time } }
-
-fn slots_of(plan: Schedule<Text>) -> List<(Int, Int)> {
-  plan.slots.map((_, slot) => (Int(slot.start), Int(slot.end)))
-}
-
-fn slacks_of(plan: Schedule<Text>) -> List<Time> { plan.slots.map((_, slot) => slot.slack) }
 
 test "a wait runs through the night, holds nothing and is different for each task" {
   plan = schedule(lab([

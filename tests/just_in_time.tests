@@ -1,0 +1,133 @@
+// Tasks that are marked as just in time, in a laboratory with one tech and one oven.
+
+import scheduler { Demand, Effort, Exception, Period, Project, Resource, Task, Time, schedule }
+import ./laboratory { lab, slacks_of, slots_of, unbroken, wait, work }
+
+const most = Int.max_value()
+
+// The positions of the usual project's tasks.
+const cure = 0
+const use = 1
+const mix = 2
+
+fn marked(take task: Task<Text>) -> Task<Text> { Task { ..task, is_just_in_time: true } }
+
+// A sample is mixed on the first day, but can't be used until the third.
+fn usual(is_mix_marked: Bool = true) -> Project<Text> {
+  lab([
+    Task { id: "cure", duration: 1, unattended: 50 },
+    Task { ..work("use", 2), after: ["cure", "mix"] },
+    Task { ..work("mix", 2), is_just_in_time: is_mix_marked },
+  ])
+}
+
+test "a task isn't marked by default, and so starts as early as it can" {
+  expect not work("mix", 2).is_just_in_time
+  plan = schedule(usual(false))
+  expect slots_of(plan) == [(8, 59), (59, 61), (8, 10)]
+  expect plan.finish == 61 and plan.lower_bound == 61
+}
+
+test "a marked task moves to a later day, beyond its slack, with any effort" {
+  plan = schedule(usual(), each(Effort {}, Effort { retries: 0, rounds: 0 }))
+  expect slots_of(plan) == [(8, 59), (59, 61), (57, 59)] and slacks_of(plan) == [0, 0, 0]
+  expect plan.finish == 61 and plan.lower_bound == 61
+}
+
+test "a marked task stays in working time, even if that leaves a night's gap" {
+  var project = usual()
+  project.tasks[cure].unattended = 47
+  plan = schedule(project)
+  expect slots_of(plan) == [(8, 56), (56, 58), (38, 40)] and plan.finish == 58
+}
+
+fn with_weighing(take project: Project<Text>, take weigh: Task<Text>) -> Project<Text> {
+  project.tasks[mix].after.push(weigh.id)
+  project.tasks.push(weigh)
+  project
+}
+
+test "a chain of marked tasks closes up" {
+  plan = schedule(with_weighing(usual(), marked(work("weigh", 1))))
+  expect slots_of(plan) == [(8, 59), (59, 61), (57, 59), (56, 57)]
+}
+
+test "a successor that isn't marked holds a marked task back" {
+  plan = schedule(with_weighing(usual(false), marked(work("weigh", 1))))
+  expect slots_of(plan) == [(8, 59), (59, 61), (9, 11), (8, 9)]
+}
+
+test "a task that isn't marked stays where it is, and gains the slack that a marked one leaves" {
+  plan = schedule(with_weighing(usual(), work("weigh", 1)))
+  expect slots_of(plan) == [(8, 59), (59, 61), (57, 59), (8, 9)] and slacks_of(plan) == [0, 0, 0, 7]
+}
+
+test "a marked task ends in time for its successor's wait" {
+  var project = usual()
+  project.tasks[use].waits.push(wait(22, "mix"))
+  expect slots_of(schedule(project)) == [(8, 59), (59, 61), (35, 37)]
+}
+
+test "a marked task keeps to its own working time" {
+  var project = usual()
+  project.tasks[mix].working_time = [Period { from: 0, to: 36 }]
+  expect slots_of(schedule(project)) == [(8, 59), (59, 61), (34, 36)]
+}
+
+test "a marked task moves with its unattended time and what it keeps" {
+  var project = usual()
+  project.tasks[mix].duration = 1
+  project.tasks[mix].unattended = 20
+  project.tasks[mix].demands.push(Demand { resource: "oven", is_kept: true })
+  expect slots_of(schedule(project)) == [(8, 59), (59, 61), (38, 59)]
+
+  project.resources[1].exceptions.push(Exception {
+    period: Period { from: 55, to: 57 },
+    capacity: 0,
+  })
+
+  expect slots_of(schedule(project)) == [(8, 59), (59, 61), (34, 55)]
+}
+
+test "a marked task with no successors ends at the finish, even if it takes no time" {
+  var project = usual(false)
+  project.tasks.push(marked(Task { id: "sweep", duration: 1 }))
+  project.tasks.push(marked(Task { id: "sign", duration: 0 }))
+  expect slots_of(schedule(project)) == [(8, 59), (59, 61), (8, 10), (60, 61), (61, 61)]
+}
+
+test "marked tasks with no later start stay where they are, and a failure is as with no marks" {
+  tasks: List<Task<Text>> = [marked(work("a", 3)), marked(Task { ..work("b", 2), after: ["a"] })]
+  expect slots_of(schedule(lab(tasks))) == [(8, 11), (11, 13)]
+  expect schedule(lab(tasks, 12)) fails :impossible(:no_room("b"))
+}
+
+test "of two marked tasks that want one place, the one that starts later gets it" {
+  var project = usual()
+  project.tasks.push(marked(work("stir", 1)))
+  project.tasks[use].after.push("stir")
+  expect slots_of(schedule(project)) == [(8, 59), (59, 61), (56, 58), (58, 59)]
+
+  plan = scheduler.schedule_by(project, task => -task.duration)
+  expect slots_of(plan) == [(8, 59), (59, 61), (57, 59), (56, 57)]
+}
+
+test "marks apply when the horizon had to be lifted" {
+  c = Task { ..work("c", 1), unattended: 1, waits: [wait(2, "a")] }
+  var tasks: List<Task<Text>> = [work("a", 3), Task { ..work("b", 2), unattended: 5 }, c]
+  for edit task in tasks[1..] {
+    task.demands.push(Demand { resource: "oven", is_kept: true })
+  }
+
+  tasks.push(marked(Task { id: "sweep", duration: 1 }))
+
+  project = unbroken(tasks, 9)
+  expect schedule(project, Effort { retries: 0, rounds: 0 }) fails :unplaced(_)
+  expect slots_of(schedule(project, Effort { retries: 0 })) == [(2, 5), (0, 7), (7, 9), (8, 9)]
+}
+
+test "a marked task can move across all the time that there is" {
+  long = Task<Text> { id: "long", duration: 1, unattended: most - 1 }
+  plan = schedule(unbroken([long, marked(work("a", 1)), marked(work("b", 0))], most))
+  expect slots_of(plan) == [(0, most), (most - 1, most), (most, most)]
+}
