@@ -32,7 +32,18 @@ pub fn solve(
 // A job's latest start is its first one when time runs backward from the finish.
 fn delayed(model: Model, early: [Time], finish: Time, is_marked: [Bool]) -> List<Time> {
   mirror = model.mirrored(finish)
-  flip(mirror, shifted(mirror, flip(model, early, finish), is_marked), finish)
+  flip(mirror, settled(mirror, flip(model, early, finish), is_marked), finish)
+}
+
+// A job may leave a place that's of use to one that has had its turn, so they all take turns until
+// none moves.
+fn settled(mirror: Model, was: [Time], is_marked: [Bool]) -> List<Time> {
+  var starts = copy was
+  loop {
+    next = shifted(mirror, starts, is_marked)
+    if next == starts { return starts }
+    starts = next
+  }
 }
 
 // Moves each marked job once. The one that starts last goes first, which in the mirror is the one

@@ -38,6 +38,33 @@ pub fn project(seed: u64, max_tasks: Size, kind: Kind) -> Project<Int> {
   Project { horizon, tasks, resources, working_time }
 }
 
+// Long tasks overlap short ones that have deadlines, and one task leaves the others time to move.
+pub fn overlapping(seed: u64) -> Project<Int> {
+  var rng = random.new(seed), tasks: List<Task<Int>> = [Task { id: 0, duration: 30 }]
+  for id in 1..12 {
+    demands: List<Demand> = [
+      Demand { resource: "crew", amount: 1 + rng.below(2), is_kept: rng.below(2) == 0 },
+    ]
+    var task = Task { id, duration: rng.below(3), unattended: rng.below(8), demands }
+    if rng.below(2) == 0 {
+      from = rng.below(8)
+      task.working_time = [Period { from, to: from + 2 + rng.below(8) }]
+    }
+
+    tasks.push(task)
+  }
+
+  Project { horizon: 60, tasks, resources: [Resource { name: "crew", capacity: 5 }] }
+}
+
+// Marks about a quarter of the tasks, a half, three quarters or all of them.
+pub fn with_marks(take project: Project<Int>, seed: u64) -> Project<Int> {
+  var rng = random.new(~seed)
+  quarters = 1 + rng.below(4)
+  for edit task in project.tasks { task.is_just_in_time = rng.below(4) < quarters }
+  project
+}
+
 fn add_waiting(edit rng: Rng, edit task: Task<Int>, ranks: [Int]) {
   if rng.below(2) == 0 { task.unattended = rng.below(5) }
   for edit demand in task.demands { demand.is_kept = rng.below(3) == 0 }

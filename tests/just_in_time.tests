@@ -112,6 +112,19 @@ test "of two marked tasks that want one place, the one that starts later gets it
   expect slots_of(plan) == [(8, 59), (59, 61), (57, 59), (56, 57)]
 }
 
+test "a marked task moves again if another one leaves it a later place" {
+  var project = unbroken([
+    Task { id: "cure", duration: 20 },
+    marked(work("long", 6)),
+    marked(Task { ..work("short", 1), working_time: [Period { from: 1, to: 4 }] }),
+  ])
+
+  // There's a second tech until 2, so the short task is held back for as long as the long one
+  // stays.
+  project.resources[0].exceptions.push(Exception { period: Period { from: 0, to: 2 }, capacity: 2 })
+  expect slots_of(schedule(project)) == [(0, 20), (14, 20), (3, 4)]
+}
+
 test "marks apply when the horizon had to be lifted" {
   c = Task { ..work("c", 1), unattended: 1, waits: [wait(2, "a")] }
   var tasks: List<Task<Text>> = [work("a", 3), Task { ..work("b", 2), unattended: 5 }, c]

@@ -11,6 +11,18 @@ type Direction = forward | backward
 
 // Returns each task's start. Every task has to have room when it's by itself.
 pub fn schedule(project: Project<Int>, priorities: [Int], effort: Effort) -> List<Time> {
+  var starts = without_marks(project, priorities, effort)
+  until_finish = Project { ..project, horizon: plain.finish(project, starts) }
+  loop {
+    last_first = in_order(project, :backward, id => -starts[id])
+    later =
+      delayed(until_finish, last_first.filter(id => project.tasks[id].is_just_in_time), starts)
+    if later == starts { return starts }
+    starts = later
+  }
+}
+
+fn without_marks(project: Project<Int>, priorities: [Int], effort: Effort) -> List<Time> {
   within_horizon(project, priorities, effort) catch unplaced {
     lifted = Project { ..project, horizon: as_good_as_forever(project) }
     starts = within_horizon(lifted, priorities, effort) catch _ { fail unplaced }

@@ -7,8 +7,12 @@ import ./plain_search
 
 fn starts_of(plan: Schedule<Int>) -> List<Time> { plan.slots.map((_, slot) => slot.start) }
 
+fn with_and_without_marks(take project: Project<Int>, seed: u64) -> Project<Int> {
+  if each(false, true) { drawn.with_marks(project, seed) } else { project }
+}
+
 test "a schedule respects every constraint" (seed: u64) {
-  project = drawn.project(seed, 20, each(Kind.all))
+  project = with_and_without_marks(drawn.project(seed, 20, each(Kind.all)), seed)
   plan = schedule(project) catch :unplaced(_) | :impossible(_) { return }
   starts = starts_of(plan)
   expect plan.slots.keys() == project.tasks.map(task => task.id)
@@ -43,7 +47,7 @@ test "no schedule beats the lower bound, and none exists for an impossible proje
 }
 
 test "a task can be delayed by up to its slack, and no further" (seed: u64) {
-  project = drawn.project(seed, 10, each(Kind.all))
+  project = with_and_without_marks(drawn.project(seed, 10, each(Kind.all)), seed)
   plan = schedule(project) catch :unplaced(_) | :impossible(_) { return }
   for id, slot in plan.slots {
     var starts = starts_of(plan)
@@ -209,7 +213,7 @@ test "an obstacle names a task or a resource that's at fault" (seed: u64, cut: F
 
 // The other tests' ids are positions, which would hide a mix-up of the two.
 test "other ids, and another order of resources, give the same schedule" (seed: u64) {
-  project = drawn.project(seed, 12, each(Kind.all))
+  project = with_and_without_marks(drawn.project(seed, 12, each(Kind.all)), seed)
   plan = schedule(project) catch :unplaced(_) | :impossible(_) { return }
 
   var renamed = copy project
@@ -258,7 +262,7 @@ fn scaled(period: Period) -> Period {
 }
 
 test "a finer unit of time gives the same schedule" (seed: u64) {
-  project = drawn.project(seed, 10, each(Kind.all))
+  project = with_and_without_marks(drawn.project(seed, 10, each(Kind.all)), seed)
   plan = schedule(project) catch :unplaced(_) | :impossible(_) { return }
 
   var fine = copy project
@@ -334,4 +338,69 @@ test "near the finish of the lifted project, the answer is the plain search's" {
       if starts_of(plan) == starts_of(lifted) { expect plan == lifted }
     }
   }
+}
+
+test "marks only delay the marked tasks, and leave the finish, the bound and any failure alone" (
+  seed: u64,
+  priorities: [Priority; 20],
+  retries: Few,
+  rounds: Few,
+) {
+  effort = Effort { retries, rounds }
+  var project = drawn.project(seed, 20, each(Kind.all))
+
+  // With no time to spare, the horizon may have to be lifted.
+  if each(false, true) {
+    project.horizon = (schedule(project) catch _ { return }).finish
+  }
+
+  marked = drawn.with_marks(project, seed)
+  early = schedule_by(project, task => priorities[task.id], effort) catch failure {
+    expect schedule_by(marked, task => priorities[task.id], effort) fails other and other == failure
+    return
+  }
+
+  plan = schedule_by(marked, task => priorities[task.id], effort)
+  expect plan.finish == early.finish and plan.lower_bound == early.lower_bound
+  for task in marked.tasks {
+    delay = plan.slots[task.id].start - early.slots[task.id].start
+    expect if task.is_just_in_time { delay >= 0 } else { delay == 0 }
+  }
+}
+
+fn expect_latest_starts(project: Project<Int>) {
+  plan = schedule(project) catch :unplaced(_) | :impossible(_) { return }
+  for id, slot in plan.slots {
+    if not project.tasks[id].is_just_in_time { continue }
+    expect slot.slack == 0
+    var others = starts_of(plan).map(start => some(start))
+    others[id] = none
+    for delay in 1..=plan.finish - slot.end {
+      expect not plain.can_add(project, others, id, slot.start + delay)
+    }
+  }
+}
+
+test "no marked task could start later, with the others left where they are" (seed: u64) {
+  expect_latest_starts(drawn.with_marks(drawn.project(seed, 16, each(Kind.all)), seed))
+}
+
+// In about one of 20 of these, a marked task can move again after the others have.
+test "marked tasks that overlap settle at their latest starts, as in the plain search" {
+  set_time_limit(120s)
+  for seed in 0..200 {
+    project = drawn.with_marks(drawn.overlapping(u64(seed)), u64(seed))
+    expect_latest_starts(project)
+    expect_plain_answer(project, project.tasks.map(_ => 0), Effort {})
+  }
+}
+
+test "with marks, the answer is the plain search's" (
+  seed: u64,
+  priorities: [Priority; 12],
+  retries: Few,
+  rounds: Few,
+) {
+  project = drawn.with_marks(drawn.project(seed, 12, each(Kind.all)), seed)
+  expect_plain_answer(project, priorities.map(each => Int(each)), Effort { retries, rounds })
 }
