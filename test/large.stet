@@ -111,14 +111,13 @@ fn is_within_capacity(project: Project<Int>, slots: [scheduler.Slot], resource: 
   true
 }
 
-// Returns the finish.
-fn run(name: Str, project: Project<Int>) -> Time {
+fn run(name: Str, project: Project<Int>) -> Schedule<Int> {
   began = Clock.monotonic()
   plan = schedule(project)
   took = Clock.monotonic() - began
   Console.print("{name}: finish {plan.finish}, lower bound {plan.lower_bound}, in {took}")
   if not is_valid(project, plan) { panic("the schedule breaks a constraint") }
-  plan.finish
+  plan
 }
 
 // With no time to spare, the search often uses up its retries, and then lifts the horizon.
@@ -126,6 +125,21 @@ fn run_to_a_date(name: Str, project: Project<Int>) {
   _ = run(name, project)
   date = schedule(Project { ..project, horizon: Int.max_value() }).finish
   _ = run("{name}, to a date", Project { ..project, horizon: date })
+}
+
+// Runs a project as it is, and then with three tasks in every four marked as just in time.
+fn run_with_marks(name: Str, take project: Project<Int>) {
+  early = run(name, project)
+  for edit task in project.tasks { task.is_just_in_time = task.id % 4 > 0 }
+  plan = run("{name}, with marks", project)
+  if plan.finish != early.finish { panic("the marks changed the finish") }
+  if plan.slots == early.slots { panic("no marked task moved") }
+  for task in project.tasks {
+    slot = plan.slots[task.id]
+    delay = slot.start - early.slots[task.id].start
+    is_in_place = if task.is_just_in_time { delay >= 0 and slot.slack == 0 } else { delay == 0 }
+    if not is_in_place { panic("task {task.id} is in the wrong place") }
+  }
 }
 
 fn main() {
@@ -140,6 +154,9 @@ fn main() {
   run_to_a_date("independent tasks", network(count, 0))
   run_to_a_date("independent tasks with shifts", with_shifts(network(count, 0)))
   run_to_a_date("network with waiting", with_waiting(network(count, 2)))
-  _ = run("network with waiting and shifts", with_waiting(with_shifts(network(count, 2))))
-  _ = run("independent tasks with waiting and shifts", with_waiting(with_shifts(network(count, 0))))
+  run_with_marks("network with waiting and shifts", with_waiting(with_shifts(network(count, 2))))
+  run_with_marks(
+    "independent tasks with waiting and shifts",
+    with_waiting(with_shifts(network(count, 0))),
+  )
 }
