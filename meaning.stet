@@ -60,6 +60,31 @@ pub spec fn none_could_start_earlier<Id: Key>(project: Project<Id>, plan: Schedu
   }
 }
 
+// No marked task could start later without changing the finish, with the others where they are.
+pub spec fn marked_tasks_start_latest<Id: Key>(project: Project<Id>, plan: Schedule<Id>) -> Bool {
+  starts = starts_of(project, plan)
+  every index, task in project.tasks {
+    every later: Time {
+      moved = starts.with_item_at(index, later)
+      if task.is_just_in_time and later > starts[index] {
+        not (is_valid(project, moved) and ends_by(project, moved, plan.finish))
+      }
+    }
+  }
+}
+
+// Rule 11, given the starts that the tasks would have with no marks.
+pub spec fn delays_only_marked<Id: Key>(
+  project: Project<Id>,
+  plan: Schedule<Id>,
+  early: [Time],
+) -> Bool {
+  early.size == project.tasks.size and every index, task in project.tasks {
+    plan.slots.get(task.id) is some(slot)
+      and if task.is_just_in_time { slot.start >= early[index] } else { slot.start == early[index] }
+  }
+}
+
 pub spec fn has_no_marks<Id: Key>(project: Project<Id>) -> Bool {
   every task in project.tasks { not task.is_just_in_time }
 }

@@ -3,6 +3,7 @@
 part proofs/numbering
 
 import ./engine/calendar { Calendar, Time, has_unit }
+import ./engine/just_in_time
 import ./engine/model { Job, Link, Model, Need, demand, kept }
 import ./engine/order
 import ./engine/profile { Profile }

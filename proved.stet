@@ -172,13 +172,13 @@ pub proof fn what_is_kept_fits(
     ) <= meaning.capacity(resource, time)
   }
 
-  if by_int_ids(project, priorities, effort) returns plan {
-    kept_is_in_load(
-      project,
-      meaning.starts_of(project, plan).with_item_at(delayed, start),
-      resource.name,
-      time,
-    )
+  if by_int_ids(project, priorities, effort) returns plan
+      and plan.slots.get(project.tasks[delayed].id) is some(slot)
+      and slot.start <= start <= slot.start + slot.slack {
+    spec starts = meaning.starts_of(project, plan).with_item_at(delayed, start)
+    prove meaning.slack_is_harmless(project, plan)
+    prove meaning.keeps_to_capacities(project, starts)
+    kept_is_in_load(project, starts, resource.name, time)
   }
 }
 

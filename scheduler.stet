@@ -181,6 +181,7 @@ pub fn schedule<Id: Key + Copy + Owned>(
   claim if succeeds { meaning.can_be_carried_out(project, result) }
   claim if succeeds { meaning.none_finishes_before(project, result.lower_bound) }
   claim if succeeds { meaning.slack_is_harmless(project, result) }
+  claim if succeeds { meaning.marked_tasks_start_latest(project, result) }
   claim if succeeds and meaning.has_no_marks(project) {
     meaning.none_could_start_earlier(project, result)
   }
@@ -197,7 +198,10 @@ pub fn schedule<Id: Key + Copy + Owned>(
         effort.retries,
         effort.rounds,
       ) returns solved {
-    succeeds and result.finish == solved.finish
+    succeeds
+      and result.finish == solved.finish
+      and result.lower_bound == solved.lower_bound
+      and meaning.delays_only_marked(project, result, solved.starts)
   } else {
     fails
   }
@@ -218,6 +222,7 @@ pub fn schedule_by<Id: Key + Copy + Owned>(
   claim if succeeds { meaning.can_be_carried_out(project, result) }
   claim if succeeds { meaning.none_finishes_before(project, result.lower_bound) }
   claim if succeeds { meaning.slack_is_harmless(project, result) }
+  claim if succeeds { meaning.marked_tasks_start_latest(project, result) }
   claim if succeeds and meaning.has_no_marks(project) {
     meaning.none_could_start_earlier(project, result)
   }
@@ -227,6 +232,7 @@ pub fn schedule_by<Id: Key + Copy + Owned>(
     or every mistake: Mistake<Id> { not meaning.has_mistake(project, mistake) }
 
   // The effort goes to the search unchanged, so what's proved of two efforts there holds here.
+  // The marks don't go to it at all.
   claim if numbering.model_of(project) returns numbered
       and search.solve(
         numbered,
@@ -234,7 +240,10 @@ pub fn schedule_by<Id: Key + Copy + Owned>(
         effort.retries,
         effort.rounds,
       ) returns solved {
-    succeeds and result.finish == solved.finish
+    succeeds
+      and result.finish == solved.finish
+      and result.lower_bound == solved.lower_bound
+      and meaning.delays_only_marked(project, result, solved.starts)
   } else {
     fails
   }
@@ -268,6 +277,10 @@ pub fn schedule_by<Id: Key + Copy + Owned>(
 
   plan = numbering.schedule_of(project, solution)
   proof numbering.same_slack(model, project, solution, plan)
-  proof numbering.same_earliest_starts(model, project, plan)
+  proof numbering.same_latest_starts(model, project, plan, marks)
+  if not marks.has(true) {
+    proof numbering.same_earliest_starts(model, project, plan)
+  }
+
   plan
 }

@@ -1,10 +1,11 @@
 // Moves the marked jobs of a schedule as late as they can go. The search never sees the marks, so
 // they can't change its answer.
 
+import graph
 import ./bound { NoRoom, Overloaded }
 import ./calendar { Time }
 import ./improve { by_start, flip }
-import ./model { Model }
+import ./model { Model, flipping_keeps_valid, mirrors_both_ways }
 import ./order { Cycle }
 import ./search { Solution }
 import ./serial { Stuck }
@@ -21,6 +22,34 @@ pub fn solve(
   require priorities.size == model.jobs.size, is_marked.size == model.jobs.size
   require model.jobs.all(job => job.lead == 0)
 
+  // The graph library has a limit on its size, and its cycle is checked.
+  claim never panics except [order.too_large, order.checked_cycle, graph.Graph.checked]
+  claim terminates
+  claim if search.solve(model, priorities, retries, rounds) returns early {
+    succeeds
+      and result.finish == early.finish
+      and result.lower_bound == early.lower_bound
+      and serial.only_moves_earlier(result.starts, early.starts, is_marked)
+  } else {
+    fails
+  }
+
+  claim if fails reason {
+    search.solve(model, priorities, retries, rounds) fails same and same == reason
+  }
+
+  claim if succeeds {
+    model.is_valid(result.starts) and model.finishes_at(result.starts, result.finish)
+  }
+
+  claim if succeeds { are_latest(model, result.starts, result.finish, is_marked) }
+  claim if succeeds and not is_marked.has(true) { serial.is_generated(model, result.starts) }
+  claim if succeeds {
+    result.slacks.size == model.jobs.size and every index, each in result.slacks {
+      slack.can_slip(model, result.starts, result.finish, index, each)
+    }
+  }
+
   early = search.solve(model, priorities, retries, rounds)
   if not is_marked.has(true) { return early }
 
@@ -29,26 +58,99 @@ pub fn solve(
   Solution { ..early, starts, slacks: slack.of_each(model, plan) }
 }
 
+// No marked job could start later and still end by the finish, with the others where they are.
+pub spec fn are_latest(model: Model, starts: [Time], finish: Time, is_marked: [Bool]) -> Bool {
+  is_marked.size == starts.size and every index, start in starts {
+    every later: Time {
+      moved = starts.with_item_at(index, later)
+      if is_marked[index] and later > start {
+        not (model.is_valid(moved) and model.ends_by(moved, finish))
+      }
+    }
+  }
+}
+
 // A job's latest start is its first one when time runs backward from the finish.
 fn delayed(model: Model, early: [Time], finish: Time, is_marked: [Bool]) -> List<Time> {
+  proved require order.is_acyclic(model) and is_marked.size == model.jobs.size
+  proved require model.is_valid(early) and model.finishes_at(early, finish)
+  claim never panics
+  claim terminates
+  claim model.is_valid(result) and model.finishes_at(result, finish)
+  claim serial.only_moves_earlier(result, early, is_marked)
+  claim are_latest(model, result, finish, is_marked)
+
   mirror = model.mirrored(finish)
-  flip(mirror, settled(mirror, flip(model, early, finish), is_marked), finish)
+  proof order.mirror_is_acyclic(mirror, model)
+  proof flipping_keeps_valid(mirror, model, finish, early)
+  backward = settled(mirror, flip(model, early, finish), is_marked)
+
+  proof mirrors_both_ways(mirror, model, finish)
+  proof flipping_keeps_valid(model, mirror, finish, backward)
+  proof first_starts_are_latest(mirror, model, backward, is_marked)
+  flip(mirror, backward, finish)
 }
 
 // A job may leave a place that's of use to one that has had its turn, so they all take turns until
 // none moves.
 fn settled(mirror: Model, was: [Time], is_marked: [Bool]) -> List<Time> {
+  proved require order.is_acyclic(mirror) and mirror.is_valid(was) and is_marked.size == was.size
+  claim never panics
+  claim terminates
+  claim mirror.is_valid(result) and serial.only_moves_earlier(was, result, is_marked)
+  claim every index, is_moved in is_marked {
+    not is_moved or serial.is_at_first_start(mirror, result, index)
+  }
+
   var starts = copy was
   loop {
-    next = shifted(mirror, starts, is_marked)
+    invariant mirror.is_valid(starts) and serial.only_moves_earlier(was, starts, is_marked)
+    decreases starts.sum()
+
+    // The job that starts last goes first, and in the mirror that's the one that ends first.
+    ends = List.filled_by(mirror.jobs.size, index => mirror.jobs[index].end(starts[index]))
+    next = serial.shift(mirror, order.by_key(mirror, ends), starts, is_marked)
     if next == starts { return starts }
+    proof earlier_starts_add_up_to_less(starts, next)
     starts = next
   }
 }
 
-// Moves each marked job once. The one that starts last goes first, which in the mirror is the one
-// that ends first.
-fn shifted(mirror: Model, was: [Time], is_marked: [Bool]) -> List<Time> {
-  ends = List.filled_by(mirror.jobs.size, index => mirror.jobs[index].end(was[index]))
-  serial.shift(mirror, order.by_key(mirror, ends), was, is_marked)
+proof fn earlier_starts_add_up_to_less(was: [Time], starts: [Time]) {
+  require starts.size == was.size, every index, start in starts { start <= was[index] }
+  claim 0 <= starts.sum() <= was.sum()
+  claim starts == was or starts.sum() < was.sum()
+
+  if was.size > 0 {
+    earlier_starts_add_up_to_less(was[..was.size - 1], starts[..was.size - 1])
+  }
+}
+
+// A later start in the model would be an earlier one in its mirror.
+proof fn first_starts_are_latest(mirror: Model, model: Model, backward: [Time], is_marked: [Bool]) {
+  spec finish = mirror.horizon
+
+  require mirror.is_mirror_of(model, finish), mirror.ends_by(backward, finish)
+  require is_marked.size == backward.size,
+    every index, is_moved in is_marked {
+      not is_moved or serial.is_at_first_start(mirror, backward, index)
+    }
+
+  spec starts = mirror.flipped(backward, finish)
+  claim are_latest(model, starts, finish, is_marked)
+
+  prove every index, start in starts {
+    every later: Time {
+      if is_marked[index]
+          and model.is_valid(starts.with_item_at(index, later))
+          and model.ends_by(starts.with_item_at(index, later), finish) {
+        later <= start
+      }
+    }
+  } by {
+    spec moved = starts.with_item_at(index, later)
+    spec flipped = model.flipped(moved, finish)
+    flipping_keeps_valid(mirror, model, finish, moved)
+    prove flipped == backward.with_item_at(index, flipped[index])
+  }
 }

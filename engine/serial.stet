@@ -204,16 +204,35 @@ internal fn shift(model: Model, order: [Size], was: [Time], is_movable: [Bool]) 
   claim never panics
   claim terminates
   claim model.is_valid(result)
+  claim only_moves_earlier(was, result, is_movable)
+  claim if result == was {
+    every index, may_move in is_movable { not may_move or is_at_first_start(model, was, index) }
+  }
 
   var placed: List<Time?> = was.map(start => some(start)), free = plan_of(model, order, was).free
   proof loads_agree(model, placed, was)
-  for index in order {
+  for at, index in order {
     // The whole schedule is valid after each move.
     invariant placed.size == model.jobs.size and every start in placed { start is not none }
     invariant is_valid_so_far(model, placed)
     invariant is_left_over(model, placed, free)
+    invariant every job, start in was {
+      placed[job] is some(now) and now <= start and (is_movable[job] or now == start)
+    }
 
-    if is_movable[index] { move_earlier(model, edit placed, edit free, index) }
+    invariant if is_unmoved(placed, was) {
+      every job in order[..at] { not is_movable[job] or is_at_first_start(model, was, job) }
+    }
+
+    if not is_movable[index] { continue }
+    spec before = placed
+    move_earlier(model, edit placed, edit free, index)
+    prove if is_unmoved(placed, was) {
+      is_unmoved(before, was) and is_at_first_start(model, was, index)
+    } by {
+      prove is_unmoved(before, was)
+      stays_at_first_start(model, before, was, index)
+    }
   }
 
   starts = placed.map(start => start else panic("the order leaves out a job"))
@@ -221,11 +240,32 @@ internal fn shift(model: Model, order: [Size], was: [Time], is_movable: [Bool]) 
   starts
 }
 
+// No job starts later than it did, and one that isn't movable starts when it did.
+pub spec fn only_moves_earlier(was: [Time], starts: [Time], is_movable: [Bool]) -> Bool {
+  starts.size == was.size and is_movable.size == was.size and every index, start in starts {
+    start <= was[index] and (is_movable[index] or start == was[index])
+  }
+}
+
+// The job couldn't start earlier, with all the others where they are.
+pub spec fn is_at_first_start(model: Model, starts: [Time], index: Int) -> Bool {
+  0 <= index < starts.size and every earlier: Time {
+    if earlier < starts[index] { not model.is_valid(starts.with_item_at(index, earlier)) }
+  }
+}
+
 fn move_earlier(model: Model, edit placed: List<Time?>, edit free: List<Profile>, index: Size) {
   proved require index < placed.size and every start in placed { start is not none }
   proved require is_valid_so_far(model, placed) and is_left_over(model, placed, free)
   claim every start in placed { start is not none }
   claim is_valid_so_far(model, placed) and is_left_over(model, placed, free)
+  claim placed == (old placed).with_item_at(index, placed[index])
+  claim placed[index] is some(now) and (old placed)[index] is some(was) and now <= was
+  claim every other: Time {
+    if can_start(model, (old placed).with_item_at(index, none), index, other) {
+      placed[index] is some(now) and now <= other
+    }
+  }
 
   job = model.jobs[index]
   old_start = placed[index] else panic("every job is placed")
@@ -250,6 +290,12 @@ fn move_earlier(model: Model, edit placed: List<Time?>, edit free: List<Profile>
   prove fits(model, free, job, old_start)
 
   start = first_start(model, placed, free, job) else panic("a job fits where it was")
+  prove every other: Time {
+    if can_start(model, others, index, other) { start <= other }
+  } by {
+    fits_what_is_left(model, others, free, index, other)
+  }
+
   reserve(edit free, job, start)
   proof placing_adds_use(model, others, index, start)
   placed[index] = start

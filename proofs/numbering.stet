@@ -124,6 +124,31 @@ pub proof fn same_earliest_starts<Id: Key>(model: Model, project: Project<Id>, p
   }
 }
 
+pub proof fn same_latest_starts<Id: Key>(
+  model: Model,
+  project: Project<Id>,
+  plan: Schedule<Id>,
+  marks: [Bool],
+) {
+  spec starts = meaning.starts_of(project, plan)
+
+  require is_model_of(model, project), just_in_time.are_latest(model, starts, plan.finish, marks)
+  require every index, task in project.tasks { marks[index] == task.is_just_in_time }
+
+  claim meaning.marked_tasks_start_latest(project, plan)
+
+  prove every index, start in starts {
+    every later: Time {
+      if marks[index] and later > start {
+        not (meaning.is_valid(project, starts.with_item_at(index, later))
+          and meaning.ends_by(project, starts.with_item_at(index, later), plan.finish))
+      }
+    }
+  } by {
+    same_schedules(model, project, starts.with_item_at(index, later))
+  }
+}
+
 // Lifting a project's horizon lifts its model's, and changes nothing else.
 pub proof fn same_when_lifted<Id: Key + Copy + Owned>(project: Project<Id>) {
   spec lifted = Project { ..project, horizon: Int.max_value() }
