@@ -89,6 +89,15 @@ pub spec fn has_no_marks<Id: Key>(project: Project<Id>) -> Bool {
   every task in project.tasks { not task.is_just_in_time }
 }
 
+// The two projects differ in nothing but their marks.
+pub spec fn is_same_but_for_marks<Id: Key>(project: Project<Id>, other: Project<Id>) -> Bool {
+  other == Project { ..project, tasks: other.tasks }
+    and other.tasks.size == project.tasks.size
+    and every index, task in other.tasks {
+      task == Task { ..project.tasks[index], is_just_in_time: task.is_just_in_time }
+    }
+}
+
 pub spec fn has_no_schedule<Id: Key>(project: Project<Id>) -> Bool {
   every starts: List<Time> { not is_valid(project, starts) }
 }

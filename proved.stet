@@ -200,3 +200,51 @@ proof fn kept_is_in_load(project: Project<Int>, starts: [Time], name: Text, time
     0 <= meaning.kept_for(task.demands, name) <= meaning.demand_for(task.demands, name)
   }
 }
+
+// Rules 10 and 11. Marks only delay the marked tasks, and never gain or lose a schedule.
+pub proof fn marks_only_delay_marked_tasks(
+  project: Project<Int>,
+  unmarked: Project<Int>,
+  priorities: Map<Int, Int>,
+  effort: Effort,
+) {
+  require meaning.is_same_but_for_marks(project, unmarked), meaning.has_no_marks(unmarked)
+  claim if by_int_ids(unmarked, priorities, effort) returns _ {
+    not (by_int_ids(project, priorities, effort) fails)
+  }
+
+  claim if by_int_ids(project, priorities, effort) returns _ {
+    not (by_int_ids(unmarked, priorities, effort) fails)
+  }
+
+  claim if by_int_ids(project, priorities, effort) returns plan
+      and by_int_ids(unmarked, priorities, effort) returns early {
+    plan.finish == early.finish
+      and plan.lower_bound == early.lower_bound
+      and meaning.delays_only_marked(project, plan, meaning.starts_of(unmarked, early))
+  }
+
+  numbering.same_without_marks(project, unmarked)
+  prove project.tasks.map(task => priorities.get(task.id) else 0)
+    == unmarked.tasks.map(task => priorities.get(task.id) else 0)
+}
+
+// The same, for `schedule`.
+pub proof fn marks_only_delay_marked_tasks_by_default(
+  project: Project<Int>,
+  unmarked: Project<Int>,
+  effort: Effort,
+) {
+  require meaning.is_same_but_for_marks(project, unmarked), meaning.has_no_marks(unmarked)
+  claim if with_int_ids(unmarked, effort) returns _ { not (with_int_ids(project, effort) fails) }
+  claim if with_int_ids(project, effort) returns _ { not (with_int_ids(unmarked, effort) fails) }
+  claim if with_int_ids(project, effort) returns plan
+      and with_int_ids(unmarked, effort) returns early {
+    plan.finish == early.finish
+      and plan.lower_bound == early.lower_bound
+      and meaning.delays_only_marked(project, plan, meaning.starts_of(unmarked, early))
+  }
+
+  numbering.same_without_marks(project, unmarked)
+  prove project.tasks.map(_ => 0) == unmarked.tasks.map(_ => 0)
+}

@@ -161,3 +161,19 @@ pub proof fn same_when_lifted<Id: Key + Copy + Owned>(project: Project<Id>) {
     prove every index, job in model.jobs { other.jobs[index] == job }
   }
 }
+
+// A project's marks are no part of its model.
+pub proof fn same_without_marks<Id: Key + Copy + Owned>(project: Project<Id>, other: Project<Id>) {
+  require meaning.is_same_but_for_marks(project, other)
+  claim if model_of(other) returns _ { not (model_of(project) fails) }
+  claim if model_of(project) returns _ { not (model_of(other) fails) }
+  claim if model_of(project) returns model and model_of(other) returns same { same == model }
+
+  prove every mistake: Mistake<Id> {
+    meaning.has_mistake(project, mistake) == meaning.has_mistake(other, mistake)
+  }
+
+  if model_of(project) returns model and model_of(other) returns same {
+    prove every index, job in model.jobs { same.jobs[index] == job }
+  }
+}
