@@ -1,6 +1,6 @@
 # scheduler
 
-A Stet package that gives start times to tasks which compete for limited resources, such as crews, cranes or instruments. It places each task at its earliest feasible time, shortens the result with backward and forward passes, and reports each task's slack and a lower bound on the finish. It uses no ports.
+A Stet package that gives start times to tasks which compete for limited resources, such as crews, cranes or instruments. It places each task at its earliest feasible time, shortens the result with backward and forward passes, moves the tasks that you mark as just in time as late as they can go, and reports each task's slack and a lower bound on the finish. It uses no ports.
 
 Add it to a program with `stet add PATH/TO/THIS/FOLDER local/scheduler`, and then:
 
@@ -77,6 +77,40 @@ There are two limits:
 - **A wait has no maximum.** A task never starts sooner than its wait allows, but may start any time later. You can't ask for "within an hour of".
 - **What's kept is free as soon as the task ends, even at night.** Above, the oven is free at 29, though nobody is there to empty it until 32.
 
+### Just in time
+Mark a task that spoils or gets in the way with `is_just_in_time`. Here a sample can't be used until the third day. With no mark it would be mixed from 8 to 10 on the first.
+
+```stet
+import local/scheduler { Demand, Period, Project, Resource, Task }
+
+fn main() {
+  tech = Demand { resource: "tech" }
+  project = Project<Text> {
+    horizon: 120,
+    working_time: List.filled_by(5, day => Period { from: 24 * day + 8, to: 24 * day + 16 }),
+    resources: [Resource { name: "tech", capacity: 1 }],
+    tasks: [
+      Task { id: "cure", duration: 1, unattended: 50 },
+      Task { id: "mix", duration: 2, demands: [tech], is_just_in_time: true },
+      Task { id: "use", duration: 2, after: ["cure", "mix"], demands: [tech] },
+    ],
+  }
+
+  for id, slot in scheduler.schedule(project).slots {
+    Console.print("{id}: {slot.start} to {slot.end}")
+  }
+}
+```
+```text
+cure: 8 to 59
+mix: 57 to 59
+use: 59 to 61
+```
+
+The schedule is worked out as if there were no marks. Then each marked task moves, whole, to the latest start that it can have without changing the finish, and a chain of marked tasks closes up. The other tasks keep their starts. A marked task ends up with no slack.
+
+**A mark doesn't promise a short gap.** The task still needs working time and its resources, and no unmarked task makes way for it. If the curing above took 47 hours, use would start at 56, first thing in the morning, so mix would be from 38 to 40 and the sample would stand all night.
+
 demo/main.stet draws a larger plan as a chart, with `#` for work, `~` for unattended time and `.` for slack, and handles each kind of failure. Build it with `stet build demo/main.stet -o tmp/demo`. To copy it into your own program, change its import to `local/scheduler`.
 
 ## Describing a project
@@ -109,7 +143,9 @@ These hold for what `schedule` and `schedule_by` return, for any project as you 
 - So no task starts before its predecessors' unattended time and its own waits are over. Nothing that's kept is overbooked, by day or night, even if one task is delayed by up to its slack. proved.stet has both in these words too.
 - No valid schedule finishes before the lower bound.
 - Delaying one whole task by any time up to its slack leaves a valid schedule with the same finish, so it's still within the horizon.
-- No task could start earlier with the others left where they are.
+- In a project with no marks, no task could start earlier with the others left where they are.
+- No marked task could start later and still end by the finish, with the others left where they are.
+- Marks never change the finish, the lower bound or whether you get a schedule, given the same priorities and effort. A marked task never starts earlier than it would with no marks, and every other task starts exactly when it would (proved.stet).
 - You get `:invalid` exactly when the project has a mistake, and the one that's named is real.
 - After `:no_room` or `:overloaded`, no valid schedule exists.
 - Allowing more `rounds`, with all else the same, never loses a schedule or gives one that finishes later. So improvement never finishes later than none would (proved.stet).
@@ -117,14 +153,14 @@ These hold for what `schedule` and `schedule_by` return, for any project as you 
 - The call ends, and doesn't overflow or panic, apart from the two checks below.
 
 These are proved of the engine, which works on the project once its tasks are numbered (engine/search.stet and engine/serial.stet):
-- Serial generation starts each task as early as those placed before it allow, and only gives up on a task that has no start left. Every schedule that's returned was made that way.
+- Serial generation starts each task as early as those placed before it allow, and only gives up on a task that has no start left. Every schedule that's returned was made that way, before its marked tasks moved.
 - The search only gives up on a task that serial generation, in some order, leaves no start for.
-- The horizon is only lifted when the search within it gives up. If the second search finishes in time, its schedule, slacks and lower bound are the answer. Otherwise the first search's task is the one that's named.
+- The horizon is only lifted when the search within it gives up. If the second search finishes in time, its schedule, slacks and lower bound are the answer, before any marked task moves. Otherwise the first search's task is the one that's named.
 - With no retries and no rounds, no task is placed while one with a higher priority is ready.
 
 ### Where the proofs stop
-- They're made for Int and Text ids, and those about more rounds and a lifted horizon for Int ids. Other types run the same code. To prove a rule for yours, claim it on your own function that calls the package.
-- Your priority function is taken to return a number, and to do nothing else.
+- They're made for Int and Text ids, and those that compare two calls (more rounds, a lifted horizon and no marks) for Int ids. Other types run the same code. To prove a rule for yours, claim it on your own function that calls the package.
+- Your priority function is taken to return a number, and to do nothing else. If it reads a task's mark, then marking changes your priorities, and so may change the whole schedule.
 - They assume that Stet's standard and graph libraries work as their authors say, and that memory doesn't run out.
 - They don't say that a schedule is found whenever one exists, that it's short, or that the lower bound or the slack is more than 0. Those are only tested.
 
@@ -136,6 +172,7 @@ Both of these panic if they fail.
 ## What's only tested
 Most of these are compared with a checker that looks at each unit of time, with an exhaustive search, or with a plain version of the whole search, on generated projects (tests/):
 - The default priority and its ties, which tasks a retry moves, how many retries are made, and the order of each pass.
+- Which marked task gets a place that several could use (see NOTES.md), and that a failure is the very same one with marks as without.
 - Which task or resource `:no_room`, `:overloaded` and `:unplaced` name, and which of several failures is reported. That a cycle, a task with no room or an overloaded resource always gives `:impossible`, and not `:unplaced`.
 - That slack is as long as it can be (but see NOTES.md for a task with no duration), and that the bound allows for every chain and for both workloads of each resource.
 - That the search usually succeeds. It has to schedule 99% of the test projects of up to six tasks that have a schedule. It can miss one when there's no time to spare, even with the horizon lifted.
@@ -143,6 +180,6 @@ Most of these are compared with a checker that looks at each unit of time, with 
 - That the examples above and the demo work in a project that has added the package (test/added.sh), and that such a project can be released, with claims of its own or without (test/released.sh).
 
 ## Speed
-Time depends on the number of tasks and calendar entries, and not on the unit of time. On a crowded project it grows with about the square of their number. With eight busy resources, test/large.stet took up to 0.05 s for 1,000 tasks, 11 s for 10,000 and two minutes (in 83 MB) for 30,000. A project that needs the horizon lifted takes longer, since it uses up its retries first and is then searched again: up to 0.2 s for 1,000 tasks and 40 s for 10,000. With unattended time and waits on two thirds of the tasks, it took up to 0.07 s for 1,000 and 11 s for 10,000.
+Time depends on the number of tasks and calendar entries, and not on the unit of time. On a crowded project it grows with about the square of their number. With eight busy resources, test/large.stet took up to 0.05 s for 1,000 tasks, 11 s for 10,000 and two minutes (in 83 MB) for 30,000. A project that needs the horizon lifted takes longer, since it uses up its retries first and is then searched again: up to 0.2 s for 1,000 tasks and 40 s for 10,000. With unattended time and waits on two thirds of the tasks, it took up to 0.07 s for 1,000 and 11 s for 10,000. Marking three quarters of those tasks added up to 0.02 s for 1,000 and 1 s for 10,000.
 
 A resource's exceptions cost the square of their number too, if they're out of order or fall among many working periods, and so do one task's demands. 10,000 exceptions took 0.1 s and 100,000 took 9 s. Memory grows with the resources times the project's working periods, including those past the horizon: 1,000 resources and ten years of daily shifts took 250 MB.

@@ -171,7 +171,8 @@ pub Obstacle<Id: Shown> is Shown {
 }
 
 // Returns a schedule that respects all of the project's constraints. Of the tasks whose
-// predecessors have been placed, the one that can least afford to wait is placed next.
+// predecessors have been placed, the one that can least afford to wait is placed next. Last of all,
+// the tasks that are marked as just in time move as late as they can.
 pub fn schedule<Id: Key + Copy + Owned>(
   project: Project<Id>,
   effort: Effort = Effort {},

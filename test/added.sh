@@ -39,6 +39,7 @@ demo() { sed -e 's|^import scheduler|import local/scheduler|' -e "$1" "$package/
 
 readme_block stet 1 | expect 0 "$(readme_block text 1)"
 readme_block stet 2 | expect 0 "$(readme_block text 2)"
+readme_block stet 3 | expect 0 "$(readme_block text 3)"
 
 readme_block stet 1 | sed 's/horizon: 24/horizon: 14/' |
   expect 1 "error: no schedule exists: task roof wouldn't fit even with every resource to itself"
