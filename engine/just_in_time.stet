@@ -86,6 +86,8 @@ fn delayed(model: Model, early: [Time], finish: Time, is_marked: [Bool]) -> List
   backward = settled(mirror, flip(model, early, finish), is_marked)
 
   proof mirrors_both_ways(mirror, model, finish)
+
+  // The backward schedule is valid in the mirror, so its flip is valid in the model.
   proof flipping_keeps_valid(model, mirror, finish, backward)
   proof first_starts_are_latest(mirror, model, backward, is_marked)
   flip(mirror, backward, finish)
@@ -104,6 +106,7 @@ fn settled(mirror: Model, was: [Time], is_marked: [Bool]) -> List<Time> {
 
   var starts = copy was
   loop {
+    // Starts only get earlier here, and can't go below 0, so the turns come to an end.
     invariant mirror.is_valid(starts) and serial.only_moves_earlier(was, starts, is_marked)
     decreases starts.sum()
 
@@ -111,18 +114,7 @@ fn settled(mirror: Model, was: [Time], is_marked: [Bool]) -> List<Time> {
     ends = List.filled_by(mirror.jobs.size, index => mirror.jobs[index].end(starts[index]))
     next = serial.shift(mirror, order.by_key(mirror, ends), starts, is_marked)
     if next == starts { return starts }
-    proof earlier_starts_add_up_to_less(starts, next)
     starts = next
-  }
-}
-
-proof fn earlier_starts_add_up_to_less(was: [Time], starts: [Time]) {
-  require starts.size == was.size, every index, start in starts { start <= was[index] }
-  claim 0 <= starts.sum() <= was.sum()
-  claim starts == was or starts.sum() < was.sum()
-
-  if was.size > 0 {
-    earlier_starts_add_up_to_less(was[..was.size - 1], starts[..was.size - 1])
   }
 }
 

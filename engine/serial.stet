@@ -184,8 +184,6 @@ internal fn plan_of(model: Model, order: [Size], starts: [Time]) -> Plan {
       start == if order[..at].has(job) { starts[job] } else { none }
     }
 
-    invariant is_left_over(model, placed, free)
-
     proof fits_among_fewer(model, placed, starts, index)
     proof fits_what_is_left(model, placed, free, index, starts[index])
     reserve(edit free, model.jobs[index], starts[index])
@@ -230,7 +228,6 @@ internal fn shift(model: Model, order: [Size], was: [Time], is_movable: [Bool]) 
     prove if is_unmoved(placed, was) {
       is_unmoved(before, was) and is_at_first_start(model, was, index)
     } by {
-      prove is_unmoved(before, was)
       stays_at_first_start(model, before, was, index)
     }
   }

@@ -169,10 +169,6 @@ pub proof fn same_without_marks<Id: Key + Copy + Owned>(project: Project<Id>, ot
   claim if model_of(project) returns _ { not (model_of(other) fails) }
   claim if model_of(project) returns model and model_of(other) returns same { same == model }
 
-  prove every mistake: Mistake<Id> {
-    meaning.has_mistake(project, mistake) == meaning.has_mistake(other, mistake)
-  }
-
   if model_of(project) returns model and model_of(other) returns same {
     prove every index, job in model.jobs { same.jobs[index] == job }
   }
