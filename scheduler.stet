@@ -276,6 +276,15 @@ pub fn schedule_by<Id: Key + Copy + Owned>(
     fail failure
   }
 
+  // Without this step, the claim about the lower bound takes a long search.
+  prove every starts: List<Time>, finish: Time {
+    if meaning.is_valid(project, starts) and meaning.ends_by(project, starts, finish) {
+      solution.lower_bound <= finish
+    }
+  } by {
+    prove model.is_valid(starts) and model.ends_by(starts, finish)
+  }
+
   plan = numbering.schedule_of(project, solution)
   proof numbering.same_slack(model, project, solution, plan)
   proof numbering.same_latest_starts(model, project, plan, marks)

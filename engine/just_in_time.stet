@@ -50,6 +50,12 @@ pub fn solve(
     }
   }
 
+  claim every other: List<Time>, finish: Time {
+    if succeeds and model.is_valid(other) and model.ends_by(other, finish) {
+      result.lower_bound <= finish
+    }
+  }
+
   early = search.solve(model, priorities, retries, rounds)
   if not is_marked.has(true) { return early }
 
