@@ -138,31 +138,33 @@ A failure, a mistake or an obstacle prints as a short message, as in `"{failure}
 Before it answers `:unplaced`, the package searches again with the horizon lifted to the largest time that there is, using the same priorities and effort. If that schedule finishes by your horizon, you get it. So you can give your real deadline as the horizon. Only the horizon is lifted: working time and capacities hold as you wrote them, also past it. If your shifts stop at the horizon, the second search gains nothing, so list shifts well beyond the date.
 
 ## What's proved
-These hold for what `schedule` and `schedule_by` return, for any project as you wrote it, with any priorities and effort. The claims are in scheduler.stet, and meaning.stet defines their terms.
-- Every task has a slot as long as its duration and its unattended time. The slots respect the horizon, the working time, every precedence, every wait and every capacity, and `finish` is when the last one ends.
-- So no task starts before its predecessors' unattended time and its own waits are over. Nothing that's kept is overbooked, by day or night, even if one task is delayed by up to its slack. proved.stet has both in these words too.
+These hold for what `schedule` and `schedule_by` return, for any project as you wrote it, with any priorities and effort. The claims are in scheduler.stet and proved.stet, and meaning.stet defines their terms.
+- The schedule is *valid*: it respects the horizon, the working time, every precedence, every wait and every capacity. So no task starts before its predecessors' unattended time and its own waits are over, and nothing that's kept is overbooked, by day or night.
+- Every task has a slot as long as its duration plus its unattended time, and `finish` is when the last one ends.
 - No valid schedule finishes before the lower bound.
-- Delaying one whole task by any time up to its slack leaves a valid schedule with the same finish, so it's still within the horizon.
+- If you delay one whole task by up to its slack, and move nothing else, the schedule is still valid and has the same finish. Delaying two tasks at once may break it.
 - In a project with no marks, no task could start earlier with the others left where they are.
 - No marked task could start later and still end by the finish, with the others left where they are.
-- Marks never change the finish, the lower bound or whether you get a schedule, given the same priorities and effort. A marked task never starts earlier than it would with no marks, and every other task starts exactly when it would (proved.stet).
 - You get `:invalid` exactly when the project has a mistake, and the one that's named is real.
 - After `:no_room` or `:overloaded`, no valid schedule exists.
-- Allowing more `rounds`, with all else the same, never loses a schedule or gives one that finishes later. So improvement never finishes later than none would (proved.stet).
-- If the project with its horizon lifted gets a schedule that finishes by some time, you get a schedule with that time as the horizon, given the same priorities and effort (proved.stet).
 - The call ends, and doesn't overflow or panic, apart from the two checks below.
 
-These are proved of the engine, which works on the project once its tasks are numbered (engine/search.stet and engine/serial.stet):
-- Serial generation starts each task as early as those placed before it allow, and only gives up on a task that has no start left. Every schedule that's returned was made that way, before its marked tasks moved.
-- The search only gives up on a task that serial generation, in some order, leaves no start for.
-- The horizon is only lifted when the search within it gives up. If the second search finishes in time, its schedule, slacks and lower bound are the answer, before any marked task moves. Otherwise the first search's task is the one that's named.
-- With no retries and no rounds, no task is placed while one with a higher priority is ready.
+These compare two calls that differ in just one thing:
+- Marks never change the finish, the lower bound or whether you get a schedule. A marked task never starts earlier than it would with no marks, and every other task starts exactly when it would. **This doesn't cover a priority function that reads the marks,** since marking then changes your priorities too.
+- Allowing more `rounds` never loses a schedule or gives one that finishes later. So improvement never makes the finish later.
+- If the project with its horizon lifted gets a schedule that finishes by some time, you get a schedule with that time as the horizon. It may be a different one.
+
+These are proved of the search inside the package, before any marked task moves (engine/search.stet and engine/serial.stet):
+- Every schedule is made by placing the tasks one at a time in some order, each as early as those before it allow.
+- The search only gives up on a task if, in some such order, the tasks before it leave it no start.
+- The horizon is only lifted when the search within it gives up. If the second search finishes in time, its answer is used. Otherwise the task that the first one gave up on is named.
+- With no retries and no rounds, no task is placed ahead of one that has a higher priority and whose predecessors are all placed. A task that's placed later may still start sooner.
 
 ### Where the proofs stop
-- They're made for Int and Text ids, and those that compare two calls (more rounds, a lifted horizon and no marks) for Int ids. Other types run the same code. To prove a rule for yours, claim it on your own function that calls the package.
-- Your priority function is taken to return a number, and to do nothing else. If it reads a task's mark, then marking changes your priorities, and so may change the whole schedule.
+- They're made for Int and Text ids, and those that compare two calls for Int ids only. Other types run the same code. To prove a rule for yours, claim it on your own function that calls the package.
+- Your priority function is taken to return a number, and to do nothing else.
 - They assume that Stet's standard and graph libraries work as their authors say, and that memory doesn't run out.
-- They don't say that a schedule is found whenever one exists, that it's short, or that the lower bound or the slack is more than 0. Those are only tested.
+- The search may miss a schedule that exists, or a shorter one. How well it does is only tested, and so is that the lower bound and the slack are ever more than 0.
 
 ## What's checked on every call
 Both of these panic if they fail.
@@ -175,7 +177,7 @@ Most of these are compared with a checker that looks at each unit of time, with 
 - Which marked task gets a place that several could use (see NOTES.md), and that a failure is the very same one with marks as without.
 - Which task or resource `:no_room`, `:overloaded` and `:unplaced` name, and which of several failures is reported. That a cycle, a task with no room or an overloaded resource always gives `:impossible`, and not `:unplaced`.
 - That slack is as long as it can be (but see NOTES.md for a task with no duration), and that the bound allows for every chain and for both workloads of each resource.
-- That the search usually succeeds. It has to schedule 99% of the test projects of up to six tasks that have a schedule. It can miss one when there's no time to spare, even with the horizon lifted.
+- That the search usually succeeds. It has to schedule 99% of the test projects of up to six tasks that have a schedule. That says little of a large project, whose tasks all share the same 50 retries. If many have deadlines of their own, it may need more retries, however late the horizon is.
 - That the passes really shorten a schedule, also with unattended time and waits, that the slots are in the order of the tasks, and that your priority function is called once for each task.
 - That the examples above and the demo work in a project that has added the package (test/added.sh), and that such a project can be released, with claims of its own or without (test/released.sh).
 
