@@ -22,3 +22,81 @@ These aren't bugs, since README.md or NOTES.md names each gap, but they could hu
 6. **Exceptions that are listed newest first are slow.** 100,000 on one resource took 0.04 s in order and 21 s in reverse, where README.md gives 9 s. Does anyone have that many?
 
 A cycle of two milestones also prints "no schedule exists", though they could share an instant. The owner has already chosen that rule.
+
+## 2027-01-07, at e944fd2 (a second look)
+**One bug found.** No answer was wrong, but marks can make one take minutes.
+
+### Bug: marks take 8 minutes on a project that needs under a second
+**Input.** A yard works from 8 to 16 with a crew of 2, one of whom leaves at 14 each day. Materials come at 10. Each day has a check of 2 hours, due that day, and a build of 6, which the next day's check comes after. Both are marked. A handover ends the last day.
+
+```stet
+import local/scheduler { Demand, Exception, Period, Project, Resource, Task }
+
+fn hours(day: Int, from: Int, to: Int) -> Period {
+  Period { from: 24 * day + from, to: 24 * day + to }
+}
+
+fn main() {
+  days = 2500
+  horizon = 24 * (days + 1)
+  var tasks = List<Task<Text>>()
+  for day in 0..days {
+    tasks.push(Task {
+      id: "check {day}",
+      duration: 2,
+      after: if day == 0 { [] } else { ["build {day - 1}"] },
+      demands: [Demand { resource: "crew" }],
+      working_time: [hours(day, 10, 16)],
+      is_just_in_time: true,
+    })
+
+    tasks.push(Task {
+      id: "build {day}",
+      duration: 6,
+      demands: [Demand { resource: "crew" }],
+      working_time: [Period { from: 24 * day + 10, to: horizon }],
+      is_just_in_time: true,
+    })
+  }
+
+  tasks.push(Task { id: "handover", duration: 1, working_time: [hours(days, 15, 16)] })
+  exceptions = List.filled_by(days + 1, day => {
+    Exception { period: hours(day, 14, 16), capacity: 1 }
+  })
+
+  plan = scheduler.schedule(Project {
+    horizon,
+    tasks,
+    working_time: List.filled_by(days + 1, day => hours(day, 8, 16)),
+    resources: [Resource { name: "crew", capacity: 2, exceptions }],
+  })
+
+  Console.print("finish {plan.finish}")
+}
+```
+
+**The right answer** is the schedule that it gives, in a second or so. README.md says that time grows with about the square of the number of tasks, and that marks added 1 s for 10,000. And with each day's build listed before its check, the package gives the very same slots at once.
+
+**What it did,** built with `stet build`. Twice the tasks take about eight times as long.
+
+| Days | Tasks | No marks | Marked, build listed first | Marked, as above |
+|-|-|-|-|-|
+| 500 | 1,001 | 0.002 s | 0.005 s | 0.5 s |
+| 1,000 | 2,001 | 0.003 s | 0.01 s | 3.4 s |
+| 2,500 | 5,001 | 0.02 s | 0.07 s | **56 s** |
+| 5,000 | 10,001 | 0.07 s | 0.3 s | **490 s** |
+
+It needn't be that many days. Two years of this, beside 8,500 marked tasks that share eight other resources, took 47 s, against 0.2 s with the builds first. A daily pattern with unattended time and kept demands took 257 s for 5,001 tasks, against 0.24 s with no marks. Such shapes are rare: none of 17,000 drawn daily patterns stood out, and it took a directed search to find the first.
+
+### What else was tried
+- 10,000 projects of 10 to 35 tasks, against a whole second scheduler that follows the rules in README.md and NOTES.md a unit of time at a time. They had tight horizons, marks, tied and extreme priorities, and several efforts. Every start, slack, finish, bound and kind of failure was the same, as was each unplaced task and overloaded resource.
+- 30,000 projects with no marks, against the package from before marks (751b17d): the same answers, as fast.
+- 100,000 tangled sets of precedences and waits, with repeats and tasks that wait for themselves. Every cycle was reported, and was real.
+- 20,000 small projects, each with seven horizons around its finish.
+- `stet prove deps` in a program that had added the package, which passed.
+
+### For the owner to decide
+These aren't bugs, since README.md says that the search may miss a schedule. But they go against its advice for `:unplaced`.
+
+1. **A later horizon can lose a schedule.** With a crew of 2, where "4×2" takes 4 and needs 2: a 2×1, b 4×2 after a, c 4×1, d 5×1 and e 2×2. Horizon 12 gets a schedule, 13 and 14 are `:unplaced`, and 15 gets one that finishes at 15. So a planner whose date is 14 is refused, though 12 can be met. 29 of the 20,000 projects lost a schedule like this. Should a later date always keep one?
+2. **No number of retries helps when a task's own predecessors are in the wrong order.** There's one tech, and the horizon is 100. x takes 5 with the tech, within 1 to 20, and y takes 2 with the tech. z takes 1, comes after both and is due by 8. z is `:unplaced` even with a million retries, though y at 0, x at 2 and z at 7 would do. Should a retry be able to reorder predecessors?
