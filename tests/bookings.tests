@@ -1,6 +1,8 @@
-// Days of bookings for one tech, in which each task has hours of its own.
+// Days of bookings, in which each task has hours of its own.
 
-import scheduler { Period, Project, Task, schedule }
+import random
+import scheduler { Effort, Period, Project, Resource, Task, schedule, schedule_by }
+import ./drawn
 import ./laboratory { slots_of, unbroken, work }
 
 fn booking(name: Str, duration: Size, day: Size, from: Size, to: Size) -> Task<Text> {
@@ -26,4 +28,50 @@ test "easy days get a schedule, however many there are" {
     midnight = 24 * (at / 2)
     expect (slot.0 - midnight, slot.1 - midnight) == if at % 2 == 0 { (10, 15) } else { (8, 10) }
   }
+}
+
+// Days are kept apart by their hours, or have the same hours and a crew each.
+type Apart = in_time | by_crew
+
+const long_enough = 1_000_000
+
+fn set_apart(take day: Project<Int>, number: Size, how: Apart) -> Project<Int> {
+  name: Text = if how is :by_crew { "crew {number}" } else { "crew" }
+  midnight = if how is :in_time { 24 * number } else { 0 }
+  followed = day.tasks.flat_map(task => task.after)
+  for edit task in day.tasks {
+    // It's enough that the last task of a chain has a deadline.
+    hours = task.working_time[0]
+    to = if followed.has(task.id) { long_enough } else { midnight + hours.to }
+    task.working_time = [Period { from: midnight + hours.from, to }]
+
+    // Curing runs into the next days, but holds nothing.
+    if not followed.has(task.id) { task.unattended = 30 * (task.id % 2) }
+    task.demands[0].resource = name
+    drawn.renumber(edit task, id => 100 * number + id)
+  }
+
+  day.resources[0].name = name
+  Project { ..day, horizon: long_enough }
+}
+
+test "days that each get a schedule alone get one together, in any order" (seed: u64) {
+  how = each(Apart.all)
+  (effort, weight) = each((Effort {}, 0), (Effort {}, 1), (Effort { retries: 1 }, 0))
+  var rng = random.new(seed), all = Project<Int> { horizon: long_enough, tasks: [] }
+  crew = 1 + rng.below(3)
+  days = List.filled_by(120, number => set_apart(drawn.day(edit rng, 8, crew), number, how))
+  all.tasks = days.flat_map(day => day.tasks)
+  rng.shuffle(edit all.tasks)
+  for number, day in days {
+    all.resources.push_unique(day.resources[0])
+    alone = Project { ..day, tasks: all.tasks.filter(task => task.id / 100 == number) }
+    _ = schedule_by(alone, task => weight * task.duration, effort) catch :unplaced(_) {
+      all.tasks.retain(task => task.id / 100 != number)
+      continue
+    }
+  }
+
+  expect all.tasks.size > 200
+  expect schedule_by(all, task => weight * task.duration, effort) succeeds
 }

@@ -57,6 +57,43 @@ pub fn overlapping(seed: u64) -> Project<Int> {
   Project { horizon: 60, tasks, resources: [Resource { name: "crew", capacity: 5 }] }
 }
 
+// A day's bookings, within the first 24 hours. They're drawn around a schedule, so there is one.
+pub fn day(edit rng: Rng, max_tasks: Size, crew: Size) -> Project<Int> {
+  var free = List.filled(24, Int(crew)), ends = List<Int>(), tasks = List<Task<Int>>()
+  for id in 0..1 + rng.below(max_tasks) {
+    duration = 1 + rng.below(3)
+    amount = 1 + rng.below(min(crew, 2))
+    var start = 0
+    while free[start..start + duration].any(left => left < amount) { start += 1 }
+    for time in start..start + duration { free[time] -= amount }
+
+    after = List.filled_by(id, other => other).filter(other => ends[other] <= start)
+    ends.push(start + duration)
+    hours = Period { from: max(0, start - rng.below(7)), to: min(24, ends[id] + rng.below(7)) }
+    tasks.push(Task {
+      id,
+      duration,
+      after: after.filter(_ => rng.below(6) == 0),
+      demands: [Demand { resource: "crew", amount }],
+      working_time: [hours],
+    })
+  }
+
+  // Ties go by the listing, which mustn't give the schedule away.
+  rng.shuffle(edit tasks)
+  ids = tasks.map(task => task.id)
+  for edit task in tasks {
+    renumber(edit task, id => ids.find(id) else panic("it's a task"))
+  }
+
+  Project { horizon: 24, tasks, resources: [Resource { name: "crew", capacity: crew }] }
+}
+
+pub fn renumber(edit task: Task<Int>, new_id: fn(Int) -> Int) {
+  task.id = new_id(task.id)
+  task.after = task.after.map(new_id)
+}
+
 // Marks about a quarter of the tasks, a half, three quarters or all of them.
 pub fn with_marks(take project: Project<Int>, seed: u64) -> Project<Int> {
   var rng = random.new(~seed)
