@@ -16,6 +16,7 @@
 9. Nothing that's kept is ever overbooked, by day or night, even if I delay one task by its slack.
 10. Marking tasks as just in time never changes the finish, or whether I get a schedule.
 11. A marked task never starts earlier than it would with no marks, and every other task starts exactly when it would.
+12. If each part of my project gets a schedule by itself, without its horizon being lifted, then the whole gets one with the same priorities and effort, however many parts there are.
 
 In all of these, a task ends when its unattended time does.
 
@@ -26,6 +27,7 @@ In all of these, a task ends when its unattended time does.
 - Working time binds a task with no duration, whether or not it has unattended time: it has to start in a working period, or on either end of one. So a deadline on a milestone is never ignored.
 - A task with no duration holds only what it keeps, and so nothing if it has no unattended time either. Its slack ends where its working period does.
 - A retry moves the task that was crowded out to the front of the order, behind only the tasks that it has to wait for.
+- If the retries run out, each part of the project is searched by itself, from the order of the priorities and with as many retries of its own. Two tasks are in one part if one waits for the other, or if they could hold the same resource at the same time. That goes by the earliest and latest starts that they'd have if no task shared a resource.
 - A schedule that's found within the horizon is kept, even if lifting the horizon would give a shorter one.
 - If lifting the horizon doesn't help, `:unplaced` names the task that the search within the horizon gave up on. It never turns into `:impossible`.
 - A predecessor that's listed twice counts once. Of several waits for one task, the longest holds, and a wait of 0 is an ordinary precedence.

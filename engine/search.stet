@@ -6,6 +6,8 @@ import ./calendar { Time }
 import ./improve
 import ./model { Model }
 import ./order { Cycle }
+import ./parts { Window }
+import ./retry { can_be_crowded_out }
 import ./serial { Plan, Stuck }
 import ./slack
 
@@ -128,7 +130,7 @@ fn within_horizon(model: Model, priorities: [Int], retries: Size, rounds: Size) 
   // The rounds only come in once there's a first plan.
   claim if order.by_precedence(model) returns sorted
       and bound.lower_bound(model, sorted) returns least
-      and first_plan(model, priority_order(model, priorities, sorted), retries) returns start {
+      and first_plan(model, priorities, sorted, retries) returns start {
     succeeds and result.finish == improve.finish_after(model, start, least, rounds)
   } else {
     fails
@@ -143,8 +145,7 @@ fn within_horizon(model: Model, priorities: [Int], retries: Size, rounds: Size) 
 
   by_precedence = order.by_precedence(model)
   lower_bound = bound.lower_bound(model, by_precedence)
-  by_priority = priority_order(model, priorities, by_precedence)
-  first = first_plan(model, by_priority, retries)
+  first = first_plan(model, priorities, by_precedence, retries)
   plan = improve.shorten(model, first, lower_bound, rounds)
   Solution {
     starts: plan.starts,
@@ -179,38 +180,48 @@ pub spec fn follows_priorities(model: Model, sequence: [Size], priorities: [Int]
   }
 }
 
-// In some order, serial generation leaves this job no start.
-pub spec fn can_be_crowded_out(model: Model, job: Size) -> Bool {
-  any sequence: List<Size> {
-    order.is_order(model, sequence) and serial.is_crowded_out(model, sequence, job)
-  }
-}
-
-// Each time that a job is crowded out, this starts over with that job at the front.
-fn first_plan(model: Model, take sequence: List<Size>, retries: Size) -> Plan fails Stuck {
-  proved require order.is_order(model, sequence)
+// Places every job, in the order of their priorities if it can.
+fn first_plan(model: Model, priorities: [Int], by_precedence: [Size], retries: Size) -> Plan
+    fails Stuck {
+  proved require priorities.size == model.jobs.size
+  proved require order.is_order(model, by_precedence) and bound.has_room_alone(model)
   claim never panics
   claim terminates
   claim if succeeds { result.is_sound(model) }
   claim if succeeds { serial.is_generated(model, result.starts) }
-  claim if succeeds and retries == 0 {
-    serial.is_serial(model, old sequence, serial.as_placed(result.starts))
+
+  // The parts are only searched if the whole has had its retries, and some are allowed.
+  claim if retry.to_front(
+    model,
+    priority_order(model, priorities, by_precedence),
+    retries,
+  ) returns plan {
+    succeeds and result == plan
+  } else {
+    retries > 0 or fails
   }
 
   claim if fails stuck {
     stuck.job < model.jobs.size and can_be_crowded_out(model, stuck.job)
   }
 
-  for _ in 0..retries {
-    plan = serial.generate(model, sequence) catch stuck {
-      sequence = order.promoted(model, sequence, stuck.job)
-      continue
-    }
-
-    return plan
+  by_priority = priority_order(model, priorities, by_precedence)
+  retry.to_front(model, by_priority, retries) catch stuck {
+    if retries == 0 { fail stuck }
+    windows = windows_of(model, by_precedence)
+    serial.generate(model, retry.part_by_part(model, by_priority, windows, retries) else fail stuck)
   }
+}
 
-  serial.generate(model, sequence)
+fn windows_of(model: Model, by_precedence: [Size]) -> List<Window> {
+  proved require order.is_order(model, by_precedence) and bound.has_room_alone(model)
+  claim parts.are_within_horizon(model, result)
+
+  earliest = bound.earliest_starts(model, by_precedence) catch _ { panic("every job has room") }
+  latest = latest_starts(model, by_precedence)
+  List.filled_by(model.jobs.size, index => {
+    Window { earliest: earliest[index], latest: latest[index] }
+  })
 }
 
 // Returns the latest start that each job could have, if it had every resource to itself. That's
@@ -220,7 +231,7 @@ fn latest_starts(model: Model, by_precedence: [Size]) -> List<Time> {
   proved require order.is_order(model, by_precedence) and bound.has_room_alone(model)
   claim never panics
   claim terminates
-  claim result.size == model.jobs.size
+  claim result.size == model.jobs.size and model.ends_by(result, model.horizon)
 
   mirror = model.mirrored(model.horizon)
   proof order.mirror_reverses_order(mirror, model, by_precedence)
@@ -279,7 +290,7 @@ proof fn more_rounds_within_horizon(
 
   if order.by_precedence(model) returns sorted
       and bound.lower_bound(model, sorted) returns least
-      and first_plan(model, priority_order(model, priorities, sorted), retries) returns start {
+      and first_plan(model, priorities, sorted, retries) returns start {
     improve.more_rounds_finish_no_later(model, start, least, fewer, more)
   }
 }

@@ -89,6 +89,28 @@ pub fn day(edit rng: Rng, max_tasks: Size, crew: Size) -> Project<Int> {
   Project { horizon: 24, tasks, resources: [Resource { name: "crew", capacity: crew }] }
 }
 
+// Such days, each beginning 12 hours after the last, so that the longer ones overlap.
+pub fn days(seed: u64, count: Size, max_tasks: Size) -> Project<Int> {
+  var rng = random.new(seed)
+  crew = 1 + rng.below(2)
+  var all = day(edit rng, max_tasks, crew)
+  for _ in 1..count {
+    first = all.tasks.size
+    begins = all.horizon - 12
+    for task in day(edit rng, max_tasks, crew).tasks {
+      hours =
+        task.working_time.map(each => { Period { from: begins + each.from, to: begins + each.to } })
+
+      all.tasks.push(Task { ..task, working_time: hours })
+      renumber(edit all.tasks[all.tasks.size - 1], id => first + id)
+    }
+
+    all.horizon += 12
+  }
+
+  all
+}
+
 pub fn renumber(edit task: Task<Int>, new_id: fn(Int) -> Int) {
   task.id = new_id(task.id)
   task.after = task.after.map(new_id)

@@ -1,7 +1,7 @@
 // The search as README.md and NOTES.md describe it, trying one start after another. None of this
 // calls the package. A task's id is its position, and the project has no cycle.
 
-import scheduler { Effort, Project, Time }
+import scheduler { Demand, Effort, Project, Task, Time }
 import ./plain
 
 pub data Unplaced { id: Int }
@@ -46,7 +46,11 @@ fn as_good_as_forever(project: Project<Int>) -> Time {
 fn within_horizon(project: Project<Int>, priorities: [Int], effort: Effort) -> List<Time> {
   latest = latest_starts(project)
   order = in_order(project, :forward, id => (-i128(priorities[id]), latest[id]))
-  var best = with_retries(project, order, effort.retries)
+  var best = to_front(project, order, effort.retries) catch stuck {
+    if effort.retries == 0 { fail stuck }
+    part_by_part(project, order, effort.retries) catch _ { fail stuck }
+  }
+
   for _ in 0..effort.rounds {
     finish = plain.finish(project, best)
     last_first = in_order(project, :backward, id => -(best[id] + plain.length(project.tasks[id])))
@@ -63,12 +67,56 @@ fn within_horizon(project: Project<Int>, priorities: [Int], effort: Effort) -> L
   best
 }
 
-fn with_retries(project: Project<Int>, order: [Int], retries: Size) -> List<Time> {
+fn to_front(project: Project<Int>, order: [Int], retries: Size) -> List<Time> {
   serial(project, :forward, order) catch stuck {
     if retries == 0 { fail stuck }
     front = order.filter(id => leads_to(project, id, stuck.id))
-    with_retries(project, front + order.filter(id => not front.has(id)), retries - 1)
+    to_front(project, front + order.filter(id => not front.has(id)), retries - 1)
   }
+}
+
+fn part_by_part(project: Project<Int>, order: [Int], retries: Size) -> List<Time> {
+  var whole = List<Int>()
+  for ids in parts(project, order) {
+    starts = to_front(project, ids, retries)
+    whole.extend(ids.sorted_by(id => starts[id]))
+  }
+
+  serial(project, :forward, whole)
+}
+
+// The parts, and the tasks of each, are as they come in the order.
+fn parts(project: Project<Int>, order: [Int]) -> List<List<Int>> {
+  latest = latest_starts(project)
+  var found = List<List<Int>>()
+  for task in project.tasks {
+    var joined: List<Int> = [task.id]
+    for ids in found {
+      if ids.any(id => can_affect(project, latest, task, project.tasks[id])) { joined.extend(ids) }
+    }
+
+    found.retain(ids => not joined.has(ids[0]))
+    found.push(order.filter(id => joined.has(id)))
+  }
+
+  found.sorted_by(ids => order.find(ids[0]) else 0)
+}
+
+fn can_affect(project: Project<Int>, latest: [Time], one: Task<Int>, other: Task<Int>) -> Bool {
+  if plain.predecessors(one).has(other.id) or plain.predecessors(other).has(one.id) { return true }
+  one.demands.any(mine => other.demands.any(theirs => {
+    mine.resource == theirs.resource
+      and earliest_start(project, one) < latest[other.id] + hold_time(other, theirs)
+      and earliest_start(project, other) < latest[one.id] + hold_time(one, mine)
+  }))
+}
+
+fn earliest_start(project: Project<Int>, task: Task<Int>) -> Time {
+  (plain.earliest_end(project, task.id) else panic("every task has room")) - plain.length(task)
+}
+
+fn hold_time(task: Task<Int>, demand: Demand) -> Time {
+  if demand.is_kept { plain.length(task) } else { task.duration }
 }
 
 fn leads_to(project: Project<Int>, from: Int, to: Int) -> Bool {
@@ -95,7 +143,7 @@ fn waits_for(project: Project<Int>, way: Direction, id: Int, other: Int) -> Bool
   }
 }
 
-// Gives each task in turn the first start that breaks no constraint.
+// Gives each task in turn the first start that breaks no constraint. One that's left out has 0.
 fn serial(project: Project<Int>, way: Direction, order: [Int]) -> List<Time> fails Unplaced {
   var starts = List<Time?>.filled(project.tasks.size, none)
   times = List.filled_by(project.horizon + 1, at => {
@@ -108,7 +156,7 @@ fn serial(project: Project<Int>, way: Direction, order: [Int]) -> List<Time> fai
     starts[id] = start
   }
 
-  starts.filter_map(start => start)
+  starts.map(start => start else 0)
 }
 
 // Gives each task in turn the last start that breaks no constraint, with the others where they are.

@@ -147,6 +147,16 @@ test "`schedule` spends its effort as the plain search does, with no priorities"
   }
 }
 
+// Such projects often use up their retries, and have several parts.
+test "days of bookings get the plain search's answer" {
+  set_time_limit(120s)
+  for seed in 0..300 {
+    project = drawn.days(u64(seed), 4, 6)
+    priorities = project.tasks.map(task => (seed % 2) * task.duration)
+    expect_plain_answer(project, priorities, Effort { retries: 1 + seed % 5, rounds: 0 })
+  }
+}
+
 // A backward pass seldom crowds a task out, unless there's much unattended time.
 test "with long unattended times, the passes give the plain search's answer, and often gain" {
   set_time_limit(120s)

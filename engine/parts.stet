@@ -1,0 +1,82 @@
+// Splits a model into parts that can't affect each other.
+
+import graph
+import ./calendar { Time }
+import ./model { Job, Link, Model, Need }
+import ./order { is_order }
+import ./profile { Profile }
+
+// The first and last starts that a job could have, if no job shared a resource with another.
+pub data Window { earliest: Time, latest: Time }
+
+pub spec fn are_within_horizon(model: Model, windows: [Window]) -> Bool {
+  windows.size == model.jobs.size and every index, window in windows {
+    max(window.earliest, window.latest) + model.jobs[index].length() <= model.horizon
+  }
+}
+
+// Returns the time after which a job can't be holding what it needs.
+pub fn Window.held_until(self, job: Job, need: Need) -> Time { job.hold(need, @latest).to }
+
+// Returns the jobs of each part, as the order has them. Two jobs are in one part if one waits for
+// the other, or if their windows would let them hold a resource at the same time.
+internal fn split(model: Model, order: [Size], windows: [Window]) -> List<List<Size>> {
+  proved require is_order(model, order) and are_within_horizon(model, windows)
+  claim every jobs in result {
+    every job in jobs { job < model.jobs.size }
+  }
+
+  var joined = graph.UnionFind.new()
+  for index, job in model.jobs {
+    for before in job.predecessors { _ = joined.union(index, before.job) }
+  }
+
+  // Going by earliest start, it's enough to compare a job with the one that could hold on longest.
+  var longest = List<(Size, Time)?>.filled(model.capacities.size, none)
+  for index in order.sorted_by(index => windows[index].earliest) {
+    job = model.jobs[index]
+    for need in job.needs {
+      until = windows[index].held_until(job, need)
+      if longest[need.resource] is some((other, others_until)) {
+        if windows[index].earliest < others_until { _ = joined.union(index, other) }
+        if until <= others_until { continue }
+      }
+
+      longest[need.resource] = (index, until)
+    }
+  }
+
+  labels = joined.labels(model.jobs.size)
+  order.group_by(index => labels[index]).values()
+}
+
+// Returns a model of just these jobs, numbered from 0 as they're given. Each keeps the predecessors
+// that are given before it.
+internal fn alone(model: Model, indexes: [Size]) -> Model {
+  proved require every index in indexes { index < model.jobs.size }
+  claim result.horizon == model.horizon and result.jobs.size == indexes.size
+  claim every number, job in result.jobs {
+    job.length() == model.jobs[indexes[number]].length()
+      and every before in job.predecessors { before.job < number }
+  }
+
+  var numbers = Map<Size, Size>(), jobs = List<Job>()
+  var is_needed = List.filled(model.capacities.size, false)
+  for number, index in indexes {
+    job = model.jobs[index]
+    predecessors = job.predecessors.filter_map(before => {
+      Link { job: try numbers.get(before.job), wait: before.wait }
+    })
+
+    jobs.push(Job { ..job, predecessors })
+    numbers[index] = number
+    for need in job.needs { is_needed[need.resource] = true }
+  }
+
+  // Every attempt copies the capacities, which may be large.
+  capacities = List.filled_by(model.capacities.size, resource => {
+    if is_needed[resource] { copy model.capacities[resource] } else { Profile(0) }
+  })
+
+  Model { horizon: model.horizon, calendar: model.calendar, capacities, jobs }
+}
