@@ -1,7 +1,7 @@
 // Days of bookings, in which each task has hours of its own.
 
 import random
-import scheduler { Effort, Period, Project, Resource, Task, schedule, schedule_by }
+import scheduler { Demand, Effort, Period, Project, Resource, Task, schedule, schedule_by }
 import ./drawn
 import ./laboratory { slots_of, unbroken, work }
 
@@ -28,6 +28,68 @@ test "easy days get a schedule, however many there are" {
     midnight = 24 * (at / 2)
     expect (slot.0 - midnight, slot.1 - midnight) == if at % 2 == 0 { (10, 15) } else { (8, 10) }
   }
+}
+
+fn three_bookings(days: Size) -> Project<Text> {
+  var tasks = List<Task<Text>>()
+  for day in 0..days {
+    tasks.extend([
+      booking("a", 3, day, 12, 16),
+      booking("b", 3, day, 9, 16),
+      booking("c", 2, day, 8, 14),
+    ])
+  }
+
+  unbroken(tasks, 24 * days)
+}
+
+test "three bookings that only fit one way get that schedule, on every day" {
+  (days, finish) = each((1, 16), (250, 5992))
+  plan = schedule(three_bookings(days))
+  expect plan.finish == finish
+  for at, slot in slots_of(plan) {
+    midnight = 24 * (at / 3)
+    expect (slot.0 - midnight, slot.1 - midnight) == [(13, 16), (10, 13), (8, 10)][at % 3]
+  }
+}
+
+test "with no retries, the booking that's crowded out is named" {
+  expect schedule(three_bookings(1), Effort { retries: 0 }) fails :unplaced("b 0")
+}
+
+test "a deadline after two tasks is met, if the other one has to go first" {
+  due = Task<Text> {
+    id: "z",
+    duration: 1,
+    after: ["x 0", "y"],
+    working_time: [Period { from: 0, to: 8 }],
+  }
+
+  plan = schedule(unbroken([booking("x", 5, 0, 1, 20), work("y", 2), due], 100))
+  expect slots_of(plan) == [(2, 7), (0, 2), (7, 8)]
+}
+
+fn five_tasks(horizon: Size) -> Project<Text> {
+  var tasks = [("a", 2, 1), ("b", 4, 2), ("c", 4, 1), ("d", 5, 1), ("e", 2, 2)].map(
+    ((id, duration, amount)) => {
+      Task<Text> { id, duration, demands: [Demand { resource: "crew", amount }] }
+    }
+  )
+
+  tasks[1].after = ["a"]
+  Project { horizon, tasks, resources: [Resource { name: "crew", capacity: 2 }] }
+}
+
+test "five tasks that meet one date also meet the later ones" {
+  expect schedule(five_tasks(11)) fails :impossible(:overloaded("crew"))
+  expect schedule(five_tasks(12)).finish == 12
+  expect schedule(five_tasks(each(13, 14))) succeeds
+  expect schedule(five_tasks(15)).finish == 15
+}
+
+test "two bookings that can't both be kept are given up on" {
+  clash = unbroken([booking("p", 3, 0, 0, 5), booking("q", 3, 0, 0, 5)], 100)
+  expect schedule(clash) fails :unplaced(_)
 }
 
 // Days are kept apart by their hours, or have the same hours and a crew each.
