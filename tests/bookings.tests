@@ -1,6 +1,6 @@
 // Days of bookings, in which each task has hours of its own.
 
-import random
+import random { Rng }
 import scheduler { Demand, Effort, Period, Project, Resource, Task, schedule, schedule_by }
 import ./drawn
 import ./laboratory { slots_of, unbroken, work }
@@ -90,6 +90,61 @@ test "five tasks that meet one date also meet the later ones" {
 test "two bookings that can't both be kept are given up on" {
   clash = unbroken([booking("p", 3, 0, 0, 5), booking("q", 3, 0, 0, 5)], 100)
   expect schedule(clash) fails :unplaced(_)
+}
+
+// Each day has up to four tasks, laid end to end from 8, and then given more time at both ends.
+fn ordinary_year(edit rng: Rng) -> Project<Text> {
+  var tasks = List<Task<Text>>()
+  for day in 0..250 {
+    var today = List<Task<Text>>(), start = 8
+    for name in ["a", "b", "c", "d"] {
+      end = start + 1 + rng.below(3)
+      if end > 16 { break }
+      from = max(8, start - rng.below(5))
+      today.push(booking(name, end - start, day, from, min(16, end + rng.below(5))))
+      start = end
+    }
+
+    rng.shuffle(edit today)
+    tasks.append(today)
+  }
+
+  unbroken(tasks, 6000)
+}
+
+test "nine in ten years of ordinary bookings get a schedule, even if a task ties the days together" {
+  is_tied = each(false, true)
+  var rng = random.new(0), scheduled = 0
+  for _ in 0..40 {
+    var year = ordinary_year(edit rng)
+    if is_tied {
+      year.tasks.push(Task { ..work("stocktaking", 1), after: year.tasks.map(task => task.id) })
+    }
+
+    _ = schedule(year) catch :unplaced(_) { continue }
+    scheduled += 1
+  }
+
+  expect scheduled >= 36
+}
+
+// A search that goes round the same few orders fails this, however many retries it has.
+test "with enough retries, each of many small projects that have a schedule gets one" {
+  crew = each(1, 2, 3)
+  are_hours_kept = each(true, false)
+  for seed in 0..2000 {
+    var rng = random.new(seed)
+    var project = drawn.day(edit rng, 7, crew)
+    if not are_hours_kept {
+      // Only the horizon is tight. It's a date that can be met, or one that's a little later.
+      for edit task in project.tasks { task.working_time = scheduler.always }
+      project.horizon = schedule(project).finish + seed % 3
+    }
+
+    expect schedule_by(project, task => (seed % 2) * task.duration, Effort {
+      retries: 1000,
+    }) succeeds
+  }
 }
 
 // Days are kept apart by their hours, or have the same hours and a crew each.
