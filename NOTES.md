@@ -26,10 +26,12 @@ In all of these, a task ends when its unattended time does.
 - Every cycle is impossible, even one of tasks that take no time and have no waits between them, which could all share one instant.
 - Working time binds a task with no duration, whether or not it has unattended time: it has to start in a working period, or on either end of one. So a deadline on a milestone is never ignored.
 - A task with no duration holds only what it keeps, and so nothing if it has no unattended time either. Its slack ends where its working period does.
-- A retry moves the task that was crowded out to the front of the order, behind only the tasks that it has to wait for.
-- If the retries run out, each part of the project is searched by itself, from the order of the priorities and with as many retries of its own. Two tasks are in one part if one waits for the other, or if they could hold the same resource at the same time. That goes by the earliest and latest starts that they'd have if no task shared a resource.
+- A task that a retry moves takes with it the tasks that it has to wait for. Tasks that move to the same place keep their order.
+- Each part, and each kind of retry, begins again from the order of the priorities.
+- Two tasks could hold a resource at the same time if that's so of the earliest and latest starts that they'd have with no resource shared. It doesn't matter how much of it there is.
+- In an overtaking retry, a task is also crowded out if it could only start too late for its successors. Those go on as if it had its earliest start. A task that's in the way on two resources has two chances of being overtaken.
 - A schedule that's found within the horizon is kept, even if lifting the horizon would give a shorter one.
-- If lifting the horizon doesn't help, `:unplaced` names the task that the search within the horizon gave up on. It never turns into `:impossible`.
+- If lifting the horizon doesn't help, `:unplaced` names the task that the search within the horizon gave up on, which is in the first part that got no schedule. It never turns into `:impossible`.
 - A predecessor that's listed twice counts once. Of several waits for one task, the longest holds, and a wait of 0 is an ordinary precedence.
 - A task can't demand one resource twice, even if it keeps only one of the two.
 - Unattended time or a wait that's too long for the horizon, however long, gives `:no_room`.

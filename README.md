@@ -111,6 +111,8 @@ The schedule is worked out as if there were no marks. Then each marked task move
 
 **A mark doesn't promise a short gap.** The task still needs working time and its resources, and no unmarked task makes way for it. If the curing above took 47 hours, use would start at 56, first thing in the morning, so mix would be from 38 to 40 and the sample would stand all night.
 
+**A mark can open a gap too.** A marked task may move away from its predecessor, if that one isn't marked or can't follow. It may also take the place that another marked task wanted: of two that want one place, the one that starts later gets it, even if nothing waits for it.
+
 demo/main.stet draws a larger plan as a chart, with `#` for work, `~` for unattended time and `.` for slack, and handles each kind of failure. Build it with `stet build demo/main.stet -o tmp/demo`. To copy it into your own program, change its import to `local/scheduler`.
 
 ## Describing a project
@@ -122,7 +124,7 @@ demo/main.stet draws a larger plan as a chart, with `#` for work, `~` for unatte
 - **A wait** makes the task that it names a predecessor, and is the least time from that one's end to this one's start. It's on the clock, and holds nothing. Of several waits for one task, the longest holds.
 - **A resource** has a `capacity`, and `exceptions` for the periods when it has more or less. Where exceptions overlap, the last one listed holds. They all hold outside working time too, so an oven that's serviced at night can't run then.
 - **Priority** decides which task is placed next, among those whose predecessors are placed. The highest goes first. By default, and in a tie, it's the task whose latest possible start is soonest, allowing for unattended time and waits.
-- **Effort** limits the search: up to 50 `retries` when a task is crowded out, and up to 10 `rounds` of improvement. Both may override priorities, so set both to 0 to keep strictly to yours.
+- **Effort** limits the search: up to 50 `retries` of each kind when a task is crowded out (see below), and up to 10 `rounds` of improvement. Both may override priorities, so set both to 0 to keep strictly to yours.
 
 ## When there's no schedule
 | Failure | Meaning |
@@ -131,10 +133,21 @@ demo/main.stet draws a larger plan as a chart, with `#` for work, `~` for unatte
 | `:impossible(:cycle(ids))` | These tasks wait for each other. |
 | `:impossible(:no_room(id))` | This task wouldn't fit even if it had every resource to itself. |
 | `:impossible(:overloaded(name))` | There's more work for this resource than it can do within the horizon, either in working time or, with what's kept, around the clock. |
-| `:unplaced(id)` | The search gave up, and a schedule may still exist. Try more retries or rounds, other priorities or a later horizon. |
+| `:unplaced(id)` | The search gave up, and a schedule may still exist. Try more retries or rounds, other priorities or another horizon. |
 
 A failure, a mistake or an obstacle prints as a short message, as in `"{failure}"`, if your ids can be printed.
 
+### How retries work
+Tasks are placed in the order of their priorities. If one is crowded out, a retry changes the order and starts over. There are three stages, and each may make as many retries as `retries` says. With 0, there are none.
+1. The task that was crowded out moves to the front.
+2. If that doesn't get a schedule, the project is split into *parts* that can't affect each other, such as the days of a year of bookings, and stage 1 is made for each by itself. Two tasks are in one part if one waits for the other, or if they could hold the same resource at the same time.
+3. In a part that still has no schedule, every task that's crowded out moves at once, either to the front or just ahead of one of the tasks in its way. That's chosen by a fixed sequence of random numbers, so the answer is always the same.
+
+So days that each get a schedule alone also get one together, however many there are. Days that are tied together, as by a task that waits for them all, are one part. Stage 3 still works on all of them at once.
+
+**A schedule can still be missed,** most often when one part has many tasks and little time to spare. More retries often help, but may never find it. **A later horizon may lose a schedule** that an earlier one gets, since it changes which tasks are crowded out, and so which orders are tried. If an earlier date gets a schedule, that one is valid for the later date too.
+
+### Lifting the horizon
 Before it answers `:unplaced`, the package searches again with the horizon lifted to the largest time that there is, using the same priorities and effort. If that schedule finishes by your horizon, you get it. So you can give your real deadline as the horizon. Only the horizon is lifted: working time and capacities hold as you wrote them, also past it. If your shifts stop at the horizon, the second search gains nothing, so list shifts well beyond the date.
 
 ## What's proved

@@ -266,25 +266,32 @@ test "a task that was crowded out goes first on a retry" {
 }
 
 // A long lift, and short ones that each have to be at one time. If the long one goes first, it
-// crowds them out one after another, so each costs a retry.
+// crowds them out five at a time. A retry moves one of them to the front, or all five overtake it.
 fn appointments(count: Size) -> Project<Text> {
   booked = List.filled_by(count, at => {
     Task { ..lift("at {at}", 1), working_time: [period(at, at + 1)] }
   })
 
-  yard(booked + [lift("long", 5)])
+  yard(booked + [lift("long", 5)], horizon: 300)
 }
 
 test "the search makes just the retries that it's allowed, and names the task that it gave up on" {
   effort = Effort { retries: each(0..=5) }
-  expect schedule_by(appointments(effort.retries), task => task.duration, effort) succeeds
-  expect schedule_by(appointments(6), task => task.duration, effort) fails :unplaced(id)
-    and id == "at {effort.retries}"
+  expect schedule_by(appointments(5 * effort.retries), task => task.duration, effort) succeeds
+  expect schedule_by(appointments(26), task => task.duration, effort) fails :unplaced(id)
+    and id == "at {5 * effort.retries}"
 }
 
 test "the search makes 50 retries by default" {
-  expect schedule_by(appointments(50), task => task.duration).finish == 55
-  expect schedule_by(appointments(51), task => task.duration) fails :unplaced("at 50")
+  expect schedule_by(appointments(250), task => task.duration).finish == 255
+  expect schedule_by(appointments(251), task => task.duration) fails :unplaced("at 250")
+}
+
+test "the task that's named is in the part that was given up on" {
+  var project = appointments(1)
+  project.tasks[1].working_time = [period(0, 10)]
+  project.tasks.extend(["p", "q"].map(id => Task { ..lift(id, 3), working_time: [period(20, 25)] }))
+  expect schedule_by(project, task => task.duration, Effort { retries: 1 }) fails :unplaced("p")
 }
 
 test "improvement goes on while it gains, for just the rounds that it's allowed" {
@@ -327,11 +334,12 @@ test "a horizon that only an improved schedule meets gets that schedule" {
 
 test "looking past the horizon takes no more rounds than are allowed" {
   expect schedule(tight_site(Int.max_value()), Effort { rounds: 0 }).finish == 5
-  expect schedule(tight_site(4), Effort { rounds: 0 }) fails :unplaced("b")
+  expect schedule(tight_site(4), Effort { retries: 0, rounds: 0 }) fails :unplaced("d")
 }
 
 test "working time isn't lifted with the horizon" {
-  expect schedule(Project { ..tight_site(4), working_time: [period(0, 4)] }) fails :unplaced("b")
+  project = Project { ..tight_site(4), working_time: [period(0, 4)] }
+  expect schedule(project, Effort { retries: 0 }) fails :unplaced("d")
 }
 
 test "a horizon that no schedule can meet is still impossible" {
@@ -349,7 +357,8 @@ test "a shift past the horizon helps to find a schedule that doesn't use it" {
   ]
 
   working_time: List<Period> = [period(0, 8), period(24, 32), period(48, 56)]
-  plan = schedule(Project { ..site(2, 32, tasks), working_time })
+  effort = each(Effort {}, Effort { retries: 0 })
+  plan = schedule(Project { ..site(2, 32, tasks), working_time }, effort)
   expect starts_of(plan) == [3, 5, 0, 4, 0, 24] and slacks_of(plan) == [0, 0, 0, 0, 0, 0]
   expect plan.finish == 30 and plan.lower_bound == 30
 }
@@ -357,10 +366,14 @@ test "a shift past the horizon helps to find a schedule that doesn't use it" {
 test "looking past the horizon uses the caller's priorities, and doesn't ask for them again" {
   project = site(3, 7, [work("a", 4, 1), work("b", 2, 3, ["a"]), work("c", 2, 2), work("d", 3, 1)])
   var asked = List<Text>()
-  plan = schedule_by(project, task => {
-    asked.push(copy task.id)
-    0 - task.duration
-  })
+  plan = schedule_by(
+    project,
+    task => {
+      asked.push(copy task.id)
+      0 - task.duration
+    },
+    each(Effort {}, Effort { retries: 0 }),
+  )
 
   expect starts_of(plan) == [0, 5, 0, 2] and slacks_of(plan) == [1, 0, 0, 0]
   expect plan.finish == 7 and plan.lower_bound == 6
@@ -378,7 +391,7 @@ test "a schedule that's found within the horizon is kept" {
 test "a schedule that runs past the horizon isn't returned" {
   project = site(3, 8, [work("a", 2, 1), work("b", 4, 1), work("c", 3, 3), work("d", 3, 2)])
   expect schedule(Project { ..project, horizon: Int.max_value() }).finish == 9
-  expect schedule(project) fails :unplaced("c")
+  expect schedule(project, Effort { retries: 0 }) fails :unplaced("a")
 }
 
 // Whatever the horizon, the lift that's due is crowded out unless it goes before the long one.
@@ -397,6 +410,11 @@ test "looking past the horizon has retries of its own" {
   )
 
   expect starts_of(plan) == [0, 1, 0, 2, 1, 0]
+  expect schedule_by(
+    tight_site_with_lifts(),
+    task => if task.id == "long" { 1 } else { 0 },
+    Effort { retries: 1, rounds: 0 },
+  ) fails :unplaced(_)
 }
 
 test "if both searches give up, the task that's named is the first one's" {

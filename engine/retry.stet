@@ -2,6 +2,7 @@
 
 import ./model { Model }
 import ./order { is_order }
+import ./overtaking
 import ./parts { Window, are_within_horizon }
 import ./serial { Plan, Stuck }
 
@@ -40,26 +41,48 @@ internal fn to_front(model: Model, take sequence: List<Size>, retries: Size) -> 
 }
 
 // Once `to_front` has given up on the whole model, this searches each part with retries of its own.
-// It returns an order that has one part after another, unless one of them gives up too.
+// It returns an order that has one part after another, and that places every job if theirs all do.
 internal fn part_by_part(
   model: Model,
   sequence: [Size],
   windows: [Window],
   retries: Size,
-) -> List<Size>? {
+) -> List<Size> {
   proved require is_order(model, sequence) and are_within_horizon(model, windows)
   claim never panics
   claim terminates
-  claim if result is some(found) { is_order(model, found) }
+  claim is_order(model, result)
 
   var places = List.filled(model.jobs.size, (0, 0))
   for count, indexes in parts.split(model, sequence, windows) {
-    if indexes.size == model.jobs.size { return none }
     alone = parts.alone(model, indexes)
-    as_given = List.filled_by(indexes.size, number => Size(number))
-    plan = to_front(alone, as_given, retries) catch _ { return none }
-    for at, number in order.by_key(alone, plan.starts) { places[indexes[number]] = (count, at) }
+    is_whole = indexes.size == model.jobs.size
+    found = order_for(alone, indexes.map(index => windows[index]), is_whole, retries)
+    for at, number in found { places[indexes[number]] = (count, at) }
   }
 
   order.by_key(model, places)
+}
+
+// Each kind of retry begins with the part's jobs as they're numbered.
+fn order_for(alone: Model, windows: [Window], is_whole: Bool, retries: Size) -> List<Size> {
+  proved require every index, job in alone.jobs {
+    every before in job.predecessors { before.job < index }
+  }
+
+  proved require are_within_horizon(alone, windows)
+  claim is_order(alone, result)
+
+  as_numbered = List.filled_by(alone.jobs.size, index => Size(index))
+
+  // The whole model has had the first kind already.
+  if is_whole {
+    return overtaking.search(alone, as_numbered, windows, retries)
+  }
+
+  plan = to_front(alone, as_numbered, retries) catch _ {
+    return overtaking.search(alone, as_numbered, windows, retries)
+  }
+
+  order.by_key(alone, plan.starts)
 }

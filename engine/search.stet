@@ -209,7 +209,7 @@ fn first_plan(model: Model, priorities: [Int], by_precedence: [Size], retries: S
   retry.to_front(model, by_priority, retries) catch stuck {
     if retries == 0 { fail stuck }
     windows = windows_of(model, by_precedence)
-    serial.generate(model, retry.part_by_part(model, by_priority, windows, retries) else fail stuck)
+    serial.generate(model, retry.part_by_part(model, by_priority, windows, retries))
   }
 }
 

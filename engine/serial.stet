@@ -386,7 +386,7 @@ fn earliest_fit(model: Model, free: [Profile], job: Job, ready: Time) -> Time? {
 }
 
 // Takes what a job needs out of what's free.
-fn reserve(edit free: List<Profile>, job: Job, start: Time) {
+internal fn reserve(edit free: List<Profile>, job: Job, start: Time) {
   proved require has_room(free, job, job.needs, start)
   proved require start + job.length() <= Int.max_value()
   proved require every j, need in job.needs {

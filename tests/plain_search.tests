@@ -1,6 +1,7 @@
 // The search as README.md and NOTES.md describe it, trying one start after another. None of this
 // calls the package. A task's id is its position, and the project has no cycle.
 
+import random
 import scheduler { Demand, Effort, Project, Task, Time }
 import ./plain
 
@@ -48,7 +49,7 @@ fn within_horizon(project: Project<Int>, priorities: [Int], effort: Effort) -> L
   order = in_order(project, :forward, id => (-i128(priorities[id]), latest[id]))
   var best = to_front(project, order, effort.retries) catch stuck {
     if effort.retries == 0 { fail stuck }
-    part_by_part(project, order, effort.retries) catch _ { fail stuck }
+    part_by_part(project, order, effort.retries)
   }
 
   for _ in 0..effort.rounds {
@@ -78,11 +79,80 @@ fn to_front(project: Project<Int>, order: [Int], retries: Size) -> List<Time> {
 fn part_by_part(project: Project<Int>, order: [Int], retries: Size) -> List<Time> {
   var whole = List<Int>()
   for ids in parts(project, order) {
-    starts = to_front(project, ids, retries)
+    starts = to_front(project, ids, retries) catch _ {
+      whole.extend(overtaking(project, ids, retries))
+      continue
+    }
+
     whole.extend(ids.sorted_by(id => starts[id]))
   }
 
   serial(project, :forward, whole)
+}
+
+fn overtaking(project: Project<Int>, take order: List<Int>, retries: Size) -> List<Int> {
+  var rng = random.new(0)
+  latest = latest_starts(project)
+  for _ in 0..retries {
+    goals = goals_after_attempt(project, latest, order, rng.below(1 << 32))
+    if goals.is_empty() { break }
+
+    // Ahead of each task go those that overtake it, and all that they wait for.
+    var next = List<Int>()
+    for passed in order {
+      for id in order {
+        is_going = goals.any((late, goal) => goal == passed and leads_to(project, id, late))
+        if is_going { next.push_unique(id) }
+      }
+
+      next.push_unique(passed)
+    }
+
+    order = next
+  }
+
+  order
+}
+
+// Returns each task that's crowded out, and the one that it's to go ahead of.
+fn goals_after_attempt(
+  project: Project<Int>,
+  latest: [Time],
+  order: [Int],
+  draw: Int,
+) -> Map<Int, Int> {
+  var starts = List<Time?>.filled(project.tasks.size, none), goals = Map<Int, Int>()
+  for id in order {
+    task = project.tasks[id]
+    var ready = 0
+    for other in project.tasks {
+      wait = plain.wait_after(task, other.id) else continue
+      begun = starts[other.id] else earliest_start(project, other)
+      ready = max(ready, begun + plain.length(other) + wait)
+    }
+
+    times = List.filled_by(latest[id] + 1, time => Time(time))
+    starts[id] =
+      times.first_where(time => time >= ready and plain.can_add(project, starts, id, time))
+    if starts[id] is not none { continue }
+
+    var choices: List<Int> = [order[0]]
+    for mine in task.demands {
+      for other in order {
+        start = starts[other] else continue
+        theirs = project.tasks[other].demands.first_where(each => each.resource == mine.resource)
+          else continue
+        if start < latest[id] + hold_time(task, mine)
+            and earliest_start(project, task) < start + hold_time(project.tasks[other], theirs) {
+          choices.push(other)
+        }
+      }
+    }
+
+    goals[id] = choices[draw % choices.size]
+  }
+
+  goals
 }
 
 // The parts, and the tasks of each, are as they come in the order.
