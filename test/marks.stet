@@ -1,5 +1,6 @@
 // Times projects whose marked tasks need about one round of turns for each day.
 
+import random
 import scheduler { Demand, Exception, Period, Project, Resource, Schedule, Task, schedule }
 
 fn hours(day: Int, from: Int, to: Int) -> Period {
@@ -53,6 +54,89 @@ fn yard(days: Size, is_build_first: Bool) -> Project<Text> {
   }
 }
 
+fn oven(amount: Size) -> Demand { Demand { resource: "oven", amount } }
+
+fn kept(take demand: Demand) -> Demand { Demand { ..demand, is_kept: true } }
+
+// The bakes may be at any time, but there's seldom a later place for one.
+fn bakery(days: Size) -> Project<Text> {
+  var tasks = List<Task<Text>>()
+  for day in 0..days {
+    tasks.extend([
+      Task {
+        ..marked("early", day, 5, [crew(1), oven(1)]),
+        after: if day == 0 { [] } else { ["early {day - 1}"] },
+        working_time: [hours(day, 4, 13)],
+      },
+      Task { ..marked("bake", day, 3, [kept(crew(1)), oven(2)]), unattended: 11 },
+      Task { ..marked("late", day, 6, [crew(1), oven(1)]), working_time: [hours(day, 19, 29)] },
+    ])
+  }
+
+  resources: List<Resource> = [
+    resource("crew", 2, days, between(9, 11, 1)),
+    resource("oven", 2, days, between(11, 17, 1)),
+  ]
+
+  Project { horizon: 24 * (days + 1), tasks: tasks + [handover(days)], resources }
+}
+
+// A third of the tasks or so move in every round.
+fn kiln(days: Size) -> Project<Text> {
+  horizon = 24 * (days + 1)
+  var tasks = List<Task<Text>>()
+  for day in 0..days {
+    from_13 = Period { from: 24 * day + 13, to: horizon }
+    from_19 = Period { from: 24 * day + 19, to: horizon }
+    tasks.extend([
+      Task { ..marked("fire", day, 2, [kept(oven(1))]), unattended: 10, working_time: [from_19] },
+      Task { ..marked("glaze", day, 6, [crew(2), oven(2)]), working_time: [from_13] },
+      Task {
+        ..marked("watch", day, 2, [kept(crew(2)), oven(2)]),
+        unattended: 4,
+        working_time: [hours(day, 20, 27)],
+      },
+    ])
+  }
+
+  resources: List<Resource> = [
+    resource("crew", 2, days, between(10, 12, 0)),
+    resource("oven", 2, days, between(17, 23, 3)),
+  ]
+
+  Project { horizon, tasks: tasks + [handover(days)], resources }
+}
+
+type Listing = as_written | reversed | shuffled
+
+fn time_for(take project: Project<Text>, listing: Listing) -> Duration {
+  var rng = random.new(1)
+  match listing {
+    :as_written => {}
+    :reversed => project.tasks.reverse()
+    :shuffled => rng.shuffle(edit project.tasks)
+  }
+
+  began = Clock.monotonic()
+  _ = schedule(project)
+  Clock.monotonic() - began
+}
+
+// Four times the days take 16 times as long if time grows with the square, and 64 with the cube.
+fn check_growth(name: Str, days: Size, project_of: fn(Size) -> Project<Text>) {
+  for listing in Listing.all {
+    // Other work on the machine only adds time, so the fastest runs are compared.
+    var short = 1h, long = 1h
+    for _ in 0..3 {
+      short = min(short, time_for(project_of(days), listing))
+      long = min(long, time_for(project_of(4 * days), listing))
+    }
+
+    Console.print("{name}, {listing}: {short} for {days} days, and {long} for four times as many")
+    if long > short * 32 + 100ms { panic("time should grow with the square") }
+  }
+}
+
 fn is_at(plan: Schedule<Text>, id: Str, period: Period) -> Bool {
   plan.slots[id].start == period.from and plan.slots[id].end == period.to
 }
@@ -76,6 +160,9 @@ fn run_yard(is_build_first: Bool) {
 }
 
 fn main() {
+  check_growth("yard", 250, days => yard(days, is_build_first: false))
+  check_growth("bakery", 200, days => bakery(days))
+  check_growth("kiln", 200, days => kiln(days))
   run_yard(is_build_first: true)
   run_yard(is_build_first: false)
 }
