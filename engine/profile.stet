@@ -68,19 +68,22 @@ pub fn Profile.set(edit self, period: Period, level: Amount) {
     @level(time) == if period.from <= time < period.to { level } else { (old self).level(time) }
   }
 
+  if period.from == period.to { return }
   first = @split(period.from)
   end = @split(period.to)
   spec before = @steps
-  for at in first..end { @steps[at].level = level }
+  @steps[first].level = level
+  @steps.remove_range(first + 1, end)
 
   prove every time: Time {
     level_in(@steps, time)
       == if period.from <= time < period.to { level } else { level_in(before, time) }
   } by {
-    prove covers(@steps, step_at(before, time), time)
+    spec was = step_at(before, time)
+    prove covers(@steps, if was < end { min(was, first) } else { was - (end - first - 1) }, time)
   }
 
-  @join(end)
+  @join(first + 1)
   @join(first)
 }
 

@@ -45,3 +45,10 @@ test "a profile agrees with a list of the level at each time" (changes: List<Cha
 
   for time, level in levels { expect profile.steps[profile.find(time)].level == level }
 }
+
+test "setting a level leaves no steps inside the period, for a search to cross" {
+  var profile = Profile(1)
+  for from in [2, 4, 6] { profile.set(Period { from, to: from + 1 }, 5) }
+  profile.set(Period { from: 1, to: 9 }, 0)
+  expect profile.steps.map(step => (Int(step.from), Int(step.level))) == [(0, 1), (1, 0), (9, 1)]
+}
