@@ -205,6 +205,25 @@ pub fn Profile.earliest_start(self, ready: Time, duration: Time, amount: Amount)
   start
 }
 
+// Like `earliest_start`, but only looks within a period, and takes the amount to be there after it.
+pub fn Profile.earliest_start_in(self, period: Period, duration: Time, amount: Amount) -> Time {
+  claim period.from <= result <= period.to
+  claim every start in period.from..result {
+    not @has_room(start, min(duration, period.to - start), amount)
+  }
+
+  var start = period.from
+  for at in @find(period.from)..@steps.size {
+    step = @steps[at]
+    if step.from >= period.to or max(step.from, start) - start >= duration { break }
+    if step.level < amount {
+      start = min(@steps.get(at + 1)?.from else period.to, period.to)
+    }
+  }
+
+  start
+}
+
 // Returns the first time in a period when the level is below an amount, or else the period's end.
 pub fn Profile.next_shortage(self, period: Period, amount: Amount) -> Time {
   claim period.from <= result <= period.to
