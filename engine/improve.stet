@@ -68,9 +68,7 @@ fn backward_pass(mirror: Model, was: [Time]) -> List<Time> {
   // Here a job's unattended time comes first, so its duration may move into the old place of a job
   // that's still to come. If that leaves one no start, the jobs move around each other instead.
   sequence = by_start(mirror, was)
-  plan = serial.generate(mirror, sequence) catch _ {
-    return serial.shift(mirror, sequence, was, was.map(_ => true))
-  }
+  plan = serial.generate(mirror, sequence) catch _ { return serial.shift(mirror, sequence, was) }
 
   plan.starts
 }

@@ -9,6 +9,7 @@ import ./model { Model, flipping_keeps_valid, mirrors_both_ways }
 import ./order { Cycle }
 import ./search { Solution }
 import ./serial { Stuck }
+import ./settling
 import ./slack
 
 // Returns the search's answer, with each marked job at its latest start.
@@ -29,7 +30,7 @@ pub fn solve(
     succeeds
       and result.finish == early.finish
       and result.lower_bound == early.lower_bound
-      and serial.only_moves_earlier(result.starts, early.starts, is_marked)
+      and settling.only_moves_earlier(result.starts, early.starts, is_marked)
   } else {
     fails
   }
@@ -83,13 +84,15 @@ fn delayed(model: Model, early: [Time], finish: Time, is_marked: [Bool]) -> List
   claim never panics
   claim terminates
   claim model.is_valid(result) and model.finishes_at(result, finish)
-  claim serial.only_moves_earlier(result, early, is_marked)
+  claim settling.only_moves_earlier(result, early, is_marked)
   claim are_latest(model, result, finish, is_marked)
 
   mirror = model.mirrored(finish)
   proof order.mirror_is_acyclic(mirror, model)
   proof flipping_keeps_valid(mirror, model, finish, early)
-  backward = settled(mirror, flip(model, early, finish), is_marked)
+
+  // The job that starts last goes first, and in the mirror that's the one that ends first.
+  backward = settling.settled(mirror, flip(model, early, finish), is_marked)
 
   proof mirrors_both_ways(mirror, model, finish)
 
@@ -99,31 +102,6 @@ fn delayed(model: Model, early: [Time], finish: Time, is_marked: [Bool]) -> List
   flip(mirror, backward, finish)
 }
 
-// A job may leave a place that's of use to one that has had its turn, so they all take turns until
-// none moves.
-fn settled(mirror: Model, was: [Time], is_marked: [Bool]) -> List<Time> {
-  proved require order.is_acyclic(mirror) and mirror.is_valid(was) and is_marked.size == was.size
-  claim never panics
-  claim terminates
-  claim mirror.is_valid(result) and serial.only_moves_earlier(was, result, is_marked)
-  claim every index, is_moved in is_marked {
-    not is_moved or serial.is_at_first_start(mirror, result, index)
-  }
-
-  var starts = copy was
-  loop {
-    // Starts only get earlier here, and can't go below 0, so the turns come to an end.
-    invariant mirror.is_valid(starts) and serial.only_moves_earlier(was, starts, is_marked)
-    decreases starts.sum()
-
-    // The job that starts last goes first, and in the mirror that's the one that ends first.
-    ends = List.filled_by(mirror.jobs.size, index => mirror.jobs[index].end(starts[index]))
-    next = serial.shift(mirror, order.by_key(mirror, ends), starts, is_marked)
-    if next == starts { return starts }
-    starts = next
-  }
-}
-
 // A later start in the model would be an earlier one in its mirror.
 proof fn first_starts_are_latest(mirror: Model, model: Model, backward: [Time], is_marked: [Bool]) {
   spec finish = mirror.horizon
@@ -131,7 +109,7 @@ proof fn first_starts_are_latest(mirror: Model, model: Model, backward: [Time], 
   require mirror.is_mirror_of(model, finish), mirror.ends_by(backward, finish)
   require is_marked.size == backward.size,
     every index, is_moved in is_marked {
-      not is_moved or serial.is_at_first_start(mirror, backward, index)
+      not is_moved or settling.is_at_first_start(mirror, backward, index)
     }
 
   spec starts = mirror.flipped(backward, finish)

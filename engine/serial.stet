@@ -195,41 +195,23 @@ internal fn plan_of(model: Model, order: [Size], starts: [Time]) -> Plan {
   Plan { starts, finish: model.finish(starts), free }
 }
 
-// Moves each movable job of a valid schedule in turn to its first start, with all the others where
-// they are. That leaves a job less room than `generate` does, but its old place is always free.
-internal fn shift(model: Model, order: [Size], was: [Time], is_movable: [Bool]) -> List<Time> {
-  proved require is_order(model, order) and model.is_valid(was) and is_movable.size == was.size
+// Moves each job of a valid schedule in turn to its first start, with all the others where they
+// are. That leaves a job less room than `generate` does, but its old place is always free.
+internal fn shift(model: Model, order: [Size], was: [Time]) -> List<Time> {
+  proved require is_order(model, order) and model.is_valid(was)
   claim never panics
   claim terminates
   claim model.is_valid(result)
-  claim only_moves_earlier(was, result, is_movable)
-  claim if result == was {
-    every index, may_move in is_movable { not may_move or is_at_first_start(model, was, index) }
-  }
 
   var placed: List<Time?> = was.map(start => some(start)), free = plan_of(model, order, was).free
   proof loads_agree(model, placed, was)
-  for at, index in order {
+  for index in order {
     // The whole schedule is valid after each move.
     invariant placed.size == model.jobs.size and every start in placed { start is not none }
     invariant is_valid_so_far(model, placed)
     invariant is_left_over(model, placed, free)
-    invariant every job, start in was {
-      placed[job] is some(now) and now <= start and (is_movable[job] or now == start)
-    }
 
-    invariant if is_unmoved(placed, was) {
-      every job in order[..at] { not is_movable[job] or is_at_first_start(model, was, job) }
-    }
-
-    if not is_movable[index] { continue }
-    spec before = placed
-    move_earlier(model, edit placed, edit free, index)
-    prove if is_unmoved(placed, was) {
-      is_unmoved(before, was) and is_at_first_start(model, was, index)
-    } by {
-      stays_at_first_start(model, before, was, index)
-    }
+    move_earlier(model, edit placed, edit free, index, 0)
   }
 
   starts = placed.map(start => start else panic("the order leaves out a job"))
@@ -237,21 +219,14 @@ internal fn shift(model: Model, order: [Size], was: [Time], is_movable: [Bool]) 
   starts
 }
 
-// No job starts later than it did, and one that isn't movable starts when it did.
-pub spec fn only_moves_earlier(was: [Time], starts: [Time], is_movable: [Bool]) -> Bool {
-  starts.size == was.size and is_movable.size == was.size and every index, start in starts {
-    start <= was[index] and (is_movable[index] or start == was[index])
-  }
-}
-
-// The job couldn't start earlier, with all the others where they are.
-pub spec fn is_at_first_start(model: Model, starts: [Time], index: Int) -> Bool {
-  0 <= index < starts.size and every earlier: Time {
-    if earlier < starts[index] { not model.is_valid(starts.with_item_at(index, earlier)) }
-  }
-}
-
-fn move_earlier(model: Model, edit placed: List<Time?>, edit free: List<Profile>, index: Size) {
+// Moves a job to its first start, given a time that it can't start before.
+internal fn move_earlier(
+  model: Model,
+  edit placed: List<Time?>,
+  edit free: List<Profile>,
+  index: Size,
+  from: Time,
+) {
   proved require index < placed.size and every start in placed { start is not none }
   proved require is_valid_so_far(model, placed) and is_left_over(model, placed, free)
   claim every start in placed { start is not none }
@@ -286,7 +261,8 @@ fn move_earlier(model: Model, edit placed: List<Time?>, edit free: List<Profile>
   proof fits_what_is_left(model, others, free, index, old_start)
   prove fits(model, free, job, old_start)
 
-  start = first_start(model, placed, free, job) else panic("a job fits where it was")
+  ready = ready_time(model, placed, job) else panic("a job is ready where it was")
+  start = earliest_fit(model, free, job, max(ready, from)) else panic("a job fits where it was")
   prove every other: Time {
     if can_start(model, others, index, other) { start <= other }
   } by {
@@ -318,7 +294,7 @@ internal fn first_start(model: Model, placed: [Time?], free: [Profile], job: Job
 }
 
 // Returns the time at which the last of a job's waits is over, unless that's beyond every time.
-fn ready_time(model: Model, placed: [Time?], job: Job) -> Time? {
+internal fn ready_time(model: Model, placed: [Time?], job: Job) -> Time? {
   proved require follows_placed(model, placed, job)
   claim every time: Time {
     is_ready(model, placed, job, time) == (result is some(ready) and ready <= time)

@@ -30,8 +30,7 @@ test "a schedule's plan has its finish, and what it leaves free" {
   expect plan_of(model, [2, 0, 1], [0, 3, 0]) == generate(model, [0, 1, 2])
 }
 
-test "a shift moves only the jobs that it may, and around the others" {
+test "a shift moves each job around the others" {
   model = with_crew_of_two([job(3, 2), job(3, 2), job(2, 2)])
-  expect shift(model, [0, 1, 2], [2, 10, 20], [true, true, true]) == [0, 3, 6]
-  expect shift(model, [0, 1, 2], [2, 10, 20], [false, true, true]) == [2, 5, 0]
+  expect shift(model, [0, 1, 2], [2, 10, 20]) == [0, 3, 6]
 }

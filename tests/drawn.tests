@@ -57,6 +57,34 @@ pub fn overlapping(seed: u64) -> Project<Int> {
   Project { horizon: 60, tasks, resources: [Resource { name: "crew", capacity: 5 }] }
 }
 
+// A few tasks come again every six hours, and often overlap, so many have the same shape.
+pub fn repeating(seed: u64) -> Project<Int> {
+  var rng = random.new(seed), tasks: List<Task<Int>> = [Task { id: 0, duration: 44 }]
+  for _ in 0..3 {
+    demand = Demand { resource: "crew", amount: 1 + rng.below(2), is_kept: rng.below(2) == 0 }
+    first = Task<Int> {
+      id: 0,
+      duration: 1 + rng.below(3),
+      unattended: rng.below(4),
+      demands: [demand],
+    }
+
+    from = rng.below(6)
+    length = if rng.below(2) == 0 { 60 } else { first.duration + rng.below(6) }
+    for time in from..30 by 6 {
+      hours = Period { from: time, to: time + length }
+      tasks.push(Task { ..first, id: tasks.size, working_time: [hours] })
+    }
+  }
+
+  from = rng.below(6)
+  exceptions = List.filled_by(10, at => {
+    Exception { period: Period { from: from + 6 * at, to: from + 6 * at + 2 }, capacity: 2 }
+  })
+
+  Project { horizon: 60, tasks, resources: [Resource { name: "crew", capacity: 3, exceptions }] }
+}
+
 // A day's bookings, within the first 24 hours. They're drawn around a schedule, so there is one.
 pub fn day(edit rng: Rng, max_tasks: Size, crew: Size) -> Project<Int> {
   var free = List.filled(24, Int(crew)), ends = List<Int>(), tasks = List<Task<Int>>()

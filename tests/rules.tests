@@ -405,6 +405,21 @@ test "marked tasks that overlap settle at their latest starts, as in the plain s
   }
 }
 
+// What one of these tasks finds to be blocked is relied on by others, and in later rounds.
+test "marked tasks of a few shapes settle as in the plain search" {
+  set_time_limit(120s)
+  var scheduled = 0
+  for seed in 0..200 {
+    project = drawn.with_marks(drawn.repeating(u64(seed)), u64(seed))
+    _ = schedule(project, Effort { retries: 0 }) catch _ { continue }
+    scheduled += 1
+    expect_latest_starts(project)
+    expect_plain_answer(project, project.tasks.map(_ => 0), Effort { retries: 0 })
+  }
+
+  expect scheduled >= 100
+}
+
 test "with marks, the answer is the plain search's" (
   seed: u64,
   priorities: [Priority; 12],

@@ -143,30 +143,6 @@ proof fn fits_among_fewer(model: Model, placed: [Time?], starts: [Time], index: 
   }
 }
 
-spec fn is_unmoved(placed: [Time?], was: [Time]) -> Bool {
-  placed.size == was.size and every job, start in was { placed[job] == start }
-}
-
-// An earlier start that left the schedule valid would have been open to the job on its turn.
-proof fn stays_at_first_start(model: Model, placed: [Time?], was: [Time], index: Size) {
-  require is_unmoved(placed, was), index < was.size, was.size == model.jobs.size
-  require every before in model.jobs[index].predecessors { before.job != index }
-
-  spec others = placed.with_item_at(index, none)
-
-  require every other: Time {
-    if can_start(model, others, index, other) { was[index] <= other }
-  }
-
-  claim is_at_first_start(model, was, index)
-
-  prove every earlier: Time {
-    if model.is_valid(was.with_item_at(index, earlier)) { was[index] <= earlier }
-  } by {
-    fits_among_fewer(model, others, was.with_item_at(index, earlier), index)
-  }
-}
-
 // A serial schedule that ends by the horizon is the same whether the horizon is lifted or not.
 pub proof fn lifting_keeps_serial(model: Model, order: [Size], starts: [Time]) {
   require model.ends_by(starts, model.horizon), is_serial(model.lifted(), order, as_placed(starts))
