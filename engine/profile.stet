@@ -8,7 +8,7 @@ pub type Amount = Int where it >= 0
 // a long horizon cost no more than a short one.
 pub data Step { from: Time, level: Amount }
 
-pub type Profile { pub readonly steps: List<Step> }
+pub type Profile { pub readonly steps: List<Step>, keeps_spares: Bool = false }
   claim are_in_order(@steps)
 
 spec fn are_in_order(steps: [Step]) -> Bool {
@@ -60,6 +60,14 @@ pub fn Profile.new(level: Amount) -> Profile {
   claim every time: Time { result.level(time) == level }
 
   Profile { steps: [Step { from: 0, level }] }
+}
+
+// From now on, a step that changes nothing is kept as a spare, for a new step nearby to use. Adding
+// or removing one moves all the later steps, which is too slow if bookings keep moving a little.
+pub fn Profile.keep_spare_steps(edit self) {
+  claim @steps == old @steps
+
+  @keeps_spares = true
 }
 
 // Replaces the level for a period.
@@ -307,20 +315,40 @@ fn Profile.split(edit self, time: Time) -> Size {
 
   at = @find(time)
   if @steps[at].from == time { return at }
-  @steps.insert(at + 1, Step { from: time, level: @steps[at].level })
+  step = Step { from: time, level: @steps[at].level }
+  spare = @next_spare(at + 1)
+  if spare < @steps.size {
+    for i in reverse at + 1..spare { @steps[i + 1] = @steps[i] }
+    @steps[at + 1] = step
+  } else {
+    @steps.insert(at + 1, step)
+  }
+
   prove every other: Time { level_in(@steps, other) == level_in(old @steps, other) } by {
     spec was = step_at(old @steps, other)
-    prove covers(@steps, if other < time { was } else { was + 1 }, other)
+    prove covers(@steps, if other < time or was >= spare { was } else { was + 1 }, other)
   }
 
   at + 1
+}
+
+// Returns the index of the first spare step from one on, or else the number of steps.
+fn Profile.next_spare(self, from: Size) -> Size {
+  require 0 < from <= @steps.size
+  claim from <= result <= @steps.size
+  claim result == @steps.size or @steps[result].level == @steps[result - 1].level
+
+  if not @keeps_spares { return @steps.size }
+  var at = from
+  while at < @steps.size and @steps[at].level != @steps[at - 1].level { at += 1 }
+  at
 }
 
 // Removes a step that changes nothing, so that a search crosses a fully booked stretch at once.
 fn Profile.join(edit self, at: Size) {
   claim every time: Time { @level(time) == (old self).level(time) }
 
-  if 0 < at < @steps.size and @steps[at - 1].level == @steps[at].level {
+  if not @keeps_spares and 0 < at < @steps.size and @steps[at - 1].level == @steps[at].level {
     _ = @steps.remove(at)
     prove every time: Time { level_in(@steps, time) == level_in(old @steps, time) } by {
       spec was = step_at(old @steps, time)

@@ -23,6 +23,7 @@ type Change = set(Small, Small, Small) | book(Small, Small, Small)
 
 test "a profile agrees with a list of the level at each time" (changes: List<Change>) {
   var profile = Profile(4), levels = List.filled(30 + 8 * changes.size, 4)
+  if each(false, true) { profile.keep_spare_steps() }
   for change in changes {
     match change {
       :set(from, length, level) => {
@@ -51,4 +52,15 @@ test "setting a level leaves no steps inside the period, for a search to cross" 
   for from in [2, 4, 6] { profile.set(Period { from, to: from + 1 }, 5) }
   profile.set(Period { from: 1, to: 9 }, 0)
   expect profile.steps.map(step => (Int(step.from), Int(step.level))) == [(0, 1), (1, 0), (9, 1)]
+}
+
+test "a booking that keeps moving uses its spare steps again" {
+  var crane = Profile(1)
+  crane.keep_spare_steps()
+  crane.reserve(period(90, 91), 1)
+  for from in reverse 10..90 by 2 {
+    crane.release(period(from + 2, from + 3), 1)
+    crane.reserve(period(from, from + 1), 1)
+    expect crane.steps.size == 3 and crane.next_shortage(period(0, 100), 1) == from
+  }
 }

@@ -61,7 +61,8 @@ internal fn settled(model: Model, was: [Time], is_movable: [Bool]) -> List<Time>
 }
 
 fn board_of(model: Model, starts: [Time]) -> Board {
-  free = serial.plan_of(model, by_start(model, starts), starts).free
+  var free = serial.plan_of(model, by_start(model, starts), starts).free
+  for edit profile in free { profile.keep_spare_steps() }
   (surveys, survey_of) = survey.of_each_shape(model.jobs)
   Board { placed: starts.map(start => some(start)), free, vacancies: [], surveys, survey_of }
 }
