@@ -109,7 +109,7 @@ fn kiln(days: Size) -> Project<Text> {
 
 type Listing = as_written | reversed | shuffled
 
-fn time_for(take project: Project<Text>, listing: Listing) -> Duration {
+fn time_for(take project: Project<Text>, listing: Listing, runs: Size) -> Duration {
   var rng = random.new(1)
   match listing {
     :as_written => {}
@@ -118,22 +118,22 @@ fn time_for(take project: Project<Text>, listing: Listing) -> Duration {
   }
 
   began = Clock.monotonic()
-  _ = schedule(project)
+  for _ in 0..runs { _ = schedule(project) }
   Clock.monotonic() - began
 }
 
-// Four times the days take 16 times as long if time grows with the square, and 64 with the cube.
+// Four times the days take as long as 16 runs if time grows with the square, and 64 with the cube.
 fn check_growth(name: Str, days: Size, project_of: fn(Size) -> Project<Text>) {
   for listing in Listing.all {
-    // Other work on the machine only adds time, so the fastest runs are compared.
+    // Other work on the machine only adds time, so the fastest of three is what counts.
     var short = 1h, long = 1h
     for _ in 0..3 {
-      short = min(short, time_for(project_of(days), listing))
-      long = min(long, time_for(project_of(4 * days), listing))
+      short = min(short, time_for(project_of(days), listing, runs: 32))
+      long = min(long, time_for(project_of(4 * days), listing, runs: 1))
     }
 
-    Console.print("{name}, {listing}: {short} for {days} days, and {long} for four times as many")
-    if long > short * 32 + 100ms { panic("time should grow with the square") }
+    Console.print("{name}, {listing}: {short / 32} for {days} days, {long} for {4 * days}")
+    if long > short + 100ms { panic("time should grow with the square") }
   }
 }
 
