@@ -103,6 +103,10 @@ pub proof fn a_date_that_is_met_is_kept(
         and plan.finish <= project.horizon
         and by_int_ids(project, priorities, effort) fails {
       prove search.solve(model, list, effort.retries, effort.rounds) fails
+      prove numbering.model_of(lifted) returns other and other == model.lifted()
+      prove lifted.tasks.map(task => priorities.get(task.id) else 0) == list
+      prove search.solve(model.lifted(), list, effort.retries, effort.rounds) returns solved
+        and solved.finish == plan.finish
       search.a_date_that_is_met_is_kept(model, list, effort.retries, effort.rounds)
     }
   }

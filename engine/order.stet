@@ -6,6 +6,9 @@ import graph
 import ./calendar { Time }
 import ./model { Link, Model, count_links, has_link }
 
+// The graph library's limit.
+pub const max_jobs = 1 << 30
+
 // Each job has to come before the next, and the last before the first.
 pub data Cycle { jobs: List<Size> }
 
@@ -30,7 +33,7 @@ pub spec fn is_begun(model: Model, order: [Size]) -> Bool {
 
 // Returns the jobs so that each comes after its predecessors.
 pub fn by_precedence(model: Model) -> List<Size> fails Cycle {
-  claim if succeeds { is_order(model, result) }
+  claim if succeeds { is_order(model, result) and model.jobs.size <= max_jobs }
   claim if fails cycle { is_cycle(model, cycle.jobs) }
 
   var links = List<(Int, Int)>()

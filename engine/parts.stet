@@ -3,7 +3,7 @@
 import graph
 import ./calendar { Time }
 import ./model { Job, Link, Model, Need }
-import ./order { is_order }
+import ./order { is_order, max_jobs }
 import ./profile { Profile }
 
 // The first and last starts that a job could have, if no job shared a resource with another.
@@ -22,6 +22,9 @@ pub fn Window.held_until(self, job: Job, need: Need) -> Time { job.hold(need, @l
 // the other, or if their windows would let them hold a resource at the same time.
 internal fn split(model: Model, order: [Size], windows: [Window]) -> List<List<Size>> {
   proved require is_order(model, order) and are_within_horizon(model, windows)
+  proved require model.jobs.size <= max_jobs
+  claim never panics
+  claim terminates
   claim every jobs in result {
     every job in jobs { job < model.jobs.size }
   }
@@ -33,9 +36,19 @@ internal fn split(model: Model, order: [Size], windows: [Window]) -> List<List<S
 
   // Going by earliest start, it's enough to compare a job with the one that could hold on longest.
   var longest = List<(Size, Time)?>.filled(model.capacities.size, none)
-  for index in order.sorted_by(index => windows[index].earliest) {
+  by_earliest = order.sorted_by(index => windows[index].earliest)
+  prove every index in by_earliest { index < model.jobs.size } by { prove order.has(index) }
+  for index in by_earliest {
+    invariant every each in longest {
+      if each is some((other, _)) { other < model.jobs.size }
+    }
+
     job = model.jobs[index]
     for need in job.needs {
+      invariant every each in longest {
+        if each is some((other, _)) { other < model.jobs.size }
+      }
+
       until = windows[index].held_until(job, need)
       if longest[need.resource] is some((other, others_until)) {
         if windows[index].earliest < others_until { _ = joined.union(index, other) }
@@ -54,6 +67,8 @@ internal fn split(model: Model, order: [Size], windows: [Window]) -> List<List<S
 // that are given before it.
 internal fn alone(model: Model, indexes: [Size]) -> Model {
   proved require every index in indexes { index < model.jobs.size }
+  claim never panics
+  claim terminates
   claim result.horizon == model.horizon and result.jobs.size == indexes.size
   claim every number, job in result.jobs {
     job.length() == model.jobs[indexes[number]].length()
@@ -63,6 +78,13 @@ internal fn alone(model: Model, indexes: [Size]) -> Model {
   var numbers = Map<Size, Size>(), jobs = List<Job>()
   var is_needed = List.filled(model.capacities.size, false)
   for number, index in indexes {
+    invariant jobs.size == number and every _, given in numbers { given < number }
+    invariant every at, each in jobs {
+      each.length() == model.jobs[indexes[at]].length()
+        and each.needs == model.jobs[indexes[at]].needs
+        and every before in each.predecessors { before.job < at }
+    }
+
     job = model.jobs[index]
     predecessors = job.predecessors.filter_map(before => {
       Link { job: try numbers.get(before.job), wait: before.wait }

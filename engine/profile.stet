@@ -222,11 +222,23 @@ pub fn Profile.earliest_start_in(self, period: Period, duration: Time, amount: A
 
   var start = period.from
   for at in @find(period.from)..@steps.size {
+    invariant period.from <= start <= period.to
+    invariant at + 1 >= @steps.size or start < @steps[at + 1].from
+    invariant every other in period.from..start {
+      not @has_room(other, min(duration, period.to - other), amount)
+    }
+
     step = @steps[at]
     if step.from >= period.to or max(step.from, start) - start >= duration { break }
-    if step.level < amount {
-      start = min(@steps.get(at + 1)?.from else period.to, period.to)
+    if step.level >= amount { continue }
+    next = min(@steps.get(at + 1)?.from else period.to, period.to)
+    prove every other in start..next {
+      not @has_room(other, min(duration, period.to - other), amount)
+    } by {
+      prove @level(max(other, step.from)) < amount
     }
+
+    start = next
   }
 
   start

@@ -49,6 +49,7 @@ internal fn part_by_part(
   retries: Size,
 ) -> List<Size> {
   proved require is_order(model, sequence) and are_within_horizon(model, windows)
+  proved require model.jobs.size <= order.max_jobs
   claim never panics
   claim terminates
   claim is_order(model, result)

@@ -183,7 +183,7 @@ pub spec fn follows_priorities(model: Model, sequence: [Size], priorities: [Int]
 // Places every job, in the order of their priorities if it can.
 fn first_plan(model: Model, priorities: [Int], by_precedence: [Size], retries: Size) -> Plan
     fails Stuck {
-  proved require priorities.size == model.jobs.size
+  proved require priorities.size == model.jobs.size and model.jobs.size <= order.max_jobs
   proved require order.is_order(model, by_precedence) and bound.has_room_alone(model)
   claim never panics
   claim terminates

@@ -229,6 +229,13 @@ internal fn move_earlier(
 ) {
   proved require index < placed.size and every start in placed { start is not none }
   proved require is_valid_so_far(model, placed) and is_left_over(model, placed, free)
+  proved require placed[index] is some(was) and from <= was
+  proved require every other in 0..from {
+    not can_start(model, placed.with_item_at(index, none), index, other)
+  }
+
+  claim never panics
+  claim terminates
   claim every start in placed { start is not none }
   claim is_valid_so_far(model, placed) and is_left_over(model, placed, free)
   claim placed == (old placed).with_item_at(index, placed[index])
@@ -236,6 +243,14 @@ internal fn move_earlier(
   claim every other: Time {
     if can_start(model, (old placed).with_item_at(index, none), index, other) {
       placed[index] is some(now) and now <= other
+    }
+  }
+
+  claim free.size == old free.size and every resource, profile in free {
+    every time: Time {
+      profile.level(time)
+        <= (old free)[resource].level(time)
+          + model.jobs[index].use((old placed)[index], resource, time)
     }
   }
 
@@ -452,7 +467,7 @@ pub spec fn is_valid_so_far(model: Model, placed: [Time?]) -> Bool {
 
 // What's free is the capacity, less what the placed jobs use. A level can't be negative, so this
 // also says that nothing is overbooked.
-spec fn is_left_over(model: Model, placed: [Time?], free: [Profile]) -> Bool {
+pub spec fn is_left_over(model: Model, placed: [Time?], free: [Profile]) -> Bool {
   free.size == model.capacities.size and every resource, capacity in model.capacities {
     every time: Time {
       free[resource].level(time)
@@ -461,7 +476,7 @@ spec fn is_left_over(model: Model, placed: [Time?], free: [Profile]) -> Bool {
   }
 }
 
-spec fn placed_load(model: Model, placed: [Time?], resource: Int, time: Int) -> Int {
+pub spec fn placed_load(model: Model, placed: [Time?], resource: Int, time: Int) -> Int {
   range_list(0, min(model.jobs.size, placed.size))
     .sum(index => model.jobs[index].use(placed[index], resource, time))
 }

@@ -1,12 +1,14 @@
 // Moves some of a schedule's jobs to their first starts, with the others where they are.
 
-import ./calendar { Time }
+part proofs/settling
+
+import ./calendar { Calendar, Time }
 import ./improve { by_start }
-import ./model { Model }
+import ./model { Job, Model, use_is_of_one_need }
 import ./order
 import ./profile { Profile }
-import ./serial
-import ./survey { Survey, Vacancy }
+import ./serial { can_start, is_left_over, is_valid_so_far }
+import ./survey { Shape, Survey, Vacancy }
 
 // What one round of turns hands on to the next. There may be about as many rounds as jobs, so none
 // of this can be worked out afresh for each.
@@ -16,6 +18,19 @@ data Board {
   vacancies: List<Vacancy>,
   surveys: List<Survey>,
   survey_of: List<Size>,
+}
+
+// The whole schedule is valid, and all that's kept beside it is up to date.
+spec fn Board.is_sound(self, model: Model) -> Bool {
+  @placed.size == model.jobs.size
+    and (every start in @placed { start is not none })
+    and is_valid_so_far(model, @placed)
+    and is_left_over(model, @placed, @free)
+    and (every each in @surveys { each.is_true(model.calendar, @free, @vacancies) })
+    and @survey_of.size == model.jobs.size
+    and every index, number in @survey_of {
+      number < @surveys.size and @surveys[number].shape.is_of(model.jobs[index])
+    }
 }
 
 // No job starts later than it did, and one that isn't movable starts when it did.
@@ -33,7 +48,7 @@ pub spec fn is_at_first_start(model: Model, starts: [Time], index: Int) -> Bool 
 }
 
 // A job may leave a place that's of use to one that has had its turn, so they all take turns until
-// none moves. In each round, the job that ends first goes first.
+// none moves.
 internal fn settled(model: Model, was: [Time], is_movable: [Bool]) -> List<Time> {
   proved require order.is_acyclic(model) and model.is_valid(was) and is_movable.size == was.size
   claim never panics
@@ -47,45 +62,139 @@ internal fn settled(model: Model, was: [Time], is_movable: [Bool]) -> List<Time>
   loop {
     // Starts only get earlier here, and can't go below 0, so the turns come to an end.
     invariant model.is_valid(starts) and only_moves_earlier(was, starts, is_movable)
+    invariant board.is_sound(model) and is_unmoved(board.placed, starts)
     decreases starts.sum()
 
-    ends = List.filled_by(model.jobs.size, index => model.jobs[index].end(starts[index]))
-    for index in order.by_key(model, ends) {
-      if is_movable[index] { board.take_turn(model, index) }
-    }
-
-    next = board.placed.map(start => start else panic("every job is placed"))
+    next = board.take_turns(model, starts, is_movable)
     if next == starts { return starts }
     starts = next
   }
 }
 
 fn board_of(model: Model, starts: [Time]) -> Board {
+  proved require order.is_acyclic(model) and model.is_valid(starts)
+  claim never panics
+  claim terminates
+  claim result.is_sound(model) and is_unmoved(result.placed, starts)
+
   var free = serial.plan_of(model, by_start(model, starts), starts).free
-  for edit profile in free { profile.keep_spare_steps() }
+  spec planned = free
+  for resource in 0..free.size {
+    invariant free.size == planned.size
+      and every at, profile in free { profile.steps == planned[at].steps }
+
+    free[resource].keep_spare_steps()
+  }
+
   (surveys, survey_of) = survey.of_each_shape(model.jobs)
-  Board { placed: starts.map(start => some(start)), free, vacancies: [], surveys, survey_of }
+  placed: List<Time?> = starts.map(start => some(start))
+  proof serial.loads_agree(model, placed, starts)
+  Board { placed, free, vacancies: [], surveys, survey_of }
+}
+
+// Gives each movable job a turn, beginning with the one that ends first, and returns the new
+// starts.
+fn Board.take_turns(edit self, model: Model, was: [Time], is_movable: [Bool]) -> List<Time> {
+  proved require order.is_acyclic(model) and model.is_valid(was) and is_movable.size == was.size
+  proved require @is_sound(model) and is_unmoved(@placed, was)
+  claim never panics
+  claim terminates
+  claim @is_sound(model) and is_unmoved(@placed, result)
+  claim model.is_valid(result) and only_moves_earlier(was, result, is_movable)
+  claim if result == was {
+    every index, may_move in is_movable { not may_move or is_at_first_start(model, was, index) }
+  }
+
+  ends = List.filled_by(model.jobs.size, index => model.jobs[index].end(was[index]))
+  turns = order.by_key(model, ends)
+  for at, index in turns {
+    invariant @is_sound(model)
+    invariant every job, start in was {
+      @placed[job] is some(now) and now <= start and (is_movable[job] or now == start)
+    }
+
+    invariant if is_unmoved(@placed, was) {
+      every job in turns[..at] { not is_movable[job] or is_at_first_start(model, was, job) }
+    }
+
+    if not is_movable[index] { continue }
+    spec before = @placed
+    @take_turn(model, index)
+    prove if is_unmoved(@placed, was) {
+      is_unmoved(before, was) and is_at_first_start(model, was, index)
+    } by {
+      stays_at_first_start(model, before, was, index)
+    }
+  }
+
+  starts = @placed.map(start => start else panic("every job is placed"))
+  proof serial.loads_agree(model, @placed, starts)
+  starts
 }
 
 // Moves a job to its first start. One that can't move changes nothing but its survey.
 fn Board.take_turn(edit self, model: Model, index: Size) {
+  proved require @is_sound(model) and index < model.jobs.size
+  claim never panics
+  claim terminates
+  claim @is_sound(model)
+  claim @placed == (old @placed).with_item_at(index, @placed[index])
+  claim @placed[index] is some(now) and (old @placed)[index] is some(was) and now <= was
+  claim every other: Time {
+    if can_start(model, (old @placed).with_item_at(index, none), index, other) {
+      @placed[index] is some(now) and now <= other
+    }
+  }
+
   job = model.jobs[index]
   now = @placed[index] else panic("every job is placed")
-  var start = serial.ready_time(model, @placed, job) else panic("a job is ready where it is")
-  while start < now {
-    tried = start
-    begins = job.calendar.earliest_start(start + job.lead, job.duration)
-      else panic("a job is in its working time")
-    start = begins - job.lead
-    if start >= now { return }
-    start = @surveys[@survey_of[index]].advance(model.calendar, @free, @vacancies, start, now)
-    if start == tried { break }
-  }
+  start = @first_chance(model, index, now)
+  if start == now { return }
 
-  if start >= now { return }
-  for need in job.needs {
-    @vacancies.push(Vacancy { resource: need.resource, period: job.hold(need, now) })
-  }
+  spec was_free = @free
+  spec earlier = @vacancies
+  @vacancies.append(job.needs.map(need => Vacancy {
+    resource: need.resource,
+    period: job.hold(need, now),
+  }))
 
   serial.move_earlier(model, edit @placed, edit @free, index, start)
+  proof leaving_vacates(job, now, was_free, @free, @vacancies, earlier.size)
+  prove every each in @surveys { each.is_true(model.calendar, @free, @vacancies) } by {
+    survey_stays_true(each, model.calendar, was_free, @free, earlier, @vacancies)
+  }
+}
+
+// Returns the first start that isn't ruled out for a job that's at `now`.
+fn Board.first_chance(edit self, model: Model, index: Size, now: Time) -> Time {
+  proved require @is_sound(model) and index < model.jobs.size and @placed[index] == now
+  claim never panics
+  claim terminates
+  claim @is_sound(model) and @placed == old @placed and result <= now
+  claim every other in 0..result {
+    not can_start(model, @placed.with_item_at(index, none), index, other)
+  }
+
+  job = model.jobs[index]
+  spec others = @placed.with_item_at(index, none)
+  number = @survey_of[index]
+  var start = serial.ready_time(model, @placed, job) else panic("a job is ready where it is")
+  while start < now {
+    invariant start <= now and @is_sound(model)
+    invariant every other in 0..start { not can_start(model, others, index, other) }
+    decreases now - start
+
+    begins = job.calendar.earliest_start(start + job.lead, job.duration)
+      else panic("a job is in its working time")
+    from = begins - job.lead
+    if from == now { return now }
+    start = @surveys[number].advance(model.calendar, @free, @vacancies, from, now)
+    prove every other in from..start { not can_start(model, others, index, other) } by {
+      blocked_start_is_of_no_use(model, @placed, @free, @surveys[number].shape, index, now, other)
+    }
+
+    if start == from { break }
+  }
+
+  start
 }

@@ -11,17 +11,105 @@ pub data Shape { attended: Period, holds: List<Hold> }
 
 pub data Hold { resource: Size, amount: Amount, period: Period }
 
+pub spec fn Shape.is_of(self, job: Job) -> Bool {
+  @attended.from == job.lead
+    and @attended.to == job.lead + job.duration
+    and @holds.size == job.needs.size
+    and every at, need in job.needs {
+      @holds[at].resource == need.resource
+        and @holds[at].amount == need.amount
+        and @holds[at].period.from == (if need.is_kept { 0 } else { job.lead })
+        and @holds[at].period.to == (if need.is_kept { job.length() } else { @attended.to })
+    }
+}
+
+// The resources exist, and a job could start at this time with no overflow.
+pub spec fn Shape.is_in_range(self, free: [Profile], start: Int) -> Bool {
+  start + @attended.to <= Int.max_value() and every hold in @holds {
+    hold.resource < free.size and start + hold.period.to <= Int.max_value()
+  }
+}
+
+// A start is outside the project's working time, or a resource is short at a time when the job
+// would hold it, and before it would if it started at `until`.
+pub spec fn Shape.is_blocked(
+  self,
+  calendar: Calendar,
+  free: [Profile],
+  start: Int,
+  until: Int,
+) -> Bool {
+  not calendar.allows(start + @attended.from, @attended.to - @attended.from) or any hold in @holds {
+    any time: Time {
+      hold.is_short(free, start, time) and time < until + hold.period.from
+    }
+  }
+}
+
+// A job with this start would hold the resource at this time, when there's too little of it.
+pub spec fn Hold.is_short(self, free: [Profile], start: Int, time: Int) -> Bool {
+  start + @period.from <= time < start + @period.to
+    and @resource < free.size
+    and free[@resource].level(time) < @amount
+}
+
 // A job that has moved used to hold a resource for a period.
 pub data Vacancy { resource: Size, period: Period }
+
+// A job that started at this time would use some of the vacancy.
+pub spec fn Shape.would_use(self, vacancy: Vacancy, start: Int) -> Bool {
+  any hold in @holds { hold.overlaps(vacancy, start) }
+}
+
+pub spec fn Hold.overlaps(self, vacancy: Vacancy, start: Int) -> Bool {
+  @resource == vacancy.resource
+    and start + @period.from < vacancy.period.to
+    and vacancy.period.from < start + @period.to
+}
 
 // Where one more job of a shape might start. The level is 0 at a start that was found to be
 // blocked, and still is unless one of the vacancies after the first `heard` has opened it.
 pub data Survey { shape: Shape, open: Profile, heard: Size }
 
+pub spec fn Survey.is_true(
+  self,
+  calendar: Calendar,
+  free: [Profile],
+  vacancies: [Vacancy],
+) -> Bool {
+  @heard <= vacancies.size and @open.level(Int.max_value()) > 0 and every start: Time {
+    if @open.level(start) == 0 {
+      @shape.is_blocked(calendar, free, start, start + Int.max_value())
+        or any at in @heard..vacancies.size { @shape.would_use(vacancies[at], start) }
+    }
+  }
+}
+
+pub spec fn Survey.is_blank(self) -> Bool {
+  @heard == 0 and every start: Time { @open.level(start) == 1 }
+}
+
 // Returns a blank survey for each shape of job, and the number of each job's survey.
 internal fn of_each_shape(jobs: [Job]) -> (List<Survey>, List<Size>) {
+  proved require every job in jobs { job.length() <= Int.max_value() }
+  claim never panics
+  claim terminates
+  claim every survey in result.0 { survey.is_blank() }
+  claim result.1.size == jobs.size and every index, number in result.1 {
+    number < result.0.size and result.0[number].shape.is_of(jobs[index])
+  }
+
   var numbers = Map<Shape, Size>(), surveys = List<Survey>(), survey_of = List<Size>()
-  for job in jobs {
+  for count, job in jobs {
+    invariant every survey in surveys { survey.is_blank() }
+    invariant every shape, number in numbers {
+      number < surveys.size and surveys[number].shape == shape
+    }
+
+    invariant survey_of.size == count and every index, number in survey_of {
+      number < surveys.size and surveys[number].shape.is_of(jobs[index])
+    }
+
     shape = shape_of(job)
     number = numbers.get_or_insert(shape, surveys.size)
     if number == surveys.size { surveys.push(Survey { shape, open: Profile(1), heard: 0 }) }
@@ -31,7 +119,9 @@ internal fn of_each_shape(jobs: [Job]) -> (List<Survey>, List<Size>) {
   (surveys, survey_of)
 }
 
-pub fn shape_of(job: Job) -> Shape {
+fn shape_of(job: Job) -> Shape {
+  claim result.is_of(job)
+
   holds = job.needs.map(need => {
     Hold { resource: need.resource, amount: need.amount, period: job.hold(need, 0) }
   })
@@ -49,9 +139,24 @@ internal fn Survey.advance(
   from: Time,
   now: Time,
 ) -> Time {
+  proved require @is_true(calendar, free, vacancies)
+    and @shape.is_in_range(free, now)
+    and from < now
+  claim never panics
+  claim terminates
+  claim @is_true(calendar, free, vacancies) and @shape == old @shape
+  claim from <= result <= now
+  claim every start in from..result { @shape.is_blocked(calendar, free, start, now) }
+
   // Close to where it is, the job has the use of its own place, which other jobs don't.
   var longest = 0
-  for hold in @shape.holds { longest = max(longest, hold.period.to - hold.period.from) }
+  for at, hold in @shape.holds {
+    invariant longest >= 0
+      and every each in @shape.holds[..at] { each.period.to - each.period.from <= longest }
+
+    longest = max(longest, hold.period.to - hold.period.from)
+  }
+
   near = now - longest
   if from >= near { return first_unblocked(calendar, free, @shape, from, now) }
 
@@ -67,10 +172,37 @@ internal fn Survey.advance(
 
 // Opens the starts that would use any of a new vacancy.
 fn Survey.hear(edit self, vacancies: [Vacancy]) {
+  proved require @heard <= vacancies.size and @open.level(Int.max_value()) > 0
+  claim never panics
+  claim terminates
+  claim @shape == old @shape and @heard == vacancies.size
+  claim every start: Time {
+    if @open.level(start) == 0 {
+      (old self).open.level(start) == 0
+        and every at in old @heard..vacancies.size { not @shape.would_use(vacancies[at], start) }
+    }
+  }
+
   // Most surveys are still blank when their first job comes to move, and needn't catch up.
   if @open.steps.size > 1 {
-    for vacancy in vacancies[@heard..] {
-      for hold in @shape.holds {
+    for count in @heard..vacancies.size {
+      invariant every start: Time {
+        if @open.level(start) == 0 {
+          (old self).open.level(start) == 0
+            and every at in @heard..count { not @shape.would_use(vacancies[at], start) }
+        }
+      }
+
+      vacancy = vacancies[count]
+      spec before = @open
+      for at, hold in @shape.holds {
+        invariant every start: Time {
+          if @open.level(start) == 0 {
+            before.level(start) == 0
+              and every each in @shape.holds[..at] { not each.overlaps(vacancy, start) }
+          }
+        }
+
         if hold.resource != vacancy.resource { continue }
         from = max(vacancy.period.from - hold.period.to, 0)
         opened = Period { from, to: max(vacancy.period.to - hold.period.from, from) }
@@ -91,18 +223,46 @@ fn first_unblocked(
   from: Time,
   until: Time,
 ) -> Time {
+  proved require shape.is_in_range(free, until) and from <= until
+  claim never panics
+  claim terminates
+  claim from <= result <= until
+  claim every start in from..result { shape.is_blocked(calendar, free, start, until) }
+
   lead = shape.attended.from
   var start = from
   while start < until {
+    invariant start >= from
+    invariant every other in from..min(start, until) {
+      shape.is_blocked(calendar, free, other, until)
+    }
+
+    decreases until - start
+
     tried = start
     begins = calendar.earliest_start(start + lead, shape.attended.to - lead) else return until
     start = begins - lead
     for hold in shape.holds {
+      invariant start >= tried
+      invariant every other in from..min(start, until) {
+        shape.is_blocked(calendar, free, other, until)
+      }
+
       if start >= until { return until }
       offset = hold.period.from
       ahead = Period { from: start + offset, to: until + offset }
-      start =
-        free[hold.resource].earliest_start_in(ahead, hold.period.to - offset, hold.amount) - offset
+      found = free[hold.resource].earliest_start_in(ahead, hold.period.to - offset, hold.amount)
+      prove every other in start..found - offset {
+        shape.is_blocked(calendar, free, other, until)
+      } by {
+        prove not free[hold.resource].has_room(
+          other + offset,
+          min(hold.period.to - offset, until - other),
+          hold.amount,
+        )
+      }
+
+      start = found - offset
     }
 
     if start == tried { return start }

@@ -2,7 +2,7 @@
 
 part of serial
 
-proof fn placing_adds_use(model: Model, placed: [Time?], index: Size, start: Time) {
+pub proof fn placing_adds_use(model: Model, placed: [Time?], index: Size, start: Time) {
   require index < placed.size, placed.size == model.jobs.size, placed[index] is none
 
   spec after = placed.with_item_at(index, start)
@@ -19,7 +19,7 @@ proof fn placing_adds_use(model: Model, placed: [Time?], index: Size, start: Tim
   }
 }
 
-proof fn loads_agree(model: Model, placed: [Time?], starts: [Time]) {
+pub proof fn loads_agree(model: Model, placed: [Time?], starts: [Time]) {
   require placed.size == starts.size, placed.size == model.jobs.size
   require every index, start in starts { placed[index] == start }
   claim every resource in 0..model.capacities.size {
@@ -125,7 +125,7 @@ pub proof fn none_could_start_earlier(model: Model, starts: [Time], index: Size,
   }
 }
 
-proof fn fits_among_fewer(model: Model, placed: [Time?], starts: [Time], index: Size) {
+pub proof fn fits_among_fewer(model: Model, placed: [Time?], starts: [Time], index: Size) {
   require model.is_valid(starts),
     placed.size == starts.size,
     index < placed.size,
