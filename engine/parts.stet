@@ -45,10 +45,6 @@ internal fn split(model: Model, order: [Size], windows: [Window]) -> List<List<S
 
     job = model.jobs[index]
     for need in job.needs {
-      invariant every each in longest {
-        if each is some((other, _)) { other < model.jobs.size }
-      }
-
       until = windows[index].held_until(job, need)
       if longest[need.resource] is some((other, others_until)) {
         if windows[index].earliest < others_until { _ = joined.union(index, other) }

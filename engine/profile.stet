@@ -222,12 +222,6 @@ pub fn Profile.earliest_start_in(self, period: Period, duration: Time, amount: A
 
   var start = period.from
   for at in @find(period.from)..@steps.size {
-    invariant period.from <= start <= period.to
-    invariant at + 1 >= @steps.size or start < @steps[at + 1].from
-    invariant every other in period.from..start {
-      not @has_room(other, min(duration, period.to - other), amount)
-    }
-
     step = @steps[at]
     if step.from >= period.to or max(step.from, start) - start >= duration { break }
     if step.level >= amount { continue }

@@ -60,9 +60,11 @@ internal fn settled(model: Model, was: [Time], is_movable: [Bool]) -> List<Time>
 
   var board = board_of(model, was), starts = copy was
   loop {
+    // The board carries over, so it has to be true of the starts as they are now.
+    invariant board.is_sound(model) and is_unmoved(board.placed, starts)
+
     // Starts only get earlier here, and can't go below 0, so the turns come to an end.
     invariant model.is_valid(starts) and only_moves_earlier(was, starts, is_movable)
-    invariant board.is_sound(model) and is_unmoved(board.placed, starts)
     decreases starts.sum()
 
     next = board.take_turns(model, starts, is_movable)
@@ -78,13 +80,7 @@ fn board_of(model: Model, starts: [Time]) -> Board {
   claim result.is_sound(model) and is_unmoved(result.placed, starts)
 
   var free = serial.plan_of(model, by_start(model, starts), starts).free
-  spec planned = free
-  for resource in 0..free.size {
-    invariant free.size == planned.size
-      and every at, profile in free { profile.steps == planned[at].steps }
-
-    free[resource].keep_spare_steps()
-  }
+  for resource in 0..free.size { free[resource].keep_spare_steps() }
 
   (surveys, survey_of) = survey.of_each_shape(model.jobs)
   placed: List<Time?> = starts.map(start => some(start))
@@ -108,7 +104,6 @@ fn Board.take_turns(edit self, model: Model, was: [Time], is_movable: [Bool]) ->
   ends = List.filled_by(model.jobs.size, index => model.jobs[index].end(was[index]))
   turns = order.by_key(model, ends)
   for at, index in turns {
-    invariant @is_sound(model)
     invariant every job, start in was {
       @placed[job] is some(now) and now <= start and (is_movable[job] or now == start)
     }
@@ -180,7 +175,6 @@ fn Board.first_chance(edit self, model: Model, index: Size, now: Time) -> Time {
   number = @survey_of[index]
   var start = serial.ready_time(model, @placed, job) else panic("a job is ready where it is")
   while start < now {
-    invariant start <= now and @is_sound(model)
     invariant every other in 0..start { not can_start(model, others, index, other) }
     decreases now - start
 

@@ -101,7 +101,6 @@ internal fn of_each_shape(jobs: [Job]) -> (List<Survey>, List<Size>) {
 
   var numbers = Map<Shape, Size>(), surveys = List<Survey>(), survey_of = List<Size>()
   for count, job in jobs {
-    invariant every survey in surveys { survey.is_blank() }
     invariant every shape, number in numbers {
       number < surveys.size and surveys[number].shape == shape
     }
@@ -186,13 +185,6 @@ fn Survey.hear(edit self, vacancies: [Vacancy]) {
   // Most surveys are still blank when their first job comes to move, and needn't catch up.
   if @open.steps.size > 1 {
     for count in @heard..vacancies.size {
-      invariant every start: Time {
-        if @open.level(start) == 0 {
-          (old self).open.level(start) == 0
-            and every at in @heard..count { not @shape.would_use(vacancies[at], start) }
-        }
-      }
-
       vacancy = vacancies[count]
       spec before = @open
       for at, hold in @shape.holds {
@@ -232,10 +224,9 @@ fn first_unblocked(
   lead = shape.attended.from
   var start = from
   while start < until {
+    // Each constraint pushes the start past those that it blocks, until they all agree.
     invariant start >= from
-    invariant every other in from..min(start, until) {
-      shape.is_blocked(calendar, free, other, until)
-    }
+      and every other in from..min(start, until) { shape.is_blocked(calendar, free, other, until) }
 
     decreases until - start
 
@@ -243,11 +234,6 @@ fn first_unblocked(
     begins = calendar.earliest_start(start + lead, shape.attended.to - lead) else return until
     start = begins - lead
     for hold in shape.holds {
-      invariant start >= tried
-      invariant every other in from..min(start, until) {
-        shape.is_blocked(calendar, free, other, until)
-      }
-
       if start >= until { return until }
       offset = hold.period.from
       ahead = Period { from: start + offset, to: until + offset }

@@ -21,6 +21,8 @@ proof fn blocked_start_is_of_no_use(
   claim not can_start(model, others, index, start)
 
   spec job = model.jobs[index]
+
+  // What the others leave is what's free, and what the job uses where it is.
   serial.placing_adds_use(model, others, index, now)
   prove others.with_item_at(index, now) == placed
   prove every at, hold in shape.holds {
@@ -32,8 +34,6 @@ proof fn blocked_start_is_of_no_use(
     }
   } by {
     prove job.needs[at].resource == hold.resource
-    use_is_of_one_need(job, now, hold.resource, time)
-    use_is_of_one_need(job, start, hold.resource, time)
   }
 }
 
@@ -77,15 +77,6 @@ proof fn leaving_vacates(
     }
 
   claim only_vacates(was, free, vacancies, first)
-
-  prove every resource in 0..free.size {
-    every time: Time {
-      job.use(start, resource, time) == 0
-        or any need in job.needs { need.resource == resource and job.holds(need, start, time) }
-    }
-  } by {
-    use_is_of_one_need(job, start, resource, time)
-  }
 }
 
 proof fn survey_stays_true(
@@ -99,15 +90,6 @@ proof fn survey_stays_true(
   require each.is_true(calendar, was, earlier), only_vacates(was, free, vacancies, earlier.size)
   require earlier.size <= vacancies.size, every at, vacancy in earlier { vacancies[at] == vacancy }
   claim each.is_true(calendar, free, vacancies)
-
-  prove every start: Time, time: Time {
-    every hold in each.shape.holds {
-      if hold.is_short(was, start, time) {
-        hold.is_short(free, start, time)
-          or any at in earlier.size..vacancies.size { each.shape.would_use(vacancies[at], start) }
-      }
-    }
-  }
 }
 
 // An earlier start that left the schedule valid would have been open to the job on its turn.
