@@ -69,7 +69,7 @@ pub spec fn Hold.overlaps(self, vacancy: Vacancy, start: Int) -> Bool {
 
 // Where one more job of a shape might start. The level is 0 at a start that was found to be
 // blocked, and still is unless one of the vacancies after the first `heard` has opened it.
-pub data Survey { shape: Shape, open: Profile, heard: Size }
+pub data Survey { shape: Shape, open: Profile, heard: Size, max_unheard: Size }
 
 pub spec fn Survey.is_true(
   self,
@@ -99,6 +99,8 @@ internal fn of_each_shape(jobs: [Job]) -> (List<Survey>, List<Size>) {
     number < result.0.size and result.0[number].shape.is_of(jobs[index])
   }
 
+  // Looking at one vacancy takes about as long as searching past 32 jobs.
+  max_unheard = 32 + jobs.size / 32
   var numbers = Map<Shape, Size>(), surveys = List<Survey>(), survey_of = List<Size>()
   for count, job in jobs {
     invariant every shape, number in numbers {
@@ -111,7 +113,10 @@ internal fn of_each_shape(jobs: [Job]) -> (List<Survey>, List<Size>) {
 
     shape = shape_of(job)
     number = numbers.get_or_insert(shape, surveys.size)
-    if number == surveys.size { surveys.push(Survey { shape, open: Profile(1), heard: 0 }) }
+    if number == surveys.size {
+      surveys.push(Survey { shape, open: Profile(1), heard: 0, max_unheard })
+    }
+
     survey_of.push(number)
   }
 
@@ -169,7 +174,7 @@ internal fn Survey.advance(
   found
 }
 
-// Opens the starts that would use any of a new vacancy.
+// Opens the starts that would use any of a new vacancy. With many, it's quicker to open them all.
 fn Survey.hear(edit self, vacancies: [Vacancy]) {
   proved require @heard <= vacancies.size and @open.level(Int.max_value()) > 0
   claim never panics
@@ -182,24 +187,26 @@ fn Survey.hear(edit self, vacancies: [Vacancy]) {
     }
   }
 
-  // Most surveys are still blank when their first job comes to move, and needn't catch up.
-  if @open.steps.size > 1 {
-    for count in @heard..vacancies.size {
-      vacancy = vacancies[count]
-      spec before = @open
-      for at, hold in @shape.holds {
-        invariant every start: Time {
-          if @open.level(start) == 0 {
-            before.level(start) == 0
-              and every each in @shape.holds[..at] { not each.overlaps(vacancy, start) }
-          }
-        }
+  if vacancies.size - @heard > @max_unheard {
+    @open = Profile(1)
+    @heard = vacancies.size
+  }
 
-        if hold.resource != vacancy.resource { continue }
-        from = max(vacancy.period.from - hold.period.to, 0)
-        opened = Period { from, to: max(vacancy.period.to - hold.period.from, from) }
-        if @open.next_shortage(opened, 1) < opened.to { @open.set(opened, 1) }
+  for count in @heard..vacancies.size {
+    vacancy = vacancies[count]
+    spec before = @open
+    for at, hold in @shape.holds {
+      invariant every start: Time {
+        if @open.level(start) == 0 {
+          before.level(start) == 0
+            and every each in @shape.holds[..at] { not each.overlaps(vacancy, start) }
+        }
       }
+
+      if hold.resource != vacancy.resource { continue }
+      from = max(vacancy.period.from - hold.period.to, 0)
+      opened = Period { from, to: max(vacancy.period.to - hold.period.from, from) }
+      if @open.next_shortage(opened, 1) < opened.to { @open.set(opened, 1) }
     }
   }
 

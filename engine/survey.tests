@@ -36,3 +36,12 @@ test "a job may move partly into its own place, where another one of its shape w
   expect first_start(edit survey, crew, [], 50) == 50
   expect first_start(edit survey, crew, [], 20) == 19
 }
+
+test "after many vacancies, a survey starts afresh" {
+  var survey = blank(job(3, 1)), crew = Profile(0)
+  expect first_start(edit survey, crew, [], 50) == 50
+
+  crew.set(period(10, 13), 1)
+  elsewhere = List.filled(survey.max_unheard + 1, Vacancy { resource: 0, period: period(70, 71) })
+  expect first_start(edit survey, crew, elsewhere, 50) == 10
+}
