@@ -143,7 +143,7 @@ Tasks are placed in the order of their priorities. If one is crowded out, a retr
 2. If that doesn't get a schedule, the project is split into *parts* that can't affect each other, such as the days of a year of bookings, and stage 1 is made for each by itself. Two tasks are in one part if one waits for the other, or if they could hold the same resource at the same time.
 3. In a part that still has no schedule, every task that's crowded out moves at once, either to the front or just ahead of one of the tasks in its way. That's chosen by a fixed sequence of random numbers, so the answer is always the same.
 
-So days that each get a schedule alone also get one together, however many there are. Days that are tied together, as by a task that waits for them all, are one part. Stage 3 still works on all of them at once.
+So parts that each get a schedule alone, without the horizon being lifted, also get one together, however many there are. Days that are tied together, as by a task that waits for them all, are one part. Stage 3 still works on all of them at once.
 
 **A schedule can still be missed,** most often when one part has many tasks and little time to spare. More retries often help, but may never find it. **A later horizon may lose a schedule** that an earlier one gets, since it changes which tasks are crowded out, and so which orders are tried. If an earlier date gets a schedule, that one is valid for the later date too.
 
@@ -167,9 +167,10 @@ These compare two calls that differ in just one thing:
 - Allowing more `rounds` never loses a schedule or gives one that finishes later. So improvement never makes the finish later.
 - If the project with its horizon lifted gets a schedule that finishes by some time, you get a schedule with that time as the horizon. It may be a different one.
 
-These are proved of the search inside the package, before any marked task moves (engine/search.stet and engine/serial.stet):
+These are proved of the search inside the package, before any marked task moves (engine/search.stet, engine/retry.stet and engine/serial.stet):
 - Every schedule is made by placing the tasks one at a time in some order, each as early as those before it allow.
 - The search only gives up on a task if, in some such order, the tasks before it leave it no start.
+- Stages 2 and 3 of the retries never change a schedule that stage 1 finds.
 - The horizon is only lifted when the search within it gives up. If the second search finishes in time, its answer is used. Otherwise the task that the first one gave up on is named.
 - With no retries and no rounds, no task is placed ahead of one that has a higher priority and whose predecessors are all placed. A task that's placed later may still start sooner.
 
@@ -187,14 +188,18 @@ Both of these panic if they fail.
 ## What's only tested
 Most of these are compared with a checker that looks at each unit of time, with an exhaustive search, or with a plain version of the whole search, on generated projects (tests/):
 - The default priority and its ties, which tasks a retry moves, how many retries are made, and the order of each pass.
+- How a project is split into parts, and that parts which each get a schedule alone get one together.
 - Which marked task gets a place that several could use (see NOTES.md), and that a failure is the very same one with marks as without.
 - Which task or resource `:no_room`, `:overloaded` and `:unplaced` name, and which of several failures is reported. That a cycle, a task with no room or an overloaded resource always gives `:impossible`, and not `:unplaced`.
 - That slack is as long as it can be (but see NOTES.md for a task with no duration), and that the bound allows for every chain and for both workloads of each resource.
-- That the search usually succeeds. It has to schedule 99% of the test projects of up to six tasks that have a schedule. That says little of a large project, whose tasks all share the same 50 retries. If many have deadlines of their own, it may need more retries, however late the horizon is.
+- That the search usually succeeds. It has to schedule 99% of the test projects of up to six tasks that have a schedule. It also has to schedule nine in ten drawn years of ordinary bookings, and, with 1,000 retries, every one of 12,000 small projects that are known to have a schedule. That says little of a large part with no time to spare.
 - That the passes really shorten a schedule, also with unattended time and waits, that the slots are in the order of the tasks, and that your priority function is called once for each task.
+- That the time which marks take grows with the square, on three daily patterns (test/marks.stet).
 - That the examples above and the demo work in a project that has added the package (test/added.sh), and that such a project can be released, with claims of its own or without (test/released.sh).
 
 ## Speed
-Time depends on the number of tasks and calendar entries, and not on the unit of time. On a crowded project it grows with about the square of their number. With eight busy resources, test/large.stet took up to 0.05 s for 1,000 tasks, 11 s for 10,000 and two minutes (in 83 MB) for 30,000. A project that needs the horizon lifted takes longer, since it uses up its retries first and is then searched again: up to 0.2 s for 1,000 tasks and 40 s for 10,000. With unattended time and waits on two thirds of the tasks, it took up to 0.07 s for 1,000 and 11 s for 10,000. Marking three quarters of those tasks added up to 0.02 s for 1,000 and 1 s for 10,000.
+Time depends on the number of tasks and calendar entries, and not on the unit of time. On a crowded project it grows with about the square of their number. With eight busy resources, test/large.stet took up to 0.05 s for 1,000 tasks, 11 s for 10,000 and two minutes (in 83 MB) for 30,000. A project that needs the horizon lifted takes longer, since it uses up its retries first and is then searched again: up to 0.5 s for 1,000 tasks and 80 s for 10,000. With unattended time and waits on two thirds of the tasks, it took up to 0.07 s for 1,000 and 11 s for 10,000. Marking three quarters of those tasks added up to 0.02 s for 1,000 and 1 s for 10,000.
+
+Marked tasks take turns until none can move, and some daily patterns need a round of turns for each day. Time then grows with about the square too, however the tasks are listed. The yard in test/marks.stet took 2 s for 5,000 tasks and 8 s for 10,000, and the slowest pattern that was found took 18 s (in 140 MB) for 10,000. **One rare kind of project still takes the cube:** there are that many rounds, a good share of the tasks move in every one, and hardly any two have the same times and demands. The slowest of those took 5 s for 2,000 tasks.
 
 A resource's exceptions cost the square of their number too, if they're out of order or fall among many working periods, and so do one task's demands. 10,000 exceptions took 0.1 s and 100,000 took 9 s. Memory grows with the resources times the project's working periods, including those past the horizon: 1,000 resources and ten years of daily shifts took 250 MB.
