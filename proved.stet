@@ -52,14 +52,6 @@ pub proof fn more_rounds_finish_no_later(
   if numbering.model_of(project) returns model {
     spec list = project.tasks.map(task => priorities.get(task.id) else 0)
     search.more_rounds_finish_no_later(model, list, effort.retries, effort.rounds, rounds)
-    prove if by_int_ids(project, priorities, effort) returns quick {
-      search.solve(model, list, effort.retries, effort.rounds) returns a
-        and a.finish == quick.finish
-    }
-
-    prove if by_int_ids(project, priorities, more) returns slow {
-      search.solve(model, list, effort.retries, rounds) returns b and b.finish == slow.finish
-    }
   }
 }
 
