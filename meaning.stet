@@ -73,7 +73,7 @@ pub spec fn marked_tasks_start_latest<Id: Key>(project: Project<Id>, plan: Sched
   }
 }
 
-// Rule 11, given the starts that the tasks would have with no marks.
+// What rule 8 says of the starts, given those that the tasks would have with no marks.
 pub spec fn delays_only_marked<Id: Key>(
   project: Project<Id>,
   plan: Schedule<Id>,

@@ -123,7 +123,7 @@ pub proof fn a_date_that_is_met_is_kept_by_default(project: Project<Int>, effort
   }
 }
 
-// Rule 8, read straight from the slots of two tasks.
+// What rule 1 says of predecessors and waits, read straight from the slots of two tasks.
 pub proof fn none_starts_too_soon(
   project: Project<Int>,
   priorities: Map<Int, Int>,
@@ -146,7 +146,7 @@ pub proof fn none_starts_too_soon(
   }
 }
 
-// Rule 9. All that's kept at any time fits the capacity, with one task delayed by up to its slack.
+// Rules 1 and 4. All that's kept fits the capacity, even with one task delayed by up to its slack.
 pub proof fn what_is_kept_fits(
   project: Project<Int>,
   priorities: Map<Int, Int>,
@@ -197,7 +197,7 @@ proof fn kept_is_in_load(project: Project<Int>, starts: [Time], name: Text, time
   }
 }
 
-// Rules 10 and 11. Marks only delay the marked tasks, and never gain or lose a schedule.
+// Rule 8. Marks only delay the marked tasks, and never gain or lose a schedule.
 pub proof fn marks_only_delay_marked_tasks(
   project: Project<Int>,
   unmarked: Project<Int>,
