@@ -37,6 +37,24 @@ test "the last exception to a capacity holds" {
   expect starts_of(schedule(project)) == [4, 4]
 }
 
+fn with_crane_hired(from: Time, to: Time, lifts: [Str]) -> Project<Text> {
+  hire = Exception { period: period(from, to), capacity: 1 }
+  Project {
+    horizon: 120,
+    tasks: lifts.map(id => lift(id, 2)),
+    resources: [Resource { name: "crane", capacity: 0, exceptions: [hire] }],
+    working_time: List.filled_by(5, day => period(24 * day + 8, 24 * day + 16)),
+  }
+}
+
+test "a resource that's only hired is of use in the working time that its hire covers" {
+  plan = schedule(with_crane_hired(14, 34, ["a", "b"]))
+  expect plan.slots.map((_, slot) => period(slot.start, slot.end))
+    == [period(14, 16), period(32, 34)]
+  expect schedule(with_crane_hired(14, 34, ["a", "b", "c"])) fails :impossible(:overloaded("crane"))
+  expect schedule(with_crane_hired(16, 32, ["a"])) fails :impossible(:no_room("a"))
+}
+
 test "a milestone uses no resources, and may fall on the end of a working period" {
   done = Task { ..lift("done", 0, ["beam"]), demands: [Demand { resource: "crane", amount: 9 }] }
   project = Project { ..yard([lift("beam", 4), done]), working_time: [period(0, 4), period(8, 12)] }

@@ -3,7 +3,7 @@
 import random { Rng }
 import scheduler { Demand, Effort, Period, Project, Resource, Task, schedule, schedule_by }
 import ./drawn
-import ./laboratory { slots_of, unbroken, work }
+import ./laboratory { only_in, slots_of, unbroken, work }
 
 fn booking(name: Str, duration: Size, day: Size, from: Size, to: Size) -> Task<Text> {
   hours = Period { from: 24 * day + from, to: 24 * day + to }
@@ -191,4 +191,29 @@ test "days that each get a schedule alone get one together, in any order" (seed:
 
   expect all.tasks.size > 200
   expect schedule_by(all, task => weight * task.duration, effort) succeeds
+}
+
+test "bakes that keep the oven, and only fit one way, get that schedule by retries" {
+  oven = Demand { resource: "oven", is_kept: true }
+  bake = Task<Text> { id: "a", duration: 1, unattended: 2, demands: [oven] }
+  project = unbroken([
+    only_in(bake, 12, 14),
+    only_in(Task { ..bake, id: "b" }, 9, 14),
+    only_in(Task { ..bake, id: "c", unattended: 1 }, 8, 13),
+  ])
+
+  expect slots_of(schedule(project)) == [(13, 16), (10, 13), (8, 10)]
+  expect schedule(project, Effort { retries: 0 }) fails :unplaced("b")
+}
+
+test "of two parts with no schedule, the one that's first by priority has its task named" {
+  project = unbroken([
+    only_in(work("r", 3), 24, 29),
+    only_in(work("s", 3), 24, 29),
+    only_in(work("p", 3), 0, 5),
+    only_in(work("q", 3), 0, 5),
+  ])
+
+  expect schedule(project) fails :unplaced("q")
+  expect schedule_by(project, task => if task.id is "r" | "s" { 1 } else { 0 }) fails :unplaced("s")
 }

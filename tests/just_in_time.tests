@@ -1,7 +1,7 @@
 // Tasks that are marked as just in time, in a laboratory with one tech and one oven.
 
 import scheduler { Demand, Effort, Exception, Period, Project, Resource, Task, Time, schedule }
-import ./laboratory { lab, slacks_of, slots_of, unbroken, wait, work }
+import ./laboratory { lab, only_in, slacks_of, slots_of, unbroken, wait, work }
 
 const most = Int.max_value()
 
@@ -143,4 +143,57 @@ test "a marked task can move across all the time that there is" {
   long = Task<Text> { id: "long", duration: 1, unattended: most - 1 }
   plan = schedule(unbroken([long, marked(work("a", 1)), marked(work("b", 0))], most))
   expect slots_of(plan) == [(0, most), (most - 1, most), (most, most)]
+}
+
+test "a marked task can take another one's place, though nothing waits for it" {
+  var project = lab([
+    Task { id: "cure", duration: 1, unattended: 49 },
+    marked(work("mix", 2)),
+    Task { ..work("use", 2), after: ["cure", "mix"] },
+    work("sweep", 1),
+  ])
+
+  plan = schedule(project)
+  expect slots_of(plan) == [(8, 58), (56, 58), (58, 60), (10, 11)] and plan.finish == 60
+
+  project.tasks[3].is_just_in_time = true
+  other = schedule(project)
+  expect slots_of(other) == [(8, 58), (38, 40), (58, 60), (57, 58)] and other.finish == 60
+}
+
+fn marked_last(task: Task<Text>) -> Int {
+  if task.is_just_in_time { -1 } else { 0 }
+}
+
+test "a priority function sees the marks, and one that reads them can change the finish" {
+  var project = lab([work("a", 1), work("b", 3), work("c", 5)])
+  plan = scheduler.schedule_by(project, marked_last)
+  expect slots_of(plan) == [(32, 33), (13, 16), (8, 13)] and plan.finish == 33
+
+  project.tasks[2].is_just_in_time = true
+  other = scheduler.schedule_by(project, marked_last)
+  expect slots_of(other) == [(11, 12), (8, 11), (32, 37)] and other.finish == 37
+}
+
+test "a marked milestone stops at the end of its shift, if the finish is at night" {
+  plan = schedule(lab([
+    Task { id: "cure", duration: 1, unattended: 20 },
+    marked(Task { id: "sign", duration: 0 }),
+  ]))
+
+  expect slots_of(plan) == [(8, 29), (16, 16)] and slacks_of(plan) == [0, 0] and plan.finish == 29
+}
+
+test "marks apply to a schedule that took retries" {
+  plan = schedule(unbroken([
+    only_in(work("a", 3), 12, 16),
+    only_in(work("b", 3), 9, 16),
+    only_in(work("c", 2), 8, 14),
+    marked(only_in(work("long", 5), 33, 40)),
+    only_in(work("short", 2), 32, 38),
+    only_in(Task<Text> { id: "close", duration: 1 }, 47, 48),
+  ]))
+
+  expect slots_of(plan) == [(13, 16), (10, 13), (8, 10), (35, 40), (32, 34), (47, 48)]
+  expect slacks_of(plan) == [0, 0, 0, 0, 1, 0]
 }

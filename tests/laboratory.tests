@@ -20,6 +20,11 @@ pub fn work(id: Str, duration: Time, take waits: List<Wait<Text>> = []) -> Task<
   Task { id, duration, waits, demands: [Demand { resource: "tech" }] }
 }
 
+// Gives a task one period of working time.
+pub fn only_in(take task: Task<Text>, from: Time, to: Time) -> Task<Text> {
+  Task { ..task, working_time: [Period { from, to }] }
+}
+
 pub fn wait(time: Time, after: Str) -> Wait<Text> { Wait { after, time } }
 
 pub fn slots_of(plan: Schedule<Text>) -> List<(Int, Int)> {
