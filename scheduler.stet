@@ -260,7 +260,7 @@ pub fn schedule_by<Id: Key + Copy + Owned>(
 
   priorities = project.tasks.map(priority)
   marks = project.tasks.map(task => task.is_just_in_time)
-  solution = just_in_time.solve(
+  solution = just_in_time.solve_with_marks(
     model, priorities, marks, effort.retries, effort.rounds,
   ) catch reason {
     failure: Failure<Id> = match reason {

@@ -13,7 +13,7 @@ import ./settling
 import ./slack
 
 // Returns the search's answer, with each marked job at its latest start.
-pub fn solve(
+pub fn solve_with_marks(
   model: Model,
   priorities: [Int],
   is_marked: [Bool],
@@ -26,6 +26,9 @@ pub fn solve(
   // The graph library has a limit on its size, and its cycle is checked.
   claim never panics except [order.too_large, order.checked_cycle, graph.Graph.checked]
   claim terminates
+  claim if succeeds { result.is_sound(model) }
+
+  // The marks only delay the marked jobs, and a failure is the search's own.
   claim if search.solve(model, priorities, retries, rounds) returns early {
     succeeds
       and result.finish == early.finish
@@ -39,23 +42,8 @@ pub fn solve(
     search.solve(model, priorities, retries, rounds) fails same and same == reason
   }
 
-  claim if succeeds {
-    model.is_valid(result.starts) and model.finishes_at(result.starts, result.finish)
-  }
-
   claim if succeeds { are_latest(model, result.starts, result.finish, is_marked) }
   claim if succeeds and not is_marked.has(true) { serial.is_generated(model, result.starts) }
-  claim if succeeds {
-    result.slacks.size == model.jobs.size and every index, each in result.slacks {
-      slack.can_slip(model, result.starts, result.finish, index, each)
-    }
-  }
-
-  claim every other: List<Time>, finish: Time {
-    if succeeds and model.is_valid(other) and model.ends_by(other, finish) {
-      result.lower_bound <= finish
-    }
-  }
 
   early = search.solve(model, priorities, retries, rounds)
   if not is_marked.has(true) { return early }

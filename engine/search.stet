@@ -1,4 +1,5 @@
-// Puts the engine's steps together, and claims what SPEC.md promises of the whole.
+// The search for a schedule: a first plan, its improvement and, if need be, both again with the
+// horizon lifted. It knows nothing of marks, which just_in_time.stet applies to its answer.
 
 import graph
 import ./bound { NoRoom, Overloaded }
@@ -13,7 +14,28 @@ import ./slack
 
 pub data Solution { starts: List<Time>, slacks: List<Time>, finish: Time, lower_bound: Time }
 
-// Each job has a priority, and a higher one is placed sooner.
+// What's promised of every answer, with marks or without: rules 1, 3 and 4.
+pub spec fn Solution.is_sound(self, model: Model) -> Bool {
+  model.is_valid(@starts)
+    and model.finishes_at(@starts, @finish)
+    and (every other: List<Time>, finish: Time {
+      if model.is_valid(other) and model.ends_by(other, finish) { @lower_bound <= finish }
+    })
+    and @slacks.size == model.jobs.size
+    and every index, each in @slacks { slack.can_slip(model, @starts, @finish, index, each) }
+}
+
+// The starts are what serial generation gives for an order that keeps strictly to the priorities.
+pub spec fn Solution.keeps_to(self, model: Model, priorities: [Int]) -> Bool {
+  any sequence: List<Size> {
+    order.is_order(model, sequence)
+      and follows_priorities(model, sequence, priorities)
+      and serial.is_serial(model, sequence, serial.as_placed(@starts))
+  }
+}
+
+// Searches within the horizon, and lifts it if that gives up. Each job has a priority, and a higher
+// one is placed sooner.
 pub fn solve(model: Model, priorities: [Int], retries: Size, rounds: Size) -> Solution
     fails Cycle | NoRoom | Overloaded | Stuck {
   require priorities.size == model.jobs.size
@@ -22,33 +44,11 @@ pub fn solve(model: Model, priorities: [Int], retries: Size, rounds: Size) -> So
   // The graph library has a limit on its size, and its cycle is checked.
   claim never panics except [order.too_large, order.checked_cycle, graph.Graph.checked]
   claim terminates
-  claim if succeeds { model.is_valid(result.starts) }
-  claim if succeeds { model.finishes_at(result.starts, result.finish) }
   claim if succeeds {
-    result.slacks.size == model.jobs.size and every index, each in result.slacks {
-      slack.can_slip(model, result.starts, result.finish, index, each)
-    }
+    result.is_sound(model) and serial.is_generated(model, result.starts)
   }
 
-  claim every other: List<Time>, finish: Time {
-    if succeeds and model.is_valid(other) and model.ends_by(other, finish) {
-      result.lower_bound <= finish
-    }
-  }
-
-  claim if (fails NoRoom(_)) or (fails Overloaded(_)) {
-    every other: List<Time> { not model.is_valid(other) }
-  }
-
-  // The answer is always a serial one, and with no effort it keeps strictly to the priorities.
-  claim if succeeds { serial.is_generated(model, result.starts) }
-  claim if succeeds and retries == 0 and rounds == 0 {
-    any sequence: List<Size> {
-      order.is_order(model, sequence)
-        and follows_priorities(model, sequence, priorities)
-        and serial.is_serial(model, sequence, serial.as_placed(result.starts))
-    }
-  }
+  claim if succeeds and retries == 0 and rounds == 0 { result.keeps_to(model, priorities) }
 
   // The horizon is only lifted if the search gives up, and then the finish decides.
   claim if within_horizon(model, priorities, retries, rounds) returns direct {
@@ -61,16 +61,9 @@ pub fn solve(model: Model, priorities: [Int], retries: Size, rounds: Size) -> So
     fails
   }
 
-  // If lifting the horizon doesn't help, the first answer stands.
-  claim if fails and within_horizon(model, priorities, retries, rounds) fails Stuck(first) {
-    fails Stuck(stuck) and stuck.job == first.job
-  }
-
-  claim if fails Cycle(cycle) { order.is_cycle(model, cycle.jobs) }
-  claim if fails NoRoom(no_room) { no_room.job < model.jobs.size }
-  claim if fails Overloaded(overloaded) { overloaded.resource < model.capacities.size }
-  claim if fails Stuck(stuck) {
-    stuck.job < model.jobs.size and can_be_crowded_out(model, stuck.job)
+  // If lifting the horizon doesn't help, the first failure stands, with all that's claimed of it.
+  claim if fails reason {
+    within_horizon(model, priorities, retries, rounds) fails same and same == reason
   }
 
   within_horizon(model, priorities, retries, rounds) catch Stuck(stuck) {
@@ -99,33 +92,11 @@ fn within_horizon(model: Model, priorities: [Int], retries: Size, rounds: Size) 
   // The graph library has a limit on its size, and its cycle is checked.
   claim never panics except [order.too_large, order.checked_cycle, graph.Graph.checked]
   claim terminates
-  claim if succeeds { model.is_valid(result.starts) }
-  claim if succeeds { model.finishes_at(result.starts, result.finish) }
   claim if succeeds {
-    result.slacks.size == model.jobs.size and every index, each in result.slacks {
-      slack.can_slip(model, result.starts, result.finish, index, each)
-    }
+    result.is_sound(model) and serial.is_generated(model, result.starts)
   }
 
-  claim every other: List<Time>, finish: Time {
-    if succeeds and model.is_valid(other) and model.ends_by(other, finish) {
-      result.lower_bound <= finish
-    }
-  }
-
-  claim if (fails NoRoom(_)) or (fails Overloaded(_)) {
-    every other: List<Time> { not model.is_valid(other) }
-  }
-
-  // The answer is always a serial one, and with no effort it keeps strictly to the priorities.
-  claim if succeeds { serial.is_generated(model, result.starts) }
-  claim if succeeds and retries == 0 and rounds == 0 {
-    any sequence: List<Size> {
-      order.is_order(model, sequence)
-        and follows_priorities(model, sequence, priorities)
-        and serial.is_serial(model, sequence, serial.as_placed(result.starts))
-    }
-  }
+  claim if succeeds and retries == 0 and rounds == 0 { result.keeps_to(model, priorities) }
 
   // The rounds only come in once there's a first plan.
   claim if order.by_precedence(model) returns sorted
@@ -134,6 +105,11 @@ fn within_horizon(model: Model, priorities: [Int], retries: Size, rounds: Size) 
     succeeds and result.finish == improve.finish_after(model, start, least, rounds)
   } else {
     fails
+  }
+
+  // A failure is true of the model.
+  claim if (fails NoRoom(_)) or (fails Overloaded(_)) {
+    every other: List<Time> { not model.is_valid(other) }
   }
 
   claim if fails Cycle(cycle) { order.is_cycle(model, cycle.jobs) }
