@@ -1,123 +1,116 @@
-// A generic function is only proved for the types and closures that it's given. These calls have
-// `schedule` and `schedule_by` proved for Int and Text ids, and for any priorities.
+// The rules of NOTES.md that are proved from outside the two public calls: those that compare one
+// call with another, and two that are read straight from the slots. The claims about a single call
+// are in scheduler.stet.
 
 import ./engine/search
 import ./meaning
 import ./numbering
 import ./scheduler { Effort, Project, Resource, Schedule, Task, Time }
 
-pub fn with_int_ids(project: Project<Int>, effort: Effort) -> Schedule<Int> {
-  scheduler.schedule(project, effort)
-}
-
-pub fn with_text_ids(project: Project<Text>, effort: Effort) -> Schedule<Text> {
-  scheduler.schedule(project, effort)
-}
-
-pub fn by_int_ids(
+// A generic function is only proved for the types and closures that it's given. This has both
+// public calls proved for Int ids, and a rule that's proved of it holds of both: it's `schedule_by`
+// with any priorities, or `schedule` if there are none.
+pub fn either_call(
   project: Project<Int>,
-  priorities: Map<Int, Int>,
+  priorities: Map<Int, Int>?,
   effort: Effort,
 ) -> Schedule<Int> {
-  scheduler.schedule_by(project, task => priorities.get(task.id) else 0, effort)
+  // The rules below needn't tell the two apart, since each answers as the search does.
+  claim if numbering.model_of(project) returns model
+      and search.solve(
+        model,
+        priority_list(project, priorities),
+        effort.retries,
+        effort.rounds,
+      ) returns solved {
+    succeeds
+      and result.finish == solved.finish
+      and result.lower_bound == solved.lower_bound
+      and meaning.delays_only_marked(project, result, solved.starts)
+  } else {
+    fails
+  }
+
+  // The claim above only supposes that the search comes to an end, and rule 2 needs to know it.
+  claim if succeeds and numbering.model_of(project) returns model {
+    search.solve(model, priority_list(project, priorities), effort.retries, effort.rounds) returns _
+  }
+
+  given = priorities else return scheduler.schedule(project, effort)
+  scheduler.schedule_by(project, task => given.get(task.id) else 0, effort)
 }
 
-pub fn by_text_ids(
+// The same, for Text ids.
+pub fn either_call_with_text_ids(
   project: Project<Text>,
-  priorities: Map<Text, Int>,
+  priorities: Map<Text, Int>?,
   effort: Effort,
 ) -> Schedule<Text> {
-  scheduler.schedule_by(project, task => priorities.get(task.id) else 0, effort)
+  given = priorities else return scheduler.schedule(project, effort)
+  scheduler.schedule_by(project, task => given.get(task.id) else 0, effort)
+}
+
+// The priorities that `either_call` has the search use.
+pub spec fn priority_list(project: Project<Int>, priorities: Map<Int, Int>?) -> [Int] {
+  opaque
+
+  claim result.size == project.tasks.size
+
+  given = priorities else return project.tasks.map(_ => 0)
+  project.tasks.map(task => given.get(task.id) else 0)
 }
 
 // Rule 2. Allowing more rounds never loses a schedule, or gives one that finishes later.
 pub proof fn more_rounds_finish_no_later(
   project: Project<Int>,
-  priorities: Map<Int, Int>,
+  priorities: Map<Int, Int>?,
   effort: Effort,
   rounds: Size,
 ) {
   require rounds >= effort.rounds
 
   spec more = Effort { ..effort, rounds }
-  claim if by_int_ids(project, priorities, effort) returns quick
-      and by_int_ids(project, priorities, more) returns slow {
+  claim if either_call(project, priorities, effort) returns quick
+      and either_call(project, priorities, more) returns slow {
     slow.finish <= quick.finish
   }
 
-  claim if by_int_ids(project, priorities, effort) returns _ {
-    not (by_int_ids(project, priorities, more) fails)
+  claim if either_call(project, priorities, effort) returns _ {
+    not (either_call(project, priorities, more) fails)
   }
 
   if numbering.model_of(project) returns model {
-    spec list = project.tasks.map(task => priorities.get(task.id) else 0)
+    spec list = priority_list(project, priorities)
     search.more_rounds_finish_no_later(model, list, effort.retries, effort.rounds, rounds)
-  }
-}
-
-// The same, for `schedule`.
-pub proof fn more_rounds_finish_no_later_by_default(
-  project: Project<Int>,
-  effort: Effort,
-  rounds: Size,
-) {
-  require rounds >= effort.rounds
-
-  spec more = Effort { ..effort, rounds }
-  claim if with_int_ids(project, effort) returns quick
-      and with_int_ids(project, more) returns slow {
-    slow.finish <= quick.finish
-  }
-
-  claim if with_int_ids(project, effort) returns _ { not (with_int_ids(project, more) fails) }
-
-  if numbering.model_of(project) returns model {
-    spec list = project.tasks.map(_ => 0)
-    search.more_rounds_finish_no_later(model, list, effort.retries, effort.rounds, rounds)
+    if either_call(project, priorities, more) fails {
+      // The search fails too. Asking that in an `if` also rules out that it panics or never ends.
+      prove not (if search.solve(model, list, effort.retries, rounds) fails { false })
+    }
   }
 }
 
 // Rule 7. A date that's met with the horizon lifted is met when it's the horizon.
 pub proof fn a_date_that_is_met_is_kept(
   project: Project<Int>,
-  priorities: Map<Int, Int>,
+  priorities: Map<Int, Int>?,
   effort: Effort,
 ) {
   spec lifted = Project { ..project, horizon: Int.max_value() }
-  claim if by_int_ids(lifted, priorities, effort) returns plan and plan.finish <= project.horizon {
-    not (by_int_ids(project, priorities, effort) fails)
+  claim if either_call(lifted, priorities, effort) returns plan and plan.finish <= project.horizon {
+    not (either_call(project, priorities, effort) fails)
   }
 
   numbering.same_when_lifted(project)
   if numbering.model_of(project) returns model {
-    spec list = project.tasks.map(task => priorities.get(task.id) else 0)
-    if by_int_ids(lifted, priorities, effort) returns plan
+    spec list = priority_list(project, priorities)
+    if either_call(lifted, priorities, effort) returns plan
         and plan.finish <= project.horizon
-        and by_int_ids(project, priorities, effort) fails {
+        and either_call(project, priorities, effort) fails {
       prove search.solve(model, list, effort.retries, effort.rounds) fails
       prove numbering.model_of(lifted) returns other and other == model.lifted()
-      prove lifted.tasks.map(task => priorities.get(task.id) else 0) == list
+      prove priority_list(lifted, priorities) == list
       prove search.solve(model.lifted(), list, effort.retries, effort.rounds) returns solved
         and solved.finish == plan.finish
-      search.a_date_that_is_met_is_kept(model, list, effort.retries, effort.rounds)
-    }
-  }
-}
-
-// The same, for `schedule`.
-pub proof fn a_date_that_is_met_is_kept_by_default(project: Project<Int>, effort: Effort) {
-  spec lifted = Project { ..project, horizon: Int.max_value() }
-  claim if with_int_ids(lifted, effort) returns plan and plan.finish <= project.horizon {
-    not (with_int_ids(project, effort) fails)
-  }
-
-  numbering.same_when_lifted(project)
-  if numbering.model_of(project) returns model {
-    spec list = project.tasks.map(_ => 0)
-    if with_int_ids(lifted, effort) returns plan
-        and plan.finish <= project.horizon
-        and with_int_ids(project, effort) fails {
-      prove search.solve(model, list, effort.retries, effort.rounds) fails
       search.a_date_that_is_met_is_kept(model, list, effort.retries, effort.rounds)
     }
   }
@@ -126,7 +119,7 @@ pub proof fn a_date_that_is_met_is_kept_by_default(project: Project<Int>, effort
 // What rule 1 says of predecessors and waits, read straight from the slots of two tasks.
 pub proof fn none_starts_too_soon(
   project: Project<Int>,
-  priorities: Map<Int, Int>,
+  priorities: Map<Int, Int>?,
   effort: Effort,
   first: Size,
   second: Size,
@@ -135,7 +128,7 @@ pub proof fn none_starts_too_soon(
 
   spec earlier = project.tasks[first]
   spec later = project.tasks[second]
-  claim if by_int_ids(project, priorities, effort) returns plan {
+  claim if either_call(project, priorities, effort) returns plan {
     plan.slots.get(earlier.id) is some(before)
       and plan.slots.get(later.id) is some(slot)
       and before.end == before.start + earlier.duration + earlier.unattended
@@ -149,7 +142,7 @@ pub proof fn none_starts_too_soon(
 // Rules 1 and 4. All that's kept fits the capacity, even with one task delayed by up to its slack.
 pub proof fn what_is_kept_fits(
   project: Project<Int>,
-  priorities: Map<Int, Int>,
+  priorities: Map<Int, Int>?,
   effort: Effort,
   delayed: Size,
   start: Time,
@@ -157,7 +150,7 @@ pub proof fn what_is_kept_fits(
   time: Time,
 ) {
   require delayed < project.tasks.size, project.resources.has(resource)
-  claim if by_int_ids(project, priorities, effort) returns plan
+  claim if either_call(project, priorities, effort) returns plan
       and plan.slots.get(project.tasks[delayed].id) is some(slot)
       and slot.start <= start <= slot.start + slot.slack {
     all_kept(
@@ -168,7 +161,7 @@ pub proof fn what_is_kept_fits(
     ) <= meaning.capacity(resource, time)
   }
 
-  if by_int_ids(project, priorities, effort) returns plan
+  if either_call(project, priorities, effort) returns plan
       and plan.slots.get(project.tasks[delayed].id) is some(slot)
       and slot.start <= start <= slot.start + slot.slack {
     spec starts = meaning.starts_of(project, plan).with_item_at(delayed, start)
@@ -201,46 +194,25 @@ proof fn kept_is_in_load(project: Project<Int>, starts: [Time], name: Text, time
 pub proof fn marks_only_delay_marked_tasks(
   project: Project<Int>,
   unmarked: Project<Int>,
-  priorities: Map<Int, Int>,
+  priorities: Map<Int, Int>?,
   effort: Effort,
 ) {
   require meaning.is_same_but_for_marks(project, unmarked), meaning.has_no_marks(unmarked)
-  claim if by_int_ids(unmarked, priorities, effort) returns _ {
-    not (by_int_ids(project, priorities, effort) fails)
+  claim if either_call(unmarked, priorities, effort) returns _ {
+    not (either_call(project, priorities, effort) fails)
   }
 
-  claim if by_int_ids(project, priorities, effort) returns _ {
-    not (by_int_ids(unmarked, priorities, effort) fails)
+  claim if either_call(project, priorities, effort) returns _ {
+    not (either_call(unmarked, priorities, effort) fails)
   }
 
-  claim if by_int_ids(project, priorities, effort) returns plan
-      and by_int_ids(unmarked, priorities, effort) returns early {
+  claim if either_call(project, priorities, effort) returns plan
+      and either_call(unmarked, priorities, effort) returns early {
     plan.finish == early.finish
       and plan.lower_bound == early.lower_bound
       and meaning.delays_only_marked(project, plan, meaning.starts_of(unmarked, early))
   }
 
   numbering.same_without_marks(project, unmarked)
-  prove project.tasks.map(task => priorities.get(task.id) else 0)
-    == unmarked.tasks.map(task => priorities.get(task.id) else 0)
-}
-
-// The same, for `schedule`.
-pub proof fn marks_only_delay_marked_tasks_by_default(
-  project: Project<Int>,
-  unmarked: Project<Int>,
-  effort: Effort,
-) {
-  require meaning.is_same_but_for_marks(project, unmarked), meaning.has_no_marks(unmarked)
-  claim if with_int_ids(unmarked, effort) returns _ { not (with_int_ids(project, effort) fails) }
-  claim if with_int_ids(project, effort) returns _ { not (with_int_ids(unmarked, effort) fails) }
-  claim if with_int_ids(project, effort) returns plan
-      and with_int_ids(unmarked, effort) returns early {
-    plan.finish == early.finish
-      and plan.lower_bound == early.lower_bound
-      and meaning.delays_only_marked(project, plan, meaning.starts_of(unmarked, early))
-  }
-
-  numbering.same_without_marks(project, unmarked)
-  prove project.tasks.map(_ => 0) == unmarked.tasks.map(_ => 0)
+  prove priority_list(project, priorities) == priority_list(unmarked, priorities)
 }

@@ -38,6 +38,7 @@ pub fn solve_with_marks(
     fails
   }
 
+  claim if succeeds { search.solve(model, priorities, retries, rounds) returns _ }
   claim if fails reason {
     search.solve(model, priorities, retries, rounds) fails same and same == reason
   }
