@@ -83,9 +83,9 @@ pub data Exception { period: Period, capacity: Amount }
 // How hard to search. The same project and effort always give the same answer. If the search gives
 // up, it's made once more with the horizon lifted, and with the same effort.
 pub data Effort {
-  // The most times to start over when a task can't be placed, with that task moved to the front.
-  // If that isn't enough, each independent part of the project has as many of its own, and then as
-  // many again in which every task that can't be placed overtakes one that's in its way.
+  // The most times to start over when a task can't be placed, in each of three stages. In stage 1,
+  // that task moves to the front. Stage 2 does the same in each independent part of the project,
+  // and in stage 3 every task that can't be placed overtakes one that's in its way.
   retries: Size = 50,
   // The most pairs of backward and forward passes to make. With 0, nothing is improved.
   rounds: Size = 10,

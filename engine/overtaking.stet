@@ -1,11 +1,11 @@
-// A second kind of retry, in which every job that's crowded out overtakes one that's in its way.
+// Stage 3 of the retries, in which every job that's crowded out overtakes one that's in its way.
 
 import random
 import ./calendar { Period, Time }
 import ./model { Job, Model }
 import ./order { is_order }
-import ./parts { Window, are_within_horizon }
 import ./serial
+import ./window { Window, are_within_horizon }
 
 // A job is to go just ahead of the one that's at a position in the order.
 data Overtake { job: Size, position: Size }
@@ -13,8 +13,9 @@ data Overtake { job: Size, position: Size }
 // The job at a position in the order holds a resource for a period.
 data Holder { position: Size, period: Period }
 
-// Returns the first order that places every job, or else the last one that it reached.
-internal fn search(
+// Changes the order until it places every job, or the retries run out. The last change isn't tried
+// here, so only serial generation can tell whether the result is a success.
+internal fn last_order(
   model: Model,
   take sequence: List<Size>,
   windows: [Window],

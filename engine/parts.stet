@@ -5,18 +5,33 @@ import ./calendar { Time }
 import ./model { Job, Link, Model, Need }
 import ./order { is_order, max_jobs }
 import ./profile { Profile }
+import ./window { Window, are_within_horizon }
 
-// The first and last starts that a job could have, if no job shared a resource with another.
-pub data Window { earliest: Time, latest: Time }
+// Some of a model's jobs, as a model of their own. `indexes` has the number that each has in the
+// whole model.
+pub data Part { model: Model, windows: List<Window>, indexes: List<Size> }
 
-pub spec fn are_within_horizon(model: Model, windows: [Window]) -> Bool {
-  windows.size == model.jobs.size and every index, window in windows {
-    max(window.earliest, window.latest) + model.jobs[index].length() <= model.horizon
-  }
+// Each job has a window and an index, and is numbered after its predecessors.
+pub spec fn Part.is_well_formed(self) -> Bool {
+  are_within_horizon(@model, @windows)
+    and @indexes.size == @model.jobs.size
+    and every number, job in @model.jobs {
+      every before in job.predecessors { before.job < number }
+    }
 }
 
-// Returns the time after which a job can't be holding what it needs.
-pub fn Window.held_until(self, job: Job, need: Need) -> Time { job.hold(need, @latest).to }
+internal fn Part.new(whole: Model, windows: [Window], indexes: [Size]) -> Part {
+  proved require are_within_horizon(whole, windows)
+  proved require every index in indexes { index < whole.jobs.size }
+  claim result.is_well_formed() and result.indexes == indexes
+
+  Part { model: alone(whole, indexes), windows: indexes.map(index => windows[index]), indexes }
+}
+
+// Returns the part's own numbers, in the order that its jobs were given. Each stage begins with it.
+pub fn Part.first_order(self) -> List<Size> {
+  List.filled_by(@indexes.size, number => Size(number))
+}
 
 // Returns the jobs of each part, as the order has them. Two jobs are in one part if one waits for
 // the other, or if their windows would let them hold a resource at the same time.
@@ -61,7 +76,7 @@ internal fn split(model: Model, order: [Size], windows: [Window]) -> List<List<S
 
 // Returns a model of just these jobs, numbered from 0 as they're given. Each keeps the predecessors
 // that are given before it.
-internal fn alone(model: Model, indexes: [Size]) -> Model {
+fn alone(model: Model, indexes: [Size]) -> Model {
   proved require every index in indexes { index < model.jobs.size }
   claim never panics
   claim terminates

@@ -1,10 +1,13 @@
-// What the search tries when a job is crowded out.
+// Finds a first plan. If a job is crowded out, that takes up to three stages of retries, which are
+// numbered as in README.md.
 
+import ./bound
 import ./model { Model }
 import ./order { is_order }
 import ./overtaking
-import ./parts { Window, are_within_horizon }
+import ./parts { Part }
 import ./serial { Plan, Stuck }
+import ./window
 
 // In some order, serial generation leaves this job no start.
 pub spec fn can_be_crowded_out(model: Model, job: Size) -> Bool {
@@ -13,8 +16,50 @@ pub spec fn can_be_crowded_out(model: Model, job: Size) -> Bool {
   }
 }
 
+// Places every job, in the order of their priorities if it can.
+internal fn first_plan(
+  model: Model,
+  by_priority: [Size],
+  by_precedence: [Size],
+  retries: Size,
+) -> Plan fails Stuck {
+  proved require is_order(model, by_priority) and is_order(model, by_precedence)
+  proved require model.jobs.size <= order.max_jobs and bound.has_room_alone(model)
+  claim never panics
+  claim terminates
+  claim if succeeds { result.is_sound(model) }
+  claim if succeeds { serial.is_generated(model, result.starts) }
+
+  // Stages 2 and 3 only come in if stage 1 has given up, and some retries are allowed.
+  claim if stage_1_to_front(model, by_priority, retries) returns plan {
+    succeeds and result == plan
+  } else {
+    retries > 0 or fails
+  }
+
+  claim if fails stuck {
+    stuck.job < model.jobs.size and can_be_crowded_out(model, stuck.job)
+  }
+
+  stage_1_to_front(model, by_priority, retries) catch stuck {
+    if retries == 0 { fail stuck }
+    windows = window.of_each(model, by_precedence)
+    orders: List<List<Size>> = match parts.split(model, by_priority, windows) {
+      // With just one part, stage 2 would only repeat stage 1.
+      [whole] => [stage_3_overtaking(Part(model, windows, whole), retries)]
+      several => several.map(indexes => {
+        part = Part(model, windows, indexes)
+        stage_2_part_alone(part, retries) else stage_3_overtaking(part, retries)
+      })
+    }
+
+    // This is stage 3's last try. It fails in the first part that still crowds a job out.
+    serial.generate(model, one_after_another(model, orders))
+  }
+}
+
 // Each time that a job is crowded out, this starts over with that job at the front.
-internal fn to_front(model: Model, take sequence: List<Size>, retries: Size) -> Plan fails Stuck {
+fn stage_1_to_front(model: Model, take sequence: List<Size>, retries: Size) -> Plan fails Stuck {
   proved require is_order(model, sequence)
   claim never panics
   claim terminates
@@ -40,50 +85,40 @@ internal fn to_front(model: Model, take sequence: List<Size>, retries: Size) -> 
   serial.generate(model, sequence)
 }
 
-// Once `to_front` has given up on the whole model, this searches each part with retries of its own.
-// It returns an order that has one part after another, and that places every job if theirs all do.
-internal fn part_by_part(
-  model: Model,
-  sequence: [Size],
-  windows: [Window],
-  retries: Size,
-) -> List<Size> {
-  proved require is_order(model, sequence) and are_within_horizon(model, windows)
-  proved require model.jobs.size <= order.max_jobs
-  claim never panics
-  claim terminates
+// Makes stage 1 for one part by itself. Returns an order that places all of the part's jobs, or
+// none if it gives up.
+fn stage_2_part_alone(part: Part, retries: Size) -> List<Size>? {
+  proved require part.is_well_formed()
+  claim if result is some(jobs) {
+    every job in jobs { part.indexes.has(job) }
+  }
+
+  plan = stage_1_to_front(part.model, part.first_order(), retries) catch _ { return none }
+  order.by_key(part.model, plan.starts).map(number => part.indexes[number])
+}
+
+// Has the jobs that are crowded out overtake others. Returns the order that's to be tried last.
+fn stage_3_overtaking(part: Part, retries: Size) -> List<Size> {
+  proved require part.is_well_formed()
+  claim every job in result { part.indexes.has(job) }
+
+  overtaking.last_order(part.model, part.first_order(), part.windows, retries)
+    .map(number => part.indexes[number])
+}
+
+// Joins the parts' orders into one for the whole model.
+fn one_after_another(model: Model, orders: [List<Size>]) -> List<Size> {
+  proved require order.is_acyclic(model)
+  proved require every jobs in orders {
+    every job in jobs { job < model.jobs.size }
+  }
+
   claim is_order(model, result)
 
   var places = List.filled(model.jobs.size, (0, 0))
-  for count, indexes in parts.split(model, sequence, windows) {
-    alone = parts.alone(model, indexes)
-    is_whole = indexes.size == model.jobs.size
-    found = order_for(alone, indexes.map(index => windows[index]), is_whole, retries)
-    for at, number in found { places[indexes[number]] = (count, at) }
+  for count, jobs in orders {
+    for at, job in jobs { places[job] = (count, at) }
   }
 
   order.by_key(model, places)
-}
-
-// Each kind of retry begins with the part's jobs as they're numbered.
-fn order_for(alone: Model, windows: [Window], is_whole: Bool, retries: Size) -> List<Size> {
-  proved require every index, job in alone.jobs {
-    every before in job.predecessors { before.job < index }
-  }
-
-  proved require are_within_horizon(alone, windows)
-  claim is_order(alone, result)
-
-  as_numbered = List.filled_by(alone.jobs.size, index => Size(index))
-
-  // The whole model has had the first kind already.
-  if is_whole {
-    return overtaking.search(alone, as_numbered, windows, retries)
-  }
-
-  plan = to_front(alone, as_numbered, retries) catch _ {
-    return overtaking.search(alone, as_numbered, windows, retries)
-  }
-
-  order.by_key(alone, plan.starts)
 }

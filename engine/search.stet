@@ -7,10 +7,10 @@ import ./calendar { Time }
 import ./improve
 import ./model { Model }
 import ./order { Cycle }
-import ./parts { Window }
 import ./retry { can_be_crowded_out }
-import ./serial { Plan, Stuck }
+import ./serial { Stuck }
 import ./slack
+import ./window
 
 pub data Solution { starts: List<Time>, slacks: List<Time>, finish: Time, lower_bound: Time }
 
@@ -101,7 +101,12 @@ fn within_horizon(model: Model, priorities: [Int], retries: Size, rounds: Size) 
   // The rounds only come in once there's a first plan.
   claim if order.by_precedence(model) returns sorted
       and bound.lower_bound(model, sorted) returns least
-      and first_plan(model, priorities, sorted, retries) returns start {
+      and retry.first_plan(
+        model,
+        priority_order(model, priorities, sorted),
+        sorted,
+        retries,
+      ) returns start {
     succeeds and result.finish == improve.finish_after(model, start, least, rounds)
   } else {
     fails
@@ -121,7 +126,8 @@ fn within_horizon(model: Model, priorities: [Int], retries: Size, rounds: Size) 
 
   by_precedence = order.by_precedence(model)
   lower_bound = bound.lower_bound(model, by_precedence)
-  first = first_plan(model, priorities, by_precedence, retries)
+  by_priority = priority_order(model, priorities, by_precedence)
+  first = retry.first_plan(model, by_priority, by_precedence, retries)
   plan = improve.shorten(model, first, lower_bound, rounds)
   Solution {
     starts: plan.starts,
@@ -140,7 +146,7 @@ fn priority_order(model: Model, priorities: [Int], by_precedence: [Size]) -> Lis
   claim order.is_order(model, result)
   claim follows_priorities(model, result, priorities)
 
-  latest = latest_starts(model, by_precedence)
+  latest = window.latest_starts(model, by_precedence)
 
   // The ~ reverses the order of Ints, and unlike a minus it can't overflow.
   keys = List.filled_by(model.jobs.size, index => (~priorities[index], latest[index]))
@@ -154,71 +160,6 @@ pub spec fn follows_priorities(model: Model, sequence: [Size], priorities: [Int]
       if order.is_eligible(model, sequence[..at], other) { priority <= priorities[job] }
     }
   }
-}
-
-// Places every job, in the order of their priorities if it can.
-fn first_plan(model: Model, priorities: [Int], by_precedence: [Size], retries: Size) -> Plan
-    fails Stuck {
-  proved require priorities.size == model.jobs.size and model.jobs.size <= order.max_jobs
-  proved require order.is_order(model, by_precedence) and bound.has_room_alone(model)
-  claim never panics
-  claim terminates
-  claim if succeeds { result.is_sound(model) }
-  claim if succeeds { serial.is_generated(model, result.starts) }
-
-  // The parts are only searched if the whole has had its retries, and some are allowed.
-  claim if retry.to_front(
-    model,
-    priority_order(model, priorities, by_precedence),
-    retries,
-  ) returns plan {
-    succeeds and result == plan
-  } else {
-    retries > 0 or fails
-  }
-
-  claim if fails stuck {
-    stuck.job < model.jobs.size and can_be_crowded_out(model, stuck.job)
-  }
-
-  by_priority = priority_order(model, priorities, by_precedence)
-  retry.to_front(model, by_priority, retries) catch stuck {
-    if retries == 0 { fail stuck }
-    windows = windows_of(model, by_precedence)
-    serial.generate(model, retry.part_by_part(model, by_priority, windows, retries))
-  }
-}
-
-fn windows_of(model: Model, by_precedence: [Size]) -> List<Window> {
-  proved require order.is_order(model, by_precedence) and bound.has_room_alone(model)
-  claim parts.are_within_horizon(model, result)
-
-  earliest = bound.earliest_starts(model, by_precedence) catch _ { panic("every job has room") }
-  latest = latest_starts(model, by_precedence)
-  List.filled_by(model.jobs.size, index => {
-    Window { earliest: earliest[index], latest: latest[index] }
-  })
-}
-
-// Returns the latest start that each job could have, if it had every resource to itself. That's
-// early for a job with a long chain or a near deadline ahead of it, which makes it a good default
-// priority.
-fn latest_starts(model: Model, by_precedence: [Size]) -> List<Time> {
-  proved require order.is_order(model, by_precedence) and bound.has_room_alone(model)
-  claim never panics
-  claim terminates
-  claim result.size == model.jobs.size and model.ends_by(result, model.horizon)
-
-  mirror = model.mirrored(model.horizon)
-  proof order.mirror_reverses_order(mirror, model, by_precedence)
-  proof bound.mirror_has_room(mirror, model)
-  from_horizon = bound.earliest_starts(mirror, by_precedence.reversed()) catch _ {
-    panic("jobs that have room going forward have room going backward")
-  }
-
-  List.filled_by(model.jobs.size, index => {
-    model.horizon - model.jobs[index].end(from_horizon[index])
-  })
 }
 
 // Rule 2, between one effort and another.
@@ -266,7 +207,12 @@ proof fn more_rounds_within_horizon(
 
   if order.by_precedence(model) returns sorted
       and bound.lower_bound(model, sorted) returns least
-      and first_plan(model, priorities, sorted, retries) returns start {
+      and retry.first_plan(
+        model,
+        priority_order(model, priorities, sorted),
+        sorted,
+        retries,
+      ) returns start {
     improve.more_rounds_finish_no_later(model, start, least, fewer, more)
   }
 }
