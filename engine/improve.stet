@@ -5,6 +5,7 @@ import ./calendar { Time }
 import ./model { Model, flipping_keeps_valid, mirrors_both_ways }
 import ./order
 import ./serial { Plan }
+import ./settling
 
 // Makes rounds of passes until one gains nothing, or the lower bound says that none can.
 internal fn shorten(model: Model, take plan: Plan, lower_bound: Time, rounds: Size) -> Plan {
@@ -53,7 +54,7 @@ fn both_passes(model: Model, plan: Plan) -> Plan {
   late = flip(mirror, backward, end)
 
   // The jobs ahead of one in this order have only moved away from its old place, so that's free.
-  serial.generate(model, by_start(model, late)) catch _ {
+  serial.generate(model, order.by_start(model, late)) catch _ {
     panic("a job always fits where it was before")
   }
 }
@@ -67,19 +68,10 @@ fn backward_pass(mirror: Model, was: [Time]) -> List<Time> {
 
   // Here a job's unattended time comes first, so its duration may move into the old place of a job
   // that's still to come. If that leaves one no start, the jobs move around each other instead.
-  sequence = by_start(mirror, was)
-  plan = serial.generate(mirror, sequence) catch _ { return serial.shift(mirror, sequence, was) }
+  sequence = order.by_start(mirror, was)
+  plan = serial.generate(mirror, sequence) catch _ { return settling.shift(mirror, sequence, was) }
 
   plan.starts
-}
-
-internal fn by_start(model: Model, starts: [Time]) -> List<Size> {
-  proved require order.is_acyclic(model) and model.keeps_precedences(starts)
-  claim order.is_order(model, result) and order.is_by_start(result, starts)
-
-  sequence = order.by_key(model, starts)
-  proof order.keys_sort_by_start(model, sequence, starts)
-  sequence
 }
 
 // Returns the same schedule, as it looks when time runs the other way from `end`.

@@ -4,7 +4,7 @@
 import graph
 import ./bound { NoRoom, Overloaded }
 import ./calendar { Time }
-import ./improve { by_start, flip }
+import ./improve { flip }
 import ./model { Model, flipping_keeps_valid, mirrors_both_ways }
 import ./order { Cycle }
 import ./search { Solution }
@@ -50,7 +50,7 @@ pub fn solve_with_marks(
   if not is_marked.has(true) { return early }
 
   starts = delayed(model, early.starts, early.finish, is_marked)
-  plan = serial.plan_of(model, by_start(model, starts), starts)
+  plan = serial.plan_of(model, order.by_start(model, starts), starts)
   Solution { ..early, starts, slacks: slack.of_each(model, plan) }
 }
 

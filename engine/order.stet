@@ -197,6 +197,16 @@ fn by_rank(model: Model, ranked: [Size]) -> List<Size> {
   order
 }
 
+// Returns the jobs in the order that a schedule starts them, each after its predecessors.
+internal fn by_start(model: Model, starts: [Time]) -> List<Size> {
+  proved require is_acyclic(model) and model.keeps_precedences(starts)
+  claim is_order(model, result) and is_by_start(result, starts)
+
+  sequence = by_key(model, starts)
+  proof keys_sort_by_start(model, sequence, starts)
+  sequence
+}
+
 // No job comes before one that starts sooner.
 pub spec fn is_by_start(order: [Size], starts: [Time]) -> Bool {
   (every job in order { job < starts.size }) and every j in 0..order.size {

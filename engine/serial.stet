@@ -1,5 +1,4 @@
-// Serial schedule generation, which places one job at a time and never moves it again, and a
-// pass that moves the jobs of a schedule one at a time.
+// Serial schedule generation, which places one job at a time and never moves it again.
 
 part proofs/serial
 
@@ -195,101 +194,6 @@ internal fn plan_of(model: Model, order: [Size], starts: [Time]) -> Plan {
   Plan { starts, finish: model.finish(starts), free }
 }
 
-// Moves each job of a valid schedule in turn to its first start, with all the others where they
-// are. That leaves a job less room than `generate` does, but its old place is always free.
-internal fn shift(model: Model, order: [Size], was: [Time]) -> List<Time> {
-  proved require is_order(model, order) and model.is_valid(was)
-  claim never panics
-  claim terminates
-  claim model.is_valid(result)
-
-  var placed: List<Time?> = was.map(start => some(start)), free = plan_of(model, order, was).free
-  proof loads_agree(model, placed, was)
-  for index in order {
-    // The whole schedule is valid after each move.
-    invariant placed.size == model.jobs.size and every start in placed { start is not none }
-    invariant is_valid_so_far(model, placed)
-    invariant is_left_over(model, placed, free)
-
-    move_earlier(model, edit placed, edit free, index, 0)
-  }
-
-  starts = placed.map(start => start else panic("the order leaves out a job"))
-  proof loads_agree(model, placed, starts)
-  starts
-}
-
-// Moves a job to its first start, given a time that it can't start before.
-internal fn move_earlier(
-  model: Model,
-  edit placed: List<Time?>,
-  edit free: List<Profile>,
-  index: Size,
-  from: Time,
-) {
-  proved require index < placed.size and every start in placed { start is not none }
-  proved require is_valid_so_far(model, placed) and is_left_over(model, placed, free)
-  proved require placed[index] is some(was) and from <= was
-  proved require every other in 0..from {
-    not can_start(model, placed.with_item_at(index, none), index, other)
-  }
-
-  claim never panics
-  claim terminates
-  claim every start in placed { start is not none }
-  claim is_valid_so_far(model, placed) and is_left_over(model, placed, free)
-  claim placed == (old placed).with_item_at(index, placed[index])
-  claim placed[index] is some(now) and (old placed)[index] is some(was) and now <= was
-  claim every other: Time {
-    if can_start(model, (old placed).with_item_at(index, none), index, other) {
-      placed[index] is some(now) and now <= other
-    }
-  }
-
-  claim free.size == old free.size and every resource, profile in free {
-    every time: Time {
-      profile.level(time)
-        <= (old free)[resource].level(time)
-          + model.jobs[index].use((old placed)[index], resource, time)
-    }
-  }
-
-  job = model.jobs[index]
-  old_start = placed[index] else panic("every job is placed")
-  spec others = placed.with_item_at(index, none)
-  proof placing_adds_use(model, others, index, old_start)
-  prove others.with_item_at(index, old_start) == placed
-
-  // Giving back can't overflow, as it leaves no more than the capacity. An importer's proof needs
-  // this.
-  prove every resource, profile in free {
-    every time: Time {
-      profile.level(time) + job.use(old_start, resource, time)
-        <= model.capacities[resource].level(time)
-    }
-  } by {
-    prove placed_load(model, others, resource, time) >= 0
-  }
-
-  release(edit free, job, old_start)
-  prove is_left_over(model, others, free)
-  proof fits_what_is_left(model, others, free, index, old_start)
-  prove fits(model, free, job, old_start)
-
-  ready = ready_time(model, placed, job) else panic("a job is ready where it was")
-  start = earliest_fit(model, free, job, max(ready, from)) else panic("a job fits where it was")
-  prove every other: Time {
-    if can_start(model, others, index, other) { start <= other }
-  } by {
-    fits_what_is_left(model, others, free, index, other)
-  }
-
-  reserve(edit free, job, start)
-  proof placing_adds_use(model, others, index, start)
-  placed[index] = start
-  prove others.with_item_at(index, start) == placed
-}
-
 // Returns the first start that follows a job's predecessors, and suits the calendars and what's
 // free.
 internal fn first_start(model: Model, placed: [Time?], free: [Profile], job: Job) -> Time? {
@@ -335,7 +239,7 @@ spec fn follows_placed(model: Model, placed: [Time?], job: Job) -> Bool {
 }
 
 // Returns the first start, at or after `ready`, that suits the calendars and what's free.
-fn earliest_fit(model: Model, free: [Profile], job: Job, ready: Time) -> Time? {
+internal fn earliest_fit(model: Model, free: [Profile], job: Job, ready: Time) -> Time? {
   proved require every need in job.needs { need.resource < free.size }
   claim if result is some(start) { start >= ready and fits(model, free, job, start) }
   claim every other: Time {
@@ -404,40 +308,7 @@ internal fn reserve(edit free: List<Profile>, job: Job, start: Time) {
   }
 }
 
-// Gives back what a job had reserved.
-fn release(edit free: List<Profile>, job: Job, start: Time) {
-  proved require start + job.length() <= Int.max_value()
-  proved require every j, need in job.needs {
-    need.resource < free.size and every i in 0..j { job.needs[i].resource != need.resource }
-  }
-
-  proved require every resource, profile in free {
-    every time: Time {
-      profile.level(time) + job.use(start, resource, time) <= Int.max_value()
-    }
-  }
-
-  claim free.size == old free.size
-  claim every resource, profile in free {
-    every time: Time {
-      profile.level(time) == (old free)[resource].level(time) + job.use(start, resource, time)
-    }
-  }
-
-  for at, need in job.needs {
-    invariant every resource, profile in free {
-      every time: Time {
-        profile.level(time)
-          == (old free)[resource].level(time)
-            + if is_among(job.needs[..at], resource) { job.use(start, resource, time) } else { 0 }
-      }
-    }
-
-    free[need.resource].release(job.hold(need, start), need.amount)
-  }
-}
-
-spec fn is_among(needs: [Need], resource: Int) -> Bool {
+pub spec fn is_among(needs: [Need], resource: Int) -> Bool {
   any need in needs { need.resource == resource }
 }
 

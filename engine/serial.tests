@@ -29,8 +29,3 @@ test "a schedule's plan has its finish, and what it leaves free" {
   model = with_crew_of_two([job(3, 1), job(2, 2, [0]), job(3, 1)])
   expect plan_of(model, [2, 0, 1], [0, 3, 0]) == generate(model, [0, 1, 2])
 }
-
-test "a shift moves each job around the others" {
-  model = with_crew_of_two([job(3, 2), job(3, 2), job(2, 2)])
-  expect shift(model, [0, 1, 2], [2, 10, 20]) == [0, 3, 6]
-}

@@ -1,9 +1,10 @@
-// Moves some of a schedule's jobs to their first starts, with the others where they are.
+// Moves the jobs of a finished schedule to their first starts, one at a time, with the others where
+// they are. `shift` gives every job one turn, and `settled` gives some of them turns until none can
+// move.
 
 part proofs/settling
 
 import ./calendar { Calendar, Time }
-import ./improve { by_start }
 import ./model { Job, Model, use_is_of_one_need }
 import ./order
 import ./profile { Profile }
@@ -47,6 +48,31 @@ pub spec fn is_at_first_start(model: Model, starts: [Time], index: Int) -> Bool 
   }
 }
 
+// Moves each job of a valid schedule in turn to its first start, with all the others where they
+// are. That leaves a job less room than serial generation does, but its old place is always free.
+internal fn shift(model: Model, sequence: [Size], was: [Time]) -> List<Time> {
+  proved require order.is_order(model, sequence) and model.is_valid(was)
+  claim never panics
+  claim terminates
+  claim model.is_valid(result)
+
+  var placed: List<Time?> = was.map(start => some(start))
+  var free = serial.plan_of(model, sequence, was).free
+  proof serial.loads_agree(model, placed, was)
+  for index in sequence {
+    // The whole schedule is valid after each move.
+    invariant placed.size == model.jobs.size and every start in placed { start is not none }
+    invariant is_valid_so_far(model, placed)
+    invariant is_left_over(model, placed, free)
+
+    move_earlier(model, edit placed, edit free, index, 0)
+  }
+
+  starts = placed.map(start => start else panic("the order leaves out a job"))
+  proof serial.loads_agree(model, placed, starts)
+  starts
+}
+
 // A job may leave a place that's of use to one that has had its turn, so they all take turns until
 // none moves.
 internal fn settled(model: Model, was: [Time], is_movable: [Bool]) -> List<Time> {
@@ -79,7 +105,7 @@ fn board_of(model: Model, starts: [Time]) -> Board {
   claim terminates
   claim result.is_sound(model) and is_unmoved(result.placed, starts)
 
-  var free = serial.plan_of(model, by_start(model, starts), starts).free
+  var free = serial.plan_of(model, order.by_start(model, starts), starts).free
   for resource in 0..free.size { free[resource].keep_spare_steps() }
 
   (surveys, survey_of) = survey.of_each_shape(model.jobs)
@@ -153,7 +179,7 @@ fn Board.take_turn(edit self, model: Model, index: Size) {
     period: job.hold(need, now),
   }))
 
-  serial.move_earlier(model, edit @placed, edit @free, index, start)
+  move_earlier(model, edit @placed, edit @free, index, start)
   proof leaving_vacates(job, now, was_free, @free, @vacancies, earlier.size)
   prove every each in @surveys { each.is_true(model.calendar, @free, @vacancies) } by {
     survey_stays_true(each, model.calendar, was_free, @free, earlier, @vacancies)
@@ -191,4 +217,113 @@ fn Board.first_chance(edit self, model: Model, index: Size, now: Time) -> Time {
   }
 
   start
+}
+
+// Moves a job to its first start, given a time that it can't start before.
+fn move_earlier(
+  model: Model,
+  edit placed: List<Time?>,
+  edit free: List<Profile>,
+  index: Size,
+  from: Time,
+) {
+  proved require index < placed.size and every start in placed { start is not none }
+  proved require is_valid_so_far(model, placed) and is_left_over(model, placed, free)
+  proved require placed[index] is some(was) and from <= was
+  proved require every other in 0..from {
+    not can_start(model, placed.with_item_at(index, none), index, other)
+  }
+
+  claim never panics
+  claim terminates
+  claim every start in placed { start is not none }
+  claim is_valid_so_far(model, placed) and is_left_over(model, placed, free)
+  claim placed == (old placed).with_item_at(index, placed[index])
+  claim placed[index] is some(now) and (old placed)[index] is some(was) and now <= was
+  claim every other: Time {
+    if can_start(model, (old placed).with_item_at(index, none), index, other) {
+      placed[index] is some(now) and now <= other
+    }
+  }
+
+  claim free.size == old free.size and every resource, profile in free {
+    every time: Time {
+      profile.level(time)
+        <= (old free)[resource].level(time)
+          + model.jobs[index].use((old placed)[index], resource, time)
+    }
+  }
+
+  job = model.jobs[index]
+  old_start = placed[index] else panic("every job is placed")
+  spec others = placed.with_item_at(index, none)
+  proof serial.placing_adds_use(model, others, index, old_start)
+  prove others.with_item_at(index, old_start) == placed
+
+  // Giving back can't overflow, as it leaves no more than the capacity. An importer's proof needs
+  // this.
+  prove every resource, profile in free {
+    every time: Time {
+      profile.level(time) + job.use(old_start, resource, time)
+        <= model.capacities[resource].level(time)
+    }
+  } by {
+    prove serial.placed_load(model, others, resource, time) >= 0
+  }
+
+  release(edit free, job, old_start)
+  prove is_left_over(model, others, free)
+  proof serial.fits_what_is_left(model, others, free, index, old_start)
+  prove serial.fits(model, free, job, old_start)
+
+  ready = serial.ready_time(model, placed, job) else panic("a job is ready where it was")
+  start =
+    serial.earliest_fit(model, free, job, max(ready, from)) else panic("a job fits where it was")
+  prove every other: Time {
+    if can_start(model, others, index, other) { start <= other }
+  } by {
+    serial.fits_what_is_left(model, others, free, index, other)
+  }
+
+  serial.reserve(edit free, job, start)
+  proof serial.placing_adds_use(model, others, index, start)
+  placed[index] = start
+  prove others.with_item_at(index, start) == placed
+}
+
+// Gives back what a job had reserved.
+fn release(edit free: List<Profile>, job: Job, start: Time) {
+  proved require start + job.length() <= Int.max_value()
+  proved require every j, need in job.needs {
+    need.resource < free.size and every i in 0..j { job.needs[i].resource != need.resource }
+  }
+
+  proved require every resource, profile in free {
+    every time: Time {
+      profile.level(time) + job.use(start, resource, time) <= Int.max_value()
+    }
+  }
+
+  claim free.size == old free.size
+  claim every resource, profile in free {
+    every time: Time {
+      profile.level(time) == (old free)[resource].level(time) + job.use(start, resource, time)
+    }
+  }
+
+  for at, need in job.needs {
+    invariant every resource, profile in free {
+      every time: Time {
+        profile.level(time)
+          == (old free)[resource].level(time)
+            + if serial.is_among(job.needs[..at], resource) {
+              job.use(start, resource, time)
+            } else {
+              0
+            }
+      }
+    }
+
+    free[need.resource].release(job.hold(need, start), need.amount)
+  }
 }

@@ -29,7 +29,7 @@ pub proof fn loads_agree(model: Model, placed: [Time?], starts: [Time]) {
   }
 }
 
-proof fn fits_what_is_left(
+pub proof fn fits_what_is_left(
   model: Model,
   placed: [Time?],
   free: [Profile],
