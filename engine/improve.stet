@@ -2,7 +2,8 @@
 // again, closes gaps that the first order left.
 
 import ./calendar { Time }
-import ./model { Model, flipping_keeps_valid, mirrors_both_ways }
+import ./mirroring
+import ./model { Model }
 import ./order
 import ./serial { Plan }
 import ./settling
@@ -40,18 +41,8 @@ fn both_passes(model: Model, plan: Plan) -> Plan {
   claim serial.is_generated(model, result.starts)
   claim result.finish <= plan.finish
 
-  end = plan.finish
-  mirror = model.mirrored(end)
-  proof order.mirror_is_acyclic(mirror, model)
-  proof flipping_keeps_valid(mirror, model, end, plan.starts)
-  backward = backward_pass(mirror, flip(model, plan.starts, end))
-
-  // The same argument, from the mirror back to the model.
-  proof mirrors_both_ways(mirror, model, end)
-
-  // The backward schedule is valid in the mirror, so its flip is valid in the model.
-  proof flipping_keeps_valid(model, mirror, end, backward)
-  late = flip(mirror, backward, end)
+  (mirror, was) = mirroring.into(model, plan.starts, plan.finish)
+  late = mirroring.back(model, mirror, backward_pass(mirror, was))
 
   // The jobs ahead of one in this order have only moved away from its old place, so that's free.
   serial.generate(model, order.by_start(model, late)) catch _ {
@@ -72,14 +63,6 @@ fn backward_pass(mirror: Model, was: [Time]) -> List<Time> {
   plan = serial.generate(mirror, sequence) catch _ { return settling.shift(mirror, sequence, was) }
 
   plan.starts
-}
-
-// Returns the same schedule, as it looks when time runs the other way from `end`.
-internal fn flip(model: Model, starts: [Time], end: Time) -> List<Time> {
-  proved require model.ends_by(starts, end)
-  claim result == model.flipped(starts, end)
-
-  List.filled_by(model.jobs.size, index => Time(end - model.jobs[index].end(starts[index])))
 }
 
 // Each round that's allowed is made, for as long as they gain.

@@ -16,6 +16,6 @@ test "a backward pass ends each job as late as it can" {
   expect plan.starts == [0, 0, 1]
 
   // These say how long before the finish each job ends.
-  was = flip(model, plan.starts, plan.finish)
-  expect backward_pass(model.mirrored(plan.finish), was) == [0, 2, 0]
+  (mirror, was) = mirroring.into(model, plan.starts, plan.finish)
+  expect backward_pass(mirror, was) == [0, 2, 0]
 }

@@ -4,8 +4,8 @@
 import graph
 import ./bound { NoRoom, Overloaded }
 import ./calendar { Time }
-import ./improve { flip }
-import ./model { Model, flipping_keeps_valid, mirrors_both_ways }
+import ./mirroring
+import ./model { Model, flipping_keeps_valid }
 import ./order { Cycle }
 import ./search { Solution }
 import ./serial { Stuck }
@@ -76,19 +76,12 @@ fn delayed(model: Model, early: [Time], finish: Time, is_marked: [Bool]) -> List
   claim settling.only_moves_earlier(result, early, is_marked)
   claim are_latest(model, result, finish, is_marked)
 
-  mirror = model.mirrored(finish)
-  proof order.mirror_is_acyclic(mirror, model)
-  proof flipping_keeps_valid(mirror, model, finish, early)
+  (mirror, was) = mirroring.into(model, early, finish)
 
   // The job that starts last goes first, and in the mirror that's the one that ends first.
-  backward = settling.settled(mirror, flip(model, early, finish), is_marked)
-
-  proof mirrors_both_ways(mirror, model, finish)
-
-  // The backward schedule is valid in the mirror, so its flip is valid in the model.
-  proof flipping_keeps_valid(model, mirror, finish, backward)
+  backward = settling.settled(mirror, was, is_marked)
   proof first_starts_are_latest(mirror, model, backward, is_marked)
-  flip(mirror, backward, finish)
+  mirroring.back(model, mirror, backward)
 }
 
 // A later start in the model would be an earlier one in its mirror.
