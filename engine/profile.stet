@@ -1,4 +1,4 @@
-// How much there is of one resource, over time.
+// A level that changes over time, such as a resource's capacity or what's free of it.
 
 import ./calendar { Calendar, Period, Time, has_unit }
 
@@ -8,7 +8,16 @@ pub type Amount = Int where it >= 0
 // a long horizon cost no more than a short one.
 pub data Step { from: Time, level: Amount }
 
-pub type Profile { pub readonly steps: List<Step>, keeps_spares: Bool = false }
+// A step is *spare* if it has the same level as the one before. No answer depends on whether there
+// are any, but speed does, so a profile treats them in one of two ways.
+type Spares =
+  // A search crosses a fully booked stretch at once. This suits bookings that only pile up.
+  | dropped
+  // A new step takes the place of the next spare one, and so needn't move all the later steps. This
+  // suits bookings that keep moving a little.
+  | kept
+
+pub type Profile { pub readonly steps: List<Step>, spares: Spares = :dropped }
   claim are_in_order(@steps)
 
 spec fn are_in_order(steps: [Step]) -> Bool {
@@ -62,12 +71,11 @@ pub fn Profile.new(level: Amount) -> Profile {
   Profile { steps: [Step { from: 0, level }] }
 }
 
-// From now on, a step that changes nothing is kept as a spare, for a new step nearby to use. Adding
-// or removing one moves all the later steps, which is too slow if bookings keep moving a little.
+// Has the profile keep its spare steps from now on.
 pub fn Profile.keep_spare_steps(edit self) {
   claim @steps == old @steps
 
-  @keeps_spares = true
+  @spares = :kept
 }
 
 // Replaces the level for a period.
@@ -91,8 +99,8 @@ pub fn Profile.set(edit self, period: Period, level: Amount) {
     prove covers(@steps, if was < end { min(was, first) } else { was - (end - first - 1) }, time)
   }
 
-  @join(first + 1)
-  @join(first)
+  @drop_if_spare(first + 1)
+  @drop_if_spare(first)
 }
 
 // Sets the level to 0 outside a calendar's periods.
@@ -171,65 +179,41 @@ fn Profile.add(edit self, period: Period, change: Int) {
     prove covers(@steps, step_at(before, time), time)
   }
 
-  @join(end)
-  @join(first)
+  @drop_if_spare(end)
+  @drop_if_spare(first)
 }
 
-// Returns the first start, at or after `ready`, from which the amount is there for long enough.
-pub fn Profile.earliest_start(self, ready: Time, duration: Time, amount: Amount) -> Time? {
-  claim if result is some(start) { start >= ready and @has_room(start, duration, amount) }
-  claim every other: Time {
-    if other >= ready and @has_room(other, duration, amount) {
-      result is some(start) and start <= other
-    }
+// Returns the first start in a period from which the amount is there for long enough, or else the
+// period's end. The amount is taken to be there after the period.
+pub fn Profile.earliest_start(self, period: Period, duration: Time, amount: Amount) -> Time {
+  claim period.from <= result <= period.to
+  claim @has_room(result, min(duration, period.to - result), amount)
+  claim every start in period.from..result {
+    not @has_room(start, min(duration, period.to - start), amount)
   }
 
-  var start = ready
-  for at in @find(ready)..@steps.size {
+  if duration == 0 { return period.from }
+  var start = period.from
+  for at in @find(period.from)..@steps.size {
+    invariant period.from <= start <= period.to
     invariant at < @steps.size or @has_room(start, duration, amount)
     invariant if at < @steps.size {
       every time in start..@steps[at].from { @level(time) >= amount }
     }
 
-    invariant every other: Time {
-      if other >= ready and @has_room(other, duration, amount) { start <= other }
-    }
-
     step = @steps[at]
-    if max(step.from, start) - start >= duration { break }
-    if step.level < amount {
-      prove every other: Time {
-        if other >= start and (at + 1 == @steps.size or other < @steps[at + 1].from) {
-          not @has_room(other, duration, amount)
-        }
-      } by {
-        prove @level(max(other, step.from)) < amount
-      }
-
-      start = (try @steps.get(at + 1)).from
-    }
-  }
-
-  start
-}
-
-// Like `earliest_start`, but only looks within a period, and takes the amount to be there after it.
-pub fn Profile.earliest_start_in(self, period: Period, duration: Time, amount: Amount) -> Time {
-  claim period.from <= result <= period.to
-  claim every start in period.from..result {
-    not @has_room(start, min(duration, period.to - start), amount)
-  }
-
-  var start = period.from
-  for at in @find(period.from)..@steps.size {
-    step = @steps[at]
-    if step.from >= period.to or max(step.from, start) - start >= duration { break }
+    if step.from - start >= duration { break }
     if step.level >= amount { continue }
-    next = min(@steps.get(at + 1)?.from else period.to, period.to)
-    prove every other in start..next {
-      not @has_room(other, min(duration, period.to - other), amount)
+    next = @steps.get(at + 1)?.from else period.to
+    prove every other in start..min(next, period.to) {
+      step.from >= period.to or not @has_room(other, min(duration, period.to - other), amount)
     } by {
       prove @level(max(other, step.from)) < amount
+    }
+
+    // This shortage either lasts for the rest of the period, or only begins after it.
+    if next >= period.to {
+      return if step.from < period.to { period.to } else { start }
     }
 
     start = next
@@ -344,17 +328,17 @@ fn Profile.next_spare(self, from: Size) -> Size {
   claim from <= result <= @steps.size
   claim result == @steps.size or @steps[result].level == @steps[result - 1].level
 
-  if not @keeps_spares { return @steps.size }
+  if @spares is :dropped { return @steps.size }
   var at = from
   while at < @steps.size and @steps[at].level != @steps[at - 1].level { at += 1 }
   at
 }
 
-// Removes a step that changes nothing, so that a search crosses a fully booked stretch at once.
-fn Profile.join(edit self, at: Size) {
+// Removes a step if it's spare, unless the profile keeps those.
+fn Profile.drop_if_spare(edit self, at: Size) {
   claim every time: Time { @level(time) == (old self).level(time) }
 
-  if not @keeps_spares and 0 < at < @steps.size and @steps[at - 1].level == @steps[at].level {
+  if @spares is :dropped and 0 < at < @steps.size and @steps[at - 1].level == @steps[at].level {
     _ = @steps.remove(at)
     prove every time: Time { level_in(@steps, time) == level_in(old @steps, time) } by {
       spec was = step_at(old @steps, time)

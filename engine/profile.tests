@@ -5,13 +5,22 @@ fn period(from: Time, to: Time) -> Period { Period { from, to } }
 test "work waits until there's enough for all of its duration" {
   var crew = Profile(3)
   crew.reserve(period(2, 4), 2)
-  expect crew.earliest_start(0, 2, 2) == 0
-  expect crew.earliest_start(0, 3, 2) == 4
-  expect crew.earliest_start(0, 3, 1) == 0
-  expect crew.earliest_start(0, 1, 4) is none
+  expect crew.earliest_start(period(0, 99), 2, 2) == 0
+  expect crew.earliest_start(period(0, 99), 3, 2) == 4
+  expect crew.earliest_start(period(0, 99), 3, 1) == 0
+  expect crew.earliest_start(period(0, 99), 1, 4) == 99
 }
 
-test "work that takes no time needs nothing" { expect Profile(0).earliest_start(5, 0, 1) == 5 }
+test "a shortage after the period doesn't count" {
+  var crew = Profile(1)
+  crew.reserve(period(4, 6), 1)
+  expect crew.earliest_start(period(2, 4), 3, 1) == 2
+  expect crew.earliest_start(period(2, 5), 3, 1) == 5
+}
+
+test "work that takes no time needs nothing" {
+  expect Profile(0).earliest_start(period(5, 99), 0, 1) == 5
+}
 
 test "bookings that follow each other share a step" {
   var crane = Profile(1)
@@ -36,7 +45,8 @@ test "a profile agrees with a list of the level at each time" (changes: List<Cha
           if levels[start..start + duration].all(level => level >= amount) { expected = start }
         }
 
-        expect profile.earliest_start(ready, duration, amount) == expected
+        ahead = period(ready, Int.max_value())
+        expect profile.earliest_start(ahead, duration, amount) == (expected else ahead.to)
         start = expected else continue
         profile.reserve(period(start, start + duration), amount)
         for time in start..start + duration { levels[time] -= amount }

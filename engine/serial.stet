@@ -2,7 +2,7 @@
 
 part proofs/serial
 
-import ./calendar { Time }
+import ./calendar { Period, Time }
 import ./model { Job, Model, Need, use_is_of_one_need }
 import ./order { is_by_start, is_order }
 import ./profile { Profile }
@@ -270,8 +270,8 @@ internal fn earliest_fit(model: Model, free: [Profile], job: Job, ready: Time) -
 
       if start > last { return none }
       offset = job.hold_offset(need)
-      spare = free[need.resource]
-      start = (try spare.earliest_start(start + offset, job.hold_time(need), need.amount)) - offset
+      ahead = Period { from: start + offset, to: model.horizon }
+      start = free[need.resource].earliest_start(ahead, job.hold_time(need), need.amount) - offset
     }
 
     if start == tried { return start }

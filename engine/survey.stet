@@ -165,7 +165,7 @@ internal fn Survey.advance(
   if from >= near { return first_unblocked(calendar, free, @shape, from, now) }
 
   @hear(vacancies)
-  next_open = min(@open.earliest_start(from, 1, 1) else near, near)
+  next_open = @open.earliest_start(Period { from, to: near }, 1, 1)
   if next_open > from { return next_open }
 
   open_until = @open.next_shortage(Period { from, to: near }, 1)
@@ -244,7 +244,7 @@ fn first_unblocked(
       if start >= until { return until }
       offset = hold.period.from
       ahead = Period { from: start + offset, to: until + offset }
-      found = free[hold.resource].earliest_start_in(ahead, hold.period.to - offset, hold.amount)
+      found = free[hold.resource].earliest_start(ahead, hold.period.to - offset, hold.amount)
       prove every other in start..found - offset {
         shape.is_blocked(calendar, free, other, until)
       } by {
