@@ -1,9 +1,11 @@
 // Remembers which starts are blocked, so that a job's turn needn't search all of time again. Jobs
-// of one shape are blocked at the same starts, and share what's known.
+// of one shape are blocked at the same starts, and share what's known. A job that moves leaves
+// vacancies, which go in one list for all shapes, and a survey catches up with them when it's used.
 
 import ./calendar { Calendar, Period, Time }
 import ./model { Job }
 import ./profile { Amount, Profile }
+import ./time_set { TimeSet }
 
 // All that decides whether a job fits at a time, apart from its predecessors and its own calendar.
 // Its periods are those that it would have if it started at 0.
@@ -30,20 +32,32 @@ pub spec fn Shape.is_in_range(self, free: [Profile], start: Int) -> Bool {
   }
 }
 
-// A start is outside the project's working time, or a resource is short at a time when the job
-// would hold it, and before it would if it started at `until`.
-pub spec fn Shape.is_blocked(
+// One more job of this shape couldn't have this start. It's outside the project's working time, or
+// a resource is short at a time when the job would hold it.
+pub spec fn Shape.is_blocked(self, calendar: Calendar, free: [Profile], start: Int) -> Bool {
+  not @is_in_working_time(calendar, start) or any hold in @holds {
+    any time: Time { hold.is_short(free, start, time) }
+  }
+}
+
+// A job that's at `now` couldn't move back to this start. It would give up its own place, so only a
+// shortage that comes before that place counts.
+pub spec fn Shape.is_blocked_from(
   self,
+  now: Int,
   calendar: Calendar,
   free: [Profile],
   start: Int,
-  until: Int,
 ) -> Bool {
-  not calendar.allows(start + @attended.from, @attended.to - @attended.from) or any hold in @holds {
+  not @is_in_working_time(calendar, start) or any hold in @holds {
     any time: Time {
-      hold.is_short(free, start, time) and time < until + hold.period.from
+      hold.is_short(free, start, time) and time < now + hold.period.from
     }
   }
+}
+
+pub spec fn Shape.is_in_working_time(self, calendar: Calendar, start: Int) -> Bool {
+  calendar.allows(start + @attended.from, @attended.to - @attended.from)
 }
 
 // A job with this start would hold the resource at this time, when there's too little of it.
@@ -67,26 +81,33 @@ pub spec fn Hold.overlaps(self, vacancy: Vacancy, start: Int) -> Bool {
     and vacancy.period.from < start + @period.to
 }
 
-// Where one more job of a shape might start. The level is 0 at a start that was found to be
-// blocked, and still is unless one of the vacancies after the first `heard` has opened it.
-pub data Survey { shape: Shape, open: Profile, heard: Size, max_unheard: Size }
+pub data Survey {
+  shape: Shape,
+  // Every start, apart from those that were found to be blocked. An open one may be blocked too.
+  open: TimeSet,
+  // How many of the vacancies `open` allows for. The rest are the survey's backlog.
+  vacancies_applied: Size,
+  // With a longer backlog than this, it's quicker to start afresh than to catch up.
+  max_backlog: Size,
+}
 
+// A start that isn't open is still blocked, unless it would use a vacancy of the backlog.
 pub spec fn Survey.is_true(
   self,
   calendar: Calendar,
   free: [Profile],
   vacancies: [Vacancy],
 ) -> Bool {
-  @heard <= vacancies.size and @open.level(Int.max_value()) > 0 and every start: Time {
-    if @open.level(start) == 0 {
-      @shape.is_blocked(calendar, free, start, start + Int.max_value())
-        or any at in @heard..vacancies.size { @shape.would_use(vacancies[at], start) }
+  @vacancies_applied <= vacancies.size and every start: Time {
+    if not @open.has(start) {
+      @shape.is_blocked(calendar, free, start)
+        or any at in @vacancies_applied..vacancies.size { @shape.would_use(vacancies[at], start) }
     }
   }
 }
 
 pub spec fn Survey.is_blank(self) -> Bool {
-  @heard == 0 and every start: Time { @open.level(start) == 1 }
+  @vacancies_applied == 0 and every start: Time { @open.has(start) }
 }
 
 // Returns a blank survey for each shape of job, and the number of each job's survey.
@@ -100,7 +121,7 @@ internal fn of_each_shape(jobs: [Job]) -> (List<Survey>, List<Size>) {
   }
 
   // Looking at one vacancy takes about as long as searching past 32 jobs.
-  max_unheard = 32 + jobs.size / 32
+  max_backlog = 32 + jobs.size / 32
   var numbers = Map<Shape, Size>(), surveys = List<Survey>(), survey_of = List<Size>()
   for count, job in jobs {
     invariant every shape, number in numbers {
@@ -114,7 +135,7 @@ internal fn of_each_shape(jobs: [Job]) -> (List<Survey>, List<Size>) {
     shape = shape_of(job)
     number = numbers.get_or_insert(shape, surveys.size)
     if number == surveys.size {
-      surveys.push(Survey { shape, open: Profile(1), heard: 0, max_unheard })
+      surveys.push(Survey { shape, open: TimeSet.all(), vacancies_applied: 0, max_backlog })
     }
 
     survey_of.push(number)
@@ -150,71 +171,76 @@ internal fn Survey.advance(
   claim terminates
   claim @is_true(calendar, free, vacancies) and @shape == old @shape
   claim from <= result <= now
-  claim every start in from..result { @shape.is_blocked(calendar, free, start, now) }
+  claim every start in from..result { @shape.is_blocked_from(now, calendar, free, start) }
 
-  // Close to where it is, the job has the use of its own place, which other jobs don't.
-  var longest = 0
-  for at, hold in @shape.holds {
-    invariant longest >= 0
-      and every each in @shape.holds[..at] { each.period.to - each.period.from <= longest }
-
-    longest = max(longest, hold.period.to - hold.period.from)
-  }
-
+  // From `near` on, the job may have the use of its own place. Other jobs of its shape don't, so
+  // the survey is neither asked nor told about those starts.
+  longest = @shape.longest_hold()
   near = now - longest
   if from >= near { return first_unblocked(calendar, free, @shape, from, now) }
 
-  @hear(vacancies)
-  next_open = @open.earliest_start(Period { from, to: near }, 1, 1)
+  @catch_up(vacancies)
+  next_open = @open.first(Period { from, to: near })
   if next_open > from { return next_open }
 
-  open_until = @open.next_shortage(Period { from, to: near }, 1)
+  // Only this stretch of open starts needs a search, since the next one is known to be blocked. The
+  // search sees no shortage past its limit, so that has to cover all that these starts would hold.
+  open_until = @open.first_missing(Period { from, to: near })
   found = first_unblocked(calendar, free, @shape, from, open_until + longest)
-  @open.set(Period { from, to: found }, 0)
+  @open.remove(Period { from, to: found })
   found
 }
 
-// Opens the starts that would use any of a new vacancy. With many, it's quicker to open them all.
-fn Survey.hear(edit self, vacancies: [Vacancy]) {
-  proved require @heard <= vacancies.size and @open.level(Int.max_value()) > 0
+// Returns the longest time for which a job of this shape holds any one resource.
+fn Shape.longest_hold(self) -> Time {
+  claim every hold in @holds { hold.period.to - hold.period.from <= result }
+
+  var longest: Time = 0
+  for hold in @holds { longest = max(longest, hold.period.to - hold.period.from) }
+  longest
+}
+
+// Opens each start that would use any of a vacancy in the backlog.
+fn Survey.catch_up(edit self, vacancies: [Vacancy]) {
+  proved require @vacancies_applied <= vacancies.size
   claim never panics
   claim terminates
-  claim @shape == old @shape and @heard == vacancies.size
+  claim @shape == old @shape and @vacancies_applied == vacancies.size
   claim every start: Time {
-    if @open.level(start) == 0 {
-      (old self).open.level(start) == 0
-        and every at in old @heard..vacancies.size { not @shape.would_use(vacancies[at], start) }
+    if not @open.has(start) {
+      not (old self).open.has(start) and every at in old @vacancies_applied..vacancies.size {
+        not @shape.would_use(vacancies[at], start)
+      }
     }
   }
 
-  if vacancies.size - @heard > @max_unheard {
-    @open = Profile(1)
-    @heard = vacancies.size
+  if vacancies.size - @vacancies_applied > @max_backlog {
+    @open = TimeSet.all()
+    @vacancies_applied = vacancies.size
   }
 
-  for count in @heard..vacancies.size {
+  for count in @vacancies_applied..vacancies.size {
     vacancy = vacancies[count]
     spec before = @open
     for at, hold in @shape.holds {
       invariant every start: Time {
-        if @open.level(start) == 0 {
-          before.level(start) == 0
+        if not @open.has(start) {
+          not before.has(start)
             and every each in @shape.holds[..at] { not each.overlaps(vacancy, start) }
         }
       }
 
       if hold.resource != vacancy.resource { continue }
       from = max(vacancy.period.from - hold.period.to, 0)
-      opened = Period { from, to: max(vacancy.period.to - hold.period.from, from) }
-      if @open.next_shortage(opened, 1) < opened.to { @open.set(opened, 1) }
+      @open.add(Period { from, to: max(vacancy.period.to - hold.period.from, from) })
     }
   }
 
-  @heard = vacancies.size
+  @vacancies_applied = vacancies.size
 }
 
-// Returns the first start from `from` on that isn't blocked, or else `until`. What the job would
-// hold if it started at `until`, and all that comes after, is taken to be free.
+// Returns the first start from `from` on that a job at `until` could move to, or else `until`. What
+// that job holds, and all that comes after, is taken to be free.
 fn first_unblocked(
   calendar: Calendar,
   free: [Profile],
@@ -226,14 +252,15 @@ fn first_unblocked(
   claim never panics
   claim terminates
   claim from <= result <= until
-  claim every start in from..result { shape.is_blocked(calendar, free, start, until) }
+  claim every start in from..result { shape.is_blocked_from(until, calendar, free, start) }
 
   lead = shape.attended.from
   var start = from
   while start < until {
     // Each constraint pushes the start past those that it blocks, until they all agree.
-    invariant start >= from
-      and every other in from..min(start, until) { shape.is_blocked(calendar, free, other, until) }
+    invariant start >= from and every other in from..min(start, until) {
+      shape.is_blocked_from(until, calendar, free, other)
+    }
 
     decreases until - start
 
@@ -246,7 +273,7 @@ fn first_unblocked(
       ahead = Period { from: start + offset, to: until + offset }
       found = free[hold.resource].earliest_start(ahead, hold.period.to - offset, hold.amount)
       prove every other in start..found - offset {
-        shape.is_blocked(calendar, free, other, until)
+        shape.is_blocked_from(until, calendar, free, other)
       } by {
         prove not free[hold.resource].has_room(
           other + offset,

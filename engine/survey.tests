@@ -42,6 +42,6 @@ test "after many vacancies, a survey starts afresh" {
   expect first_start(edit survey, crew, [], 50) == 50
 
   crew.set(period(10, 13), 1)
-  elsewhere = List.filled(survey.max_unheard + 1, Vacancy { resource: 0, period: period(70, 71) })
+  elsewhere = List.filled(survey.max_backlog + 1, Vacancy { resource: 0, period: period(70, 71) })
   expect first_start(edit survey, crew, elsewhere, 50) == 10
 }

@@ -15,7 +15,7 @@ proof fn blocked_start_is_of_no_use(
   require index < model.jobs.size, placed.size == model.jobs.size, placed[index] == now
   require is_left_over(model, placed, free), shape.is_of(model.jobs[index])
   require now + model.jobs[index].length() <= model.horizon
-  require shape.is_blocked(model.calendar, free, start, now)
+  require shape.is_blocked_from(now, model.calendar, free, start)
 
   spec others = placed.with_item_at(index, none)
   claim not can_start(model, others, index, start)
