@@ -1,4 +1,4 @@
-fn period(from: Time, to: Time) -> Period { Period { from, to } }
+import ./tests/helpers/common { most, period, slacks_of, starts_of }
 
 fn lift(id: Str, duration: Time, take after: List<Text> = []) -> Task<Text> {
   Task { id, duration, after, demands: [Demand { resource: "crane" }] }
@@ -7,8 +7,6 @@ fn lift(id: Str, duration: Time, take after: List<Text> = []) -> Task<Text> {
 fn yard(take tasks: List<Task<Text>>, horizon: Time = 100) -> Project<Text> {
   Project { horizon, tasks, resources: [Resource { name: "crane", capacity: 1 }] }
 }
-
-fn starts_of(plan: Schedule<Text>) -> List<Time> { plan.slots.map((_, slot) => slot.start) }
 
 test "tasks wait for their predecessors and for the crane" {
   plan = schedule(yard([lift("roof", 2, ["walls"]), lift("walls", 3)]))
@@ -200,7 +198,6 @@ test "of several failures, a mistake is reported, then a cycle, no room and an o
 }
 
 test "the largest times and amounts don't overflow" {
-  most = Int.max_value()
   huge = ["a", "b", "c", "d"].map(id => {
     Task<Text> { id, duration: most, demands: [Demand { resource: "dam", amount: most }] }
   })
@@ -329,7 +326,7 @@ test "improvement goes on while it gains, for just the rounds that it's allowed"
   expect Effort {}.rounds == 10
 }
 
-fn work(id: Str, duration: Time, crew: Amount, take after: List<Text> = []) -> Task<Text> {
+fn crew_task(id: Str, duration: Time, crew: Amount, take after: List<Text> = []) -> Task<Text> {
   Task { id, duration, after, demands: [Demand { resource: "crew", amount: crew }] }
 }
 
@@ -337,11 +334,14 @@ fn site(crew: Amount, horizon: Time, take tasks: List<Task<Text>>) -> Project<Te
   Project { horizon, tasks, resources: [Resource { name: "crew", capacity: crew }] }
 }
 
-fn slacks_of(plan: Schedule<Text>) -> List<Time> { plan.slots.map((_, slot) => slot.slack) }
-
 // Serial generation finishes this at 5, and a round of improvement at 4.
 fn tight_site(horizon: Time) -> Project<Text> {
-  site(2, horizon, [work("a", 1, 1), work("b", 3, 1), work("c", 2, 1), work("d", 2, 1, ["a"])])
+  site(2, horizon, [
+    crew_task("a", 1, 1),
+    crew_task("b", 3, 1),
+    crew_task("c", 2, 1),
+    crew_task("d", 2, 1, ["a"]),
+  ])
 }
 
 test "a horizon that only an improved schedule meets gets that schedule" {
@@ -366,12 +366,12 @@ test "a horizon that no schedule can meet is still impossible" {
 
 test "a shift past the horizon helps to find a schedule that doesn't use it" {
   tasks: List<Task<Text>> = [
-    work("a", 2, 1),
-    work("b", 3, 2, ["a"]),
-    work("c", 3, 1),
-    work("d", 1, 1, ["c"]),
-    work("e", 4, 1),
-    work("f", 6, 2, ["d"]),
+    crew_task("a", 2, 1),
+    crew_task("b", 3, 2, ["a"]),
+    crew_task("c", 3, 1),
+    crew_task("d", 1, 1, ["c"]),
+    crew_task("e", 4, 1),
+    crew_task("f", 6, 2, ["d"]),
   ]
 
   working_time: List<Period> = [period(0, 8), period(24, 32), period(48, 56)]
@@ -382,7 +382,12 @@ test "a shift past the horizon helps to find a schedule that doesn't use it" {
 }
 
 test "looking past the horizon uses the caller's priorities, and doesn't ask for them again" {
-  project = site(3, 7, [work("a", 4, 1), work("b", 2, 3, ["a"]), work("c", 2, 2), work("d", 3, 1)])
+  project = site(3, 7, [
+    crew_task("a", 4, 1),
+    crew_task("b", 2, 3, ["a"]),
+    crew_task("c", 2, 2),
+    crew_task("d", 3, 1),
+  ])
   var asked = List<Text>()
   plan = schedule_by(
     project,
@@ -399,15 +404,24 @@ test "looking past the horizon uses the caller's priorities, and doesn't ask for
 }
 
 test "a schedule that's found within the horizon is kept" {
-  project =
-    site(2, 12, [work("a", 5, 1), work("b", 1, 2), work("c", 4, 1, ["b"]), work("d", 3, 2, ["b"])])
+  project = site(2, 12, [
+    crew_task("a", 5, 1),
+    crew_task("b", 1, 2),
+    crew_task("c", 4, 1, ["b"]),
+    crew_task("d", 3, 2, ["b"]),
+  ])
   plan = schedule(project)
   expect starts_of(plan) == [4, 0, 4, 1] and plan.finish == 9
   expect schedule(Project { ..project, horizon: Int.max_value() }).finish == 13
 }
 
 test "a schedule that runs past the horizon isn't returned" {
-  project = site(3, 8, [work("a", 2, 1), work("b", 4, 1), work("c", 3, 3), work("d", 3, 2)])
+  project = site(3, 8, [
+    crew_task("a", 2, 1),
+    crew_task("b", 4, 1),
+    crew_task("c", 3, 3),
+    crew_task("d", 3, 2),
+  ])
   expect schedule(Project { ..project, horizon: Int.max_value() }).finish == 9
   expect schedule(project, Effort { retries: 0 }) fails :unplaced("a")
 }

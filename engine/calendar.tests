@@ -1,6 +1,5 @@
-type Small = Int where 0 <= it <= 12
-
-fn period(from: Time, to: Time) -> Period { Period { from, to } }
+import /tests/helpers/common { period }
+import ./samples { SmallTime }
 
 test "periods that touch or overlap are joined, in any order" {
   calendar = Calendar([period(8, 9), period(2, 5), period(0, 2), period(3, 4)])
@@ -21,9 +20,9 @@ test "work that takes no time may be on the end of a period" {
 }
 
 test "the earliest start is the one that trying each time finds" (
-  spans: List<(Small, Small)>,
-  ready: Small,
-  duration: Small,
+  spans: List<(SmallTime, SmallTime)>,
+  ready: SmallTime,
+  duration: SmallTime,
 ) {
   periods = spans.map(((from, length)) => period(from, from + length))
   var expected: Time? = none

@@ -1,6 +1,6 @@
-type Small = Int where 0 <= it <= 8
+import /tests/helpers/common { period }
 
-fn period(from: Time, to: Time) -> Period { Period { from, to } }
+type SmallNumber = Int where 0 <= it <= 8
 
 test "work waits until there's enough for all of its duration" {
   var crew = Profile(3)
@@ -28,7 +28,9 @@ test "bookings that follow each other share a step" {
   expect crane.steps == [Step { from: 0, level: 0 }, Step { from: 100, level: 1 }]
 }
 
-type Change = set(Small, Small, Small) | book(Small, Small, Small)
+type Change =
+  | set(SmallNumber, SmallNumber, SmallNumber)
+  | book(SmallNumber, SmallNumber, SmallNumber)
 
 test "a profile agrees with a list of the level at each time" (changes: List<Change>) {
   var profile = Profile(4), levels = List.filled(30 + 8 * changes.size, 4)

@@ -1,8 +1,10 @@
-// Small models for the engine's tests.
+// Small times and models for the engine's tests.
 
 import ./calendar { Calendar, Period, Time }
 import ./model { Job, Link, Model, Need }
 import ./profile { Amount, Profile }
+
+pub type SmallTime = Int where 0 <= it <= 12
 
 fn all_day() -> Calendar { Calendar([Period { from: 0, to: 100 }]) }
 

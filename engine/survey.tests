@@ -1,6 +1,5 @@
+import /tests/helpers/common { period }
 import ./samples { job, with_crew_of_two }
-
-fn period(from: Time, to: Time) -> Period { Period { from, to } }
 
 // Advances until the job could move there.
 fn first_start(edit survey: Survey, free: Profile, vacancies: [Vacancy], now: Time) -> Time {

@@ -1,8 +1,8 @@
-type Small = Int where 0 <= it <= 12
+import ./samples { SmallTime }
 
 test "a set of times agrees with a list that has a flag for each" (
-  changes: List<(Bool, Small, Small)>,
-  from: Small,
+  changes: List<(Bool, SmallTime, SmallTime)>,
+  from: SmallTime,
 ) {
   var times = TimeSet.all(), is_in = List.filled(24, true)
   for (is_added, first, length) in changes {

@@ -30,9 +30,12 @@ fn network(count: Size, links: Size) -> Project<Int> {
 // Work is from 8 to 17, and each resource is down to 6 for an hour on every eighth day.
 fn with_shifts(take project: Project<Int>) -> Project<Int> {
   days = project.horizon / day
-  project.working_time = List.filled_by(days, at => hours(at, 8, 17))
+  project.working_time = List.filled_by(days, at => in_seconds(at, 8, 17))
   for at in 0..days {
-    project.resources[at % 8].exceptions.push(Exception { period: hours(at, 12, 13), capacity: 6 })
+    project.resources[at % 8].exceptions.push(Exception {
+      period: in_seconds(at, 12, 13),
+      capacity: 6,
+    })
   }
 
   project
@@ -53,7 +56,8 @@ fn with_waiting(take project: Project<Int>) -> Project<Int> {
   project
 }
 
-fn hours(date: Size, from: Size, to: Size) -> Period {
+// Returns the period between two hours of a day.
+fn in_seconds(date: Size, from: Size, to: Size) -> Period {
   Period { from: date * day + from * hour, to: date * day + to * hour }
 }
 
@@ -63,7 +67,7 @@ fn chain(count: Size) -> Project<Int> {
   project
 }
 
-fn is_valid(project: Project<Int>, plan: Schedule<Int>) -> Bool {
+fn passes_checks(project: Project<Int>, plan: Schedule<Int>) -> Bool {
   slots = plan.slots.values()
   periods = project.working_time
   for task in project.tasks {
@@ -116,7 +120,7 @@ fn run(name: Str, project: Project<Int>) -> Schedule<Int> {
   plan = schedule(project)
   took = Clock.monotonic() - began
   Console.print("{name}: finish {plan.finish}, lower bound {plan.lower_bound}, in {took}")
-  if not is_valid(project, plan) { panic("the schedule breaks a constraint") }
+  if not passes_checks(project, plan) { panic("the schedule breaks a constraint") }
   plan
 }
 

@@ -8,7 +8,7 @@ fn hours(day: Int, from: Int, to: Int) -> Period {
 }
 
 // A resource that has another capacity for the same hours of each day.
-fn resource(name: Str, capacity: Size, days: Size, exception: Exception) -> Resource {
+fn daily_resource(name: Str, capacity: Size, days: Size, exception: Exception) -> Resource {
   exceptions = List.filled_by(days + 1, day => {
     Exception { ..exception, period: hours(day, exception.period.from, exception.period.to) }
   })
@@ -20,7 +20,8 @@ fn between(from: Size, to: Size, capacity: Size) -> Exception {
   Exception { period: Period { from, to }, capacity }
 }
 
-fn marked(name: Str, day: Size, duration: Size, take demands: List<Demand>) -> Task<Text> {
+// One day's task of a pattern, which is marked.
+fn daily_task(name: Str, day: Size, duration: Size, take demands: List<Demand>) -> Task<Text> {
   Task { id: "{name} {day}", duration, demands, is_just_in_time: true }
 }
 
@@ -31,18 +32,18 @@ fn handover(day: Size) -> Task<Text> {
 }
 
 // A build can't move to the next day until that day's check has, which waits for its own build.
-fn yard(days: Size, is_build_first: Bool) -> Project<Text> {
+fn building_yard(days: Size, is_build_first: Bool) -> Project<Text> {
   horizon = 24 * (days + 1)
   var tasks = List<Task<Text>>()
   for day in 0..days {
     check = Task {
-      ..marked("check", day, 2, [crew(1)]),
+      ..daily_task("check", day, 2, [crew(1)]),
       after: if day == 0 { [] } else { ["build {day - 1}"] },
       working_time: [hours(day, 10, 16)],
     }
 
     from_10 = Period { from: 24 * day + 10, to: horizon }
-    build = Task { ..marked("build", day, 6, [crew(1)]), working_time: [from_10] }
+    build = Task { ..daily_task("build", day, 6, [crew(1)]), working_time: [from_10] }
     tasks.extend(if is_build_first { [build, check] } else { [check, build] })
   }
 
@@ -50,7 +51,7 @@ fn yard(days: Size, is_build_first: Bool) -> Project<Text> {
     horizon,
     tasks: tasks + [handover(days)],
     working_time: List.filled_by(days + 1, day => hours(day, 8, 16)),
-    resources: [resource("crew", 2, days, between(14, 16, 1))],
+    resources: [daily_resource("crew", 2, days, between(14, 16, 1))],
   }
 }
 
@@ -64,18 +65,18 @@ fn bakery(days: Size) -> Project<Text> {
   for day in 0..days {
     tasks.extend([
       Task {
-        ..marked("early", day, 5, [crew(1), oven(1)]),
+        ..daily_task("early", day, 5, [crew(1), oven(1)]),
         after: if day == 0 { [] } else { ["early {day - 1}"] },
         working_time: [hours(day, 4, 13)],
       },
-      Task { ..marked("bake", day, 3, [kept(crew(1)), oven(2)]), unattended: 11 },
-      Task { ..marked("late", day, 6, [crew(1), oven(1)]), working_time: [hours(day, 19, 29)] },
+      Task { ..daily_task("bake", day, 3, [kept(crew(1)), oven(2)]), unattended: 11 },
+      Task { ..daily_task("late", day, 6, [crew(1), oven(1)]), working_time: [hours(day, 19, 29)] },
     ])
   }
 
   resources: List<Resource> = [
-    resource("crew", 2, days, between(9, 11, 1)),
-    resource("oven", 2, days, between(11, 17, 1)),
+    daily_resource("crew", 2, days, between(9, 11, 1)),
+    daily_resource("oven", 2, days, between(11, 17, 1)),
   ]
 
   Project { horizon: 24 * (days + 1), tasks: tasks + [handover(days)], resources }
@@ -89,10 +90,14 @@ fn kiln(days: Size) -> Project<Text> {
     from_13 = Period { from: 24 * day + 13, to: horizon }
     from_19 = Period { from: 24 * day + 19, to: horizon }
     tasks.extend([
-      Task { ..marked("fire", day, 2, [kept(oven(1))]), unattended: 10, working_time: [from_19] },
-      Task { ..marked("glaze", day, 6, [crew(2), oven(2)]), working_time: [from_13] },
       Task {
-        ..marked("watch", day, 2, [kept(crew(2)), oven(2)]),
+        ..daily_task("fire", day, 2, [kept(oven(1))]),
+        unattended: 10,
+        working_time: [from_19],
+      },
+      Task { ..daily_task("glaze", day, 6, [crew(2), oven(2)]), working_time: [from_13] },
+      Task {
+        ..daily_task("watch", day, 2, [kept(crew(2)), oven(2)]),
         unattended: 4,
         working_time: [hours(day, 20, 27)],
       },
@@ -100,8 +105,8 @@ fn kiln(days: Size) -> Project<Text> {
   }
 
   resources: List<Resource> = [
-    resource("crew", 2, days, between(10, 12, 0)),
-    resource("oven", 2, days, between(17, 23, 3)),
+    daily_resource("crew", 2, days, between(10, 12, 0)),
+    daily_resource("oven", 2, days, between(17, 23, 3)),
   ]
 
   Project { horizon, tasks: tasks + [handover(days)], resources }
@@ -142,7 +147,7 @@ fn is_at(plan: Schedule<Text>, id: Str, period: Period) -> Bool {
 }
 
 fn run_yard(is_build_first: Bool) {
-  project = yard(2500, is_build_first)
+  project = building_yard(2500, is_build_first)
   began = Clock.monotonic()
   plan = schedule(project)
   took = Clock.monotonic() - began
@@ -160,7 +165,7 @@ fn run_yard(is_build_first: Bool) {
 }
 
 fn main() {
-  check_growth("yard", 250, days => yard(days, is_build_first: false))
+  check_growth("yard", 250, days => building_yard(days, is_build_first: false))
   check_growth("bakery", 200, days => bakery(days))
   check_growth("kiln", 200, days => kiln(days))
   run_yard(is_build_first: true)

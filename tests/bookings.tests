@@ -2,8 +2,9 @@
 
 import random { Rng }
 import scheduler { Demand, Effort, Period, Project, Resource, Task, schedule, schedule_by }
-import ./drawn
-import ./laboratory { only_in, slots_of, unbroken, work }
+import ./helpers/drawn
+import ./helpers/common { only_in, slots_of }
+import ./helpers/laboratory { unbroken, work }
 
 fn booking(name: Str, duration: Size, day: Size, from: Size, to: Size) -> Task<Text> {
   hours = Period { from: 24 * day + from, to: 24 * day + to }

@@ -1,9 +1,8 @@
 // Tasks that are marked as just in time, in a laboratory with one tech and one oven.
 
 import scheduler { Demand, Effort, Exception, Period, Project, Resource, Task, Time, schedule }
-import ./laboratory { lab, only_in, slacks_of, slots_of, unbroken, wait, work }
-
-const most = Int.max_value()
+import ./helpers/common { most, only_in, slacks_of, slots_of }
+import ./helpers/laboratory { lab, unbroken, wait, work }
 
 // The positions of the usual project's tasks.
 const cure = 0

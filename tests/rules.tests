@@ -1,11 +1,10 @@
 // Tries the rules of NOTES.md on drawn projects, through the public interface.
 
-import scheduler { Effort, Period, Project, Schedule, Time, schedule, schedule_by }
-import ./drawn { Kind }
-import ./plain
-import ./plain_search
-
-fn starts_of(plan: Schedule<Int>) -> List<Time> { plan.slots.map((_, slot) => slot.start) }
+import scheduler { Effort, Failure, Period, Project, Schedule, Time, schedule, schedule_by }
+import ./helpers/common { starts_of }
+import ./helpers/drawn { Kind }
+import ./helpers/plain
+import ./helpers/plain_search
 
 fn with_and_without_marks(take project: Project<Int>, seed: u64) -> Project<Int> {
   if each(false, true) { drawn.with_marks(project, seed) } else { project }
@@ -92,7 +91,19 @@ type Priority = Int where -2 <= it <= 2
 type Few = Int where 0 <= it <= 4
 
 fn expect_plain_answer(project: Project<Int>, priorities: [Int], effort: Effort) {
-  plan = schedule_by(project, task => priorities[task.id], effort) catch failure {
+  expect_plain_answer_from(project, priorities, effort, () => {
+    schedule_by(project, task => priorities[task.id], effort)
+  })
+}
+
+// The call has to give the plain search's starts, or name the task that it gives up on.
+fn expect_plain_answer_from(
+  project: Project<Int>,
+  priorities: [Int],
+  effort: Effort,
+  call: fn() -> Schedule<Int> fails Failure<Int>,
+) {
+  plan = call() catch failure {
     if failure is :impossible(_) { return }
     expect plain_search.schedule(project, priorities, effort) fails plain_search.Unplaced { id }
       and failure == :unplaced(id)
@@ -136,14 +147,7 @@ test "`schedule` spends its effort as the plain search does, with no priorities"
     project = drawn.project(u64(seed), 16, kind)
     priorities = project.tasks.map(_ => 0)
     effort = Effort { retries: seed % 3, rounds: seed % 5 }
-    plan = schedule(project, effort) catch failure {
-      if failure is :impossible(_) { continue }
-      expect plain_search.schedule(project, priorities, effort) fails plain_search.Unplaced { id }
-        and failure == :unplaced(id)
-      continue
-    }
-
-    expect starts_of(plan) == plain_search.schedule(project, priorities, effort)
+    expect_plain_answer_from(project, priorities, effort, () => schedule(project, effort))
   }
 }
 

@@ -1,9 +1,8 @@
 // Waits, unattended time and kept demands, in a laboratory with one tech and one oven.
 
 import scheduler { Demand, Effort, Exception, Period, Project, Resource, Task, Time, schedule }
-import ./laboratory { lab, slacks_of, slots_of, unbroken, wait, work }
-
-const most = Int.max_value()
+import ./helpers/common { most, slacks_of, slots_of }
+import ./helpers/laboratory { lab, unbroken, wait, work }
 
 test "a wait runs through the night, holds nothing and is different for each task" {
   plan = schedule(lab([

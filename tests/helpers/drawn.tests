@@ -11,7 +11,7 @@ pub fn project(seed: u64, max_tasks: Size, kind: Kind) -> Project<Int> {
   var rng = random.new(seed)
   count = 1 + rng.below(max_tasks)
   horizon = count + 2 + rng.below(count + 3) + if kind is :with_waiting { count } else { 0 }
-  resources = ["crew", "crane"].map(name => resource(edit rng, name, horizon))
+  resources = ["crew", "crane"].map(name => random_resource(edit rng, name, horizon))
 
   // Predecessors may be listed before or after the tasks that wait for them.
   var ranks = List.filled_by(count, id => id), tasks = List<Task<Int>>()
@@ -28,13 +28,18 @@ pub fn project(seed: u64, max_tasks: Size, kind: Kind) -> Project<Int> {
       }
     }
 
-    working_time = if rng.below(count + 1) == 0 { calendar(edit rng, horizon) } else { always }
+    working_time = if rng.below(count + 1) == 0 {
+      random_calendar(edit rng, horizon)
+    } else {
+      always
+    }
+
     var task = Task { id, duration: rng.below(4), after, demands, working_time }
     if kind is :with_waiting { add_waiting(edit rng, edit task, ranks) }
     tasks.push(task)
   }
 
-  working_time = if rng.below(3) == 0 { calendar(edit rng, horizon) } else { always }
+  working_time = if rng.below(3) == 0 { random_calendar(edit rng, horizon) } else { always }
   Project { horizon, tasks, resources, working_time }
 }
 
@@ -165,19 +170,19 @@ fn add_waiting(edit rng: Rng, edit task: Task<Int>, ranks: [Int]) {
   }
 }
 
-fn resource(edit rng: Rng, name: Str, horizon: Time) -> Resource {
+fn random_resource(edit rng: Rng, name: Str, horizon: Time) -> Resource {
   exceptions = List.filled_by(rng.below(3), _ => {
-    Exception { period: period(edit rng, horizon, 4), capacity: rng.below(6) }
+    Exception { period: random_period(edit rng, horizon, 4), capacity: rng.below(6) }
   })
 
   Resource { name, capacity: 3 + rng.below(2), exceptions }
 }
 
-fn calendar(edit rng: Rng, horizon: Time) -> List<Period> {
-  List.filled_by(2 + rng.below(4), _ => period(edit rng, horizon, horizon))
+fn random_calendar(edit rng: Rng, horizon: Time) -> List<Period> {
+  List.filled_by(2 + rng.below(4), _ => random_period(edit rng, horizon, horizon))
 }
 
-fn period(edit rng: Rng, horizon: Time, max_length: Time) -> Period {
+fn random_period(edit rng: Rng, horizon: Time, max_length: Time) -> Period {
   from = max(0, rng.below(horizon + 2) - 2)
   Period { from, to: from + rng.below(max_length + 1) }
 }

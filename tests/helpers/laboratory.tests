@@ -1,6 +1,6 @@
 // A laboratory with one tech and one oven.
 
-import scheduler { Demand, Period, Project, Resource, Schedule, Task, Time, Wait, always }
+import scheduler { Demand, Period, Project, Resource, Task, Time, Wait, always }
 
 // Five working days, from 8 to 16.
 pub fn lab(take tasks: List<Task<Text>>, horizon: Time = 120) -> Project<Text> {
@@ -20,15 +20,4 @@ pub fn work(id: Str, duration: Time, take waits: List<Wait<Text>> = []) -> Task<
   Task { id, duration, waits, demands: [Demand { resource: "tech" }] }
 }
 
-// Gives a task one period of working time.
-pub fn only_in(take task: Task<Text>, from: Time, to: Time) -> Task<Text> {
-  Task { ..task, working_time: [Period { from, to }] }
-}
-
 pub fn wait(time: Time, after: Str) -> Wait<Text> { Wait { after, time } }
-
-pub fn slots_of(plan: Schedule<Text>) -> List<(Int, Int)> {
-  plan.slots.map((_, slot) => (Int(slot.start), Int(slot.end)))
-}
-
-pub fn slacks_of(plan: Schedule<Text>) -> List<Time> { plan.slots.map((_, slot) => slot.slack) }
