@@ -3,12 +3,7 @@
 # there. Some things compile inside the package that don't outside it.
 set -eu
 
-package=$PWD
-user=$(mktemp -d)
-trap 'rm -rf "$user"' EXIT
-cd "$user"
-stet new . tool empty
-stet add "$package" local/scheduler
+. test/helpers/user_project.sh
 
 # Builds standard input as the project's program, and compares its output and exit code. The trace
 # that a development build prints after an error is left out. The program has to compile without a
@@ -25,13 +20,6 @@ expect() {
     printf 'expected exit code %s and:\n%s\nbut got %s and:\n%s\n' "$1" "$2" "$code" "$printed" >&2
     exit 1
   fi
-}
-
-# Prints one of README.md's blocks, given its language and its number among those of that language.
-readme_block() {
-  awk -v fence='```'"$1" -v number="$2" '
-    /^```/ { is_inside = $0 == fence && ++seen == number; next }
-    is_inside' "$package/README.md"
 }
 
 # The demo as a user would copy it, with one edit to its project.

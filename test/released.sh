@@ -3,15 +3,9 @@
 # again, and a proof that passes here may not pass there.
 set -eu
 
-package=$PWD
-user=$(mktemp -d)
-trap 'rm -rf "$user"' EXIT
-cd "$user"
-stet new . tool empty
-stet add "$package" local/scheduler
+. test/helpers/user_project.sh
 
-# README.md's first example.
-sed -n '/^```stet$/,/^```$/p' "$package/README.md" | sed '/^```$/q' | sed '/^```/d' > src/main.stet
+readme_block stet 1 > src/main.stet
 
 # A program that claims nothing shouldn't have to prove any of the package, as it would if a `pub`
 # function had a `proved require`. A proof's report always says what it assumed.
