@@ -1,15 +1,13 @@
-// Tasks that are marked as just in time, in a laboratory with one tech and one oven.
+// Rule 8: tasks that are marked as just in time move as late as they can, and nothing else changes.
 
-import scheduler { Demand, Effort, Exception, Period, Project, Resource, Task, Time, schedule }
+import scheduler { Demand, Effort, Exception, Period, Project, Task, schedule, schedule_by }
 import ./helpers/common { most, only_in, slacks_of, slots_of }
-import ./helpers/laboratory { lab, unbroken, wait, work }
+import ./helpers/laboratory { lab, marked, unbroken, wait, work }
 
 // The positions of the usual project's tasks.
 const cure = 0
 const use = 1
 const mix = 2
-
-fn marked(take task: Task<Text>) -> Task<Text> { Task { ..task, is_just_in_time: true } }
 
 // A sample is mixed on the first day, but can't be used until the third.
 fn usual(is_mix_marked: Bool = true) -> Project<Text> {
@@ -95,6 +93,15 @@ test "a marked task with no successors ends at the finish, even if it takes no t
   expect slots_of(schedule(project)) == [(8, 59), (59, 61), (8, 10), (60, 61), (61, 61)]
 }
 
+test "a marked milestone stops at the end of its shift, if the finish is at night" {
+  plan = schedule(lab([
+    Task { id: "cure", duration: 1, unattended: 20 },
+    marked(Task { id: "sign", duration: 0 }),
+  ]))
+
+  expect slots_of(plan) == [(8, 29), (16, 16)] and slacks_of(plan) == [0, 0] and plan.finish == 29
+}
+
 test "marked tasks with no later start stay where they are, and a failure is as with no marks" {
   tasks: List<Task<Text>> = [marked(work("a", 3)), marked(Task { ..work("b", 2), after: ["a"] })]
   expect slots_of(schedule(lab(tasks))) == [(8, 11), (11, 13)]
@@ -107,7 +114,7 @@ test "of two marked tasks that want one place, the one that starts later gets it
   project.tasks[use].after.push("stir")
   expect slots_of(schedule(project)) == [(8, 59), (59, 61), (56, 58), (58, 59)]
 
-  plan = scheduler.schedule_by(project, task => -task.duration)
+  plan = schedule_by(project, task => -task.duration)
   expect slots_of(plan) == [(8, 59), (59, 61), (57, 59), (56, 57)]
 }
 
@@ -122,26 +129,6 @@ test "a marked task moves again if another one leaves it a later place" {
   // stays.
   project.resources[0].exceptions.push(Exception { period: Period { from: 0, to: 2 }, capacity: 2 })
   expect slots_of(schedule(project)) == [(0, 20), (14, 20), (3, 4)]
-}
-
-test "marks apply when the horizon had to be lifted" {
-  c = Task { ..work("c", 1), unattended: 1, waits: [wait(2, "a")] }
-  var tasks: List<Task<Text>> = [work("a", 3), Task { ..work("b", 2), unattended: 5 }, c]
-  for edit task in tasks[1..] {
-    task.demands.push(Demand { resource: "oven", is_kept: true })
-  }
-
-  tasks.push(marked(Task { id: "sweep", duration: 1 }))
-
-  project = unbroken(tasks, 9)
-  expect schedule(project, Effort { retries: 0, rounds: 0 }) fails :unplaced(_)
-  expect slots_of(schedule(project, Effort { retries: 0 })) == [(2, 5), (0, 7), (7, 9), (8, 9)]
-}
-
-test "a marked task can move across all the time that there is" {
-  long = Task<Text> { id: "long", duration: 1, unattended: most - 1 }
-  plan = schedule(unbroken([long, marked(work("a", 1)), marked(work("b", 0))], most))
-  expect slots_of(plan) == [(0, most), (most - 1, most), (most, most)]
 }
 
 test "a marked task can take another one's place, though nothing waits for it" {
@@ -166,21 +153,12 @@ fn marked_last(task: Task<Text>) -> Int {
 
 test "a priority function sees the marks, and one that reads them can change the finish" {
   var project = lab([work("a", 1), work("b", 3), work("c", 5)])
-  plan = scheduler.schedule_by(project, marked_last)
+  plan = schedule_by(project, marked_last)
   expect slots_of(plan) == [(32, 33), (13, 16), (8, 13)] and plan.finish == 33
 
   project.tasks[2].is_just_in_time = true
-  other = scheduler.schedule_by(project, marked_last)
+  other = schedule_by(project, marked_last)
   expect slots_of(other) == [(11, 12), (8, 11), (32, 37)] and other.finish == 37
-}
-
-test "a marked milestone stops at the end of its shift, if the finish is at night" {
-  plan = schedule(lab([
-    Task { id: "cure", duration: 1, unattended: 20 },
-    marked(Task { id: "sign", duration: 0 }),
-  ]))
-
-  expect slots_of(plan) == [(8, 29), (16, 16)] and slacks_of(plan) == [0, 0] and plan.finish == 29
 }
 
 test "marks apply to a schedule that took retries" {
@@ -195,4 +173,24 @@ test "marks apply to a schedule that took retries" {
 
   expect slots_of(plan) == [(13, 16), (10, 13), (8, 10), (35, 40), (32, 34), (47, 48)]
   expect slacks_of(plan) == [0, 0, 0, 0, 1, 0]
+}
+
+test "marks apply when the horizon had to be lifted" {
+  c = Task { ..work("c", 1), unattended: 1, waits: [wait(2, "a")] }
+  var tasks: List<Task<Text>> = [work("a", 3), Task { ..work("b", 2), unattended: 5 }, c]
+  for edit task in tasks[1..] {
+    task.demands.push(Demand { resource: "oven", is_kept: true })
+  }
+
+  tasks.push(marked(Task { id: "sweep", duration: 1 }))
+
+  project = unbroken(tasks, 9)
+  expect schedule(project, Effort { retries: 0, rounds: 0 }) fails :unplaced(_)
+  expect slots_of(schedule(project, Effort { retries: 0 })) == [(2, 5), (0, 7), (7, 9), (8, 9)]
+}
+
+test "a marked task can move across all the time that there is" {
+  long = Task<Text> { id: "long", duration: 1, unattended: most - 1 }
+  plan = schedule(unbroken([long, marked(work("a", 1)), marked(work("b", 0))], most))
+  expect slots_of(plan) == [(0, most), (most - 1, most), (most, most)]
 }

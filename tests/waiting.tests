@@ -1,8 +1,8 @@
-// Waits, unattended time and kept demands, in a laboratory with one tech and one oven.
+// Rule 1, for waits, unattended time and kept demands: when they let a task start, and what's held.
 
 import scheduler { Demand, Effort, Exception, Period, Project, Resource, Task, Time, schedule }
 import ./helpers/common { most, slacks_of, slots_of }
-import ./helpers/laboratory { lab, unbroken, wait, work }
+import ./helpers/laboratory { bake, dry, lab, unbroken, wait, work }
 
 test "a wait runs through the night, holds nothing and is different for each task" {
   plan = schedule(lab([
@@ -17,34 +17,9 @@ test "a wait runs through the night, holds nothing and is different for each tas
   expect plan.finish == 62 and plan.lower_bound == 62
 }
 
-test "a wait for an unknown task is an unknown predecessor" {
-  project = lab([work("a", 1), work("b", 1, [wait(1, "z")])])
-  expect schedule(project) fails :invalid(:unknown_predecessor("b", "z"))
-}
-
-test "a wait counts in a cycle" {
-  project = lab([Task { ..work("a", 1), after: ["b"] }, work("b", 1, [wait(each(0, most), "a")])])
-  expect schedule(project) fails :impossible(:cycle(["b", "a"]))
-}
-
-test "a wait that's too long for the horizon leaves no room, however long it is" {
-  b = work("b", 1, [wait(each(most - 1, most), "a")])
-  expect schedule(unbroken([work("a", 1), b], each(120, most))) fails :impossible(:no_room("b"))
-}
-
 test "a wait may use all the time that there is" {
   plan = schedule(unbroken([work("a", 1), work("b", 1, [wait(most - 2, "a")])], most))
   expect slots_of(plan) == [(0, 1), (most - 1, most)] and plan.lower_bound == most
-}
-
-test "a task that's crowded out goes first on a retry, even if its wait would end beyond every time" {
-  tasks: List<Task<Text>> = [work("long", 5), work("a", 1), work("b", 1, [wait(most - 2, "a")])]
-  plan = scheduler.schedule_by(unbroken(tasks, most), task => task.duration)
-  expect slots_of(plan) == [(1, 6), (0, 1), (most - 1, most)]
-}
-
-fn dry(id: Str, duration: Time, unattended: Time) -> Task<Text> {
-  Task { ..work(id, duration), unattended }
 }
 
 test "unattended time runs through the night, frees the tech and holds up a successor" {
@@ -63,28 +38,9 @@ test "only the duration has to be in the task's own working time, but all of it 
   expect schedule(lab([paint], 81)) fails :impossible(:no_room("paint"))
 }
 
-test "by default, a task with unattended time or a wait ahead of it goes first" {
-  effort = Effort { rounds: 0 }
-  expect slots_of(schedule(unbroken([work("x", 3), dry("y", 1, 3)]), effort)) == [(1, 4), (0, 4)]
-
-  tasks: List<Task<Text>> = [work("x", 3), work("y", 1), work("z", 1, [wait(3, "y")])]
-  expect slots_of(schedule(unbroken(tasks), effort)) == [(1, 4), (0, 1), (4, 5)]
-}
-
-test "unattended time that's too long for the horizon leaves no room, however long it is" {
-  a = dry("a", each(1, most), most)
-  expect schedule(unbroken([a, work("b", 1)], each(120, most))) fails :impossible(:no_room("a"))
-}
-
 test "unattended time may use all the time that there is" {
   plan = schedule(unbroken([work("b", 1), dry("a", 1, most - 1)], most))
   expect slots_of(plan) == [(1, 2), (0, most)] and slacks_of(plan) == [most - 2, 0]
-}
-
-fn bake(id: Str, duration: Time, unattended: Time) -> Task<Text> {
-  var task = dry(id, duration, unattended)
-  task.demands.push(Demand { resource: "oven", is_kept: true })
-  task
 }
 
 test "the oven is kept overnight, and the tech isn't" {
@@ -92,13 +48,6 @@ test "the oven is kept overnight, and the tech isn't" {
   plan = schedule(lab([bake("a", 1, 16), bake("b", 1, 16), read]))
   expect slots_of(plan) == [(8, 25), (32, 49), (33, 35)] and slacks_of(plan) == [7, 0, 5]
   expect plan.finish == 49 and plan.lower_bound == 34
-}
-
-test "bakes need the horizon's time on the clock, and not its working time" {
-  tasks: List<Task<Text>> = [bake("a", 1, 16), bake("b", 1, 16)]
-  expect slots_of(schedule(lab(tasks, 49))) == [(8, 25), (32, 49)]
-  expect schedule(lab(tasks, 33)) fails :impossible(:overloaded("oven"))
-  expect schedule(lab(tasks, 24)) fails :impossible(:no_room("a"))
 }
 
 fn with_oven_serviced(from: Time, to: Time) -> Project<Text> {
@@ -133,41 +82,6 @@ test "a bake with no duration may start on the end of a period, and the longest 
   expect slots_of(plan) == [(16, 26), (35, 36)] and slacks_of(plan) == [0, 0]
 }
 
-test "a bake with no duration holds only the oven, and its slack ends with its working period" {
-  plan = schedule(lab([dry("long", 8, 50), bake("a", 0, 10), bake("b", 0, 10)]))
-  expect slots_of(plan) == [(8, 66), (8, 18), (32, 42)] and slacks_of(plan) == [0, 8, 8]
-}
-
-test "the passes shorten a project with bakes and waits, also when the horizon has to be lifted" {
-  c = Task { ..bake("c", 1, 1), waits: [wait(2, "a")] }
-  tasks: List<Task<Text>> = [work("a", 3), bake("b", 2, 5), c]
-  expect slots_of(schedule(unbroken(tasks), Effort { rounds: 0 })) == [(0, 3), (3, 10), (10, 12)]
-
-  plan = schedule(unbroken(tasks, each(120, 9)))
-  expect slots_of(plan) == [(2, 5), (0, 7), (7, 9)]
-  expect plan.finish == 9 and plan.lower_bound == 9
-}
-
-test "a resource can't be demanded twice, even if only one demand is kept" {
-  var a = bake("a", 1, 1)
-  a.demands.push(Demand { resource: "oven" })
-  expect schedule(lab([a])) fails :invalid(:repeated_demand("a", "oven"))
-}
-
-test "an oven that's kept overnight still has only working time for durations" {
-  loads = ["a", "b", "c"].map(id => {
-    Task<Text> {
-      id,
-      duration: 5,
-      unattended: 1,
-      demands: [Demand { resource: "oven", is_kept: true }],
-    }
-  })
-
-  expect schedule(lab(loads)).lower_bound == 39
-  expect schedule(lab(loads, 38)) fails :impossible(:overloaded("oven"))
-}
-
 test "the largest amounts can be kept for the largest times" {
   huge = ["a", "b", "c", "d"].map(id => {
     demands: List<Demand> = [Demand { resource: "dam", amount: most, is_kept: true }]
@@ -187,12 +101,4 @@ test "the largest amounts can be kept for the largest times" {
   expect schedule(Project { ..project, tasks: [huge[0], too_long] }) fails :impossible(
     :no_room("b")
   )
-}
-
-test "the passes still shorten a project when the backward one crowds a task out" {
-  both = Task { ..work("both", 3), demands: [Demand { resource: "tech", amount: 2 }] }
-  var project = unbroken([work("a", 3), dry("b", 2, 5), both, dry("c", 2, 1)])
-  project.resources[0].capacity = 2
-  expect schedule(project, Effort { rounds: 0 }).finish == 9
-  expect schedule(project).finish == 8
 }

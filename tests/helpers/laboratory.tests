@@ -21,3 +21,15 @@ pub fn work(id: Str, duration: Time, take waits: List<Wait<Text>> = []) -> Task<
 }
 
 pub fn wait(time: Time, after: Str) -> Wait<Text> { Wait { after, time } }
+
+pub fn dry(id: Str, duration: Time, unattended: Time) -> Task<Text> {
+  Task { ..work(id, duration), unattended }
+}
+
+pub fn bake(id: Str, duration: Time, unattended: Time) -> Task<Text> {
+  var task = dry(id, duration, unattended)
+  task.demands.push(Demand { resource: "oven", is_kept: true })
+  task
+}
+
+pub fn marked(take task: Task<Text>) -> Task<Text> { Task { ..task, is_just_in_time: true } }

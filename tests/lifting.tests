@@ -1,0 +1,128 @@
+// Rule 7: a search that gives up is made again with the horizon lifted.
+
+import scheduler { Effort, Period, Project, Resource, Task, Time, schedule, schedule_by }
+import ./helpers/common { period, slacks_of, starts_of }
+import ./helpers/yard { crew_task, lift, site }
+
+// Serial generation finishes this at 5, and a round of improvement at 4.
+fn tight_site(horizon: Time) -> Project<Text> {
+  site(2, horizon, [
+    crew_task("a", 1, 1),
+    crew_task("b", 3, 1),
+    crew_task("c", 2, 1),
+    crew_task("d", 2, 1, ["a"]),
+  ])
+}
+
+test "a horizon that only an improved schedule meets gets that schedule" {
+  plan = schedule(tight_site(4), each(Effort {}, Effort { retries: 0 }))
+  expect starts_of(plan) == [0, 1, 0, 2] and slacks_of(plan) == [0, 0, 0, 0]
+  expect plan.finish == 4 and plan.lower_bound == 4
+}
+
+test "looking past the horizon takes no more rounds than are allowed" {
+  expect schedule(tight_site(Int.max_value()), Effort { rounds: 0 }).finish == 5
+  expect schedule(tight_site(4), Effort { retries: 0, rounds: 0 }) fails :unplaced("d")
+}
+
+test "working time isn't lifted with the horizon" {
+  project = Project { ..tight_site(4), working_time: [period(0, 4)] }
+  expect schedule(project, Effort { retries: 0 }) fails :unplaced("d")
+}
+
+test "a horizon that no schedule can meet is still impossible" {
+  expect schedule(tight_site(3)) fails :impossible(:overloaded("crew"))
+}
+
+test "a shift past the horizon helps to find a schedule that doesn't use it" {
+  tasks: List<Task<Text>> = [
+    crew_task("a", 2, 1),
+    crew_task("b", 3, 2, ["a"]),
+    crew_task("c", 3, 1),
+    crew_task("d", 1, 1, ["c"]),
+    crew_task("e", 4, 1),
+    crew_task("f", 6, 2, ["d"]),
+  ]
+
+  working_time: List<Period> = [period(0, 8), period(24, 32), period(48, 56)]
+  effort = each(Effort {}, Effort { retries: 0 })
+  plan = schedule(Project { ..site(2, 32, tasks), working_time }, effort)
+  expect starts_of(plan) == [3, 5, 0, 4, 0, 24] and slacks_of(plan) == [0, 0, 0, 0, 0, 0]
+  expect plan.finish == 30 and plan.lower_bound == 30
+}
+
+test "looking past the horizon uses the caller's priorities, and doesn't ask for them again" {
+  project = site(3, 7, [
+    crew_task("a", 4, 1),
+    crew_task("b", 2, 3, ["a"]),
+    crew_task("c", 2, 2),
+    crew_task("d", 3, 1),
+  ])
+  var asked = List<Text>()
+  plan = schedule_by(
+    project,
+    task => {
+      asked.push(copy task.id)
+      0 - task.duration
+    },
+    each(Effort {}, Effort { retries: 0 }),
+  )
+
+  expect starts_of(plan) == [0, 5, 0, 2] and slacks_of(plan) == [1, 0, 0, 0]
+  expect plan.finish == 7 and plan.lower_bound == 6
+  expect asked == ["a", "b", "c", "d"]
+}
+
+test "a schedule that's found within the horizon is kept" {
+  project = site(2, 12, [
+    crew_task("a", 5, 1),
+    crew_task("b", 1, 2),
+    crew_task("c", 4, 1, ["b"]),
+    crew_task("d", 3, 2, ["b"]),
+  ])
+  plan = schedule(project)
+  expect starts_of(plan) == [4, 0, 4, 1] and plan.finish == 9
+  expect schedule(Project { ..project, horizon: Int.max_value() }).finish == 13
+}
+
+test "a schedule that runs past the horizon isn't returned" {
+  project = site(3, 8, [
+    crew_task("a", 2, 1),
+    crew_task("b", 4, 1),
+    crew_task("c", 3, 3),
+    crew_task("d", 3, 2),
+  ])
+  expect schedule(Project { ..project, horizon: Int.max_value() }).finish == 9
+  expect schedule(project, Effort { retries: 0 }) fails :unplaced("a")
+}
+
+// Whatever the horizon, the lift that's due is crowded out unless it goes before the long one.
+fn tight_site_with_lifts() -> Project<Text> {
+  var project = tight_site(4)
+  project.resources.push(Resource { name: "crane", capacity: 1 })
+  project.tasks.extend([lift("long", 3), Task { ..lift("due", 1), working_time: [period(0, 1)] }])
+  project
+}
+
+test "looking past the horizon has retries of its own" {
+  plan = schedule_by(
+    tight_site_with_lifts(),
+    task => if task.id == "long" { 1 } else { 0 },
+    Effort { retries: 1 },
+  )
+
+  expect starts_of(plan) == [0, 1, 0, 2, 1, 0]
+  expect schedule_by(
+    tight_site_with_lifts(),
+    task => if task.id == "long" { 1 } else { 0 },
+    Effort { retries: 1, rounds: 0 },
+  ) fails :unplaced(_)
+}
+
+test "if both searches give up, the task that's named is the first one's" {
+  (horizon, named) = each((4, "d"), (Int.max_value(), "due"))
+  project = Project { ..tight_site_with_lifts(), horizon }
+  expect schedule_by(project, task => if task.id == "due" { -1 } else { 0 }, Effort {
+    retries: 0,
+  }) fails :unplaced(id) and id == named
+}
