@@ -2,6 +2,9 @@
 // tests/, which has a file for each subject.
 
 import ./tests/helpers/common { most, period, starts_of }
+import ./tests/helpers/comparing { with_and_without_marks }
+import ./tests/helpers/drawn { Kind }
+import ./tests/helpers/plain
 import ./tests/helpers/yard { lift, yard }
 
 test "tasks wait for their predecessors and for the crane" {
@@ -86,4 +89,66 @@ test "the largest times and amounts don't overflow" {
 
   chain = Project { ..project, tasks: [huge[0], Task { ..huge[1], after: ["a"] }] }
   expect schedule(chain) fails :impossible(:no_room("b"))
+}
+
+test "a schedule respects every constraint" (seed: u64) {
+  project = with_and_without_marks(drawn.project(seed, 20, each(Kind.all)), seed)
+  plan = schedule(project) catch :unplaced(_) | :impossible(_) { return }
+  starts = starts_of(plan)
+  expect plan.slots.keys() == project.tasks.map(task => task.id)
+  expect plain.is_valid(project, starts)
+  expect plan.finish == plain.finish(project, starts)
+  for id, slot in plan.slots {
+    expect slot.end == slot.start + plain.length(project.tasks[id])
+  }
+}
+
+// The other tests' ids are positions, which would hide a mix-up of the two.
+test "other ids, and another order of resources, give the same schedule" (seed: u64) {
+  project = with_and_without_marks(drawn.project(seed, 12, each(Kind.all)), seed)
+  plan = schedule(project) catch :unplaced(_) | :impossible(_) { return }
+
+  var renamed = copy project
+  last = project.tasks.size - 1
+  renamed.resources.reverse()
+  for edit task in renamed.tasks {
+    task.id = last - task.id
+    task.after = task.after.map(id => last - id)
+    for edit wait in task.waits { wait.after = last - wait.after }
+  }
+
+  other = schedule(renamed)
+  expect other.finish == plan.finish and other.lower_bound == plan.lower_bound
+  for id, slot in plan.slots { expect other.slots.get(last - id) == slot }
+}
+
+// This takes the drawn times close to the largest Int.
+const scale = 100_000_000_000_000_000
+
+fn scaled(period: Period) -> Period {
+  if period == always[0] { return period }
+  Period { from: period.from * scale, to: period.to * scale }
+}
+
+test "a finer unit of time gives the same schedule" (seed: u64) {
+  project = with_and_without_marks(drawn.project(seed, 10, each(Kind.all)), seed)
+  plan = schedule(project) catch :unplaced(_) | :impossible(_) { return }
+
+  var fine = copy project
+  fine.horizon *= scale
+  fine.working_time = fine.working_time.map(scaled)
+  for edit task in fine.tasks {
+    task.duration *= scale
+    task.unattended *= scale
+    for edit wait in task.waits { wait.time *= scale }
+    task.working_time = task.working_time.map(scaled)
+  }
+
+  for edit resource in fine.resources {
+    for edit exception in resource.exceptions { exception.period = scaled(exception.period) }
+  }
+
+  for id, slot in schedule(fine).slots {
+    expect slot.start == plan.slots[id].start * scale and slot.slack == plan.slots[id].slack * scale
+  }
 }

@@ -1,9 +1,12 @@
 // Rule 5: which failure a project gets, what it names and how it prints. Which task `:unplaced`
 // names is in retries.tests and lifting.tests.
 
-import scheduler { Demand, Failure, Mistake, Obstacle, Project, Resource, Task, schedule }
-import ./helpers/common { most, period, slots_of }
+import scheduler { Demand, Failure, Mistake, Obstacle, Project, Resource, Task, Wait, schedule }
+import ./helpers/common { most, period, slots_of, starts_of }
+import ./helpers/comparing { Few }
+import ./helpers/drawn { Kind }
 import ./helpers/laboratory { bake, dry, lab, unbroken, wait, work }
+import ./helpers/plain
 import ./helpers/yard { lift, yard }
 
 test "each mistake in a project is named" {
@@ -143,4 +146,52 @@ test "a failure's message says which kind it is" {
     "no schedule exists: the tasks [1, 2] wait for each other",
     "no place was found for 1, though there may be one",
   ]
+}
+
+test "an obstacle names a task or a resource that's at fault" (seed: u64, cut: Few) {
+  var project = drawn.project(seed, 12, each(Kind.all))
+  project.horizon = max(0, project.horizon - 2 * cut)
+  _ = schedule(project) catch failure {
+    match failure {
+      :impossible(:no_room(id)) => {
+        expect plain.earliest_end(project, id) is none
+        expect plain.predecessors(project.tasks[id])
+          .all(before => plain.earliest_end(project, before) is not none)
+      }
+      :impossible(:overloaded(name)) => {
+        expect project.tasks.all(task => plain.earliest_end(project, task.id) is not none)
+        expect project.resources.any(resource => {
+          resource.name == name and not plain.covers_workload(project, resource, project.horizon)
+        })
+      }
+      else => expect failure is :unplaced(_)
+    }
+
+    return
+  }
+
+  expect project.tasks.all(task => plain.earliest_end(project, task.id) is not none)
+}
+
+type Position = Int where 0 <= it < 6
+
+test "a cycle is reported exactly when there is one" (links: List<(Position, Position)>) {
+  are_some_waits = each(false, true)
+  var project = Project<Int> { horizon: 6, tasks: [] }
+  for id in 0..6 { project.tasks.push(Task { id, duration: 1 }) }
+  for at, (before, id) in links {
+    if are_some_waits and at % 2 == 0 {
+      project.tasks[id].waits.push(Wait { after: before, time: 0 })
+    } else {
+      project.tasks[id].after.push(before)
+    }
+  }
+
+  plan = schedule(project) catch :impossible(:cycle(ids)) {
+    expect not ids.is_empty()
+    for at, id in ids { expect links.has((id, ids[(at + 1) % ids.size])) }
+    return
+  }
+
+  expect plain.is_valid(project, starts_of(plan))
 }

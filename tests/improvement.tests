@@ -1,8 +1,11 @@
 // Rule 2: the backward and forward passes shorten a schedule, and never lengthen it.
 
 import scheduler { Demand, Effort, Project, Resource, Task, schedule, schedule_by }
-import ./helpers/common { slots_of }
+import ./helpers/common { slots_of, starts_of }
+import ./helpers/comparing { expect_plain_answer }
+import ./helpers/drawn { Kind }
 import ./helpers/laboratory { bake, dry, unbroken, wait, work }
+import ./helpers/plain
 import ./helpers/yard { lift, yard }
 
 test "improvement overrides a priority that would delay the finish" {
@@ -45,4 +48,34 @@ test "the passes still shorten a project when the backward one crowds a task out
   project.resources[0].capacity = 2
   expect schedule(project, Effort { rounds: 0 }).finish == 9
   expect schedule(project).finish == 8
+}
+
+test "more improvement never finishes later" (seed: u64) {
+  project = drawn.project(seed, 30, each(Kind.all))
+  var last = schedule(project, Effort { rounds: 0 }) catch :unplaced(_) | :impossible(_) { return }
+  for rounds in 1..4 {
+    plan = schedule(project, Effort { rounds })
+    expect plan.finish <= last.finish and plain.is_valid(project, starts_of(plan))
+    last = plan
+  }
+}
+
+// A backward pass seldom crowds a task out, unless there's much unattended time.
+test "with long unattended times, the passes give the plain search's answer, and often gain" {
+  set_time_limit(120s)
+  var shortened = 0
+  for seed in 0..300 {
+    var project = Project { ..drawn.project(u64(seed), 12, :with_waiting), horizon: 80 }
+    for edit task in project.tasks { task.unattended *= 2 }
+    priorities = project.tasks.map(task => (seed % 2) * task.duration)
+    expect_plain_answer(project, priorities, Effort {})
+
+    first = schedule_by(project, task => priorities[task.id], Effort { rounds: 0 }) catch _ {
+      continue
+    }
+
+    if schedule_by(project, task => priorities[task.id]).finish < first.finish { shortened += 1 }
+  }
+
+  expect shortened >= 15
 }

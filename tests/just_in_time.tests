@@ -1,8 +1,11 @@
 // Rule 8: tasks that are marked as just in time move as late as they can, and nothing else changes.
 
 import scheduler { Demand, Effort, Exception, Period, Project, Task, schedule, schedule_by }
-import ./helpers/common { most, only_in, slacks_of, slots_of }
+import ./helpers/common { most, only_in, slacks_of, slots_of, starts_of }
+import ./helpers/comparing { Few, Priority, expect_plain_answer }
+import ./helpers/drawn { Kind }
 import ./helpers/laboratory { lab, marked, unbroken, wait, work }
+import ./helpers/plain
 
 // The positions of the usual project's tasks.
 const cure = 0
@@ -193,4 +196,84 @@ test "a marked task can move across all the time that there is" {
   long = Task<Text> { id: "long", duration: 1, unattended: most - 1 }
   plan = schedule(unbroken([long, marked(work("a", 1)), marked(work("b", 0))], most))
   expect slots_of(plan) == [(0, most), (most - 1, most), (most, most)]
+}
+
+test "marks only delay the marked tasks, and leave the finish, the bound and any failure alone" (
+  seed: u64,
+  priorities: [Priority; 20],
+  retries: Few,
+  rounds: Few,
+) {
+  effort = Effort { retries, rounds }
+  var project = drawn.project(seed, 20, each(Kind.all))
+
+  // With no time to spare, the horizon may have to be lifted.
+  if each(false, true) {
+    project.horizon = (schedule(project) catch _ { return }).finish
+  }
+
+  marked = drawn.with_marks(project, seed)
+  early = schedule_by(project, task => priorities[task.id], effort) catch failure {
+    expect schedule_by(marked, task => priorities[task.id], effort) fails other and other == failure
+    return
+  }
+
+  plan = schedule_by(marked, task => priorities[task.id], effort)
+  expect plan.finish == early.finish and plan.lower_bound == early.lower_bound
+  for task in marked.tasks {
+    delay = plan.slots[task.id].start - early.slots[task.id].start
+    expect if task.is_just_in_time { delay >= 0 } else { delay == 0 }
+  }
+}
+
+fn expect_latest_starts(project: Project<Int>) {
+  plan = schedule(project) catch :unplaced(_) | :impossible(_) { return }
+  for id, slot in plan.slots {
+    if not project.tasks[id].is_just_in_time { continue }
+    expect slot.slack == 0
+    var others = starts_of(plan).map(start => some(start))
+    others[id] = none
+    for delay in 1..=plan.finish - slot.end {
+      expect not plain.can_add(project, others, id, slot.start + delay)
+    }
+  }
+}
+
+test "no marked task could start later, with the others left where they are" (seed: u64) {
+  expect_latest_starts(drawn.with_marks(drawn.project(seed, 16, each(Kind.all)), seed))
+}
+
+// In about one of 20 of these, a marked task can move again after the others have.
+test "marked tasks that overlap settle at their latest starts, as in the plain search" {
+  set_time_limit(120s)
+  for seed in 0..200 {
+    project = drawn.with_marks(drawn.overlapping(u64(seed)), u64(seed))
+    expect_latest_starts(project)
+    expect_plain_answer(project, project.tasks.map(_ => 0), Effort {})
+  }
+}
+
+// What one of these tasks finds to be blocked is relied on by others, and in later rounds.
+test "marked tasks of a few shapes settle as in the plain search" {
+  set_time_limit(120s)
+  var scheduled = 0
+  for seed in 0..200 {
+    project = drawn.with_marks(drawn.repeating(u64(seed)), u64(seed))
+    _ = schedule(project, Effort { retries: 0 }) catch _ { continue }
+    scheduled += 1
+    expect_latest_starts(project)
+    expect_plain_answer(project, project.tasks.map(_ => 0), Effort { retries: 0 })
+  }
+
+  expect scheduled >= 100
+}
+
+test "with marks, the answer is the plain search's" (
+  seed: u64,
+  priorities: [Priority; 12],
+  retries: Few,
+  rounds: Few,
+) {
+  project = drawn.with_marks(drawn.project(seed, 12, each(Kind.all)), seed)
+  expect_plain_answer(project, priorities.map(each => Int(each)), Effort { retries, rounds })
 }

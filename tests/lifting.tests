@@ -2,6 +2,9 @@
 
 import scheduler { Effort, Period, Project, Resource, Task, Time, schedule, schedule_by }
 import ./helpers/common { period, slacks_of, starts_of }
+import ./helpers/comparing { expect_plain_answer }
+import ./helpers/drawn { Kind }
+import ./helpers/plain
 import ./helpers/yard { crew_task, lift, site }
 
 // Serial generation finishes this at 5, and a round of improvement at 4.
@@ -125,4 +128,44 @@ test "if both searches give up, the task that's named is the first one's" {
   expect schedule_by(project, task => if task.id == "due" { -1 } else { 0 }, Effort {
     retries: 0,
   }) fails :unplaced(id) and id == named
+}
+
+// Few small projects need to look past their horizon, so this goes through many larger ones.
+test "a date that's met with the horizon lifted is met when it's the horizon" {
+  kind = each(Kind.all)
+  var tried = 0
+  for seed in 0..1000 {
+    var project = Project { ..drawn.project(u64(seed), 40, kind), horizon: Int.max_value() }
+    effort = Effort { retries: seed % 3, rounds: seed % 5 }
+    weight = seed % 4 - 1
+    lifted = schedule_by(project, task => weight * task.duration, effort) catch _ { continue }
+    tried += 1
+    for spare in 0..3 {
+      project.horizon = lifted.finish + spare
+      plan = schedule_by(project, task => weight * task.duration, effort)
+      expect plain.is_valid(project, starts_of(plan))
+      expect plan.slots.all((_, slot) => slot.end + slot.slack <= project.horizon)
+    }
+  }
+
+  expect tried >= 500
+}
+
+// The first search, the second and neither each give the answer for some of these horizons.
+test "near the finish of the lifted project, the answer is the plain search's" {
+  kind = each(Kind.all)
+  for seed in 0..600 {
+    var project = Project { ..drawn.project(u64(seed), 20, kind), horizon: Int.max_value() }
+    effort = Effort { retries: seed % 3, rounds: seed % 5 }
+    priorities = project.tasks.map(task => (seed % 4 - 1) * task.duration)
+    lifted = schedule_by(project, task => priorities[task.id], effort) catch _ { continue }
+    for horizon in max(lifted.finish - 1, 0)..=lifted.finish + 1 {
+      project.horizon = horizon
+      expect_plain_answer(project, priorities, effort)
+
+      // The same starts have the same slacks and lower bound, whichever search found them.
+      plan = schedule_by(project, task => priorities[task.id], effort) catch _ { continue }
+      if starts_of(plan) == starts_of(lifted) { expect plan == lifted }
+    }
+  }
 }

@@ -2,7 +2,10 @@
 
 import scheduler { Effort, Task, schedule, schedule_by }
 import ./helpers/common { period, slots_of, starts_of }
+import ./helpers/comparing { Priority, expect_plain_answer }
+import ./helpers/drawn { Kind }
 import ./helpers/laboratory { dry, unbroken, wait, work }
+import ./helpers/plain
 import ./helpers/yard { lift, yard }
 
 test "by default, a task with a long chain or a deadline ahead of it goes first" {
@@ -41,4 +44,38 @@ test "the priority function is called once for each task" {
 test "a priority doesn't put a task ahead of its predecessor" {
   project = yard([lift("a", 1), lift("b", 1, ["a"])])
   expect starts_of(schedule_by(project, task => task.after.size)) == [0, 1]
+}
+
+test "any priorities give a valid schedule" (seed: u64, priorities: [Int; 12]) {
+  project = drawn.project(seed, 12, each(Kind.all))
+  plan = schedule_by(project, task => priorities[task.id]) catch :unplaced(_) | :impossible(_) {
+    return
+  }
+
+  expect plain.is_valid(project, starts_of(plan))
+}
+
+test "no task could start earlier, with the others left where they are" (seed: u64) {
+  project = drawn.project(seed, 8, each(Kind.all))
+  plan = schedule(project) catch :unplaced(_) | :impossible(_) { return }
+  for id, slot in plan.slots {
+    var starts = starts_of(plan)
+    for earlier in 0..slot.start {
+      starts[id] = earlier
+      expect not plain.is_valid(project, starts)
+    }
+  }
+}
+
+test "with no effort, the answer is plain serial generation's" (
+  seed: u64,
+  priorities: [Priority; 12],
+) {
+  effort = Effort { retries: 0, rounds: 0 }
+  var project = drawn.project(seed, 12, each(Kind.all))
+  expect_plain_answer(project, priorities.map(each => Int(each)), effort)
+
+  // With no time to spare, a task is often crowded out.
+  project.horizon = (schedule(project) catch _ { return }).finish
+  expect_plain_answer(project, priorities.map(each => Int(each)), effort)
 }

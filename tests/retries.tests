@@ -4,8 +4,10 @@
 import random { Rng }
 import scheduler { Demand, Effort, Period, Project, Resource, Task, schedule, schedule_by }
 import ./helpers/common { most, only_in, period, slots_of, starts_of }
-import ./helpers/drawn
+import ./helpers/comparing { Few, Priority, expect_plain_answer, expect_plain_answer_from }
+import ./helpers/drawn { Kind }
 import ./helpers/laboratory { unbroken, wait, work }
+import ./helpers/plain
 import ./helpers/yard { lift, yard }
 
 test "a task that was crowded out goes first on a retry" {
@@ -260,4 +262,55 @@ test "days that each get a schedule alone get one together, in any order" (seed:
 
   expect all.tasks.size > 200
   expect schedule_by(all, task => weight * task.duration, effort) succeeds
+}
+
+// The other tests would pass if the search always gave up.
+test "most small projects that have a schedule are given one" {
+  set_time_limit(120s)
+  kind = each(Kind.all)
+  var possible = 0, scheduled = 0
+  for seed in 0..1000 {
+    project = drawn.project(u64(seed), 6, kind)
+    if plain.best_finish(project) is none { continue }
+    possible += 1
+    _ = schedule(project) catch :unplaced(_) { continue }
+    scheduled += 1
+  }
+
+  expect possible >= 500 and scheduled * 100 >= possible * 99
+}
+
+// Such projects often use up their retries, and have several parts.
+test "days of bookings get the plain search's answer" {
+  set_time_limit(120s)
+  for seed in 0..300 {
+    project = drawn.days(u64(seed), 4, 6)
+    priorities = project.tasks.map(task => (seed % 2) * task.duration)
+    expect_plain_answer(project, priorities, Effort { retries: 1 + seed % 5, rounds: 0 })
+  }
+}
+
+test "retries and passes give the plain search's answer" (
+  seed: u64,
+  priorities: [Priority; 16],
+  retries: Few,
+  rounds: Few,
+) {
+  effort = Effort { retries, rounds }
+  expect_plain_answer(
+    drawn.project(seed, 16, each(Kind.all)),
+    priorities.map(each => Int(each)),
+    effort,
+  )
+}
+
+// Few projects need a retry or a late round, so this goes through many.
+test "`schedule` spends its effort as the plain search does, with no priorities" {
+  kind = each(Kind.all)
+  for seed in 0..1000 {
+    project = drawn.project(u64(seed), 16, kind)
+    priorities = project.tasks.map(_ => 0)
+    effort = Effort { retries: seed % 3, rounds: seed % 5 }
+    expect_plain_answer_from(project, priorities, effort, () => schedule(project, effort))
+  }
 }
