@@ -1,9 +1,10 @@
 // Rule 1: a schedule keeps to all that its project says. The other rules of NOTES.md are tested in
 // tests/, which has a file for each subject.
 
-import ./tests/helpers/common { most, period, starts_of }
+import ./tests/helpers/common { most, period, slots_of, starts_of }
 import ./tests/helpers/comparing { with_and_without_marks }
 import ./tests/helpers/drawn { Kind }
+import ./tests/helpers/laboratory { lab }
 import ./tests/helpers/plain
 import ./tests/helpers/yard { lift, yard }
 
@@ -36,18 +37,13 @@ test "the last exception to a capacity holds" {
 
 fn with_crane_hired(from: Time, to: Time, lifts: [Str]) -> Project<Text> {
   hire = Exception { period: period(from, to), capacity: 1 }
-  Project {
-    horizon: 120,
-    tasks: lifts.map(id => lift(id, 2)),
-    resources: [Resource { name: "crane", capacity: 0, exceptions: [hire] }],
-    working_time: List.filled_by(5, day => period(24 * day + 8, 24 * day + 16)),
-  }
+  crane = Resource { name: "crane", capacity: 0, exceptions: [hire] }
+  Project { ..lab(lifts.map(id => lift(id, 2))), resources: [crane] }
 }
 
 test "a resource that's only hired is of use in the working time that its hire covers" {
   plan = schedule(with_crane_hired(14, 34, ["a", "b"]))
-  expect plan.slots.map((_, slot) => period(slot.start, slot.end))
-    == [period(14, 16), period(32, 34)]
+  expect slots_of(plan) == [(14, 16), (32, 34)]
   expect schedule(with_crane_hired(14, 34, ["a", "b", "c"])) fails :impossible(:overloaded("crane"))
   expect schedule(with_crane_hired(16, 32, ["a"])) fails :impossible(:no_room("a"))
 }

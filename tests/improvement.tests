@@ -9,8 +9,8 @@ import ./helpers/plain
 import ./helpers/yard { lift, yard }
 
 test "improvement overrides a priority that would delay the finish" {
-  dry = Task<Text> { id: "dry", duration: 5, after: ["pour"] }
-  project = yard([lift("sign", 3), lift("pour", 1), dry])
+  drying = Task<Text> { id: "dry", duration: 5, after: ["pour"] }
+  project = yard([lift("sign", 3), lift("pour", 1), drying])
   expect schedule_by(project, task => task.duration, Effort { rounds: 0 }).finish == 9
   expect schedule_by(project, task => task.duration).finish == 6
 }
@@ -37,7 +37,10 @@ test "the passes shorten a project with bakes and waits, also when the horizon h
   tasks: List<Task<Text>> = [work("a", 3), bake("b", 2, 5), c]
   expect slots_of(schedule(unbroken(tasks), Effort { rounds: 0 })) == [(0, 3), (3, 10), (10, 12)]
 
-  plan = schedule(unbroken(tasks, each(120, 9)))
+  // With time to spare, the passes find this. With none, retries do, and only a run that's allowed
+  // no retries has to lift the horizon.
+  (horizon, effort) = each((120, Effort {}), (9, Effort {}), (9, Effort { retries: 0 }))
+  plan = schedule(unbroken(tasks, horizon), effort)
   expect slots_of(plan) == [(2, 5), (0, 7), (7, 9)]
   expect plan.finish == 9 and plan.lower_bound == 9
 }

@@ -187,6 +187,7 @@ test "marks apply when the horizon had to be lifted" {
 
   tasks.push(marked(Task { id: "sweep", duration: 1 }))
 
+  // The first plan doesn't fit, so with no retries it takes a round past the horizon.
   project = unbroken(tasks, 9)
   expect schedule(project, Effort { retries: 0, rounds: 0 }) fails :unplaced(_)
   expect slots_of(schedule(project, Effort { retries: 0 })) == [(2, 5), (0, 7), (7, 9), (8, 9)]
@@ -253,7 +254,7 @@ test "marked tasks that overlap settle at their latest starts, as in the plain s
   }
 }
 
-// What one of these tasks finds to be blocked is relied on by others, and in later rounds.
+// What one of these tasks finds to be blocked is relied on by others, and in later laps.
 test "marked tasks of a few shapes settle as in the plain search" {
   set_time_limit(120s)
   var scheduled = 0

@@ -7,6 +7,12 @@ import ./helpers/drawn { Kind }
 import ./helpers/plain
 import ./helpers/yard { crew_task, lift, site }
 
+// A test that runs with both of these efforts only reaches the lifting with the first, where the
+// search within the horizon gives up. With the second, retries find the same schedule within the
+// horizon, so that run just shows that a caller with the default effort gets it too.
+const by_lifting = Effort { retries: 0 }
+const by_retries = Effort {}
+
 // Serial generation finishes this at 5, and a round of improvement at 4.
 fn tight_site(horizon: Time) -> Project<Text> {
   site(2, horizon, [
@@ -18,7 +24,7 @@ fn tight_site(horizon: Time) -> Project<Text> {
 }
 
 test "a horizon that only an improved schedule meets gets that schedule" {
-  plan = schedule(tight_site(4), each(Effort {}, Effort { retries: 0 }))
+  plan = schedule(tight_site(4), each(by_lifting, by_retries))
   expect starts_of(plan) == [0, 1, 0, 2] and slacks_of(plan) == [0, 0, 0, 0]
   expect plan.finish == 4 and plan.lower_bound == 4
 }
@@ -48,7 +54,7 @@ test "a shift past the horizon helps to find a schedule that doesn't use it" {
   ]
 
   working_time: List<Period> = [period(0, 8), period(24, 32), period(48, 56)]
-  effort = each(Effort {}, Effort { retries: 0 })
+  effort = each(by_lifting, by_retries)
   plan = schedule(Project { ..site(2, 32, tasks), working_time }, effort)
   expect starts_of(plan) == [3, 5, 0, 4, 0, 24] and slacks_of(plan) == [0, 0, 0, 0, 0, 0]
   expect plan.finish == 30 and plan.lower_bound == 30
@@ -62,14 +68,10 @@ test "looking past the horizon uses the caller's priorities, and doesn't ask for
     crew_task("d", 3, 1),
   ])
   var asked = List<Text>()
-  plan = schedule_by(
-    project,
-    task => {
-      asked.push(copy task.id)
-      0 - task.duration
-    },
-    each(Effort {}, Effort { retries: 0 }),
-  )
+  plan = schedule_by(project, task => {
+    asked.push(copy task.id)
+    0 - task.duration
+  }, each(by_lifting, by_retries))
 
   expect starts_of(plan) == [0, 5, 0, 2] and slacks_of(plan) == [1, 0, 0, 0]
   expect plan.finish == 7 and plan.lower_bound == 6
@@ -107,6 +109,8 @@ fn tight_site_with_lifts() -> Project<Text> {
   project
 }
 
+// One retry isn't enough within the horizon, so both runs lift it. The second has no round to
+// bring its schedule back within the horizon.
 test "looking past the horizon has retries of its own" {
   plan = schedule_by(
     tight_site_with_lifts(),

@@ -9,8 +9,8 @@ import ./helpers/plain
 import ./helpers/yard { lift, yard }
 
 test "by default, a task with a long chain or a deadline ahead of it goes first" {
-  dry = Task<Text> { id: "dry", duration: 5, after: ["pour"] }
-  chained = yard([lift("sign", 1), lift("pour", 1), dry])
+  drying = Task<Text> { id: "dry", duration: 5, after: ["pour"] }
+  chained = yard([lift("sign", 1), lift("pour", 1), drying])
   expect starts_of(schedule(chained, Effort { rounds: 0 })) == [1, 0, 1]
 
   due = yard([lift("long", 5), Task { ..lift("due", 1), working_time: [period(0, 20)] }])

@@ -83,11 +83,11 @@ test "two bookings that can't both be kept are given up on" {
 
 test "bakes that keep the oven, and only fit one way, get that schedule by retries" {
   oven = Demand { resource: "oven", is_kept: true }
-  bake = Task<Text> { id: "a", duration: 1, unattended: 2, demands: [oven] }
+  first = Task<Text> { id: "a", duration: 1, unattended: 2, demands: [oven] }
   project = unbroken([
-    only_in(bake, 12, 14),
-    only_in(Task { ..bake, id: "b" }, 9, 14),
-    only_in(Task { ..bake, id: "c", unattended: 1 }, 8, 13),
+    only_in(first, 12, 14),
+    only_in(Task { ..first, id: "b" }, 9, 14),
+    only_in(Task { ..first, id: "c", unattended: 1 }, 8, 13),
   ])
 
   expect slots_of(schedule(project)) == [(13, 16), (10, 13), (8, 10)]
@@ -117,7 +117,9 @@ fn five_tasks(horizon: Size) -> Project<Text> {
   Project { horizon, tasks, resources: [Resource { name: "crew", capacity: 2 }] }
 }
 
-test "five tasks that meet one date also meet the later ones" {
+// Stage 1 alone loses this schedule at 13 and 14. On other projects, a later date may still do
+// that.
+test "retries find these five tasks a schedule at each date from 12 to 15" {
   expect schedule(five_tasks(11)) fails :impossible(:overloaded("crew"))
   expect schedule(five_tasks(12)).finish == 12
   expect schedule(five_tasks(each(13, 14))) succeeds
