@@ -11,8 +11,8 @@ import ./profile { Profile }
 import ./serial { can_start, is_left_over, is_valid_so_far }
 import ./survey { Shape, Survey, Vacancy }
 
-// What one round of turns hands on to the next. There may be about as many rounds as jobs, so none
-// of this can be worked out afresh for each.
+// What one lap, in which each movable job has a turn, hands on to the next. There may be about as
+// many laps as jobs, so none of this can be worked out afresh for each.
 data Board {
   placed: List<Time?>,
   free: List<Profile>,
@@ -114,8 +114,7 @@ fn board_of(model: Model, starts: [Time]) -> Board {
   Board { placed, free, vacancies: [], surveys, survey_of }
 }
 
-// Gives each movable job a turn, beginning with the one that ends first, and returns the new
-// starts.
+// Makes one lap, beginning with the job that ends first, and returns the new starts.
 fn Board.take_turns(edit self, model: Model, was: [Time], is_movable: [Bool]) -> List<Time> {
   proved require order.is_acyclic(model) and model.is_valid(was) and is_movable.size == was.size
   proved require @is_sound(model) and is_unmoved(@placed, was)

@@ -1,4 +1,4 @@
-// Times projects whose marked tasks need about one round of turns for each day.
+// Times projects whose marked tasks need about one lap of turns for each day.
 
 import random
 import scheduler { Demand, Exception, Period, Project, Resource, Schedule, Task, schedule }
@@ -82,7 +82,7 @@ fn bakery(days: Size) -> Project<Text> {
   Project { horizon: 24 * (days + 1), tasks: tasks + [handover(days)], resources }
 }
 
-// A third of the tasks or so move in every round.
+// A third of the tasks or so move in every lap.
 fn kiln(days: Size) -> Project<Text> {
   horizon = 24 * (days + 1)
   var tasks = List<Task<Text>>()
