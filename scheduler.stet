@@ -288,6 +288,9 @@ pub fn schedule_by<Id: Key + Copy + Owned>(
   }
 
   plan = numbering.schedule_of(project, solution)
+
+  // Each of these carries one of the engine's promises over to the project as it was written.
+  proof numbering.same_slots(model, project, solution, plan)
   proof numbering.same_slack(model, project, solution, plan)
   proof numbering.same_latest_starts(model, project, plan, marks)
   if not marks.has(true) {

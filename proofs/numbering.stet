@@ -77,6 +77,20 @@ pub proof fn same_cycle<Id: Key>(model: Model, project: Project<Id>, jobs: [Size
   }
 }
 
+pub proof fn same_slots<Id: Key>(
+  model: Model,
+  project: Project<Id>,
+  solution: Solution,
+  plan: Schedule<Id>,
+) {
+  require is_model_of(model, project), is_schedule_of(plan, project, solution)
+  require model.is_valid(solution.starts), model.finishes_at(solution.starts, solution.finish)
+  claim meaning.can_be_carried_out(project, plan)
+
+  same_schedules(model, project, solution.starts)
+  prove every index, job in model.jobs { job.length() == meaning.length(project.tasks[index]) }
+}
+
 pub proof fn same_slack<Id: Key>(
   model: Model,
   project: Project<Id>,
