@@ -26,6 +26,7 @@ internal fn back(model: Model, mirror: Model, starts: [Time]) -> List<Time> {
   proved require mirror.is_valid(starts)
   claim model.is_valid(result) and result == mirror.flipped(starts, mirror.horizon)
 
+  // The model is the mirror's own mirror, so the way back is the same as the way in.
   proof mirrors_both_ways(mirror, model, mirror.horizon)
   proof flipping_keeps_valid(model, mirror, mirror.horizon, starts)
   flip(mirror, starts, mirror.horizon)

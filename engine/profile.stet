@@ -195,7 +195,6 @@ pub fn Profile.earliest_start(self, period: Period, duration: Time, amount: Amou
   if duration == 0 { return period.from }
   var start = period.from
   for at in @find(period.from)..@steps.size {
-    invariant period.from <= start <= period.to
     invariant at < @steps.size or @has_room(start, duration, amount)
     invariant if at < @steps.size {
       every time in start..@steps[at].from { @level(time) >= amount }

@@ -267,13 +267,12 @@ fn move_earlier(
         <= model.capacities[resource].level(time)
     }
   } by {
+    // What the other jobs use is never negative.
     prove serial.placed_load(model, others, resource, time) >= 0
   }
 
   release(edit free, job, old_start)
-  prove is_left_over(model, others, free)
   proof serial.fits_what_is_left(model, others, free, index, old_start)
-  prove serial.fits(model, free, job, old_start)
 
   ready = serial.ready_time(model, placed, job) else panic("a job is ready where it was")
   start =
@@ -287,7 +286,6 @@ fn move_earlier(
   serial.reserve(edit free, job, start)
   proof serial.placing_adds_use(model, others, index, start)
   placed[index] = start
-  prove others.with_item_at(index, start) == placed
 }
 
 // Gives back what a job had reserved.

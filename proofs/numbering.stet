@@ -88,7 +88,6 @@ pub proof fn same_slots<Id: Key>(
   claim meaning.can_be_carried_out(project, plan)
 
   same_schedules(model, project, solution.starts)
-  prove every index, job in model.jobs { job.length() == meaning.length(project.tasks[index]) }
 }
 
 pub proof fn same_slack<Id: Key>(
