@@ -174,7 +174,7 @@ internal fn Survey.advance(
   claim every start in from..result { @shape.is_blocked_from(now, calendar, free, start) }
 
   // From `near` on, the job may have the use of its own place. Other jobs of its shape don't, so
-  // the survey is neither asked nor told about those starts.
+  // what the survey knows of those starts doesn't apply.
   longest = @shape.longest_hold()
   near = now - longest
   if from >= near { return first_unblocked(calendar, free, @shape, from, now) }
@@ -183,8 +183,8 @@ internal fn Survey.advance(
   next_open = @open.first(Period { from, to: near })
   if next_open > from { return next_open }
 
-  // Only this stretch of open starts needs a search, since the next one is known to be blocked. The
-  // search sees no shortage past its limit, so that has to cover all that these starts would hold.
+  // Searching beyond this stretch of open starts would go over what's known again. But the search
+  // sees no shortage past its limit, so the limit has to cover all that these starts would hold.
   open_until = @open.first_missing(Period { from, to: near })
   found = first_unblocked(calendar, free, @shape, from, open_until + longest)
   @open.remove(Period { from, to: found })
